@@ -1,0 +1,3 @@
+# Interpreters for remote hearings
+
+An HTTP service on Postgres that finds interpreters for a court's remote hearings. See SPEC.md.

@@ -1,0 +1,15 @@
+import server/scenarios { anonymous }
+import ./scenes { add_interpreter, admin, fake_keys, with_server }
+
+with scenarios, Keys, KeyChecks = fake_keys()
+
+test "only admins hand out tokens, and a new token ends the last one" {
+  with_server(() => {
+    ann = add_interpreter("Ann")
+    expect ann.client.get("/languages").status() == 200
+    expect anonymous().get("/languages").status() == 401
+    expect ann.client.post("/accounts/{ann.id}/token", "").status() == 403
+    expect admin().post("/accounts/{ann.id}/token", "").status() == 201
+    expect ann.client.get("/languages").status() == 401
+  })
+}
