@@ -12,7 +12,7 @@ import server/tables
 // ## Callers
 
 // In order of rank, since the library knows a role by its number.
-pub type Role = interpreter | admin
+pub type Role = interpreter | clerk | admin
 pub Role is Json
 pub Role is Row
 
@@ -60,3 +60,19 @@ pub fn languages() -> sql.Rows<Languages> { Languages.rows().read_only() }
 pub fn languages_to_edit(_: Staff<Text>) -> sql.Writable<Languages, sql.Everyone> {
   Languages.rows()
 }
+
+pub type Courts {}
+
+Courts is tables.Shared {
+  name = "court"
+  fixed = ["language"]
+}
+
+pub Courts is row_ids.Table {
+  Key = Int
+  fn column() -> row_ids.Column { Courts.whole().ids_in("id") }
+}
+
+pub fn courts() -> sql.Rows<Courts> { Courts.rows().read_only() }
+
+pub fn courts_to_edit(_: Staff<Text>) -> sql.Writable<Courts, sql.Everyone> { Courts.rows() }

@@ -7,6 +7,7 @@ import server/http { Created, Staff }
 import server/row
 import server/verbs { Verbs }
 import ./access { Role }
+import ./courts
 import ./fields { Name }
 
 pub fn add_routes(edit router: http.Router<Text>) {
@@ -16,13 +17,21 @@ pub fn add_routes(edit router: http.Router<Text>) {
   router.change("POST /accounts/:id/token", replace_token, key: :ignored)
 }
 
-data NewAccount is Json { name: Name, role: Role }
+data NewAccount is Json { name: Name, role: Role, court_id: Int? = none }
 data Added is Json, Row { id: Int }
 
 fn add_account(admin: Staff<Text>, edit tx: Tx, new: NewAccount) -> Created<Added> {
+  if (new.role == :clerk) != (new.court_id is not none) {
+    fail fields.invalid("court_id", "is needed for a clerk, and for nobody else")
+  }
+
+  if new.court_id is some(court_id) and courts.find(edit tx, court_id) is none {
+    fail fields.invalid("court_id", "names no court")
+  }
+
   Created(row.required(tx.execute_one<Added>("""
-    insert into {access.accounts(admin)} (name, role) values ({new.name}, {new.role})
-    returning *
+    insert into {access.accounts(admin)} (name, role, court_id)
+    values ({new.name}, {new.role}, {new.court_id}) returning *
     """)))
 }
 

@@ -33,5 +33,18 @@ pub Migrations is db.Schema {
           is_signed boolean not null)
         """,
     ),
+    db.step(
+      "create_court",
+      """
+        create table court (
+          id bigserial primary key,
+          name text not null,
+          language text not null references language,
+          policy jsonb not null);
+        alter table account
+          add column court_id bigint references court,
+          add constraint only_clerks_have_courts check ((role = 'clerk') = (court_id is not null))
+        """,
+    ),
   ]
 }

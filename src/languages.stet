@@ -33,3 +33,11 @@ fn add_language(admin: Staff<Text>, edit tx: Tx, new: NewLanguage) -> Created<La
       else fail error.conflict("That code is taken.", code: "code_taken")
   )
 }
+
+// Fails with 400, naming the request's `field`, unless all of these languages have been added.
+pub fn check_known(edit tx: Tx, field: Str, codes: [Text]) {
+  known = Set.of(tx.all<Text>("select code from {access.languages()} where code = any({codes})"))
+  if not codes.all(code => known.has(code)) {
+    fail fields.invalid(field, "names a language that isn't in /languages")
+  }
+}

@@ -11,12 +11,14 @@ import server/db { Db, Tx }
 import server/http
 import ./access { Role }
 import ./accounts
+import ./courts
 import ./database
 import ./languages
 
 fn add_routes(edit router: http.Router<Text>) {
   accounts.add_routes(edit router)
   languages.add_routes(edit router)
+  courts.add_routes(edit router)
   router.health("/healthz", () => true)
 }
 

@@ -7,6 +7,7 @@ import server/scenarios { Reply, TestClient, as_user }
 import server/test_db
 import ./database
 import ./main
+import ./policy { Policy }
 
 const admin_token: Str = "the admin's token for tests"
 
@@ -37,4 +38,21 @@ pub fn add_interpreter(name: Str) -> Person {
 pub fn add_language(code: Str, is_signed: Bool = false) -> Reply {
   body = json.object().put("code", code).put("name", code).put("is_signed", is_signed).finish()
   admin().post("/languages", body)
+}
+
+// Adds a court that works in English, and wants pairs for a hearing of over an hour.
+pub fn add_court(name: Str = "Alder County") -> Int {
+  rules = Policy {
+    credentials: [:certified, :registered],
+    partners_after_minutes: 60,
+    team_size: 2,
+  }
+
+  body = json.object().put("name", name).put("language", "en").put("policy", rules).finish()
+  admin().post("/courts", body).int_at("id")
+}
+
+pub fn add_clerk(name: Str, court_id: Int) -> Person {
+  body = json.object().put("name", name).put("role", "clerk").put("court_id", court_id).finish()
+  add_account(name, body)
 }
