@@ -1,0 +1,88 @@
+// Who may interpret at a hearing, and in which directions.
+import ./facts { Direction, Hearing, Interpreter, Skill }
+import ./rules
+
+pub fn can_use(hearing: Hearing, language: Str, has_video: Bool) -> Bool {
+  not hearing.signed_languages.has(language) or (hearing.has_video and has_video)
+}
+
+fn has_conflict(hearing: Hearing, person: Interpreter) -> Bool {
+  claim result == rules.worked_privately_for_a_party(hearing, person)
+
+  person.earlier_work.any(work => {
+    work.kind == :private and work.party_keys.any(key => hearing.party_keys.has(key))
+  })
+}
+
+fn is_available(hearing: Hearing, person: Interpreter) -> Bool {
+  claim result == rules.is_free(hearing, person)
+
+  person.availability.any(offered => offered.contains(hearing.time))
+    and not person.other_hearings.any(other => other.overlaps(hearing.time))
+}
+
+fn is_accepted(hearing: Hearing, skill: Skill) -> Bool {
+  hearing.policy.credentials.has(skill.credential)
+    and (skill.expires_at else hearing.time.ends_at) >= hearing.time.ends_at
+}
+
+pub fn directions_for(hearing: Hearing, person: Interpreter) -> List<Direction> {
+  claim every direction: Direction {
+    result.has(direction) == rules.may_interpret(hearing, person, direction)
+  }
+
+  if has_conflict(hearing, person) or not is_available(hearing, person) { return [] }
+
+  person.skills
+    .filter(skill => {
+      is_accepted(hearing, skill)
+        and can_use(hearing, skill.from, person.has_video)
+        and can_use(hearing, skill.to, person.has_video)
+    })
+    .map(skill => Direction { from: skill.from, to: skill.to })
+}
+
+// The ids of those who may interpret at one hearing, for each direction.
+pub type Roster { ids: Map<Direction, Set<Int>> = Map() }
+
+const nobody: Set<Int> = Set()
+
+// Keeps the order of `people`, so list first whoever should be asked first.
+pub fn Roster.new(hearing: Hearing, people: [Interpreter]) -> Roster {
+  claim every direction: Direction, id: Int {
+    result.has(direction, id) == rules.is_eligible(hearing, people, id, direction)
+  }
+
+  var roster = Roster {}
+  for at, person in people {
+    invariant every direction: Direction, id: Int {
+      roster.has(direction, id) == rules.is_eligible(hearing, people[..at], id, direction)
+    }
+
+    roster.add(person.id, directions_for(hearing, person))
+  }
+
+  roster
+}
+
+fn Roster.add(edit self, new_id: Int, directions: [Direction]) {
+  claim every direction: Direction, id: Int {
+    @has(direction, id)
+      == ((old self).has(direction, id) or (id == new_id and directions.has(direction)))
+  }
+
+  for at, added in directions {
+    invariant every direction: Direction, id: Int {
+      @has(direction, id)
+        == ((old self).has(direction, id) or (id == new_id and directions[..at].has(direction)))
+    }
+
+    @ids.get_or_insert(added, Set()).add(new_id)
+  }
+}
+
+pub fn Roster.who(self, direction: Direction) -> read Set<Int> { @ids.get(direction) else nobody }
+
+pub fn Roster.has(self, direction: Direction, id: Int) -> Bool { @who(direction).has(id) }
+
+pub fn Roster.directions(self) -> List<Direction> { @ids.keys() }

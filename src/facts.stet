@@ -1,0 +1,42 @@
+// What the planner is told about a hearing and about the interpreters. It reads nothing else.
+import json { Json }
+import sql { Row }
+import ./party_names { PartyKey }
+import ./policy { Credential, Policy }
+import ./spans { Span }
+
+// Someone who can interpret from Mam to Spanish can't necessarily do the reverse.
+pub data Direction { from: Text, to: Text }
+
+pub fn Direction.reversed(self) -> Direction { Direction { from: @to, to: @from } }
+
+// A credential for one direction.
+pub data Skill { from: Text, to: Text, credential: Credential, expires_at: Moment? }
+pub Skill is Json, Row
+
+pub type WorkKind = private | court_appointed
+pub WorkKind is Json, Row
+
+pub data Work { party_keys: List<PartyKey>, kind: WorkKind }
+pub Work is Row
+
+pub data Interpreter {
+  id: Int,
+  has_video: Bool,
+  skills: List<Skill>,
+  availability: List<Span>,
+  other_hearings: List<Span>,
+  earlier_work: List<Work>,
+}
+
+pub data Participant { speaks: List<Text>, understands: List<Text>, has_video: Bool }
+
+pub data Hearing {
+  time: Span,
+  has_video: Bool,
+  court_language: Text,
+  policy: Policy,
+  party_keys: Set<PartyKey>,
+  participants: List<Participant>,
+  signed_languages: Set<Text>,
+}
