@@ -85,4 +85,11 @@ pub fn Roster.who(self, direction: Direction) -> read Set<Int> { @ids.get(direct
 
 pub fn Roster.has(self, direction: Direction, id: Int) -> Bool { @who(direction).has(id) }
 
-pub fn Roster.directions(self) -> List<Direction> { @ids.keys() }
+// Returns the directions out of these languages that someone can interpret.
+pub fn Roster.directions_from(self, languages: [Text]) -> List<Direction> {
+  claim every direction: Direction {
+    result.has(direction) == (languages.has(direction.from) and not @who(direction).is_empty())
+  }
+
+  @ids.keys().filter(direction => languages.has(direction.from) and not @who(direction).is_empty())
+}

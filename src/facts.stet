@@ -31,6 +31,17 @@ pub data Interpreter {
 
 pub data Participant { speaks: List<Text>, understands: List<Text>, has_video: Bool }
 
+// The two things that each participant has to be able to do.
+pub type Side = speak | understand
+pub Side is Json
+
+pub fn Participant.languages_to(self, side: Side) -> [Text] {
+  match side {
+    :speak => @speaks
+    :understand => @understands
+  }
+}
+
 pub data Hearing {
   time: Span,
   has_video: Bool,

@@ -1,6 +1,9 @@
 // The rules in SPEC.md, as terms for claims. These are never run, and call none of the code that
 // they judge, so that one slip can't change both.
-import ./facts { Direction, Hearing, Interpreter }
+import ./facts { Direction, Hearing, Interpreter, Participant, Side }
+import ./plans { Link, Path }
+
+// ## Who may interpret
 
 pub spec fn worked_privately_for_a_party(hearing: Hearing, person: Interpreter) -> Bool {
   any work in person.earlier_work {
@@ -45,4 +48,77 @@ pub spec fn is_eligible(
   any person in people {
     person.id == id and may_interpret(hearing, person, direction)
   }
+}
+
+// ## Paths
+
+pub spec fn may_start_in(hearing: Hearing, who: Participant, side: Side, language: Text) -> Bool {
+  match side {
+    :speak => who.speaks.has(language) and gets_through(hearing, language, who.has_video)
+    :understand => language == hearing.court_language
+  }
+}
+
+pub spec fn may_end_in(hearing: Hearing, who: Participant, side: Side, language: Text) -> Bool {
+  match side {
+    :speak => language == hearing.court_language
+    :understand => who.understands.has(language) and gets_through(hearing, language, who.has_video)
+  }
+}
+
+pub spec fn connects(hearing: Hearing, who: Participant, side: Side, from: Text, to: Text) -> Bool {
+  may_start_in(hearing, who, side, from) and may_end_in(hearing, who, side, to)
+}
+
+pub spec fn is_staffed(hearing: Hearing, people: [Interpreter], link: Link) -> Bool {
+  is_eligible(hearing, people, link.interpreter, Direction { from: link.from, to: link.to })
+}
+
+// A path that isn't reported as missing really does carry speech all the way.
+pub spec fn is_sound(
+  hearing: Hearing,
+  people: [Interpreter],
+  who: Participant,
+  side: Side,
+  path: Path,
+) -> Bool {
+  match path {
+    :missing => true
+    :same_language => connects(hearing, who, side, hearing.court_language, hearing.court_language)
+    :direct(link) =>
+      connects(hearing, who, side, link.from, link.to) and is_staffed(hearing, people, link)
+    :relay(relay) => connects(hearing, who, side, relay.first.from, relay.second.to)
+      and relay.first.to == relay.second.from
+      and is_staffed(hearing, people, relay.first)
+      and is_staffed(hearing, people, relay.second)
+      and relay.first.interpreter != relay.second.interpreter
+  }
+}
+
+// No interpreter is better than one, one is better than a relay, and a relay is better than
+// nothing.
+pub spec fn is_shortest(
+  hearing: Hearing,
+  people: [Interpreter],
+  who: Participant,
+  side: Side,
+  path: Path,
+) -> Bool {
+  court = hearing.court_language
+  (if connects(hearing, who, side, court, court) { path is :same_language } else { true })
+    and (every only: Direction, id: Int {
+      if connects(hearing, who, side, only.from, only.to)
+          and is_eligible(hearing, people, id, only) {
+        path is :same_language | :direct(_)
+      }
+    })
+    and every first: Direction, second: Direction, a: Int, b: Int {
+      if connects(hearing, who, side, first.from, second.to)
+          and first.to == second.from
+          and is_eligible(hearing, people, a, first)
+          and is_eligible(hearing, people, b, second)
+          and a != b {
+        path is not :missing
+      }
+    }
 }

@@ -1,0 +1,34 @@
+// What the planner decides. A plan is saved with its hearing, and sent as it is.
+import json { Json }
+import ./facts { Direction, Side }
+
+pub data Link { from: Text, to: Text, interpreter: Int }
+
+pub fn Link.direction(self) -> Direction { Direction { from: @from, to: @to } }
+
+pub data Relay { first: Link, second: Link }
+
+// How speech gets from one participant to the court, or back.
+pub type Path = same_language | direct(Link) | relay(Relay) | missing
+pub Path is Json { tag = :member("kind") }
+
+pub fn Path.links(self) -> List<Link> {
+  match self {
+    :same_language | :missing => []
+    :direct(link) => [link]
+    :relay(relay) => [relay.first, relay.second]
+  }
+}
+
+pub data Paths { speak: Path, understand: Path }
+
+pub fn Paths.to(self, side: Side) -> read Path {
+  match side {
+    :speak => @speak
+    :understand => @understand
+  }
+}
+
+// `paths` is in the order of the hearing's participants.
+pub data Plan { paths: List<Paths> }
+pub Plan is Json { is_saved = true }
