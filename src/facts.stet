@@ -10,6 +10,11 @@ pub data Direction { from: Text, to: Text }
 
 pub fn Direction.reversed(self) -> Direction { Direction { from: @to, to: @from } }
 
+// Returns the same value for a direction and its reverse.
+pub fn Direction.pair(self) -> Direction {
+  if @from < @to { self } else { @reversed() }
+}
+
 // A credential for one direction.
 pub data Skill { from: Text, to: Text, credential: Credential, expires_at: Moment? }
 pub Skill is Json, Row

@@ -3,6 +3,7 @@ import ./eligibility { Roster }
 import ./facts { Direction, Hearing, Interpreter, Participant, Side }
 import ./plans { Link, Path, Paths, Plan, Relay }
 import ./rules
+import ./seating { Seating }
 import ./ways { Need, Way }
 
 // Where several people would do equally well, the earlier in `people` is chosen.
@@ -16,10 +17,14 @@ pub fn plan(hearing: Hearing, people: [Interpreter]) -> Plan {
   }
 
   roster = Roster(hearing, people)
+  needs = hearing.participants.flat_map(
+    participant => Side.all.map(side => Need(hearing, participant, side))
+  )
+  seats = Seating(needs, roster)
   paths = hearing.participants.map(participant => {
     Paths {
-      speak: path_for(hearing, people, roster, participant, :speak),
-      understand: path_for(hearing, people, roster, participant, :understand),
+      speak: path_for(hearing, people, roster, seats, participant, :speak),
+      understand: path_for(hearing, people, roster, seats, participant, :understand),
     }
   })
 
@@ -30,6 +35,7 @@ fn path_for(
   hearing: Hearing,
   people: [Interpreter],
   roster: Roster,
+  seats: Seating,
   participant: Participant,
   side: Side,
 ) -> Path {
@@ -51,20 +57,29 @@ fn path_for(
     }
   }
 
-  way = ways.shortest(need, roster).first() else return :missing
-  staff(way, roster)
+  options = ways.shortest(need, roster)
+  way = options.min_by(option => not seats.has_chosen(need, option)) else return :missing
+  staff(way, roster, seats)
 }
 
-fn staff(way: Way, roster: Roster) -> Path {
+fn staff(way: Way, roster: Roster, seats: Seating) -> Path {
   match way {
     :same_language => :same_language
-    :direct(only) => :direct(link(only, roster.who(only).key_at(0)))
+    :direct(only) => :direct(link(only, candidates(only, roster, seats).key_at(0)))
     :relay(first, second) => {
-      (a, b) = ways.two_people(roster.who(first), roster.who(second))
+      (a, b) = ways.two_people(candidates(first, roster, seats), candidates(second, roster, seats))
         else panic("an open relay has two people")
       :relay(Relay { first: link(first, a), second: link(second, b) })
     }
   }
+}
+
+// Those who were seated for this direction come first. Any of the others would have to double up,
+// which is still better than leaving a participant out.
+fn candidates(direction: Direction, roster: Roster, seats: Seating) -> Set<Int> {
+  claim every id: Int { result.has(id) == roster.has(direction, id) }
+
+  seats.team(direction, roster).union(roster.who(direction))
 }
 
 fn link(direction: Direction, interpreter: Int) -> Link {

@@ -51,3 +51,23 @@ test "a relay through a sign language needs video, even between spoken languages
   expect outcome(Hearing { ..hearing, has_video: false }, ["es>ase", "ase>en"])
     == ["missing / missing"]
 }
+
+test "one interpreter serves everyone who shares a language, including a relay's second half" {
+  expect outcome(short_hearing("mam es es"), ["mam=fr", "fr=en", "es=en", "es=en", "mam=es"])
+    == ["mam>es:5 es>en:3 / en>es:3 es>mam:5", "es>en:3 / en>es:3", "es>en:3 / en>es:3"]
+}
+
+test "one person who works both ways is taken over two who don't" {
+  expect outcome(short_hearing("es"), ["es>en", "en>es", "es=en"]) == ["es>en:3 / en>es:3"]
+}
+
+test "interpreters are moved along so that nobody has two languages" {
+  expect outcome(short_hearing("es fr de"), ["es=en de=en", "es=en fr=en", "fr=en"])
+    == ["es>en:2 / en>es:2", "fr>en:3 / en>fr:3", "de>en:1 / en>de:1"]
+}
+
+test "someone takes two languages rather than leave a participant out, or to a relay" {
+  doubled: List<Text> = ["es>en:1 / en>es:1", "fr>en:1 / en>fr:1"]
+  expect outcome(short_hearing("es fr"), ["es=en fr=en"]) == doubled
+  expect outcome(short_hearing("es fr"), ["es=en fr=en", "fr=de", "de=en"]) == doubled
+}

@@ -21,6 +21,14 @@ pub fn Need.new(hearing: Hearing, participant: Participant, side: Side) -> Need 
 
 pub type Way = same_language | direct(Direction) | relay(Direction, Direction)
 
+pub fn Way.directions(self) -> List<Direction> {
+  match self {
+    :same_language => []
+    :direct(only) => [only]
+    :relay(first, second) => [first, second]
+  }
+}
+
 pub spec fn is_open(way: Way, need: Need, roster: Roster) -> Bool {
   match way {
     :same_language => any language in need.sources { need.targets.has(language) }
