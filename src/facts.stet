@@ -2,7 +2,7 @@
 import json { Json }
 import sql { Row }
 import ./party_names { PartyKey }
-import ./policy { Credential, Policy }
+import ./policy { Credential, Policy, TeamSize }
 import ./spans { Span }
 
 // Someone who can interpret from Mam to Spanish can't necessarily do the reverse.
@@ -56,3 +56,5 @@ pub data Hearing {
   participants: List<Participant>,
   signed_languages: Set<Text>,
 }
+
+pub fn Hearing.team_size(self) -> TeamSize { @policy.team_size_for(@time.length()) }

@@ -2,6 +2,7 @@
 import ./eligibility { Roster }
 import ./facts { Direction, Hearing, Interpreter, Participant, Side }
 import ./plans { Link, Path, Paths, Plan, Relay }
+import ./policy { TeamSize }
 import ./rules
 import ./seating { Seating }
 import ./ways { Need, Way }
@@ -20,7 +21,7 @@ pub fn plan(hearing: Hearing, people: [Interpreter]) -> Plan {
   needs = hearing.participants.flat_map(
     participant => Side.all.map(side => Need(hearing, participant, side))
   )
-  seats = Seating(needs, roster)
+  seats = Seating(needs, roster, hearing.team_size())
   paths = hearing.participants.map(participant => {
     Paths {
       speak: path_for(hearing, people, roster, seats, participant, :speak),
@@ -57,19 +58,47 @@ fn path_for(
     }
   }
 
+  prove every only: Direction, id: Int {
+    if rules.connects(hearing, participant, side, only.from, only.to) and roster.has(only, id) {
+      ways.is_open(:direct(only), need, roster)
+    }
+  }
+
   options = ways.shortest(need, roster)
   way = options.min_by(option => not seats.has_chosen(need, option)) else return :missing
-  staff(way, roster, seats)
+  staff(way, roster, seats, hearing.team_size())
 }
 
-fn staff(way: Way, roster: Roster, seats: Seating) -> Path {
+spec fn fills(link: Link, direction: Direction, roster: Roster, team_size: Int) -> Bool {
+  link.from == direction.from
+    and link.to == direction.to
+    and roster.has(direction, link.interpreter)
+    and (every id in link.partners { roster.has(direction, id) })
+    and rules.is_team(link, team_size - 1)
+}
+
+fn staff(way: Way, roster: Roster, seats: Seating, team_size: TeamSize) -> Path {
+  claim match way {
+    :same_language => result is :same_language
+    :direct(only) => result is :direct(link) and fills(link, only, roster, team_size)
+    :relay(inward, onward) => result is :relay(relay)
+      and fills(relay.first, inward, roster, team_size)
+      and fills(relay.second, onward, roster, team_size)
+      and rules.share_nobody(relay.first, relay.second)
+  }
+
   match way {
     :same_language => :same_language
-    :direct(only) => :direct(link(only, candidates(only, roster, seats).key_at(0)))
-    :relay(first, second) => {
-      (a, b) = ways.two_people(candidates(first, roster, seats), candidates(second, roster, seats))
+    :direct(only) => {
+      id = candidates(only, roster, seats).key_at(0)
+      :direct(new_link(only, id, seats.team(only, roster), [], team_size))
+    }
+    :relay(inward, onward) => {
+      (a, b) = ways.two_people(candidates(inward, roster, seats), candidates(onward, roster, seats))
         else panic("an open relay has two people")
-      :relay(Relay { first: link(first, a), second: link(second, b) })
+      first = new_link(inward, a, seats.team(inward, roster), [b], team_size)
+      second = new_link(onward, b, seats.team(onward, roster), first.team(), team_size)
+      :relay(Relay { first, second })
     }
   }
 }
@@ -82,6 +111,24 @@ fn candidates(direction: Direction, roster: Roster, seats: Seating) -> Set<Int> 
   seats.team(direction, roster).union(roster.who(direction))
 }
 
-fn link(direction: Direction, interpreter: Int) -> Link {
-  Link { from: direction.from, to: direction.to, interpreter }
+// Partners only come from those who were seated here, since someone who has another pair of
+// languages too would get no rest.
+fn new_link(
+  direction: Direction,
+  interpreter: Int,
+  seated: Set<Int>,
+  taken: [Int],
+  team_size: TeamSize,
+) -> Link {
+  claim result.direction() == direction and result.interpreter == interpreter
+  claim every id in result.partners { seated.has(id) and not taken.has(id) }
+  claim rules.is_team(result, team_size - 1)
+
+  others = seated.filter(id => id != interpreter and not taken.has(id)).keys()
+  Link {
+    from: direction.from,
+    to: direction.to,
+    interpreter,
+    partners: others.first_items(team_size - 1),
+  }
 }

@@ -1,11 +1,12 @@
-import ./samples { interpreters, short_hearing }
+import ./samples { interpreters, long_hearing, short_hearing }
 
 fn describe(path: Path) -> Text {
   match path {
     :same_language => "same"
     :missing => "missing"
-    :direct(_) | :relay(_) =>
-      path.links().map(each => "{each.from}>{each.to}:{each.interpreter}").join(" ")
+    :direct(_) | :relay(_) => path.links()
+      .map(each => "{each.from}>{each.to}:{each.team().map(id => "{id}").join("+")}")
+      .join(" ")
   }
 }
 
@@ -70,4 +71,32 @@ test "someone takes two languages rather than leave a participant out, or to a r
   doubled: List<Text> = ["es>en:1 / en>es:1", "fr>en:1 / en>fr:1"]
   expect outcome(short_hearing("es fr"), ["es=en fr=en"]) == doubled
   expect outcome(short_hearing("es fr"), ["es=en fr=en", "fr=de", "de=en"]) == doubled
+}
+
+test "a long hearing gets a partner on each link, and a short one doesn't" {
+  skills: List<Str> = ["es=en", "mam=es", "es=en", "mam=es", "es=en"]
+  expect outcome(short_hearing("mam"), skills) == ["mam>es:2 es>en:1 / en>es:1 es>mam:2"]
+  expect outcome(long_hearing("mam"), skills) == ["mam>es:2+4 es>en:1+3 / en>es:1+3 es>mam:2+4"]
+}
+
+test "nobody is made a partner while they're needed for another language" {
+  expect outcome(long_hearing("es fr"), ["es=en", "es=en fr=en"])
+    == ["es>en:1 / en>es:1", "fr>en:2 / en>fr:2"]
+}
+
+test "a lone direct interpreter is preferred to a relay that has its partners" {
+  expect outcome(long_hearing("mam"), ["es=en", "es=en", "mam=es", "mam=es", "mam=en"])
+    == ["mam>en:5 / en>mam:5"]
+}
+
+test "of two relays, the one that has its partners is chosen" {
+  expect outcome(long_hearing("mam"), ["mam=fr", "fr=en", "mam=es", "mam=es", "es=en", "es=en"])
+    == ["mam>es:3+4 es>en:5+6 / en>es:5+6 es>mam:3+4"]
+}
+
+test "each link gets one partner before any gets two" {
+  var hearing = long_hearing("es fr")
+  hearing.policy.team_size = 3
+  expect outcome(hearing, ["es=en", "fr=en", "es=en fr=en", "es=en fr=en"])
+    == ["es>en:1+3 / en>es:1+3", "fr>en:2+4 / en>fr:2+4"]
 }

@@ -2,7 +2,10 @@
 import json { Json }
 import ./facts { Direction, Side }
 
-pub data Link { from: Text, to: Text, interpreter: Int }
+// The partners take turns with the interpreter.
+pub data Link { from: Text, to: Text, interpreter: Int, partners: List<Int> }
+
+pub fn Link.team(self) -> List<Int> { [@interpreter] + @partners }
 
 pub fn Link.direction(self) -> Direction { Direction { from: @from, to: @to } }
 

@@ -70,8 +70,35 @@ pub spec fn connects(hearing: Hearing, who: Participant, side: Side, from: Text,
   may_start_in(hearing, who, side, from) and may_end_in(hearing, who, side, to)
 }
 
+pub spec fn partners_wanted(hearing: Hearing) -> Int {
+  is_long =
+    hearing.time.ends_at - hearing.time.starts_at > 1m * hearing.policy.partners_after_minutes
+  if is_long { hearing.policy.team_size - 1 } else { 0 }
+}
+
+pub spec fn works_on(link: Link, id: Int) -> Bool {
+  id == link.interpreter or link.partners.has(id)
+}
+
+// A partner is held to the same rules as the interpreter, and nobody is counted twice.
 pub spec fn is_staffed(hearing: Hearing, people: [Interpreter], link: Link) -> Bool {
-  is_eligible(hearing, people, link.interpreter, Direction { from: link.from, to: link.to })
+  direction = Direction { from: link.from, to: link.to }
+  is_eligible(hearing, people, link.interpreter, direction)
+    and (every id in link.partners { is_eligible(hearing, people, id, direction) })
+    and is_team(link, partners_wanted(hearing))
+}
+
+pub spec fn is_team(link: Link, most_partners: Int) -> Bool {
+  link.partners.size <= most_partners
+    and not link.partners.has(link.interpreter)
+    and every i in 0..link.partners.size {
+      every j in 0..i { link.partners[i] != link.partners[j] }
+    }
+}
+
+pub spec fn share_nobody(first: Link, second: Link) -> Bool {
+  not works_on(second, first.interpreter)
+    and every id in first.partners { not works_on(second, id) }
 }
 
 // A path that isn't reported as missing really does carry speech all the way.
@@ -91,7 +118,7 @@ pub spec fn is_sound(
       and relay.first.to == relay.second.from
       and is_staffed(hearing, people, relay.first)
       and is_staffed(hearing, people, relay.second)
-      and relay.first.interpreter != relay.second.interpreter
+      and share_nobody(relay.first, relay.second)
   }
 }
 

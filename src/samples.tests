@@ -59,3 +59,8 @@ pub fn short_hearing(languages: Str) -> Hearing {
     signed_languages: Set.of<Text>(["ase", "gsm"]),
   }
 }
+
+// The same until 13, which calls for teams of two.
+pub fn long_hearing(languages: Str) -> Hearing {
+  Hearing { ..short_hearing(languages), time: hours(10, 13) }
+}

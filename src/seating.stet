@@ -12,17 +12,19 @@ pub type Seating {
   chosen: Map<Need, Way> = Map(),
 }
 
-pub fn Seating.new(needs: [Need], roster: Roster) -> Seating {
+pub fn Seating.new(needs: [Need], roster: Roster, team_size: Int) -> Seating {
   var seating = Seating {}
 
   // Those with the least choice go first, so that the others can share their interpreters.
   choices = Set.of(needs).map(need => (need, ways.shortest(need, roster)))
   for (need, options) in choices.sorted_by(choice => choice.1.size) {
-    way = options.min_by(option => seating.cost_of(option, roster)) else continue
+    way = options.min_by(option => seating.cost_of(option, roster, team_size)) else continue
     seating.chosen[need] = way
     for direction in way.directions() { _ = seating.fill(direction, 1, roster) }
   }
 
+  // Nobody is spent as a partner until everyone has an interpreter.
+  _ = seating.add_partners(seating.promised.keys(), roster, team_size)
   seating
 }
 
@@ -32,19 +34,32 @@ pub fn Seating.has_chosen(self, need: Need, way: Way) -> Bool { @chosen.get(need
 pub fn Seating.team(self, direction: Direction, roster: Roster) -> Set<Int> {
   claim every id in result { roster.has(direction, id) }
 
-  seat = direction.pair()
-  roster.who(direction).filter(id => @seats.get(id) == seat)
+  (seat, able) = (direction.pair(), roster.who(direction))
+  Set.of(@seats.keys().filter(id => able.has(id) and @seats[id] == seat))
 }
 
-// Returns how many of a way's links would have nobody of their own, and then how many people the
-// hearing would take.
-fn Seating.cost_of(self, way: Way, roster: Roster) -> (Int, Int) {
+// The cheapest way has the fewest links with nobody of their own, then the fewest missing partners,
+// and then brings in the fewest people.
+fn Seating.cost_of(self, way: Way, roster: Roster, team_size: Int) -> (Int, Int, Int) {
   var trial = copy self, unfilled = 0
   for direction in way.directions() {
     if not trial.fill(direction, 1, roster) { unfilled += 1 }
   }
 
-  (unfilled, trial.seats.size)
+  people = trial.seats.size
+  (unfilled, trial.add_partners(way.directions(), roster, team_size), people)
+}
+
+// Every direction gets a first partner before any gets a second. Returns how many weren't found.
+fn Seating.add_partners(edit self, directions: [Direction], roster: Roster, team_size: Int) -> Int {
+  var missing = 0
+  for count in 2..=team_size {
+    for direction in directions {
+      if not @fill(direction, count, roster) { missing += 1 }
+    }
+  }
+
+  missing
 }
 
 // Gives a direction this many people, or returns false and changes nothing.
