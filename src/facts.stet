@@ -34,7 +34,7 @@ pub data Interpreter {
   earlier_work: List<Work>,
 }
 
-pub data Participant { speaks: List<Text>, understands: List<Text>, has_video: Bool }
+pub data Participant { name: Text, speaks: List<Text>, understands: List<Text>, has_video: Bool }
 
 // The two things that each participant has to be able to do.
 pub type Side = speak | understand

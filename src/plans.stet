@@ -35,3 +35,7 @@ pub fn Paths.to(self, side: Side) -> read Path {
 // `paths` is in the order of the hearing's participants.
 pub data Plan { paths: List<Paths> }
 pub Plan is Json { is_saved = true }
+
+pub fn Plan.links(self) -> List<Link> {
+  @paths.flat_map(paths => paths.speak.links() + paths.understand.links())
+}

@@ -54,7 +54,12 @@ pub fn short_hearing(languages: Str) -> Hearing {
     },
     party_keys: Set.of(party_names.keys_of("Acme")),
     participants: languages.words().map(language => {
-      Participant { speaks: [language], understands: [language], has_video: true }
+      Participant {
+        name: "{language} speaker",
+        speaks: [language],
+        understands: [language],
+        has_video: true,
+      }
     }),
     signed_languages: Set.of<Text>(["ase", "gsm"]),
   }

@@ -1,0 +1,112 @@
+// Tells the clerk what a plan leaves undone.
+import json { Json }
+import sql { Row }
+import ./eligibility { can_use }
+import ./facts { Direction, Hearing, Participant, Side }
+import ./plans { Link, Plan }
+import ./rules
+
+// At a short-handed hearing everyone is served, but a partner is missing or someone is doubled up.
+pub type Status = ready | short_handed | unserved
+pub Status is Json, Row
+
+pub type Reason = needs_video | no_interpreter
+
+// `participant` is a position in the hearing's list, counting from 0.
+pub data Gap { participant: Int, name: Text, cannot: Side, reason: Reason }
+pub data Shortage { from: Text, to: Text, missing: Int }
+
+pub data Report {
+  unserved: List<Gap>,
+  missing_partners: List<Shortage>,
+  // The interpreters who have more than one pair of languages.
+  doubled_up: List<Int>,
+}
+
+pub Report is Json { is_saved = true }
+
+pub fn Report.new(hearing: Hearing, plan: Plan) -> Report {
+  require plan.paths.size == hearing.participants.size
+  claim every at in 0..plan.paths.size, side: Side {
+    (plan.paths[at].to(side) is :missing) == lists(result.unserved, at, side)
+  }
+
+  claim every link in plan.links() {
+    if link.partners.size < rules.partners_wanted(hearing) {
+      any short in result.missing_partners { short.from == link.from and short.to == link.to }
+    }
+  }
+
+  links = plan.links()
+  Report {
+    unserved: gaps(hearing, plan),
+    missing_partners: shortages(links, hearing.team_size()),
+    doubled_up: doubled_up(links),
+  }
+}
+
+pub fn Report.status(self) -> Status {
+  claim (result == :unserved) == (@unserved.size > 0)
+  claim (result == :ready) == (@unserved.size + @missing_partners.size + @doubled_up.size == 0)
+
+  if not @unserved.is_empty() { return :unserved }
+  if @missing_partners.is_empty() and @doubled_up.is_empty() { :ready } else { :short_handed }
+}
+
+spec fn lists(unserved: [Gap], at: Int, side: Side) -> Bool {
+  any gap in unserved { gap.participant == at and gap.cannot == side }
+}
+
+fn gaps(hearing: Hearing, plan: Plan) -> List<Gap> {
+  require plan.paths.size == hearing.participants.size
+  claim every at: Int, side: Side {
+    lists(result, at, side) == (0 <= at < plan.paths.size and plan.paths[at].to(side) is :missing)
+  }
+
+  var found = List<Gap>()
+  for next, who in hearing.participants {
+    invariant every at: Int, side: Side {
+      lists(found, at, side) == (0 <= at < next and plan.paths[at].to(side) is :missing)
+    }
+
+    if plan.paths[next].speak is :missing { found.push(gap_for(hearing, next, who, :speak)) }
+    if plan.paths[next].understand is :missing {
+      found.push(gap_for(hearing, next, who, :understand))
+    }
+  }
+
+  found
+}
+
+fn gap_for(hearing: Hearing, at: Int, who: Participant, side: Side) -> Gap {
+  only_signs = who.languages_to(side).all(each => not can_use(hearing, each, who.has_video))
+  reason: Reason = if only_signs { :needs_video } else { :no_interpreter }
+  Gap { participant: at, name: who.name, cannot: side, reason }
+}
+
+fn shortages(links: [Link], team_size: Int) -> List<Shortage> {
+  claim every link in links {
+    if link.partners.size < team_size - 1 {
+      any short in result { short.from == link.from and short.to == link.to }
+    }
+  }
+
+  var found = List<Shortage>()
+  for link in links {
+    missing = team_size - 1 - link.partners.size
+    if missing > 0 {
+      _ = found.push_unique(Shortage { from: link.from, to: link.to, missing })
+    }
+  }
+
+  found
+}
+
+fn doubled_up(links: [Link]) -> List<Int> {
+  var pairs = Map<Int, Set<Direction>>()
+  for link in links {
+    for id in link.team() { pairs.get_or_insert(id, Set()).add(link.direction().pair()) }
+  }
+
+  pairs.keys().filter(id => pairs[id].size > 1)
+}
