@@ -1,6 +1,7 @@
 // What the planner decides. A plan is saved with its hearing, and sent as it is.
 import json { Json }
 import ./facts { Direction, Side }
+import ./rules
 
 // The partners take turns with the interpreter.
 pub data Link { from: Text, to: Text, interpreter: Int, partners: List<Int> }
@@ -37,5 +38,20 @@ pub data Plan { paths: List<Paths> }
 pub Plan is Json { is_saved = true }
 
 pub fn Plan.links(self) -> List<Link> {
+  claim every link: Link {
+    result.has(link) == any paths in @paths {
+      rules.uses_link(paths.speak, link) or rules.uses_link(paths.understand, link)
+    }
+  }
+
   @paths.flat_map(paths => paths.speak.links() + paths.understand.links())
+}
+
+// Returns everyone who has to be booked.
+pub fn Plan.interpreter_ids(self) -> Set<Int> {
+  claim every id: Int {
+    result.has(id) == any link in @links() { rules.works_on(link, id) }
+  }
+
+  Set.of(@links().flat_map(link => link.team()))
 }

@@ -101,6 +101,14 @@ pub spec fn share_nobody(first: Link, second: Link) -> Bool {
     and every id in first.partners { not works_on(second, id) }
 }
 
+pub spec fn uses_link(path: Path, link: Link) -> Bool {
+  match path {
+    :same_language | :missing => false
+    :direct(only) => link == only
+    :relay(relay) => link == relay.first or link == relay.second
+  }
+}
+
 // A path that isn't reported as missing really does carry speech all the way.
 pub spec fn is_sound(
   hearing: Hearing,
