@@ -1,13 +1,16 @@
 // Who is calling, and which rows they may reach. A statement takes each table from one of these
 // functions, so a handler can't forget whose rows they are.
 
+import error
 import json { Json }
 import keys
 import sql { Row }
 import server/auth
+import server/db { Tx }
 import server/http { MaybeStaff, SignedIn, Staff }
 import server/row_ids { Id }
 import server/tables
+import server/verbs
 
 // ## Callers
 
@@ -35,6 +38,27 @@ pub fn sign_in(request: http.SignInRequest, admin_token: keys.Key) -> auth.SignI
     owner = Accounts.whole().find_by_token<TokenOwner>("token_hash", hash) else return :unknown
     :found("{owner.id}", Int(owner.role))
   })
+}
+
+// Access to the records of the interpreter in the path, which is for them and for admins.
+pub check Profile { pub id: Int, pub is_admin: Bool }
+
+data InPath { id: Int }
+
+pub Profile is verbs.Caller<Text> {
+  checks = ["self_or_admin"]
+
+  fn admit(take by: SignedIn<Text>, given: InPath, edit tx: Tx) -> Profile {
+    is_admin = by.role == Int(Role.admin)
+    if not is_admin and by.id != "{given.id}" { fail error.forbidden() }
+    id = error.found(
+      tx.one<Int>(
+        "select id from {Accounts.rows()} where id = {given.id} and role = {Role.interpreter}"
+      )
+    )
+
+    Profile { id, is_admin }
+  }
 }
 
 // ## Tables
@@ -76,3 +100,33 @@ pub Courts is row_ids.Table {
 pub fn courts() -> sql.Rows<Courts> { Courts.rows().read_only() }
 
 pub fn courts_to_edit(_: Staff<Text>) -> sql.Writable<Courts, sql.Everyone> { Courts.rows() }
+
+pub type Skills {}
+Skills is tables.Shared { name = "skill" }
+
+pub type Availability {}
+Availability is tables.Shared { name = "availability" }
+
+pub type EarlierWork {}
+EarlierWork is tables.Shared { name = "earlier_work" }
+
+pub EarlierWork is row_ids.Table {
+  Key = Int
+  fn column() -> row_ids.Column { EarlierWork.whole().ids_in("id") }
+}
+
+pub fn account_of(profile: Profile) -> sql.Writable<Accounts, sql.Everyone> {
+  Accounts.rows().where("id = {profile.id}")
+}
+
+pub fn skills_of(profile: Profile) -> sql.Writable<Skills, sql.Everyone> {
+  Skills.rows().restrict_to("interpreter_id = {profile.id}")
+}
+
+pub fn availability_of(profile: Profile) -> sql.Writable<Availability, sql.Everyone> {
+  Availability.rows().restrict_to("interpreter_id = {profile.id}")
+}
+
+pub fn work_of(profile: Profile) -> sql.Writable<EarlierWork, sql.Everyone> {
+  EarlierWork.rows().restrict_to("interpreter_id = {profile.id}")
+}

@@ -46,5 +46,40 @@ pub Migrations is db.Schema {
           add constraint only_clerks_have_courts check ((role = 'clerk') = (court_id is not null))
         """,
     ),
+    db.step(
+      "create_listings",
+      """
+        alter table account add column has_video boolean not null default false;
+        create table skill (
+          id bigserial primary key,
+          interpreter_id bigint not null references account,
+          from_language text not null references language,
+          to_language text not null references language,
+          credential text not null,
+          expires_at timestamptz,
+          check (from_language <> to_language));
+        create index skill_by_interpreter on skill (interpreter_id);
+        create index skill_by_source on skill (from_language, to_language);
+        create index skill_by_target on skill (to_language);
+        create table availability (
+          interpreter_id bigint not null references account,
+          starts_at timestamptz not null,
+          ends_at timestamptz not null,
+          primary key (interpreter_id, starts_at),
+          check (starts_at < ends_at))
+        """,
+    ),
+    db.step(
+      "create_earlier_work",
+      """
+        create table earlier_work (
+          id bigserial primary key,
+          interpreter_id bigint not null references account,
+          party text not null,
+          party_keys text[] not null,
+          kind text not null);
+        create index earlier_work_by_interpreter on earlier_work (interpreter_id, id)
+        """,
+    ),
   ]
 }

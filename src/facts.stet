@@ -17,7 +17,12 @@ pub fn Direction.pair(self) -> Direction {
 
 // A credential for one direction.
 pub data Skill { from: Text, to: Text, credential: Credential, expires_at: Moment? }
-pub Skill is Json, Row
+pub Skill is Json
+
+pub Skill is Row {
+  from as "from_language"
+  to as "to_language"
+}
 
 pub type WorkKind = private | court_appointed
 pub WorkKind is Json, Row

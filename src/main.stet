@@ -13,12 +13,16 @@ import ./access { Role }
 import ./accounts
 import ./courts
 import ./database
+import ./earlier_work
+import ./interpreters
 import ./languages
 
 fn add_routes(edit router: http.Router<Text>) {
   accounts.add_routes(edit router)
   languages.add_routes(edit router)
   courts.add_routes(edit router)
+  interpreters.add_routes(edit router)
+  earlier_work.add_routes(edit router)
   router.health("/healthz", () => true)
 }
 

@@ -2,12 +2,15 @@
 // starts on 2027-03-01, just after 09:00 UTC.
 import json
 import keys { FakeKeys }
+import time
 import server/db { Schema }
 import server/scenarios { Reply, TestClient, as_user }
 import server/test_db
 import ./database
 import ./main
 import ./policy { Policy }
+import ./samples
+import ./spans { Span }
 
 const admin_token: Str = "the admin's token for tests"
 
@@ -55,4 +58,42 @@ pub fn add_court(name: Str = "Alder County") -> Int {
 pub fn add_clerk(name: Str, court_id: Int) -> Person {
   body = json.object().put("name", name).put("role", "clerk").put("court_id", court_id).finish()
   add_account(name, body)
+}
+
+pub fn add_languages() {
+  for code in ["en", "es", "fr", "mam"] { _ = add_language(code) }
+  _ = add_language("ase", is_signed: true)
+}
+
+// Runs a scene with a few languages and a court, whose clerk it's given.
+pub fn with_court(scene: fn(Person)) {
+  with_server(() => {
+    add_languages()
+    scene(add_clerk("Cleo", add_court()))
+  })
+}
+
+// The day after the scene starts.
+pub fn on_march_2(start_hour: Int, end_hour: Int) -> Span {
+  midnight = time.parse("2027-03-02T00:00:00Z") else panic("that's a time")
+  Span { starts_at: midnight + 1h * start_hour, ends_at: midnight + 1h * end_hour }
+}
+
+// `skills` is written as for `samples.directions`.
+pub fn listing(skills: Str, times: [Span] = [on_march_2(0, 24)], has_video: Bool = true) -> Text {
+  json.object()
+    .put("has_video", has_video)
+    .put("skills", samples.skills(skills))
+    .put("availability", times)
+    .finish()
+}
+
+pub fn Person.path(self) -> Text { "/interpreters/{@id}" }
+
+pub fn Person.list(self, skills: Str, times: [Span] = [on_march_2(0, 24)]) -> Reply {
+  @client.put(@path(), listing(skills, times))
+}
+
+pub fn Person.declare(self, party: Str, kind: Str = "private") -> Reply {
+  @client.post("{@path()}/work", json.object().put("party", party).put("kind", kind).finish())
 }

@@ -1,0 +1,50 @@
+// Interpreters list their skills and the times that they offer.
+import json { Json }
+import sql { Row }
+import server/db { Tx }
+import server/http
+import server/row
+import server/verbs { Verbs }
+import ./access { Profile }
+import ./facts { Skill }
+import ./fields
+import ./languages
+import ./spans { Span }
+
+pub fn add_routes(edit router: http.Router<Text>) {
+  router.query("GET /interpreters/:id", show_listing)
+  router.change("PUT /interpreters/:id", replace_listing)
+}
+
+type Skills = List<Skill> where it.size <= 100, "must have at most 100 skills"
+type Availability = List<Span> where it.size <= 500, "must have at most 500 spans"
+
+data Listing is Json { has_video: Bool, skills: Skills, availability: Availability }
+
+fn show_listing(profile: Profile, edit tx: Tx) -> Listing {
+  Listing {
+    has_video: row.required(tx.one<Bool>("select has_video from {access.account_of(profile)}")),
+    skills: tx.all<Skill>("select * from {access.skills_of(profile)} order by id"),
+    availability: tx.all<Span>(
+      "select * from {access.availability_of(profile)} order by starts_at"
+    ),
+  }
+}
+
+data SkillRow is Row { interpreter_id: Int, skill: Skill }
+data SpanRow is Row { interpreter_id: Int, span: Span }
+
+fn replace_listing(profile: Profile, edit tx: Tx, new: Listing) {
+  languages.check_known(edit tx, "skills", new.skills.flat_map(skill => [skill.from, skill.to]))
+  if new.skills.any(skill => skill.from == skill.to) {
+    fail fields.invalid("skills", "must each be between two different languages")
+  }
+
+  (skills, availability) = (access.skills_of(profile), access.availability_of(profile))
+  tx.must_change("update {access.account_of(profile)} set has_video = {new.has_video} where true")
+  tx.execute("delete from {skills} where true")
+  tx.execute("delete from {availability} where true")
+  _ = tx.insert_all(skills, new.skills.map(skill => SkillRow { interpreter_id: profile.id, skill }))
+  _ = tx.insert_all(availability, spans.merged(new.availability)
+    .map(span => SpanRow { interpreter_id: profile.id, span }))
+}
