@@ -7,4 +7,6 @@ limits src/main.stet
 
   // One file says which rows a statement can reach. Plain SQL can reach any (stet doc POSTGRES).
   only src/access may use server/tables
+  only src/pool may use src/access.all_skills, src/access.all_availability, src/access.all_earlier_work
+  only src/pool, src/staffing may use src/access.all_accounts, src/access.all_hearings, src/access.all_bookings
   nobody may use db.unchecked

@@ -40,6 +40,18 @@ pub fn sign_in(request: http.SignInRequest, admin_token: keys.Key) -> auth.SignI
   })
 }
 
+pub check Clerk { pub court_id: Int }
+
+pub Clerk is verbs.Caller<Text> {
+  checks = ["clerk"]
+
+  fn admit(take by: SignedIn<Text>, _given: (), edit tx: Tx) -> Clerk {
+    id = by.id.to_int() else panic("sign_in gives an account's id")
+    court_id = tx.one<Int?>("select court_id from {Accounts.rows()} where id = {id}") else none
+    Clerk { court_id: court_id else fail error.forbidden() }
+  }
+}
+
 // Access to the records of the interpreter in the path, which is for them and for admins.
 pub check Profile { pub id: Int, pub is_admin: Bool }
 
@@ -130,3 +142,35 @@ pub fn availability_of(profile: Profile) -> sql.Writable<Availability, sql.Every
 pub fn work_of(profile: Profile) -> sql.Writable<EarlierWork, sql.Everyone> {
   EarlierWork.rows().restrict_to("interpreter_id = {profile.id}")
 }
+
+pub type Hearings {}
+
+Hearings is tables.Shared {
+  name = "hearing"
+  fixed = ["court_id"]
+}
+
+pub type Bookings {}
+Bookings is tables.Shared { name = "booking" }
+
+pub fn hearings_of(clerk: Clerk) -> sql.Writable<Hearings, sql.Everyone> {
+  Hearings.rows().restrict_to("court_id = {clerk.court_id}")
+}
+
+// The interpreters who are booked for one of the clerk's hearings.
+pub fn booked_by(clerk: Clerk, hearing_id: Int) -> sql.Rows<Accounts> {
+  Accounts.rows().read_only().where("""
+    id in (select booking.interpreter_id from {Bookings.rows()}
+      join {hearings_of(clerk)} on hearing.id = booking.hearing_id where hearing.id = {hearing_id})
+    """)
+}
+
+// ## Everyone's rows
+// Staffing looks across all courts and interpreters. package.stet keeps other modules from these.
+
+pub fn all_accounts() -> sql.Writable<Accounts, sql.Everyone> { Accounts.rows() }
+pub fn all_skills() -> sql.Rows<Skills> { Skills.rows().read_only() }
+pub fn all_availability() -> sql.Rows<Availability> { Availability.rows().read_only() }
+pub fn all_earlier_work() -> sql.Rows<EarlierWork> { EarlierWork.rows().read_only() }
+pub fn all_hearings() -> sql.Writable<Hearings, sql.Everyone> { Hearings.rows() }
+pub fn all_bookings() -> sql.Writable<Bookings, sql.Everyone> { Bookings.rows() }

@@ -81,5 +81,43 @@ pub Migrations is db.Schema {
         create index earlier_work_by_interpreter on earlier_work (interpreter_id, id)
         """,
     ),
+    db.step(
+      "create_hearing",
+      """
+        create table hearing (
+          id bigserial primary key,
+          court_id bigint not null references court,
+          case_name text not null,
+          starts_at timestamptz not null,
+          ends_at timestamptz not null,
+          has_video boolean not null,
+          parties text[] not null,
+          participants jsonb not null,
+          -- The transaction that adds a hearing goes on to fill these in.
+          policy jsonb not null default 'null',
+          plan jsonb not null default 'null',
+          report jsonb not null default 'null',
+          status text not null default 'unserved',
+          check (starts_at < ends_at));
+        create index hearing_by_court on hearing (court_id, starts_at, id)
+        """,
+    ),
+    db.step(
+      "create_booking",
+      """
+        create table booking (
+          hearing_id bigint not null references hearing on delete cascade,
+          interpreter_id bigint not null references account,
+          starts_at timestamptz not null,
+          ends_at timestamptz not null,
+          primary key (hearing_id, interpreter_id),
+          -- The id is a range of one, since = would need the btree_gist extension.
+          constraint one_hearing_at_a_time exclude using gist (
+            int8range(interpreter_id, interpreter_id, '[]') with &&,
+            tstzrange(starts_at, ends_at) with &&));
+        create index booking_by_interpreter on booking (interpreter_id, ends_at);
+        create index booking_by_end on booking (ends_at)
+        """,
+    ),
   ]
 }

@@ -14,6 +14,7 @@ import ./accounts
 import ./courts
 import ./database
 import ./earlier_work
+import ./hearings
 import ./interpreters
 import ./languages
 
@@ -23,6 +24,7 @@ fn add_routes(edit router: http.Router<Text>) {
   courts.add_routes(edit router)
   interpreters.add_routes(edit router)
   earlier_work.add_routes(edit router)
+  hearings.add_routes(edit router)
   router.health("/healthz", () => true)
 }
 

@@ -8,6 +8,7 @@ import server/scenarios { Reply, TestClient, as_user }
 import server/test_db
 import ./database
 import ./main
+import ./notices { Attendee, Notice }
 import ./policy { Policy }
 import ./samples
 import ./spans { Span }
@@ -96,4 +97,41 @@ pub fn Person.list(self, skills: Str, times: [Span] = [on_march_2(0, 24)]) -> Re
 
 pub fn Person.declare(self, party: Str, kind: Str = "private") -> Reply {
   @client.post("{@path()}/work", json.object().put("party", party).put("kind", kind).finish())
+}
+
+// Adds an interpreter who is free all of March 2.
+pub fn listed(name: Str, skills: Str) -> Person {
+  person = add_interpreter(name)
+  expect person.list(skills).status() == 204
+  person
+}
+
+// A video hearing with a witness for each of these languages.
+pub fn notice(languages: Str, time: Span = on_march_2(10, 11)) -> Notice {
+  witnesses = languages.words().map(code => {
+    Attendee {
+      name: "{code} speaker",
+      role: :witness,
+      speaks: [code],
+      understands: [code],
+      has_video: true,
+    }
+  })
+
+  Notice {
+    case_name: "State v. Acme",
+    time,
+    has_video: true,
+    parties: ["Acme, Inc."],
+    participants: json.AsText(witnesses),
+  }
+}
+
+pub fn Person.schedule(self, hearing: Notice) -> Reply {
+  @client.post("/hearings", json.encode(hearing))
+}
+
+// Returns the ids of the interpreters in a reply that shows a hearing.
+pub fn booked(reply: Reply) -> List<Int> {
+  List.filled_by(reply.int_at("interpreters.size"), at => reply.int_at("interpreters.{at}.id"))
 }

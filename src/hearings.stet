@@ -1,0 +1,94 @@
+// Clerks schedule hearings, and see who will interpret at them.
+import error
+import format { Flat }
+import json { AsText, Json }
+import sql { Row }
+import server/db { Tx }
+import server/http { Created }
+import server/row
+import server/verbs { Verbs }
+import ./access { Clerk }
+import ./fields
+import ./languages
+import ./notices { Notice }
+import ./plans { Path, Plan }
+import ./policy { Policy }
+import ./reports { Report, Status }
+import ./staffing
+
+pub fn add_routes(edit router: http.Router<Text>) {
+  router.change_then("POST /hearings", schedule, show_created)
+  router.query("GET /hearings/:id", show)
+}
+
+// A change keeps only the hearing's id, so that a retry is shown the hearing as it is by then.
+type Saved = http.Noted<db.NoNote, Int>
+
+fn saved(id: Int) -> Saved { http.Noted { note: (), reply: id } }
+
+fn check_notice(edit tx: Tx, notice: Notice) {
+  languages.check_known(edit tx, "participants", notice.languages())
+  if notice.time.ends_at <= Clock.now() { fail fields.invalid("time", "is already over") }
+
+  // With no party, nobody would be checked for a conflict.
+  if notice.party_names().is_empty() { fail fields.invalid("parties", "must name a party") }
+}
+
+fn schedule(clerk: Clerk, edit tx: Tx, notice: Notice) -> Saved {
+  check_notice(edit tx, notice)
+  id = row.required(tx.execute_one<Int>("""
+    insert into {access.hearings_of(clerk)}
+      (court_id, case_name, starts_at, ends_at, has_video, parties, participants)
+    values ({clerk.court_id}, {notice.case_name}, {notice.time.starts_at}, {notice.time.ends_at},
+      {notice.has_video}, {notice.parties}::text[], {notice.participants})
+    returning id
+    """))
+
+  staffing.staff(edit tx, id)
+  saved(id)
+}
+
+data Staffed is Row {
+  id: Int,
+  notice: Notice,
+  policy: AsText<Policy>,
+  plan: AsText<Plan>,
+  report: AsText<Report>,
+  status: Status,
+}
+
+data NamedPaths { name: Text, speak: Path, understand: Path }
+data Person is Row { id: Int, name: Text }
+
+data View is Json {
+  id: Int,
+  status: Status,
+  notice: Flat<Notice>,
+  policy: Policy,
+  interpreters: List<Person>,
+  paths: List<NamedPaths>,
+  report: Report,
+}
+
+fn view(clerk: Clerk, edit tx: Tx, id: Int) -> View? {
+  found = try tx.find<Staffed>(access.hearings_of(clerk), id)
+  (plan, attendees) = (found.plan.value, found.notice.participants.value)
+  View {
+    id,
+    status: found.status,
+    notice: Flat(found.notice),
+    policy: found.policy.value,
+    interpreters: tx.all<Person>("select id, name from {access.booked_by(clerk, id)} order by id"),
+    paths: List.filled_by(attendees.size, at => {
+      paths = plan.paths[at]
+      NamedPaths { name: attendees[at].name, speak: paths.speak, understand: paths.understand }
+    }),
+    report: found.report.value,
+  }
+}
+
+fn show(clerk: Clerk, edit tx: Tx, id: Int) -> View { error.found(view(clerk, edit tx, id)) }
+
+fn show_created(clerk: Clerk, edit tx: Tx, id: Int) -> Created<View>? {
+  Created(try view(clerk, edit tx, id))
+}

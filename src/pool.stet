@@ -1,0 +1,114 @@
+// Reads what the planner needs to know. This leaves out rows that can't matter to the hearing, and
+// leaves every decision to the planner.
+import sql { Row }
+import server/db { Tx }
+import ./access
+import ./facts { Hearing, Interpreter, Participant, Skill, Work }
+import ./notices { Notice }
+import ./party_names
+import ./policy { Policy }
+import ./spans { Span }
+
+pub fn hearing(edit tx: Tx, notice: Notice, court_language: Text, policy: Policy) -> Hearing {
+  Hearing {
+    time: notice.time,
+    has_video: notice.has_video,
+    court_language,
+    policy,
+    party_keys: Set.of(notice.party_names().flat_map(name => party_names.keys_of(name))),
+    participants: notice.participants.value.map(each => {
+      Participant {
+        name: each.name,
+        speaks: each.speaks.map(code => Text(code)),
+        understands: each.understands.map(code => Text(code)),
+        has_video: each.has_video,
+      }
+    }),
+    signed_languages: Set.of(tx.all<Text>("select code from {access.languages()} where is_signed")),
+  }
+}
+
+// Returns those who have a skill that one of the hearing's paths could use.
+pub fn candidates(edit tx: Tx, hearing: Hearing, hearing_id: Int) -> List<Interpreter> {
+  court = hearing.court_language
+  spoken = hearing.participants.flat_map(each => each.speaks + each.understands)
+  own = Set.of(spoken.filter(language => language != court)).keys()
+  shared = tx.all<Text>("""
+    select to_language from {access.all_skills()} where from_language = any({own})
+    union select from_language from {access.all_skills()} where to_language = any({own})
+    """)
+
+  useful = access.all_skills().where("""
+    (from_language = any({own}) or to_language = any({own})
+      or (to_language = {court} and from_language = any({shared}))
+      or (from_language = {court} and to_language = any({shared})))
+    """)
+
+  with_skills(edit tx, hearing, hearing_id, useful)
+}
+
+data Account is Row { id: Int, has_video: Bool }
+data SkillOf is Row { interpreter_id: Int, skill: Skill }
+data SpanOf is Row { interpreter_id: Int, span: Span }
+data WorkOf is Row { interpreter_id: Int, work: Work }
+
+// Those who are booked for this hearing come first, so that they tend to keep it. Next are those
+// with the fewest skills, which leaves someone with a rare language free for another hearing.
+fn with_skills(
+  edit tx: Tx,
+  hearing: Hearing,
+  hearing_id: Int,
+  wanted: sql.Rows<access.Skills>,
+) -> List<Interpreter> {
+  (start, end) = (hearing.time.starts_at, hearing.time.ends_at)
+  skills = tx.all<SkillOf>("select * from {wanted} order by id")
+  ids = Set.of(skills.map(row => row.interpreter_id)).keys()
+  accounts = tx.all<Account>("""
+    select id, has_video from {access.all_accounts()} where id = any({ids})
+    order by
+      id not in (select interpreter_id from {access.all_bookings()} where hearing_id = {hearing_id}),
+      (select count(*) from {access.all_skills()} where interpreter_id = account.id),
+      id
+    """)
+
+  var people = Map.of(accounts, account => {
+    (id, has_video) = (account.id, account.has_video)
+    (
+      id,
+      Interpreter {
+        id,
+        has_video,
+        skills: [],
+        availability: [],
+        other_hearings: [],
+        earlier_work: [],
+      },
+    )
+  })
+
+  for row in take skills { people[row.interpreter_id].skills.push(row.skill) }
+
+  for row in tx.all<SpanOf>("""
+    select * from {access.all_availability()}
+    where interpreter_id = any({ids}) and starts_at < {end} and ends_at > {start}
+    """) {
+    people[row.interpreter_id].availability.push(row.span)
+  }
+
+  for row in tx.all<SpanOf>("""
+    select * from {access.all_bookings()}
+    where interpreter_id = any({ids}) and starts_at < {end} and ends_at > {start}
+      and hearing_id <> {hearing_id}
+    """) {
+    people[row.interpreter_id].other_hearings.push(row.span)
+  }
+
+  for row in tx.all<WorkOf>("""
+    select * from {access.all_earlier_work()}
+    where interpreter_id = any({ids}) and party_keys && {hearing.party_keys.keys()}::text[]
+    """) {
+    people[row.interpreter_id].earlier_work.push(row.work)
+  }
+
+  people.values()
+}

@@ -1,0 +1,43 @@
+// Plans a stored hearing and books its interpreters. Nothing else saves a plan or a booking.
+import json { AsText }
+import sql { Row }
+import server/db { Tx }
+import ./access
+import ./courts
+import ./notices { Notice }
+import ./planner
+import ./pool
+import ./reports { Report }
+import ./spans { Span }
+
+data Stored is Row { id: Int, court_id: Int, notice: Notice }
+data Booking is Row { hearing_id: Int, interpreter_id: Int, time: Span }
+
+// Replaces the hearing's plan and bookings, under its court's policy of today.
+pub fn staff(edit tx: Tx, hearing_id: Int) {
+  stored = tx.find<Stored>(access.all_hearings(), hearing_id) else panic("the caller found it")
+  court = courts.find(edit tx, stored.court_id) else panic("a hearing has a court")
+  hearing = pool.hearing(edit tx, stored.notice, court.language, court.policy.value)
+  plan = planner.plan(hearing, pool.candidates(edit tx, hearing, hearing_id))
+  report = Report(hearing, plan)
+  tx.must_change("""
+    update {access.all_hearings()}
+    set policy = {court.policy}, plan = {AsText(plan)}, report = {AsText(report)},
+      status = {report.status()}
+    where id = {hearing_id}
+    """)
+
+  book(edit tx, hearing_id, hearing.time, plan.interpreter_ids().keys())
+}
+
+fn book(edit tx: Tx, hearing_id: Int, time: Span, ids: [Int]) {
+  // If two hearings race for someone, the constraint on bookings would refuse the loser outright.
+  // Writing that person's row first makes it a conflict, so the loser plans again without them.
+  accounts = access.all_accounts()
+  _ = tx.all<Int>("select id from {accounts} where id = any({ids}) order by id for no key update")
+  tx.execute("update {accounts} set has_video = has_video where id = any({ids})")
+
+  bookings = access.all_bookings()
+  tx.execute("delete from {bookings} where hearing_id = {hearing_id}")
+  _ = tx.insert_all(bookings, ids.map(id => Booking { hearing_id, interpreter_id: id, time }))
+}
