@@ -165,6 +165,14 @@ pub fn booked_by(clerk: Clerk, hearing_id: Int) -> sql.Rows<Accounts> {
     """)
 }
 
+// The hearings that an interpreter is booked for, and that aren't over.
+pub fn hearings_ahead_of(profile: Profile) -> sql.Rows<Hearings> {
+  Hearings.rows().read_only().where("""
+    id in (select booking.hearing_id from {Bookings.rows()}
+      where booking.interpreter_id = {profile.id} and booking.ends_at > now())
+    """)
+}
+
 // ## Everyone's rows
 // Staffing looks across all courts and interpreters. package.stet keeps other modules from these.
 

@@ -3,8 +3,9 @@ import error
 import format { Flat }
 import json { AsText, Json }
 import sql { Row }
-import server/db { Tx }
+import server/db { Page, Tx }
 import server/http { Created }
+import server/owned
 import server/row
 import server/verbs { Verbs }
 import ./access { Clerk }
@@ -14,11 +15,16 @@ import ./notices { Notice }
 import ./plans { Path, Plan }
 import ./policy { Policy }
 import ./reports { Report, Status }
+import ./spans { Span }
 import ./staffing
 
 pub fn add_routes(edit router: http.Router<Text>) {
   router.change_then("POST /hearings", schedule, show_created)
+  router.query("GET /hearings", list_hearings)
   router.query("GET /hearings/:id", show)
+  router.change_then("PUT /hearings/:id", amend, view)
+  router.change_then("POST /hearings/:id/staffing", staff_again, view)
+  router.change("DELETE /hearings/:id", cancel)
 }
 
 // A change keeps only the hearing's id, so that a retry is shown the hearing as it is by then.
@@ -46,6 +52,52 @@ fn schedule(clerk: Clerk, edit tx: Tx, notice: Notice) -> Saved {
 
   staffing.staff(edit tx, id)
   saved(id)
+}
+
+data Editable is Row { id: Int, notice: Notice }
+
+// Once a hearing is over, it's the record of who was booked.
+fn find_unfinished(clerk: Clerk, edit tx: Tx, id: Int) -> Editable {
+  found = error.found(tx.find<Editable>(access.hearings_of(clerk), id))
+  if found.notice.time.ends_at <= Clock.now() {
+    fail error.conflict("That hearing is over.", code: "hearing_over")
+  }
+
+  found
+}
+
+fn amend(clerk: Clerk, edit tx: Tx, id: Int, notice: Notice) -> Saved {
+  before = find_unfinished(clerk, edit tx, id)
+  check_notice(edit tx, notice)
+  tx.save(access.hearings_of(clerk), before, Editable { id, notice })
+  staffing.staff(edit tx, id)
+  saved(id)
+}
+
+fn staff_again(clerk: Clerk, edit tx: Tx, id: Int) -> Saved {
+  _ = find_unfinished(clerk, edit tx, id)
+  staffing.staff(edit tx, id)
+  saved(id)
+}
+
+// Its bookings are deleted with it.
+fn cancel(clerk: Clerk, edit tx: Tx, id: Int) {
+  tx.delete(access.hearings_of(clerk), find_unfinished(clerk, edit tx, id))
+}
+
+data Summary is Json, Row { id: Int, status: Status, case_name: Text, time: Span }
+data Filter is http.Query { status: List<Status> = [], ends_after: Moment? = none }
+
+fn list_hearings(
+  clerk: Clerk,
+  edit tx: Tx,
+  filter: Filter,
+  paging: owned.Wanted<100>,
+) -> Page<Summary> {
+  var rows = access.hearings_of(clerk)
+  if not filter.status.is_empty() { rows = rows.where("status = any({filter.status})") }
+  if filter.ends_after is some(moment) { rows = rows.where("ends_at > {moment}") }
+  tx.page<Summary>(rows, "starts_at, id", paging.page())
 }
 
 data Staffed is Row {

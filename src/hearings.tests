@@ -1,7 +1,7 @@
 import keys
 import tasks
 import server/scenarios
-import ./scenes { booked, fake_keys, listed, notice, on_march_2, with_court }
+import ./scenes { Person, booked, fake_keys, listed, notice, on_march_2, with_court }
 
 with scenarios, Keys, keys.KeyChecks = fake_keys()
 
@@ -74,7 +74,7 @@ test "when clerks schedule at once, each gets a different interpreter while ther
 test "a retry doesn't schedule twice, even if a reply is lost" {
   with_court(clerk => {
     ann = listed("Ann", "es=en")
-    retrying = scenes.Person { ..clerk, client: clerk.client.with_header("idempotency-key", "k") }
+    retrying = Person { ..clerk, client: clerk.client.with_header("idempotency-key", "k") }
     _ = simulate(only: [:lost_reply], () => retrying.schedule(notice("es")))
     expect booked(retrying.schedule(notice("es"))) == [ann.id]
   })
@@ -92,5 +92,87 @@ test "a hearing needs known languages, a party and a time that isn't over" {
     }
 
     expect listed("Ann", "es=en").schedule(notice("es")).status() == 403
+  })
+}
+
+fn restaff(clerk: Person, id: Int) -> scenarios.Reply {
+  clerk.client.post("/hearings/{id}/staffing", "")
+}
+
+test "staffing again keeps those who are booked, unless a direct interpreter has turned up" {
+  with_court(clerk => {
+    (ann, bo, cy) = (listed("Ann", ""), listed("Bo", "es=en fr=en"), listed("Cy", "mam=es"))
+    id = clerk.schedule(notice("mam")).int_at("id")
+    _ = ann.list("es=en")
+    expect booked(restaff(clerk, id)) == [bo.id, cy.id]
+    _ = ann.list("mam=en")
+    expect booked(restaff(clerk, id)) == [ann.id]
+    expect booked(clerk.schedule(notice("es"))) == [bo.id]
+  })
+}
+
+test "an amended hearing is staffed for its new length, parties and time" {
+  with_court(clerk => {
+    (ann, bo) = (listed("Ann", "es=en"), listed("Bo", "es=en"))
+    _ = ann.declare("Bolt")
+    path = "/hearings/{clerk.schedule(notice("es")).int_at("id")}"
+
+    var longer = notice("es", on_march_2(10, 13))
+    expect booked(clerk.client.put(path, json.encode(longer))) == [ann.id, bo.id]
+    longer.parties.push("Bolt")
+    reply = clerk.client.put(path, json.encode(longer))
+    expect booked(reply) == [bo.id] and reply.text_at("status") == "short_handed"
+
+    expect booked(clerk.client.put(path, json.encode(notice("en es", on_march_2(15, 16)))))
+      == [bo.id]
+    expect booked(clerk.schedule(notice("es", on_march_2(10, 13)))) == [ann.id, bo.id]
+  })
+}
+
+test "a new policy applies once a hearing is staffed again" {
+  with_court(clerk => {
+    _ = listed("Ann", "es=en")
+    id = clerk.schedule(notice("es")).int_at("id")
+    stricter = `{"credentials":["certified"],"partners_after_minutes":30,"team_size":2}`
+    _ = scenes.admin().put("/courts/1/policy", stricter)
+    expect clerk.client.get("/hearings/{id}").int_at("policy.partners_after_minutes") == 60
+    reply = restaff(clerk, id)
+    expect reply.json_at("policy") == stricter and reply.text_at("status") == "short_handed"
+  })
+}
+
+test "a canceled hearing frees its interpreters, and one that's over can't be changed" {
+  with_court(clerk => {
+    ann = listed("Ann", "es=en")
+    (first, second) =
+      (clerk.schedule(notice("es")).int_at("id"), clerk.schedule(notice("es")).int_at("id"))
+    expect clerk.client.delete("/hearings/{first}").status() == 204
+    expect booked(restaff(clerk, second)) == [ann.id]
+
+    scenes.wait_until(on_march_2(10, 11).ends_at)
+    path = "/hearings/{second}"
+    expect restaff(clerk, second).status() == 409 and clerk.client.delete(path).status() == 409
+    expect clerk.client.put(path, json.encode(notice("es", on_march_2(15, 16)))).status() == 409
+    expect booked(clerk.client.get(path)) == [ann.id]
+  })
+}
+
+test "a clerk lists their court's hearings by time, or just those that need attention" {
+  with_court(clerk => {
+    _ = listed("Ann", "es=en")
+    _ = clerk.schedule(notice("mam", on_march_2(15, 16)))
+    _ = clerk.schedule(notice("es", on_march_2(12, 14)))
+    _ = clerk.schedule(notice("es"))
+    _ = scenes.add_clerk("Dov", scenes.add_court("Birch")).schedule(notice("mam"))
+    cases: List<(Str, List<Int>)> = [
+      ("", [3, 2, 1]),
+      ("status=unserved&status=short_handed", [2, 1]),
+      ("ends_after=2027-03-02T14:00:00Z", [1]),
+    ]
+
+    for (query, ids) in cases {
+      page = clerk.client.get("/hearings?{query}")
+      expect List.filled_by(page.int_at("items.size"), at => page.int_at("items.{at}.id")) == ids
+    }
   })
 }

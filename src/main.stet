@@ -11,6 +11,7 @@ import server/db { Db, Tx }
 import server/http
 import ./access { Role }
 import ./accounts
+import ./bookings
 import ./courts
 import ./database
 import ./earlier_work
@@ -25,6 +26,7 @@ fn add_routes(edit router: http.Router<Text>) {
   interpreters.add_routes(edit router)
   earlier_work.add_routes(edit router)
   hearings.add_routes(edit router)
+  bookings.add_routes(edit router)
   router.health("/healthz", () => true)
 }
 

@@ -47,6 +47,10 @@ pub fn Plan.links(self) -> List<Link> {
   @paths.flat_map(paths => paths.speak.links() + paths.understand.links())
 }
 
+pub fn Plan.links_of(self, interpreter_id: Int) -> List<Link> {
+  @links().filter(link => link.team().has(interpreter_id))
+}
+
 // Returns everyone who has to be booked.
 pub fn Plan.interpreter_ids(self) -> Set<Int> {
   claim every id: Int {

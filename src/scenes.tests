@@ -135,3 +135,10 @@ pub fn Person.schedule(self, hearing: Notice) -> Reply {
 pub fn booked(reply: Reply) -> List<Int> {
   List.filled_by(reply.int_at("interpreters.size"), at => reply.int_at("interpreters.{at}.id"))
 }
+
+// Time passes quickest while the server is off.
+pub fn wait_until(moment: Moment) {
+  scenarios.kill()
+  scenarios.wait(moment - Clock.now())
+  scenarios.start([])
+}
