@@ -12,6 +12,7 @@ import ./access { EarlierWork, Profile }
 import ./facts { WorkKind }
 import ./fields { Name }
 import ./party_names
+import ./staffing
 
 pub fn add_routes(edit router: http.Router<Text>) {
   router.query("GET /interpreters/:id/work", list_work)
@@ -34,11 +35,14 @@ fn declare_work(profile: Profile, edit tx: Tx, new: NewEntry) -> Created<Entry> 
     fail error.conflict("An interpreter can have {max_entries} entries.", code: "too_many_entries")
   }
 
-  Created(row.required(tx.execute_one<Entry>("""
+  entry = row.required(tx.execute_one<Entry>("""
     insert into {work} (interpreter_id, party, party_keys, kind)
     values ({profile.id}, {new.party}, {party_names.keys_of(new.party)}::text[], {new.kind})
     returning *
-    """)))
+    """))
+
+  staffing.recheck(edit tx, profile)
+  Created(entry)
 }
 
 // Only an admin can correct a mistake, or interpreters could hide a conflict to get a hearing.

@@ -10,6 +10,7 @@ import ./facts { Skill }
 import ./fields
 import ./languages
 import ./spans { Span }
+import ./staffing
 
 pub fn add_routes(edit router: http.Router<Text>) {
   router.query("GET /interpreters/:id", show_listing)
@@ -47,4 +48,6 @@ fn replace_listing(profile: Profile, edit tx: Tx, new: Listing) {
   _ = tx.insert_all(skills, new.skills.map(skill => SkillRow { interpreter_id: profile.id, skill }))
   _ = tx.insert_all(availability, spans.merged(new.availability)
     .map(span => SpanRow { interpreter_id: profile.id, span }))
+
+  staffing.recheck(edit tx, profile)
 }

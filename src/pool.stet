@@ -2,7 +2,8 @@
 // leaves every decision to the planner.
 import sql { Row }
 import server/db { Tx }
-import ./access
+import server/row
+import ./access { Profile }
 import ./facts { Hearing, Interpreter, Participant, Skill, Work }
 import ./notices { Notice }
 import ./party_names
@@ -25,6 +26,20 @@ pub fn hearing(edit tx: Tx, notice: Notice, court_language: Text, policy: Policy
       }
     }),
     signed_languages: Set.of(tx.all<Text>("select code from {access.languages()} where is_signed")),
+  }
+}
+
+// This is for hearings that they're already booked for, which can't clash with their others.
+pub fn interpreter(edit tx: Tx, profile: Profile) -> Interpreter {
+  Interpreter {
+    id: profile.id,
+    has_video: row.required(tx.one<Bool>("select has_video from {access.account_of(profile)}")),
+    skills: tx.all<Skill>("select * from {access.skills_of(profile)} order by id"),
+    availability: tx.all<Span>(
+      "select * from {access.availability_of(profile)} order by starts_at"
+    ),
+    other_hearings: [],
+    earlier_work: tx.all<Work>("select * from {access.work_of(profile)}"),
   }
 }
 
@@ -62,7 +77,7 @@ fn with_skills(
 ) -> List<Interpreter> {
   (start, end) = (hearing.time.starts_at, hearing.time.ends_at)
   skills = tx.all<SkillOf>("select * from {wanted} order by id")
-  ids = Set.of(skills.map(row => row.interpreter_id)).keys()
+  ids = Set.of(skills.map(found => found.interpreter_id)).keys()
   accounts = tx.all<Account>("""
     select id, has_video from {access.all_accounts()} where id = any({ids})
     order by
@@ -86,28 +101,28 @@ fn with_skills(
     )
   })
 
-  for row in take skills { people[row.interpreter_id].skills.push(row.skill) }
+  for found in take skills { people[found.interpreter_id].skills.push(found.skill) }
 
-  for row in tx.all<SpanOf>("""
+  for found in tx.all<SpanOf>("""
     select * from {access.all_availability()}
     where interpreter_id = any({ids}) and starts_at < {end} and ends_at > {start}
     """) {
-    people[row.interpreter_id].availability.push(row.span)
+    people[found.interpreter_id].availability.push(found.span)
   }
 
-  for row in tx.all<SpanOf>("""
+  for found in tx.all<SpanOf>("""
     select * from {access.all_bookings()}
     where interpreter_id = any({ids}) and starts_at < {end} and ends_at > {start}
       and hearing_id <> {hearing_id}
     """) {
-    people[row.interpreter_id].other_hearings.push(row.span)
+    people[found.interpreter_id].other_hearings.push(found.span)
   }
 
-  for row in tx.all<WorkOf>("""
+  for found in tx.all<WorkOf>("""
     select * from {access.all_earlier_work()}
     where interpreter_id = any({ids}) and party_keys && {hearing.party_keys.keys()}::text[]
     """) {
-    people[row.interpreter_id].earlier_work.push(row.work)
+    people[found.interpreter_id].earlier_work.push(found.work)
   }
 
   people.values()

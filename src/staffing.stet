@@ -2,10 +2,13 @@
 import json { AsText }
 import sql { Row }
 import server/db { Tx }
-import ./access
+import ./access { Profile }
 import ./courts
+import ./eligibility
 import ./notices { Notice }
 import ./planner
+import ./plans { Plan }
+import ./policy { Policy }
 import ./pool
 import ./reports { Report }
 import ./spans { Span }
@@ -40,4 +43,32 @@ fn book(edit tx: Tx, hearing_id: Int, time: Span, ids: [Int]) {
   bookings = access.all_bookings()
   tx.execute("delete from {bookings} where hearing_id = {hearing_id}")
   _ = tx.insert_all(bookings, ids.map(id => Booking { hearing_id, interpreter_id: id, time }))
+}
+
+data Planned is Row {
+  id: Int,
+  court_language: Text,
+  notice: Notice,
+  policy: AsText<Policy>,
+  plan: AsText<Plan>,
+}
+
+// Staffs afresh each hearing where this interpreter may no longer do their part. Call it after any
+// change to their records that could rule them out.
+pub fn recheck(edit tx: Tx, profile: Profile) {
+  ahead = tx.all<Planned>("""
+    select hearing.*, court.language as court_language
+    from {access.hearings_ahead_of(profile)} join {access.courts()} on court.id = hearing.court_id
+    order by hearing.starts_at
+    """)
+  if ahead.is_empty() { return }
+
+  person = pool.interpreter(edit tx, profile)
+  for planned in ahead {
+    hearing = pool.hearing(edit tx, planned.notice, planned.court_language, planned.policy.value)
+    allowed = eligibility.directions_for(hearing, person)
+    if not planned.plan.value.links_of(person.id).all(link => allowed.has(link.direction())) {
+      staff(edit tx, planned.id)
+    }
+  }
 }
