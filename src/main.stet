@@ -23,10 +23,15 @@ fn add_routes(edit router: http.Router<Text>) {
   accounts.add_routes(edit router)
   languages.add_routes(edit router)
   courts.add_routes(edit router)
-  interpreters.add_routes(edit router)
-  earlier_work.add_routes(edit router)
-  hearings.add_routes(edit router)
   bookings.add_routes(edit router)
+
+  // Any of these may staff a hearing, which is one long computation if it's very large.
+  router.with(http.Options { max_body: 1 << 20, cpu: 2s }, group => {
+    interpreters.add_routes(edit group)
+    earlier_work.add_routes(edit group)
+    hearings.add_routes(edit group)
+  })
+
   router.health("/healthz", () => true)
 }
 

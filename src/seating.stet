@@ -4,6 +4,9 @@ import ./eligibility { Roster }
 import ./facts { Direction }
 import ./ways { Need, Way }
 
+// A participant can have hundreds of possible relays, and trying to seat each is a search.
+const most_ways_tried = 8
+
 pub type Seating {
   // The pair of languages that each person works in.
   seats: Map<Int, Direction> = Map(),
@@ -16,15 +19,22 @@ pub fn Seating.new(needs: [Need], roster: Roster, team_size: Int) -> Seating {
   var seating = Seating {}
 
   // Those with the least choice go first, so that the others can share their interpreters.
-  choices = Set.of(needs).map(need => (need, ways.shortest(need, roster)))
-  for (need, options) in choices.sorted_by(choice => choice.1.size) {
-    way = options.min_by(option => seating.cost_of(option, roster, team_size)) else continue
-    seating.chosen[need] = way
-    for direction in way.directions() { _ = seating.fill(direction, 1, roster) }
+  var choices = Set.of(needs).map(need => (need, ways.shortest(need, roster)))
+  choices.sort_by(choice => choice.1.size)
+  for (need, options) in choices {
+    if not options.is_empty() {
+      seating.chosen[need] = seating.choose(options, roster, team_size)
+    }
   }
 
-  // Nobody is spent as a partner until everyone has an interpreter.
-  _ = seating.add_partners(seating.promised.keys(), roster, team_size)
+  // Nobody is spent as a partner until everyone has an interpreter, and every direction gets a
+  // first partner before any gets a second.
+  for count in 2..=team_size {
+    for direction in seating.promised.keys() {
+      if seating.promised[direction] == count - 1 { _ = seating.fill([direction], count, roster) }
+    }
+  }
+
   seating
 }
 
@@ -34,42 +44,55 @@ pub fn Seating.has_chosen(self, need: Need, way: Way) -> Bool { @chosen.get(need
 pub fn Seating.team(self, direction: Direction, roster: Roster) -> Set<Int> {
   claim every id in result { roster.has(direction, id) }
 
-  (seat, able) = (direction.pair(), roster.who(direction))
-  Set.of(@seats.keys().filter(id => able.has(id) and @seats[id] == seat))
+  seat = direction.pair()
+  roster.who(direction).filter(id => @seats.get(id) == seat)
 }
 
-// The cheapest way has the fewest links with nobody of their own, then the fewest missing partners,
-// and then brings in the fewest people.
-fn Seating.cost_of(self, way: Way, roster: Roster, team_size: Int) -> (Int, Int, Int) {
-  var trial = copy self, unfilled = 0
-  for direction in way.directions() {
-    if not trial.fill(direction, 1, roster) { unfilled += 1 }
+// Seats an interpreter on each link of the best way that can have them, or else on what it can.
+fn Seating.choose(edit self, options: [Way], roster: Roster, team_size: Int) -> Way {
+  var ranked = options.map(way => (@cost_of(way, roster, team_size), way))
+  ranked.sort_by(each => each.0)
+  for (_, way) in ranked.first_items(most_ways_tried) {
+    if @fill(way.directions(), 1, roster) { return way }
   }
 
-  people = trial.seats.size
-  (unfilled, trial.add_partners(way.directions(), roster, team_size), people)
+  best = ranked[0].1
+  for direction in best.directions() { _ = @fill([direction], 1, roster) }
+  best
 }
 
-// Every direction gets a first partner before any gets a second. Returns how many weren't found.
-fn Seating.add_partners(edit self, directions: [Direction], roster: Roster, team_size: Int) -> Int {
-  var missing = 0
-  for count in 2..=team_size {
-    for direction in directions {
-      if not @fill(direction, count, roster) { missing += 1 }
+// If nobody were moved, the cheapest way would have the fewest links with nobody of their own, then
+// the fewest missing partners, and then bring in the fewest people.
+fn Seating.cost_of(self, way: Way, roster: Roster, team_size: Int) -> (Int, Int, Int) {
+  var unfilled = 0, missing = 0, newcomers = 0
+  for direction in way.directions() {
+    seated = @team(direction, roster).size
+    at_hand = seated + roster.who(direction).count(id => not @seats.has(id))
+    if at_hand == 0 { unfilled += 1 }
+    if seated == 0 { newcomers += 1 }
+    missing += max(team_size - at_hand, 0)
+  }
+
+  (unfilled, missing, newcomers)
+}
+
+// `moves` has where each person sat before, so that a dead end can be undone.
+type Search { tried: Set<Int> = Set(), moves: List<(Int, Direction?)> = [] }
+
+// Gives each of these directions at least this many people, or returns false and changes nothing.
+fn Seating.fill(edit self, directions: [Direction], count: Int, roster: Roster) -> Bool {
+  before = directions.map(direction => @promised.get(direction) else 0)
+  var search = Search {}
+  for at, direction in directions {
+    @promised[direction] = max(before[at], count)
+    search.tried.clear()
+    if not @keep_promise(direction, roster, edit search) {
+      @undo(edit search, 0)
+      for earlier in 0..=at { @promised[directions[earlier]] = before[earlier] }
+      return false
     }
   }
 
-  missing
-}
-
-// Gives a direction this many people, or returns false and changes nothing.
-fn Seating.fill(edit self, direction: Direction, count: Int, roster: Roster) -> Bool {
-  if (@promised.get(direction) else 0) >= count { return true }
-
-  var trial = copy self, moved = Set<Int>()
-  trial.promised[direction] = count
-  if not trial.keep_promise(direction, roster, edit moved) { return false }
-  self = trial
   true
 }
 
@@ -77,11 +100,13 @@ fn Seating.keep_promise(
   edit self,
   direction: Direction,
   roster: Roster,
-  edit moved: Set<Int>,
+  edit search: Search,
 ) -> Bool {
   promised = @promised.get(direction) else return true
   while @team(direction, roster).size < promised {
-    if not (@seat_newcomer(direction, roster) or @move_someone(direction, roster, edit moved)) {
+    if @newcomer_for(direction, roster) is some(id) {
+      @seat(id, direction, edit search)
+    } else if not @move_someone(direction, roster, edit search) {
       return false
     }
   }
@@ -90,12 +115,10 @@ fn Seating.keep_promise(
 }
 
 // Someone who works in both directions is taken first, since they can do the job of two.
-fn Seating.seat_newcomer(edit self, direction: Direction, roster: Roster) -> Bool {
+fn Seating.newcomer_for(self, direction: Direction, roster: Roster) -> Int? {
   free = roster.who(direction).keys().filter(id => not @seats.has(id))
   back = roster.who(direction.reversed())
-  id = free.min_by(each => not back.has(each)) else return false
-  @seats[id] = direction.pair()
-  true
+  free.min_by(id => not back.has(id))
 }
 
 // Takes someone from another seat, if that can be filled again. This is the augmenting path of a
@@ -104,22 +127,34 @@ fn Seating.move_someone(
   edit self,
   direction: Direction,
   roster: Roster,
-  edit moved: Set<Int>,
+  edit search: Search,
 ) -> Bool {
-  seat = direction.pair()
+  (seat, mark) = (direction.pair(), search.moves.size)
   for id in roster.who(direction) {
-    left = @seats.get(id) else continue
-    if left == seat or not moved.add(id) { continue }
+    if search.tried.has(id) or @seats[id] == seat { continue }
 
-    before = copy @seats
-    @seats[id] = seat
-    if @keep_promise(left, roster, edit moved)
-        and @keep_promise(left.reversed(), roster, edit moved) {
+    left = @seats[id]
+    search.tried.add(id)
+    @seat(id, direction, edit search)
+    if @keep_promise(left, roster, edit search)
+        and @keep_promise(left.reversed(), roster, edit search) {
       return true
     }
 
-    @seats = before
+    @undo(edit search, mark)
   }
 
   false
+}
+
+fn Seating.seat(edit self, id: Int, direction: Direction, edit search: Search) {
+  search.moves.push((id, @seats.get(id)))
+  @seats[id] = direction.pair()
+}
+
+// Takes back all but the first `mark` moves.
+fn Seating.undo(edit self, edit search: Search, mark: Int) {
+  for (id, earlier) in reverse search.moves.split_off(mark) {
+    if earlier is some(seat) { @seats[id] = seat } else { _ = @seats.swap_remove(id) }
+  }
 }

@@ -1,0 +1,170 @@
+#!/usr/bin/env python3
+"""Runs two copies of the built server on one database, with thousands of interpreters, clerks who
+race each other, and the largest requests that the limits allow."""
+import http.client
+import json
+import os
+import random
+import secrets
+import subprocess
+import time
+from concurrent.futures import ThreadPoolExecutor
+from contextlib import contextmanager
+from datetime import datetime, timedelta, timezone
+
+ADMIN = secrets.token_hex(16)
+PORTS = [int(os.environ["PORT"]), int(os.environ["PORT"]) + 1]
+TOMORROW = datetime.now(timezone.utc).replace(microsecond=0) + timedelta(days=1)
+RARE = [f"rare-{n}".ljust(35, "x") for n in range(200)]
+rng = random.Random(1)
+
+
+def call(token, method, path, body=None, status=200, port=None):
+    connection = http.client.HTTPConnection("127.0.0.1", port or random.choice(PORTS), timeout=60)
+    headers = {"authorization": f"Bearer {token}", "content-type": "application/json"}
+    connection.request(method, path, body and json.dumps(body), headers)
+    reply = connection.getresponse()
+    text = reply.read()
+    connection.close()
+    assert reply.status == status, (method, path, reply.status, text[:300])
+    return json.loads(text) if text.startswith(b"{") else None
+
+
+def at_once(function, items, threads=4):
+    with ThreadPoolExecutor(threads) as pool:
+        return list(pool.map(function, items))
+
+
+@contextmanager
+def timed(label):
+    start = time.monotonic()
+    yield
+    print(f"{time.monotonic() - start:6.2f} s  {label}", flush=True)
+
+
+def span(start, hours):
+    ends = [(TOMORROW + timedelta(hours=hour)).isoformat() for hour in (start, start + hours)]
+    return {"starts_at": ends[0], "ends_at": ends[1]}
+
+
+def add_account(**fields):
+    number = call(ADMIN, "POST", "/accounts", fields, 201)["id"]
+    return number, call(ADMIN, "POST", f"/accounts/{number}/token", status=201)["token"]
+
+
+def listing(pairs, times):
+    skills = [
+        {"from": source, "to": target, "credential": "certified"}
+        for a, b in pairs
+        for source, target in [(a, b), (b, a)]
+    ]
+    return {"has_video": True, "skills": skills, "availability": times}
+
+
+def add_interpreter(pairs, when=span(0, 5000)):
+    number = call(ADMIN, "POST", "/accounts", {"name": "Ann", "role": "interpreter"}, 201)["id"]
+    call(ADMIN, "PUT", f"/interpreters/{number}", listing(pairs, [when]), 204)
+    return number
+
+
+def hearing(languages, when, name="Wen", parties=("Acme",)):
+    people = [
+        {"name": name, "role": "witness", "speaks": own, "understands": own, "has_video": True}
+        for own in languages
+    ]
+    return {
+        "case_name": name, "time": when, "has_video": True, "parties": parties, "participants": people
+    }
+
+
+def booked(shown):
+    return [person["id"] for person in shown["interpreters"]]
+
+
+def set_up():
+    for code in ["en", "es", "fr", "mam"] + RARE:
+        call(ADMIN, "POST", "/languages", {"code": code, "name": code, "is_signed": False}, 201)
+    policy = {"credentials": ["certified"], "partners_after_minutes": 60, "team_size": 4}
+    court = call(ADMIN, "POST", "/courts", {"name": "Alder", "language": "en", "policy": policy}, 201)
+    with timed("2,000 interpreters list their skills"):
+        common = [[("es", "en")]] * 1500
+        rare = [[(rng.choice(RARE), rng.choice(["en", "es", "es"])) for _ in range(3)] for _ in range(500)]
+        for pairs in common + rare:
+            add_interpreter(pairs)
+    return add_account(name="Cleo", role="clerk", court_id=court["id"])[1]
+
+
+def clerks_race(clerk):
+    french = [add_interpreter([("fr", "en")]) for _ in range(20)]
+    with timed("24 hearings race for 20 interpreters"):
+        request = hearing([["fr"]], span(0, 1))
+        shown = at_once(lambda _: call(clerk, "POST", "/hearings", request, 201), range(24), 24)
+    assert sorted(number for each in shown for number in booked(each)) == french
+
+
+def largest_hearing(clerk):
+    names = [chr(0x20000 + n) * 200 for n in range(200)]
+    for label, languages in [
+        ("100 people, each with a rare language", [[code] for code in RARE[:100]]),
+        ("100 people, each with five", [rng.sample(RARE, 5) for _ in range(100)]),
+    ]:
+        with timed(label):
+            shown = call(clerk, "POST", "/hearings", hearing(languages, span(2, 8), names[0], names), 201)
+        assert not shown["report"]["unserved"] and len(booked(shown)) > 100
+        call(clerk, "DELETE", f"/hearings/{shown['id']}", status=204)
+
+
+def scarce_polyglots(clerk):
+    """Seating has most to search when everyone needs a relay, and too few people can do many."""
+    when, (own, shared) = span(6000, 8), (RARE[:150], RARE[150:])
+    for _ in range(100):
+        add_interpreter([(rng.choice(own), rng.choice(shared)) for _ in range(50)], when)
+    for _ in range(30):
+        add_interpreter([(code, "en") for code in rng.sample(shared, 25)], when)
+    with timed("100 relays among 130 polyglots"):
+        shown = call(clerk, "POST", "/hearings", hearing([rng.sample(own, 5) for _ in range(100)], when), 201)
+    assert shown["status"] == "short_handed"
+
+
+def busy_interpreter_withdraws(clerk):
+    number, token = add_account(name="Bo", role="interpreter")
+    path = f"/interpreters/{number}"
+    pairs = [("mam", "es")] + [("fr", code) for code in RARE[:49]]
+    call(token, "PUT", path, listing(pairs, [span(20 + 2 * n, 1) for n in range(500)]), 204)
+    with timed("200 relays through Spanish, one after another"):
+        for n in range(200):
+            shown = call(clerk, "POST", "/hearings", hearing([["mam"]], span(20 + 2 * n, 1)), 201)
+            assert shown["status"] == "ready" and number in booked(shown)
+
+    replacement = add_interpreter([("mam", "es")])
+    with timed("one conflict restaffs all 200"):
+        call(token, "POST", f"{path}/work", {"party": "ACME", "kind": "private"}, 201)
+    assert call(token, "GET", f"{path}/bookings")["items"] == []
+    assert replacement in booked(call(clerk, "GET", f"/hearings/{shown['id']}"))
+
+
+def wait_for(port):
+    for _ in range(300):
+        try:
+            return call(ADMIN, "GET", "/healthz", port=port)
+        except (OSError, AssertionError):
+            time.sleep(0.1)
+    raise SystemExit("the server didn't start")
+
+
+servers = []
+try:
+    for port in PORTS:
+        settings = dict(os.environ, PORT=str(port), ADMIN_TOKEN=ADMIN)
+        log = open(f"server-{port}.log", "w")
+        servers.append(subprocess.Popen([os.environ["PROGRAM"]], env=settings, stderr=log, stdout=log))
+        wait_for(port)
+    clerk = set_up()
+    clerks_race(clerk)
+    largest_hearing(clerk)
+    scarce_polyglots(clerk)
+    busy_interpreter_withdraws(clerk)
+finally:
+    for server in servers:
+        server.terminate()
+        server.wait()
