@@ -6,8 +6,13 @@ import unicode
 // Two names are the same party if they share a key.
 pub type PartyKey = distinct Text
 
-// Returns a name's words, run together as they were typed and in sorted order. So case, accents and
-// punctuation don't count, and nor does either the spacing or the order of the words.
+const filler: List<Text> = [
+  "and", "co", "company", "corp", "corporation", "inc", "incorporated", "limited", "llc", "llp",
+  "ltd", "the",
+]
+
+// Case, accents and punctuation never count. The first key also ignores spacing, the second the
+// order of the words, and the third that order along with initials and words such as "Inc".
 pub fn keys_of(name: Str) -> List<PartyKey> {
   var plain = ""
   for character in text_search.fold(unicode.nfkc(name)).chars {
@@ -15,7 +20,11 @@ pub fn keys_of(name: Str) -> List<PartyKey> {
   }
 
   words = unicode.split_where(plain, character => is_separator(character))
-  [PartyKey(words.join("")), PartyKey(words.sorted().join(""))]
+  sorted = words.sorted()
+  var keys: List<PartyKey> = [PartyKey(words.join("")), PartyKey(sorted.join(""))]
+  essential = sorted.filter(word => word.size > 1 and not filler.any(each => each == word))
+  if not essential.is_empty() { keys.push(PartyKey(essential.join(""))) }
+  keys
 }
 
 // These are dropped without ending a word, as in O'Brien.

@@ -13,6 +13,14 @@ test "a party is recognized however its name is typed" {
   expect is_same_party("Иванов Пётр", "петр иванов")
 }
 
+test "initials and a company's form are often left out" {
+  expect is_same_party("Acme", "The Acme Company, L.L.C.")
+  expect is_same_party("Bolt & Sons, Inc.", "Bolt and Sons")
+  expect is_same_party("López, María E.", "Maria Lopez")
+  expect not is_same_party("A. B.", "C. D.")
+  expect not is_same_party("State", "State Farm, Inc.")
+}
+
 test "other names are other parties" {
   expect not is_same_party("María López", "Mario López")
   expect not is_same_party("Amy Lee", "May Lee")
