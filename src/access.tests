@@ -23,6 +23,7 @@ const admin_routes: List<Text> = [
 // Interpreters serve every court, so this one's name isn't the court's secret.
 fn set_up_court(name: Str) -> Customer {
   clerk = scenes.add_clerk("{name} clerk", scenes.add_court())
+  _ = admin().post("/accounts", `{"name":"Ada","role":"admin"}`)
   _ = scenes.listed("Ann", "es=en").declare("A private client")
   for hour in [10, 12] {
     hearing = Notice { ..notice("es", on_march_2(hour, hour + 1)), case_name: "State v. {name}" }

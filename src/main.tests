@@ -13,3 +13,11 @@ test "only admins hand out tokens, and a new token ends the last one" {
     expect ann.client.get("/languages").status() == 401
   })
 }
+
+test "a second admin can list the accounts, and isn't shown their tokens" {
+  with_server(() => {
+    ada = scenes.add_account("Ada", `{"name":"Ada","role":"admin"}`).client
+    expect ada.get("/accounts").json_at("items.1") == `{"id":2,"name":"Ada","role":"admin"}`
+    expect add_interpreter("Ann").client.get("/accounts").status() == 403
+  })
+}

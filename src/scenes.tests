@@ -30,7 +30,7 @@ pub fn admin() -> TestClient { with_token("admin", admin_token) }
 
 pub data Person { id: Int, client: TestClient }
 
-fn add_account(name: Str, body: Str) -> Person {
+pub fn add_account(name: Str, body: Str) -> Person {
   id = admin().post("/accounts", body).int_at("id")
   Person { id, client: with_token(name, admin().post("/accounts/{id}/token", "").text_at("token")) }
 }
