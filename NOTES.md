@@ -23,3 +23,30 @@
 6. A long hearing gets the partners that the court's policy asks for, or the clerk is told that one
    is missing.
 7. A clerk only reaches their own court's hearings, and never sees an interpreter's private clients.
+
+## Other rules
+- One service has several courts, which share the interpreters. Booking is first come, first served,
+  and needs no acceptance. To withdraw, an interpreter takes that time out of their availability.
+- Speaking and understanding are planned separately, and may use different people or languages. A
+  participant may list several languages for each, and any of them will do.
+- Everyone who shares a language shares its interpreters, and so does a relay through that language.
+- A hearing is long if it lasts more than `partners_after_minutes`. Each link then wants `team_size`
+  people. Nobody is made a partner while they're needed for another pair of languages.
+- Among interpreters who would do equally well, those already booked for the hearing come first, then
+  those with the fewest skills, and then the oldest account. Accepted credentials all count the same.
+- Availability has to cover the whole hearing. Spans that touch are joined, and one hearing may start
+  as another ends.
+- The parties are those in `parties` and the participants whose role is `party`. There has to be one.
+  Private work for them excludes an interpreter however long ago it was. Court-appointed work doesn't,
+  and nor does work for a witness or for counsel.
+- Names match whatever their case, accents, punctuation, word order, initials and words such as
+  "Inc". A missing surname or a misspelling doesn't match.
+- When an interpreter's change rules them out of a hearing that isn't over, it's restaffed in the same
+  request. Nobody is sent a message, so clerks and interpreters have to look at their lists.
+- Otherwise a plan stays as it is until the clerk amends the hearing or asks for staffing again. That
+  includes a new policy, a new direct interpreter, and one who is freed by a cancellation.
+- A hearing can be scheduled or changed until it ends. After that it's a record, and gets 409.
+- A language's code and whether it's signed, a court's language, and an account's role and court
+  can't be changed.
+- The limits are 100 participants of 5 languages each way and 200 other parties for a hearing, 4
+  people in a team, and 100 skills, 500 spans and 10,000 entries of work for an interpreter.

@@ -1,3 +1,110 @@
 # Interpreters for remote hearings
 
-An HTTP service on Postgres that finds interpreters for a court's remote hearings. See SPEC.md.
+An HTTP service, on Postgres, that finds interpreters so that everyone at a court hearing can speak
+and understand. A clerk describes a hearing. The service books a direct interpreter for each
+participant, or else a relay of two through a shared language, adds partners if the hearing is long,
+and reports whoever is left out. NOTES.md has the open questions and the finer rules.
+
+## Running it
+
+Postgres 14 or later has to be installed. This serves http://127.0.0.1:8080, on a development
+database. `stet release` builds a program that runs on the one that DATABASE_URL names.
+
+```sh
+export ADMIN_TOKEN=$(openssl rand -hex 16)
+stet run &
+```
+
+Once it's ready, find a relay for a witness who speaks Mam:
+
+```sh
+send() { curl -s -X "$2" "127.0.0.1:8080$3" -H "Authorization: Bearer $1" ${4:+--json} ${4:+"$4"}; }
+token() { send "$ADMIN_TOKEN" POST "/accounts/$1/token" | cut -d '"' -f 4; }
+
+for code in en es mam; do
+  send "$ADMIN_TOKEN" POST /languages '{"code":"'$code'","name":"'$code'","is_signed":false}'
+done
+send "$ADMIN_TOKEN" POST /courts '{"name":"Alder County","language":"en",
+  "policy":{"credentials":["certified"],"partners_after_minutes":60,"team_size":2}}'
+send "$ADMIN_TOKEN" POST /accounts '{"name":"Cleo","role":"clerk","court_id":1}'  # id 2
+send "$ADMIN_TOKEN" POST /accounts '{"name":"Ann","role":"interpreter"}'          # id 3
+send "$ADMIN_TOKEN" POST /accounts '{"name":"Bo","role":"interpreter"}'           # id 4
+cleo=$(token 2) ann=$(token 3) bo=$(token 4)
+
+list() {
+  send "$1" PUT "/interpreters/$2" '{"has_video":true,
+    "skills":[{"from":"'$3'","to":"'$4'","credential":"certified"},
+              {"from":"'$4'","to":"'$3'","credential":"certified","expires_at":"2041-01-01T00:00:00Z"}],
+    "availability":[{"starts_at":"2040-03-02T08:00:00Z","ends_at":"2040-03-02T18:00:00Z"}]}'
+}
+list "$ann" 3 mam es
+list "$bo" 4 es en
+
+# This is "ready", with Ann between Mam and Spanish, and Bo between Spanish and English.
+send "$cleo" POST /hearings '{"case_name":"State v. Acme","has_video":true,"parties":["Acme, Inc."],
+  "time":{"starts_at":"2040-03-02T10:00:00Z","ends_at":"2040-03-02T11:00:00Z"},
+  "participants":[{"name":"Juana","role":"witness","speaks":["mam"],"understands":["mam"],"has_video":true}]}'
+
+# Bo remembers a client. The hearing is now "unserved": Juana can neither speak nor understand.
+send "$bo" POST /interpreters/4/work '{"party":"ACME","kind":"private"}'
+send "$cleo" GET /hearings/1
+```
+
+## Routes
+
+Each takes a bearer token. A list takes `limit` and `after`, and gives `items` and `next`. A write
+that's retried under the same `Idempotency-Key` header is done once, apart from issuing a token.
+
+| Who | Route | What it does |
+|-|-|-|
+| Anyone signed in | `GET /languages`, `GET /courts` | |
+| Admin | `POST /languages`, `POST /courts`, `PUT /courts/:id/policy` | The credentials are `certified`, `registered` and `provisional` |
+| Admin | `GET`, `POST /accounts` | The roles are `admin`, `clerk` and `interpreter` |
+| Admin | `POST /accounts/:id/token` | Issues a token, and ends the last one |
+| That interpreter, or an admin | `GET`, `PUT /interpreters/:id` | Their video, skills and availability |
+| That interpreter, or an admin | `GET`, `POST /interpreters/:id/work` | Earlier work, which is `private` or `court_appointed` |
+| That interpreter, or an admin | `GET /interpreters/:id/bookings` | Their hearings that aren't over |
+| Admin | `DELETE /interpreters/:id/work/:work_id` | Corrects a mistake |
+| Clerk | `POST /hearings` | Schedules a hearing and books its interpreters. A participant is a `party`, `witness`, `counsel` or `other` |
+| Clerk | `GET /hearings` | Their court's, which `status` and `ends_after` narrow |
+| Clerk | `GET`, `PUT`, `DELETE /hearings/:id` | Shows it, amends and restaffs it, or cancels it |
+| Clerk | `POST /hearings/:id/staffing` | Looks again, as when more interpreters have signed up |
+
+A hearing's `paths` give each participant a way to `speak` and a way to `understand`, whose `kind` is
+`same_language`, `direct`, `relay` or `missing`. Its `status` is one of these:
+
+- `ready`: everyone is served, and every team is full.
+- `short_handed`: everyone is served, but `report.missing_partners` or `report.doubled_up` isn't empty.
+- `unserved`: `report.unserved` says who can't speak or can't understand, and why.
+
+## What's proved
+
+These hold for every plan that the planner returns, given the hearing and the interpreters that it's
+told of. src/rules.stet states them.
+
+- Each path that isn't `missing` joins one of the participant's languages to the court's, through at
+  most two links. Nobody works on both links of a relay.
+- A path is only `missing` if no eligible interpreter or pair of them could carry it, and is only a
+  relay if no eligible direct interpreter could.
+- Every interpreter and partner has an accepted, unexpired credential for that direction, is free
+  for the whole hearing, and has no private work that matches a party.
+- A sign language is only used if the hearing has video, and so does each person who uses it.
+- A team has nobody twice, and is no larger than the policy asks.
+- The report lists exactly the missing paths, and every link that lacks a partner. A hearing is only
+  `ready` if its report is empty.
+
+## What's checked at run time
+
+Postgres refuses two overlapping bookings of one interpreter, whichever copy of the server tries.
+
+## What's only tested
+
+- Matching a party's name, and joining spans of availability that touch.
+- That partners are found when there are any, and that doubling up is avoided and reported. With
+  direct interpreters who work both ways, that's compared with an exhaustive search. With relays or
+  one-way skills it's a best effort, and may miss a better arrangement.
+- Reading interpreters from the database, saving and showing a plan, and replacing someone who
+  withdraws. These are compared with a plain model.
+- Who may call each route, retries, and requests that race.
+- Size. With 2,000 interpreters a hearing is staffed in about 20 ms, and the hardest one that we
+  could make, of 100 participants, in 0.3 s (test/real_size.py).

@@ -5,7 +5,7 @@ limits src/main.stet
   may listen on ($HOST or 127.0.0.1):($PORT or 8080)
   may connect to $DATABASE_URL
 
-  // One file says which rows a statement can reach. Plain SQL can reach any (stet doc POSTGRES).
+  // One file says which rows a statement can reach. Plain SQL can reach any.
   only src/access may use server/tables
   only src/pool may use src/access.all_skills, src/access.all_availability, src/access.all_earlier_work
   only src/pool, src/staffing may use src/access.all_accounts, src/access.all_hearings, src/access.all_bookings

@@ -1,6 +1,10 @@
 // A service that finds interpreters for remote court hearings. Any number of copies can share the
 // database. database.stet has the tables, and access.stet says who may reach which rows. NOTES.md
 // lists the rules that must always hold.
+//
+// staffing.stet joins the routes to the planner, which is pure: eligibility.stet says who may work,
+// ways.stet which languages connect, seating.stet who should go where, and planner.stet puts those
+// together. reports.stet then says what's missing.
 
 import cores
 import keys
@@ -56,8 +60,7 @@ fn main() {
   opened.migrate<database.Migrations>()
 
   // Up to four cores serve requests. They share what's created above, and the database's
-  // connections. Each has its own copy of anything that's created inside this call
-  // (`stet doc SERVICE.cores`).
+  // connections. Each has its own copy of anything that's created inside this call.
   cores.each(config.core_count(port), _ => {
     with Db = opened {
       http.serve(
