@@ -17,6 +17,15 @@ pub fn plan(hearing: Hearing, people: [Interpreter]) -> Plan {
     }
   }
 
+  // Said from the other side: whoever ends up booked is free, and is no party's own interpreter.
+  claim every id in result.interpreter_ids() {
+    any person in people {
+      person.id == id
+        and rules.is_free(hearing, person)
+        and not rules.worked_privately_for_a_party(hearing, person)
+    }
+  }
+
   roster = Roster(hearing, people)
   needs = hearing.participants.flat_map(
     participant => Side.all.map(side => Need(hearing, participant, side))
@@ -29,26 +38,14 @@ pub fn plan(hearing: Hearing, people: [Interpreter]) -> Plan {
     }
   })
 
-  Plan { paths }
-}
-
-// Said from the other side: whoever ends up booked is free, and is no party's own interpreter.
-pub proof fn books_nobody_wrongly(hearing: Hearing, people: [Interpreter]) {
-  claim every id in plan(hearing, people).interpreter_ids() {
-    any person in people {
-      person.id == id
-        and rules.is_free(hearing, person)
-        and not rules.worked_privately_for_a_party(hearing, person)
-    }
-  }
-
-  made = plan(hearing, people)
+  made = Plan { paths }
   prove every at, who in hearing.participants {
     rules.is_sound(hearing, people, who, :speak, made.paths[at].speak)
       and rules.is_sound(hearing, people, who, :understand, made.paths[at].understand)
   }
 
   prove every link in made.links() { rules.is_staffed(hearing, people, link) }
+  made
 }
 
 fn path_for(

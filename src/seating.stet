@@ -96,6 +96,7 @@ fn Seating.fill(edit self, directions: [Direction], count: Int, roster: Roster) 
   true
 }
 
+// allow(may-not-terminate): each turn seats someone new, or moves someone who hasn't been tried.
 fn Seating.keep_promise(
   edit self,
   direction: Direction,
