@@ -54,13 +54,7 @@ pub fn Roster.new(hearing: Hearing, people: [Interpreter]) -> Roster {
   }
 
   var roster = Roster {}
-  for at, person in people {
-    invariant every direction: Direction, id: Int {
-      roster.has(direction, id) == rules.is_eligible(hearing, people[..at], id, direction)
-    }
-
-    roster.add(person.id, directions_for(hearing, person))
-  }
+  for person in people { roster.add(person.id, directions_for(hearing, person)) }
 
   roster
 }

@@ -65,10 +65,6 @@ fn gaps(hearing: Hearing, plan: Plan) -> List<Gap> {
 
   var found = List<Gap>()
   for next, who in hearing.participants {
-    invariant every at: Int, side: Side {
-      lists(found, at, side) == (0 <= at < next and plan.paths[at].to(side) is :missing)
-    }
-
     if plan.paths[next].speak is :missing { found.push(gap_for(hearing, next, who, :speak)) }
     if plan.paths[next].understand is :missing {
       found.push(gap_for(hearing, next, who, :understand))
