@@ -1,10 +1,12 @@
+import json
 import keys
 import server/db { Schema }
-import server/scenarios
+import server/scenarios { Reply }
 import server/test_db
 import ./database
 import ./main
-import ./scenes { admin, fake_keys }
+import ./notices { Notice }
+import ./scenes { Person, admin, booked, fake_keys, listed, notice, on_march_2, with_court }
 
 with scenarios, Keys, keys.KeyChecks = fake_keys()
 
@@ -24,5 +26,135 @@ test "the last entry that fits still counts, and the one after it is refused" {
     expect ann.declare("Acme").status() == 201
     expect scenes.booked(clerk.client.get("/hearings/1")) == []
     expect ann.declare("Bolt").text_at("code") == "too_many_entries"
+  })
+}
+
+fn between(parties: List<Text>) -> Notice {
+  Notice { ..notice("es"), parties: parties.map(name => fields.Name(name)) }
+}
+
+fn outcome(reply: Reply) -> (Text, List<Int>) { (reply.text_at("status"), booked(reply)) }
+
+test "nobody is booked for their private client under another form of the name" {
+  set_time_limit(120s)
+  (first, second) = each(
+    ("Wal-Mart Stores, Inc.", "Walmart Stores"),
+    ("Wal-Mart, Inc.", "Walmart"),
+    ("Park Ji-sung", "Jisung Park"),
+    ("U.S. Steel Corp.", "US Steel"),
+    ("Acme PLC", "Acme"),
+    ("María López", "María López García"),
+    ("Juan Pérez", "Pérez, Juan Carlos"),
+    ("John Smith", "Dr. John Smith Jr."),
+    ("Ana Smith", "Ana Smith-Jones"),
+    ("Ana De La Cruz", "Delacruz, Ana"),
+  )
+
+  (client, party) = each((first, second), (second, first))
+  with_court(clerk => {
+    expect listed("Ann", "es=en").declare(client).status() == 201
+    expect outcome(clerk.schedule(between([party]))) == ("unserved", [])
+  })
+}
+
+test "nobody is passed over for a name that's only alike" {
+  set_time_limit(120s)
+  (first, second) = each(
+    ("State", "State Farm, Inc."),
+    ("López", "María López"),
+    ("María López", "Mario López García"),
+    ("María López Ruiz", "María López García"),
+    ("Ann Lee", "Joann Leeds"),
+    ("Acme Inc.", "Acme Holdings Inc."),
+  )
+
+  (client, party) = each((first, second), (second, first))
+  with_court(clerk => {
+    ann = listed("Ann", "es=en")
+    expect ann.declare(client).status() == 201
+    expect outcome(clerk.schedule(between([party]))) == ("ready", [ann.id])
+  })
+}
+
+test "the words of several parties, or of several clients, aren't pooled" {
+  whole: List<Text> = ["María López"]
+  scattered: List<Text> = ["María Ruiz", "José López"]
+  (clients, parties) = each((whole, scattered), (scattered, whole))
+  with_court(clerk => {
+    ann = listed("Ann", "es=en")
+    for client in clients { expect ann.declare(client).status() == 201 }
+    expect outcome(clerk.schedule(between(parties))) == ("ready", [ann.id])
+  })
+}
+
+test "a partner is replaced for private work under part of an attending party's name" {
+  with_court(clerk => {
+    (ann, bo, cy) = (listed("Ann", "es=en"), listed("Bo", "es=en"), listed("Cy", "es=en"))
+    var long = Notice { ..notice("es es", on_march_2(10, 12)), parties: ["Acme"] }
+    long.participants.value[1].name = "María López García"
+    long.participants.value[1].role = :party
+    first = clerk.schedule(long)
+    expect outcome(first) == ("ready", [ann.id, bo.id])
+
+    expect bo.declare("Lopez, Maria", "court_appointed").status() == 201
+    expect clerk.client.get("/hearings/1").body == first.body
+    expect bo.declare("Lopez, Maria").status() == 201
+    shown = clerk.client.get("/hearings/1")
+    expect outcome(shown) == ("ready", [ann.id, cy.id])
+    expect not shown.contains("Lopez, Maria")
+  })
+}
+
+// These rows were saved when names only matched by their keys. Ann is booked for her own client.
+const saved_by_keys_alone: Sql = """
+  insert into language values ('en', 'en', false), ('es', 'es', false);
+  insert into court (name, language, policy) values
+    ('Alder', 'en', '\{"credentials":["certified"],"partners_after_minutes":60,"team_size":2}');
+  insert into account (name, role) values ('Ann', 'interpreter');
+  insert into skill (interpreter_id, from_language, to_language, credential)
+    values (2, 'es', 'en', 'certified'), (2, 'en', 'es', 'certified');
+  insert into availability values (2, '2027-03-02 00:00Z', '2027-03-03 00:00Z');
+  insert into earlier_work
+    values (41, 2, 'María López', '\{marialopez,lopezmaria,lopezmaria}', 'private');
+  insert into hearing values (
+    default, 1, 'State v. López', '2027-03-02 14:00Z', '2027-03-02 15:00Z', true,
+    '\{María López García}',
+    '[\{"name":"Wen","role":"witness","speaks":["es"],"understands":["es"],"has_video":true}]',
+    (select policy from court),
+    '\{"paths":[\{"speak":\{"kind":"direct","from":"es","to":"en","interpreter":2,"partners":[]},
+      "understand":\{"kind":"direct","from":"en","to":"es","interpreter":2,"partners":[]}}]}',
+    '\{"unserved":[],"missing_partners":[],"doubled_up":[]}', 'ready');
+  insert into booking values (1, 2, '2027-03-02 14:00Z', '2027-03-02 15:00Z')
+  """
+
+// The scene is given the clerk and Ann.
+fn with_old_rows(scene: fn(Person, Person)) {
+  test_db.run(main.main, database.Migrations.steps[..9], inserts: [saved_by_keys_alone], () => {
+    scene(scenes.add_clerk("Cleo", 1), Person { id: 2, client: admin() })
+  })
+}
+
+test "work that an earlier build saved counts, and is still shown as it was typed" {
+  with_old_rows((clerk, ann) => {
+    expect outcome(clerk.schedule(between(["María López García"]))) == ("unserved", [])
+    expect outcome(clerk.schedule(between(["María Ruiz García"]))) == ("ready", [ann.id])
+    expect ann.client.get("{ann.path()}/work").json_at("items")
+      == `[{"id":41,"party":"María López","kind":"private"}]`
+  })
+}
+
+type Occasion = staffing | listing | declaring
+
+test "a hearing that an earlier build staffed stays until it or its interpreter is next looked at" {
+  occasion = each(Occasion.all)
+  with_old_rows((clerk, ann) => {
+    expect outcome(clerk.client.get("/hearings/1")) == ("ready", [ann.id])
+    _ = match occasion {
+      :staffing => clerk.client.post("/hearings/1/staffing", "")
+      :listing => ann.list("es=en")
+      :declaring => ann.declare("Bolt", "court_appointed")
+    }
+
+    expect outcome(clerk.client.get("/hearings/1")) == ("unserved", [])
   })
 }
