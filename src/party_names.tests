@@ -1,3 +1,6 @@
+import random
+import ./name_model
+
 fn is_same_party(first: Str, second: Str) -> Bool {
   keys_of(first).any(key => keys_of(second).has(key))
 }
@@ -28,3 +31,19 @@ test "other names are other parties" {
 }
 
 test "a name always matches itself" (name: Text) { expect is_same_party(name, name) }
+
+test "names match just when a plain model says so" (seed: Int) {
+  var rng = random.new(seed)
+  names = name_model.alike(edit rng, 6)
+  for first in names {
+    expect (first, names.filter(second => is_same_party(first, second)))
+      == (first, names.filter(second => name_model.is_match(first, second)))
+  }
+}
+
+test "a name's keys are still those that were saved for it" (seed: Int) {
+  var rng = random.new(seed)
+  for name in name_model.alike(edit rng, 6) {
+    expect keys_of(name) == name_model.saved_keys(name).map(key => PartyKey(key))
+  }
+}

@@ -4,6 +4,7 @@ import json
 import keys
 import random { Rng }
 import server/scenarios
+import ./name_model
 import ./scenes { Person, fake_keys, listing, notice, on_march_2, with_court }
 
 with scenarios, Keys, keys.KeyChecks = fake_keys()
@@ -151,6 +152,41 @@ test "the server agrees with a plain model" {
       for index in 0..world.hearings.size {
         world.check(clerk, index, is_fresh: action > 1 and index == world.hearings.size - 1)
       }
+    }
+  })
+}
+
+// The court wants a team of four and has only four, so everyone who isn't excluded is booked.
+test "just those whose private client matches a party are left out, whenever they declare it" {
+  set_time_limit(120s)
+  var rng = random.new(each(1, 2, 3))
+  with_court(clerk => {
+    policy = `{"credentials":["certified"],"partners_after_minutes":30,"team_size":4}`
+    expect scenes.admin().put("/courts/1/policy", policy).status() == 200
+    people = List.filled_by(4, at => scenes.listed("No. {at}", "es=en"))
+    for _ in 0..15 {
+      (ours, theirs) = (name_model.alike(edit rng, 5), name_model.alike(edit rng, 5))
+      sent = Notice { ..notice("es"), parties: [ours[4], theirs[4]] }
+      var expected = List<Int>(), entries = List<Text>(), hearing = ""
+      for at, person in people {
+        if at == 2 { hearing = "/hearings/{clerk.schedule(sent).int_at("id")}" }
+
+        var is_excluded = false
+        for client in [ours[at], theirs[at]] {
+          is_private = rng.below(3) > 0
+          entry = person.declare(client, if is_private { "private" } else { "court_appointed" })
+          entries.push("{person.path()}/work/{entry.int_at("id")}")
+          if is_private and sent.parties.any(party => name_model.is_match(client, party)) {
+            is_excluded = true
+          }
+        }
+
+        if not is_excluded { expected.push(person.id) }
+      }
+
+      expect scenes.booked(clerk.client.get(hearing)) == expected
+      for path in entries { expect scenes.admin().delete(path).status() == 204 }
+      expect clerk.client.delete(hearing).status() == 204
     }
   })
 }
