@@ -1,4 +1,3 @@
-import json
 import keys
 import server/db { Schema }
 import server/scenarios { Reply }

@@ -10,7 +10,7 @@ fn has_conflict(hearing: Hearing, person: Interpreter) -> Bool {
   claim result == rules.worked_privately_for_a_party(hearing, person)
 
   person.earlier_work.any(work => {
-    work.kind == :private and work.party_keys.any(key => hearing.party_keys.has(key))
+    work.kind == :private and hearing.parties.any(party => party.matches(work.party))
   })
 }
 

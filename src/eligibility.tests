@@ -1,5 +1,5 @@
 import ./facts { Work }
-import ./party_names
+import ./party_names { PartyName }
 import ./samples { directions, hours, interpreter, short_hearing }
 
 fn is_taken(person: Interpreter) -> Bool {
@@ -8,10 +8,10 @@ fn is_taken(person: Interpreter) -> Bool {
 
 test "only private work for one of the parties excludes someone" {
   var ann = interpreter(1, "es=en")
-  ann.earlier_work.push(Work { party_keys: party_names.keys_of("Acme"), kind: :court_appointed })
-  ann.earlier_work.push(Work { party_keys: party_names.keys_of("Bolt"), kind: :private })
+  ann.earlier_work.push(Work { party: PartyName("Acme"), kind: :court_appointed })
+  ann.earlier_work.push(Work { party: PartyName("Bolt"), kind: :private })
   expect is_taken(ann)
-  ann.earlier_work.push(Work { party_keys: party_names.keys_of("ACME."), kind: :private })
+  ann.earlier_work.push(Work { party: PartyName("ACME."), kind: :private })
   expect not is_taken(ann)
 }
 

@@ -1,7 +1,7 @@
 // What the planner is told about a hearing and about the interpreters. It reads nothing else.
 import json { Json }
 import sql { Row }
-import ./party_names { PartyKey }
+import ./party_names { PartyName }
 import ./policy { Credential, Policy, TeamSize }
 import ./spans { Span }
 
@@ -27,8 +27,7 @@ pub Skill is Row {
 pub type WorkKind = private | court_appointed
 pub WorkKind is Json, Row
 
-pub data Work { party_keys: List<PartyKey>, kind: WorkKind }
-pub Work is Row
+pub data Work { party: PartyName, kind: WorkKind }
 
 pub data Interpreter {
   id: Int,
@@ -57,7 +56,7 @@ pub data Hearing {
   has_video: Bool,
   court_language: Text,
   policy: Policy,
-  party_keys: Set<PartyKey>,
+  parties: List<PartyName>,
   participants: List<Participant>,
   signed_languages: Set<Text>,
 }

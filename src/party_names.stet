@@ -1,35 +1,130 @@
-// Recognizes a party in names that different people typed. Missing a conflict of interest is worse
-// than passing over an interpreter, so this errs toward a match.
+// Recognizes a party in names that different people typed, by the rule in README.md. Missing a
+// conflict of interest is worse than passing over an interpreter, so this errs toward a match.
 import text_search
 import unicode
+import ./rules
 
-// Two names are the same party if they share a key.
 pub type PartyKey = distinct Text
 
-const filler: List<Text> = [
+// The words that count, in one way of reading a name.
+pub type Reading = Set<Text>
+
+pub data PartyName { keys: List<PartyKey>, readings: List<Reading> }
+
+pub fn PartyName.new(typed: Str) -> PartyName {
+  PartyName { keys: keys_of(typed), readings: readings_of(typed) }
+}
+
+pub fn PartyName.matches(self, other: PartyName) -> Bool {
+  claim result == rules.names_match(self, other)
+
+  @keys.any(key => other.keys.has(key))
+    or @readings.any(ours => other.readings.any(theirs => readings_match(ours, theirs)))
+}
+
+fn readings_match(first: Reading, second: Reading) -> Bool {
+  if first.size <= second.size { is_within(first, second) } else { is_within(second, first) }
+}
+
+fn is_within(shorter: Reading, longer: Reading) -> Bool {
+  (shorter.size >= 2 or (shorter.size == 1 and longer.size == 1)) and longer.has_all(shorter)
+}
+
+// ## Keys
+
+const filler_in_keys: List<Text> = [
   "and", "co", "company", "corp", "corporation", "inc", "incorporated", "limited", "llc", "llp",
   "ltd", "the",
 ]
 
 // Case, accents and punctuation never count. The first key also ignores spacing, the second the
 // order of the words, and the third that order along with initials and words such as "Inc".
+// Each entry of work is saved with its keys and found by them, so a change here needs a migration.
 pub fn keys_of(name: Str) -> List<PartyKey> {
-  var plain = ""
-  for character in text_search.fold(unicode.nfkc(name)).chars {
-    if not is_silent(character) { plain.push_char(character) }
-  }
-
+  plain = without(text_search.fold(unicode.nfkc(name)), is_silent)
   words = unicode.split_where(plain, character => is_separator(character))
   sorted = words.sorted()
   var keys: List<PartyKey> = [PartyKey(words.join("")), PartyKey(sorted.join(""))]
-  essential = sorted.filter(word => word.size > 1 and not filler.any(each => each == word))
+  essential = sorted.filter(word => word.size > 1 and not filler_in_keys.any(each => each == word))
   if not essential.is_empty() { keys.push(PartyKey(essential.join(""))) }
   keys
 }
 
-// These are dropped without ending a word, as in O'Brien.
+// With more patterns than this, it's quicker to read every name than to try them.
+const max_patterns = 200
+
+// Returns patterns for SQL's `like`. If a name's words match those of one of `names`, its first key
+// fits a pattern: the names share two words, or their only one, and that key has every word in it.
+pub fn key_patterns(names: [PartyName]) -> List<Text> {
+  var patterns = Set<Text>()
+  for name in names {
+    for reading in name.readings {
+      for first in reading {
+        if reading.size == 1 { patterns.add("%{first}%") }
+        for second in reading {
+          if second != first { patterns.add("%{first}%{second}%") }
+        }
+
+        if patterns.size > max_patterns { return ["%"] }
+      }
+    }
+  }
+
+  patterns.keys()
+}
+
+// ## Readings
+
+const filler: Set<Text> = Set.of(filler_in_keys + ["gmbh", "lp", "plc", "pllc"])
+
+// Reads a name with its punctuation as spaces, and with it taken out if that's any different.
+fn readings_of(name: Str) -> List<Reading> {
+  // An acute accent is often typed for an apostrophe, and NFKC would make a space of it.
+  text = unicode.nfkc(name.replace("´", "'"))
+  spaced = reading_of(unicode.split_where(text, each => is_separator(each) or is_apostrophe(each)))
+  joined = reading_of(unicode.words(text))
+  if spaced == joined { [spaced] } else { [spaced, joined] }
+}
+
+fn reading_of(typed_words: [Str]) -> Reading {
+  var reading = Set<Text>()
+  for typed in typed_words {
+    word = letters_of(text_search.fold(typed))
+
+    // Folding takes a loose accent off an initial, but makes two letters of Æ.
+    if is_initial(word) or is_initial(letters_of(typed)) { continue }
+    if not word.is_empty() and not filler.has(word) { reading.put(word) }
+  }
+
+  reading
+}
+
+// In Chinese, Japanese and Korean, one character can be a whole name.
+fn is_initial(word: Str) -> Bool {
+  (first, size) = word.bytes.decode_char(0) else return false
+  size == word.size
+    and unicode.is_letter(first)
+    and unicode.script(first) is not :han | :hangul | :hiragana | :katakana
+}
+
+// ## Characters
+
+fn letters_of(word: Str) -> Text { without(word, each => is_silent(each) or is_separator(each)) }
+
+fn without(text: Str, is_dropped: fn(Char) -> Bool) -> Text {
+  var kept = ""
+  for character in text.chars {
+    if not is_dropped(character) { kept.push_char(character) }
+  }
+
+  kept
+}
+
+fn is_apostrophe(character: Char) -> Bool { character is '\'' | '‘' | '’' | 'ʻ' | 'ʼ' }
+
+// A key drops these without ending a word, as in O'Brien.
 fn is_silent(character: Char) -> Bool {
-  character is '\'' | '‘' | '’' | 'ʻ' | 'ʼ' or unicode.is_default_ignorable(character)
+  is_apostrophe(character) or unicode.is_default_ignorable(character)
 }
 
 fn is_separator(character: Char) -> Bool {

@@ -1,9 +1,8 @@
 import random
+import server/db
 import ./name_model
 
-fn is_same_party(first: Str, second: Str) -> Bool {
-  keys_of(first).any(key => keys_of(second).has(key))
-}
+fn is_same_party(first: Str, second: Str) -> Bool { PartyName(first).matches(PartyName(second)) }
 
 test "a party is recognized however its name is typed" {
   expect is_same_party("María López", "LOPEZ,  Maria")
@@ -28,6 +27,42 @@ test "other names are other parties" {
   expect not is_same_party("María López", "Mario López")
   expect not is_same_party("Amy Lee", "May Lee")
   expect not is_same_party("王伟", "王芳")
+}
+
+test "a word that has stopped counting doesn't undo a match by key" {
+  expect is_same_party("Acme PLC", "The AcmePLC")
+  expect is_same_party("LP", "LP, Inc.")
+  expect not is_same_party("LP", "PLC")
+}
+
+test "an apostrophe is read as a space and as nothing, however it's typed" {
+  name = "Ana D{each("'", "’", "ʼ", "`", "´")}Angelo"
+  expect is_same_party(name, "Ana Dangelo Ruiz")
+  expect is_same_party(name, "Ana D Angelo Ruiz")
+}
+
+test "an initial is one letter of any alphabet" {
+  initial = each("E", "É", "Æ", "Ọ\u{301}", "И", "ع")
+  expect is_same_party("Ana {initial}. Ruiz", "Ana Ruiz Soto")
+  expect not is_same_party("{initial}. Ruiz", "{initial}. Ruiz Soto")
+}
+
+test "a digit, or one character of Chinese or Korean, is a word" {
+  expect is_same_party("7-Eleven", "7 Eleven Stores")
+  expect not is_same_party("Union Local 5", "Transit Union Local 6")
+  expect is_same_party("王 伟", "王 伟 先生")
+  expect is_same_party("김 민수", "김 민수 박사")
+  expect not is_same_party("김 민수", "이 민수")
+}
+
+test "every word is in the first key, and has nothing that `like` would misread" (
+  first: Text,
+  second: Text,
+) {
+  name = PartyName("{first}{each("", " ", "´", "%", "_", "\\", "\u{200b}")}{second}")
+  for word in name.readings.flat_map(reading => reading.keys()) {
+    expect Text(name.keys[0]).contains(word) and db.escape_like(word) == word
+  }
 }
 
 test "a name always matches itself" (name: Text) { expect is_same_party(name, name) }

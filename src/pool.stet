@@ -4,9 +4,9 @@ import sql { Row }
 import server/db { Tx }
 import server/row
 import ./access { Profile }
-import ./facts { Hearing, Interpreter, Participant, Skill, Work }
+import ./facts { Hearing, Interpreter, Participant, Skill, Work, WorkKind }
 import ./notices { Notice }
-import ./party_names
+import ./party_names { PartyName }
 import ./policy { Policy }
 import ./spans { Span }
 
@@ -16,7 +16,7 @@ pub fn hearing(edit tx: Tx, notice: Notice, court_language: Text, policy: Policy
     has_video: notice.has_video,
     court_language,
     policy,
-    party_keys: Set.of(notice.party_names().flat_map(name => party_names.keys_of(name))),
+    parties: notice.party_names().map(name => PartyName(name)),
     participants: notice.participants.value.map(each => {
       Participant {
         name: each.name,
@@ -29,6 +29,10 @@ pub fn hearing(edit tx: Tx, notice: Notice, court_language: Text, policy: Policy
   }
 }
 
+data Declared is Row { party: Text, kind: WorkKind }
+
+fn Declared.work(self) -> Work { Work { party: PartyName(@party), kind: @kind } }
+
 // This is for hearings that they're already booked for, which can't clash with their others.
 pub fn interpreter(edit tx: Tx, profile: Profile) -> Interpreter {
   Interpreter {
@@ -39,7 +43,8 @@ pub fn interpreter(edit tx: Tx, profile: Profile) -> Interpreter {
       "select * from {access.availability_of(profile)} order by starts_at"
     ),
     other_hearings: [],
-    earlier_work: tx.all<Work>("select * from {access.work_of(profile)}"),
+    earlier_work: tx.all<Declared>("select party, kind from {access.work_of(profile)}")
+      .map(declared => declared.work()),
   }
 }
 
@@ -65,7 +70,7 @@ pub fn candidates(edit tx: Tx, hearing: Hearing, hearing_id: Int) -> List<Interp
 data Account is Row { id: Int, has_video: Bool }
 data SkillOf is Row { interpreter_id: Int, skill: Skill }
 data SpanOf is Row { interpreter_id: Int, span: Span }
-data WorkOf is Row { interpreter_id: Int, work: Work }
+data WorkOf is Row { interpreter_id: Int, declared: Declared }
 
 // Those who are booked for this hearing come first, so that they tend to keep it. Next are those
 // with the fewest skills, which leaves someone with a rare language free for another hearing.
@@ -118,11 +123,14 @@ fn with_skills(
     people[found.interpreter_id].other_hearings.push(found.span)
   }
 
+  keys = Set.of(hearing.parties.flat_map(party => party.keys)).keys()
+  patterns = party_names.key_patterns(hearing.parties)
   for found in tx.all<WorkOf>("""
-    select * from {access.all_earlier_work()}
-    where interpreter_id = any({ids}) and party_keys && {hearing.party_keys.keys()}::text[]
+    select interpreter_id, party, kind from {access.all_earlier_work()}
+    where interpreter_id = any({ids})
+      and (party_keys[1] like any({patterns}) or party_keys && {keys}::text[])
     """) {
-    people[found.interpreter_id].earlier_work.push(found.work)
+    people[found.interpreter_id].earlier_work.push(found.declared.work())
   }
 
   people.values()

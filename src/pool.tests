@@ -164,9 +164,15 @@ test "just those whose private client matches a party are left out, whenever the
     policy = `{"credentials":["certified"],"partners_after_minutes":30,"team_size":4}`
     expect scenes.admin().put("/courts/1/policy", policy).status() == 200
     people = List.filled_by(4, at => scenes.listed("No. {at}", "es=en"))
-    for _ in 0..15 {
+    for round in 0..15 {
       (ours, theirs) = (name_model.alike(edit rng, 5), name_model.alike(edit rng, 5))
-      sent = Notice { ..notice("es"), parties: [ours[4], theirs[4]] }
+      var sent = Notice { ..notice("es"), parties: [ours[4], theirs[4]] }
+
+      // With this many parties, the database no longer narrows down the entries.
+      if round % 3 == 0 {
+        for number in 0..150 { sent.parties.push("Tenant {number}") }
+      }
+
       var expected = List<Int>(), entries = List<Text>(), hearing = ""
       for at, person in people {
         if at == 2 { hearing = "/hearings/{clerk.schedule(sent).int_at("id")}" }

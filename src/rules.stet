@@ -1,13 +1,32 @@
 // The rules in SPEC.md, as terms for claims. These are never run, and call none of the code that
 // they judge, so that one slip can't change both.
 import ./facts { Direction, Hearing, Interpreter, Participant, Side }
+import ./party_names { PartyName, Reading }
 import ./plans { Link, Path }
+
+// ## Names
+
+pub spec fn has_words_of(whole: Reading, part: Reading) -> Bool {
+  every word in part { whole.has(word) }
+}
+
+pub spec fn words_match(first: Reading, second: Reading) -> Bool {
+  (first.size >= 1 and has_words_of(first, second) and has_words_of(second, first))
+    or (first.size >= 2 and has_words_of(second, first))
+    or (second.size >= 2 and has_words_of(first, second))
+}
+
+pub spec fn names_match(first: PartyName, second: PartyName) -> Bool {
+  (any key in first.keys { second.keys.has(key) }) or any ours in first.readings {
+    any theirs in second.readings { words_match(ours, theirs) }
+  }
+}
 
 // ## Who may interpret
 
 pub spec fn worked_privately_for_a_party(hearing: Hearing, person: Interpreter) -> Bool {
   any work in person.earlier_work {
-    work.kind == :private and any key in work.party_keys { hearing.party_keys.has(key) }
+    work.kind == :private and any party in hearing.parties { names_match(party, work.party) }
   }
 }
 
