@@ -34,6 +34,21 @@ fn between(parties: List<Text>) -> Notice {
 
 fn outcome(reply: Reply) -> (Text, List<Int>) { (reply.text_at("status"), booked(reply)) }
 
+test "with many parties, an entry is found in any of the batches that are read" {
+  set_time_limit(120s)
+  test_db.run(main.main, database.Migrations.steps, inserts: [one_short_of_full], () => {
+    scenes.add_languages()
+    (clerk, ann) = (scenes.add_clerk("Cleo", scenes.add_court()), Person { id: 2, client: admin() })
+    _ = ann.list("es=en")
+    others = List.filled_by(199, number => "Tenant {number}")
+    for number in [1, 5000, 5001, 9999] {
+      expect booked(clerk.schedule(between(others + ["Old Client {number}"]))) == []
+    }
+
+    expect booked(clerk.schedule(between(others))) == [ann.id]
+  })
+}
+
 test "nobody is booked for their private client under another form of the name" {
   set_time_limit(120s)
   (first, second) = each(

@@ -9,9 +9,7 @@ pub fn can_use(hearing: Hearing, language: Str, has_video: Bool) -> Bool {
 fn has_conflict(hearing: Hearing, person: Interpreter) -> Bool {
   claim result == rules.worked_privately_for_a_party(hearing, person)
 
-  person.earlier_work.any(work => {
-    work.kind == :private and hearing.parties.any(party => party.matches(work.party))
-  })
+  person.earlier_work.any(work => work.kind == :private and hearing.parties.has_match(work.party))
 }
 
 fn is_available(hearing: Hearing, person: Interpreter) -> Bool {

@@ -1,6 +1,7 @@
 // What the planner is told about a hearing and about the interpreters. It reads nothing else.
 import json { Json }
 import sql { Row }
+import ./party_index { PartyIndex }
 import ./party_names { PartyName }
 import ./policy { Credential, Policy, TeamSize }
 import ./spans { Span }
@@ -56,7 +57,7 @@ pub data Hearing {
   has_video: Bool,
   court_language: Text,
   policy: Policy,
-  parties: List<PartyName>,
+  parties: PartyIndex,
   participants: List<Participant>,
   signed_languages: Set<Text>,
 }

@@ -18,16 +18,14 @@ pub fn PartyName.new(typed: Str) -> PartyName {
 pub fn PartyName.matches(self, other: PartyName) -> Bool {
   claim result == rules.names_match(self, other)
 
-  @keys.any(key => other.keys.has(key))
-    or @readings.any(ours => other.readings.any(theirs => readings_match(ours, theirs)))
+  @keys.any(key => other.keys.has(key)) or @readings.any(ours => {
+    other.readings.any(theirs => stands_for(ours, theirs) or stands_for(theirs, ours))
+  })
 }
 
-fn readings_match(first: Reading, second: Reading) -> Bool {
-  if first.size <= second.size { is_within(first, second) } else { is_within(second, first) }
-}
-
-fn is_within(shorter: Reading, longer: Reading) -> Bool {
-  (shorter.size >= 2 or (shorter.size == 1 and longer.size == 1)) and longer.has_all(shorter)
+// A single word doesn't stand for a longer name.
+fn stands_for(part: Reading, whole: Reading) -> Bool {
+  whole.has_all(part) and (part.size >= 2 or (part.size == 1 and part.has_all(whole)))
 }
 
 // ## Keys
@@ -56,21 +54,16 @@ const max_patterns = 200
 // Returns patterns for SQL's `like`. If a name's words match those of one of `names`, its first key
 // fits a pattern: the names share two words, or their only one, and that key has every word in it.
 pub fn key_patterns(names: [PartyName]) -> List<Text> {
-  var patterns = Set<Text>()
-  for name in names {
-    for reading in name.readings {
-      for first in reading {
-        if reading.size == 1 { patterns.add("%{first}%") }
-        for second in reading {
-          if second != first { patterns.add("%{first}%{second}%") }
-        }
+  patterns = Set.of(names.flat_map(name => name.readings.flat_map(reading => patterns_of(reading))))
+  if patterns.size > max_patterns { ["%"] } else { patterns.keys() }
+}
 
-        if patterns.size > max_patterns { return ["%"] }
-      }
-    }
-  }
+fn patterns_of(reading: Reading) -> List<Text> {
+  words = reading.keys()
 
-  patterns.keys()
+  // A long name has too many pairs, so it asks for just one word.
+  if words.size is not 2..=5 { return words.map(word => "%{word}%") }
+  words.flat_map(first => words.filter(word => word != first).map(second => "%{first}%{second}%"))
 }
 
 // ## Readings

@@ -6,6 +6,7 @@ import server/row
 import ./access { Profile }
 import ./facts { Hearing, Interpreter, Participant, Skill, Work, WorkKind }
 import ./notices { Notice }
+import ./party_index { PartyIndex }
 import ./party_names { PartyName }
 import ./policy { Policy }
 import ./spans { Span }
@@ -16,7 +17,7 @@ pub fn hearing(edit tx: Tx, notice: Notice, court_language: Text, policy: Policy
     has_video: notice.has_video,
     court_language,
     policy,
-    parties: notice.party_names().map(name => PartyName(name)),
+    parties: PartyIndex(notice.party_names().map(name => PartyName(name))),
     participants: notice.participants.value.map(each => {
       Participant {
         name: each.name,
@@ -123,15 +124,34 @@ fn with_skills(
     people[found.interpreter_id].other_hearings.push(found.span)
   }
 
-  keys = Set.of(hearing.parties.flat_map(party => party.keys)).keys()
-  patterns = party_names.key_patterns(hearing.parties)
-  for found in tx.all<WorkOf>("""
-    select interpreter_id, party, kind from {access.all_earlier_work()}
-    where interpreter_id = any({ids})
-      and (party_keys[1] like any({patterns}) or party_keys && {keys}::text[])
-    """) {
-    people[found.interpreter_id].earlier_work.push(found.declared.work())
+  for (id, work) in take private_work_for(edit tx, hearing.parties, ids) {
+    people[id].earlier_work.push(work)
   }
 
   people.values()
+}
+
+const batch_size = 5_000
+
+// The database only rules out entries that can't match. That may leave more than would fit in
+// memory, so they're read in batches.
+fn private_work_for(edit tx: Tx, parties: PartyIndex, ids: [Int]) -> List<(Int, Work)> {
+  (keys, patterns) = (parties.keys.keys(), party_names.key_patterns(parties.names))
+  likely = row.required(tx.one<List<Int>>("""
+    select coalesce(array_agg(id), '\{}') from {access.all_earlier_work()}
+    where interpreter_id = any({ids}) and kind = {WorkKind.private}
+      and (party_keys[1] like any({patterns}) or party_keys && {keys}::text[])
+    """))
+
+  var matching = List<(Int, Work)>()
+  for batch in likely.chunks(batch_size) {
+    for found in tx.all<WorkOf>(
+      "select interpreter_id, party, kind from {access.all_earlier_work()} where id = any({batch})"
+    ) {
+      work = found.declared.work()
+      if parties.has_match(work.party) { matching.push((found.interpreter_id, work)) }
+    }
+  }
+
+  matching
 }

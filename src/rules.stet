@@ -26,7 +26,7 @@ pub spec fn names_match(first: PartyName, second: PartyName) -> Bool {
 
 pub spec fn worked_privately_for_a_party(hearing: Hearing, person: Interpreter) -> Bool {
   any work in person.earlier_work {
-    work.kind == :private and any party in hearing.parties { names_match(party, work.party) }
+    work.kind == :private and any party in hearing.parties.names { names_match(party, work.party) }
   }
 }
 

@@ -1,5 +1,6 @@
 // Short ways to describe hearings and interpreters, for tests of the planner.
 import ./facts { Direction, Hearing, Interpreter, Participant, Skill }
+import ./party_index { PartyIndex }
 import ./party_names { PartyName }
 import ./policy { Policy }
 import ./spans { Span }
@@ -52,7 +53,7 @@ pub fn short_hearing(languages: Str) -> Hearing {
       partners_after_minutes: 60,
       team_size: 2,
     },
-    parties: [PartyName("Acme")],
+    parties: PartyIndex([PartyName("Acme")]),
     participants: languages.words().map(language => {
       Participant {
         name: "{language} speaker",
