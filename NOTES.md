@@ -1,22 +1,17 @@
 # Notes
 
 ## Open questions
-- **May one interpreter work in two pairs of languages at one hearing?** The spec doesn't forbid it,
-  and says that a direct interpreter is always preferred. So it's allowed as a last resort, and the
-  hearing is then reported as short-handed, since that person has to take the languages in turn.
-- **Does a lone direct interpreter beat a relay that has its partners?** We read "always" as yes.
-  The missing partner is reported.
-- **What does "qualified" mean?** We take it as a credential for that very direction, of a kind that
-  the court accepts, which lasts until the hearing ends. Interpreters list their own credentials,
-  and nobody verifies them.
-- **How is a party recognized in an interpreter's earlier work?** The spec gives parties no ids, so
-  it's by name. A clerk has to list a party's other names and spellings as further parties.
+- **What is an initial, when the words of two names are compared?** We take it as one letter of any
+  alphabet. A digit is a word, and so is one character of Chinese, Japanese or Korean, which can be a
+  whole name. So "王 伟" matches "王 伟 先生", and "Union Local 5" doesn't match "Transit Union Local 6".
 
 ## Rules that must always hold
 1. Everyone can speak to the court and understand it through at most two interpreters, or the clerk
    is told who can't. Nobody is reported as unserved if there is a way to serve them.
 2. Nobody gets a relay when a qualified direct interpreter is free. A relay is two different people.
-3. Nobody interprets at a hearing if they've worked privately for one of its parties.
+3. Nobody is booked, as interpreter or partner, if a private client of theirs matches a party by the
+   rule in README.md, whenever they declared it. Nobody is passed over for a name that doesn't
+   match, or for court-appointed work.
 4. Sign language is only used over video.
 5. An interpreter only works in a direction that they're qualified for, at a time that they offered,
    and never at two hearings at once.
@@ -30,6 +25,11 @@
 - Speaking and understanding are planned separately, and may use different people or languages. A
   participant may list several languages for each, and any of them will do.
 - Everyone who shares a language shares its interpreters, and so does a relay through that language.
+- One interpreter may take two pairs of languages as a last resort, and the hearing is then
+  short-handed.
+- A lone direct interpreter beats a relay that has its partners. The missing partner is reported.
+- "Qualified" means a credential for that very direction, of a kind that the court accepts, which
+  lasts until the hearing ends. Interpreters list their own credentials, and nobody verifies them.
 - A hearing is long if it lasts more than `partners_after_minutes`. Each link then wants `team_size`
   people. Nobody is made a partner while they're needed for another pair of languages.
 - Among interpreters who would do equally well, those already booked for the hearing come first, then
@@ -39,8 +39,8 @@
 - The parties are those in `parties` and the participants whose role is `party`. There has to be one.
   Private work for them excludes an interpreter however long ago it was. Court-appointed work doesn't,
   and nor does work for a witness or for counsel.
-- Names match whatever their case, accents, punctuation, word order, initials and words such as
-  "Inc". A missing surname or a misspelling doesn't match.
+- A hearing that was staffed under an earlier rule for names comes under today's when it's next
+  staffed, or when its interpreter next changes their listing or declares work.
 - When an interpreter's change rules them out of a hearing that isn't over, it's restaffed in the same
   request. Nobody is sent a message, so clerks and interpreters have to look at their lists.
 - Otherwise a plan stays as it is until the clerk amends the hearing or asks for staffing again. That

@@ -77,6 +77,28 @@ A hearing's `paths` give each participant a way to `speak` and a way to `underst
 - `short_handed`: everyone is served, but `report.missing_partners` or `report.doubled_up` isn't empty.
 - `unserved`: `report.unserved` says who can't speak or can't understand, and why.
 
+## When a client is a party
+
+An interpreter is excluded if the name of a private client of theirs matches a party's. Each name is
+compared by itself, and it makes no difference which of the two the interpreter typed.
+
+- Names match if they have the same words, and at least one. They also match if one has two words or
+  more and the other has all of those, as with "María López" and "María López García".
+- Only whole words count, in any order, and a repeated word counts once.
+- Case, accents and initials don't count. Nor do these words: and, Co, Company, Corp, Corporation,
+  GmbH, Inc, Incorporated, Limited, LLC, LLP, LP, Ltd, PLC, PLLC and the.
+- Each name is read with its punctuation as spaces, and with its punctuation taken out. Either
+  reading of one may match either reading of the other, as with "Wal-Mart, Inc." and "Walmart".
+
+Names also match if they're spelled the same once their words are run together, as with "Ana De La
+Cruz" and "Delacruz, Ana". For that, each name's words are taken as typed, or in alphabetical order,
+or in that order without single letters from A to Z, single digits, and the words above other than
+GmbH, LP, PLC and PLLC.
+
+**A misspelling, a nickname, or a single word of a longer name is still missed.** "López" doesn't
+match "María López", and "Acme Inc." doesn't match "Acme Holdings Inc.". A clerk can list a party's
+other names and spellings as further parties.
+
 ## What's proved
 
 These hold for every plan that the planner returns, given the hearing and the interpreters that it's
@@ -88,6 +110,8 @@ told of. src/rules.stet states them.
   relay if no eligible direct interpreter could.
 - Every interpreter and partner has an accepted, unexpired credential for that direction, is free
   for the whole hearing, and has no private work that matches a party.
+- Given the words and run-together spellings that were read from each name, a client matches a party
+  just when the rule above says so. No other work excludes anyone. Reading a name is only tested.
 - A sign language is only used if the hearing has video, and so does each person who uses it.
 - A team has nobody twice, and is no larger than the policy asks.
 - The report lists exactly the missing paths, and every link that lacks a partner. A hearing is only
@@ -99,7 +123,9 @@ Postgres refuses two overlapping bookings of one interpreter, whichever copy of 
 
 ## What's only tested
 
-- Matching a party's name, and joining spans of availability that touch.
+- Reading a name's words and spellings, and finding the work that may match in the database. These
+  are compared with a plain model on drawn names, and tried on rows that an earlier build saved.
+- Joining spans of availability that touch.
 - That partners are found when there are any, and that doubling up is avoided and reported. With
   direct interpreters who work both ways, that's compared with an exhaustive search. With relays or
   one-way skills it's a best effort, and may miss a better arrangement.
@@ -107,4 +133,6 @@ Postgres refuses two overlapping bookings of one interpreter, whichever copy of 
   withdraws. These are compared with a plain model.
 - Who may call each route, retries, and requests that race.
 - Size. With 2,000 interpreters a hearing is staffed in about 20 ms, and the hardest one that we
-  could make, of 100 participants, in 0.3 s (test/real_size.py).
+  could make, of 100 participants, in 0.3 s (test/real_size.py). Private work adds to that.
+  Measured by hand, 150,000 entries among the candidates add about 0.1 s for two parties, and 1 s
+  for 200.
