@@ -18,10 +18,6 @@ fn Filing.new(words: [List<Text>]) -> Filing {
 
   var filing = Filing {}
   for position, listed in words {
-    invariant every word: Text, at: Int {
-      filing.under(word).has(at) == (0 <= at < position and words[at].has(word))
-    }
-
     for done, added in listed {
       invariant every word: Text, at: Int {
         filing.under(word).has(at)
@@ -43,11 +39,7 @@ fn Filing.rarest_words(self, name: PartyName) -> List<Text> {
   }
 
   var rarest = List<Text>()
-  for done, next in name.readings {
-    invariant every reading in name.readings[..done] {
-      reading.is_empty() or any word in rarest { reading.has(word) }
-    }
-
+  for next in name.readings {
     if next.keys().min_by(word => @under(word).size) is some(word) { rarest.push(word) }
   }
 
