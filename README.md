@@ -135,4 +135,4 @@ Postgres refuses two overlapping bookings of one interpreter, whichever copy of 
 - Size. With 2,000 interpreters a hearing is staffed in about 20 ms, and the hardest one that we
   could make, of 100 participants, in 0.3 s (test/real_size.py). Private work adds to that.
   Measured by hand, 150,000 entries among the candidates add about 0.1 s for two parties, and 1 s
-  for 200.
+  for 200. slow/most_clients.py tries 10,000 of the longest names against 300 parties.

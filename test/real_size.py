@@ -143,32 +143,6 @@ def busy_interpreter_withdraws(clerk):
     assert replacement in booked(call(clerk, "GET", f"/hearings/{shown['id']}"))
 
 
-def most_clients_and_parties(clerk):
-    """These names are as long as they may be, and only their last words tell them apart."""
-    common = " ".join(first + second for first in "bdfghjkm" for second in "aeiouyxz")
-    call(ADMIN, "POST", "/languages", {"code": "quc", "name": "K'iche'", "is_signed": False}, 201)
-    number = add_interpreter([("quc", "en")])
-
-    def declare(party):
-        call(ADMIN, "POST", f"/interpreters/{number}/work", {"party": party, "kind": "private"}, 201)
-
-    with timed("9,999 private clients are declared"):
-        for n in range(9999):
-            declare(f"{common} cl-{n:05}")
-
-    parties = [f"{common} pa-{n:05}" for n in range(300)]
-    request = hearing([["quc"]] * 100, span(0, 1), parties=parties[:200])
-    for person, name in zip(request["participants"], parties[200:]):
-        person.update(name=name, role="party")
-    with timed("none of them is one of 300 parties"):
-        shown = call(clerk, "POST", "/hearings", request, 201)
-    assert booked(shown) == [number]
-
-    with timed("the 10,000th is"):
-        declare("00299, Pa")
-    assert call(clerk, "GET", f"/hearings/{shown['id']}")["status"] == "unserved"
-
-
 def wait_for(port):
     for _ in range(300):
         try:
@@ -178,20 +152,22 @@ def wait_for(port):
     raise SystemExit("the server didn't start")
 
 
-servers = []
-try:
-    for port in PORTS:
-        settings = dict(os.environ, PORT=str(port), ADMIN_TOKEN=ADMIN)
-        log = open(f"server-{port}.log", "w")
-        servers.append(subprocess.Popen([os.environ["PROGRAM"]], env=settings, stderr=log, stdout=log))
-        wait_for(port)
-    clerk = set_up()
-    clerks_race(clerk)
-    largest_hearing(clerk)
-    scarce_polyglots(clerk)
-    busy_interpreter_withdraws(clerk)
-    most_clients_and_parties(clerk)
-finally:
-    for server in servers:
-        server.terminate()
-        server.wait()
+def run(*scenes):
+    servers = []
+    try:
+        for port in PORTS:
+            settings = dict(os.environ, PORT=str(port), ADMIN_TOKEN=ADMIN)
+            log = open(f"server-{port}.log", "w")
+            servers.append(subprocess.Popen([os.environ["PROGRAM"]], env=settings, stderr=log, stdout=log))
+            wait_for(port)
+        clerk = set_up()
+        for scene in scenes:
+            scene(clerk)
+    finally:
+        for server in servers:
+            server.terminate()
+            server.wait()
+
+
+if __name__ == "__main__":
+    run(clerks_race, largest_hearing, scarce_polyglots, busy_interpreter_withdraws)
