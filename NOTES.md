@@ -31,7 +31,8 @@
 - "Qualified" means a credential for that very direction, of a kind that the court accepts, which
   lasts until the hearing ends. Interpreters list their own credentials, and nobody verifies them.
 - A hearing is long if it lasts more than `partners_after_minutes`. Each link then wants `team_size`
-  people. Nobody is made a partner while they're needed for another pair of languages.
+  people. Nobody is made a partner while they're needed for another pair of languages, even if that
+  leaves a partner missing.
 - Among interpreters who would do equally well, those already booked for the hearing come first, then
   those with the fewest skills, and then the oldest account. Accepted credentials all count the same.
 - Availability has to cover the whole hearing. Spans that touch are joined, and one hearing may start

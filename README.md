@@ -114,6 +114,8 @@ told of. src/rules.stet states them.
   just when the rule above says so. No other work excludes anyone. Reading a name is only tested.
 - A sign language is only used if the hearing has video, and so does each person who uses it.
 - A team has nobody twice, and is no larger than the policy asks.
+- No partner also works in another pair of languages. A link only lacks a partner if everyone else
+  who's eligible for it works in another pair.
 - The report lists exactly the missing paths, and every link that lacks a partner. A hearing is only
   `ready` if its report is empty.
 
@@ -126,7 +128,7 @@ Postgres refuses two overlapping bookings of one interpreter, whichever copy of 
 - Reading a name's words and spellings, and finding the work that may match in the database. These
   are compared with a plain model on drawn names, and tried on rows that an earlier build saved.
 - Joining spans of availability that touch.
-- That partners are found when there are any, and that doubling up is avoided and reported. With
+- That people are shared out to fill every team, and that doubling up is avoided and reported. With
   direct interpreters who work both ways, that's compared with an exhaustive search. With relays or
   one-way skills it's a best effort, and may miss a better arrangement.
 - Reading interpreters from the database, saving and showing a plan, and replacing someone who

@@ -62,6 +62,17 @@ test "someone with a rare language is kept for the hearing that needs it" {
   })
 }
 
+test "someone who has a second pair of languages isn't made a partner while another is free" {
+  with_court(clerk => {
+    (ann, bo, cy) = (listed("Ann", "en>es"), listed("Bo", "es=en mam=en"), listed("Cy", "en>es"))
+    reply = clerk.schedule(notice("es mam", on_march_2(10, 13)))
+    expect booked(reply) == [ann.id, bo.id, cy.id]
+    expect reply.int_at("paths.0.understand.interpreter") == ann.id
+    expect reply.json_at("paths.0.understand.partners") == "[{cy.id}]"
+    expect reply.json_at("report.doubled_up") == "[{bo.id}]"
+  })
+}
+
 test "when clerks schedule at once, each gets a different interpreter while there are any" {
   with_court(clerk => {
     (ann, bo) = (listed("Ann", "es=en"), listed("Bo", "es=en"))

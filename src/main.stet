@@ -4,7 +4,7 @@
 //
 // staffing.stet joins the routes to the planner, which is pure: eligibility.stet says who may work,
 // ways.stet which languages connect, seating.stet who should go where, and planner.stet puts those
-// together. reports.stet then says what's missing.
+// together, with partners.stet. reports.stet then says what's missing.
 
 import cores
 import keys

@@ -1,8 +1,8 @@
 // Finds the interpreters for a hearing.
 import ./eligibility { Roster }
 import ./facts { Direction, Hearing, Interpreter, Participant, Side }
+import ./partners
 import ./plans { Link, Path, Paths, Plan, Relay }
-import ./policy { TeamSize }
 import ./rules
 import ./seating { Seating }
 import ./ways { Need, Way }
@@ -26,11 +26,98 @@ pub fn plan(hearing: Hearing, people: [Interpreter]) -> Plan {
     }
   }
 
+  // A partner has no other pair of languages, and one is only missing if nobody else can be spared.
+  claim rules.partners_can_rest(rules.links_in(result))
+  claim every link in rules.links_in(result) {
+    link.partners.size == rules.partners_wanted(hearing) or every id: Int {
+      if rules.is_eligible(hearing, people, id, link.direction()) {
+        rules.works_on(link, id) or rules.has_another_pair(rules.links_in(result), link, id)
+      }
+    }
+  }
+
   roster = Roster(hearing, people)
   needs = hearing.participants.flat_map(
     participant => Side.all.map(side => Need(hearing, participant, side))
   )
   seats = Seating(needs, roster, hearing.team_size())
+  led = choose_leads(hearing, people, roster, seats)
+  made = partners.add(led, roster, seats, hearing.team_size())
+  spec links = rules.links_in(made)
+  prove every at, who in hearing.participants {
+    rules.is_sound(hearing, people, who, :speak, made.paths[at].speak)
+      and rules.is_sound(hearing, people, who, :understand, made.paths[at].understand)
+  } by {
+    stays_sound(
+      hearing,
+      people,
+      roster,
+      who,
+      :speak,
+      led.paths[at].speak,
+      made.paths[at].speak,
+      links,
+    )
+    stays_sound(
+      hearing,
+      people,
+      roster,
+      who,
+      :understand,
+      led.paths[at].understand,
+      made.paths[at].understand,
+      links,
+    )
+  }
+
+  prove every link in rules.links_in(made) { rules.is_staffed(hearing, people, link) }
+  made
+}
+
+// A relay's links are between different pairs of languages, so no partner can be on both.
+proof fn stays_sound(
+  hearing: Hearing,
+  people: [Interpreter],
+  roster: Roster,
+  who: Participant,
+  side: Side,
+  led: Path,
+  path: Path,
+  links: [Link],
+) {
+  require every direction: Direction, id: Int {
+    roster.has(direction, id) == rules.is_eligible(hearing, people, id, direction)
+  }
+
+  require rules.is_sound(hearing, people, who, side, led)
+  require rules.is_shortest(hearing, people, who, side, led)
+  require partners.extends_path(path, led, roster, hearing.team_size())
+  require rules.partners_can_rest(links)
+  require if path is :relay(relay) { links.has(relay.first) and links.has(relay.second) }
+  claim rules.is_sound(hearing, people, who, side, path)
+
+  if path is :relay(relay) {
+    prove not rules.share_a_pair(relay.first, relay.second)
+    prove rules.share_nobody(relay.first, relay.second)
+  }
+}
+
+// Returns a plan that has no partners yet.
+fn choose_leads(hearing: Hearing, people: [Interpreter], roster: Roster, seats: Seating) -> Plan {
+  proved require every direction: Direction, id: Int {
+    roster.has(direction, id) == rules.is_eligible(hearing, people, id, direction)
+  }
+
+  claim result.paths.size == hearing.participants.size
+  claim every at, participant in hearing.participants {
+    every side: Side {
+      rules.is_sound(hearing, people, participant, side, result.paths[at].to(side))
+        and rules.is_shortest(hearing, people, participant, side, result.paths[at].to(side))
+    }
+  }
+
+  claim every link in rules.links_in(result) { link.partners.is_empty() }
+
   paths = hearing.participants.map(participant => {
     Paths {
       speak: path_for(hearing, people, roster, seats, participant, :speak),
@@ -38,14 +125,7 @@ pub fn plan(hearing: Hearing, people: [Interpreter]) -> Plan {
     }
   })
 
-  made = Plan { paths }
-  prove every at, who in hearing.participants {
-    rules.is_sound(hearing, people, who, :speak, made.paths[at].speak)
-      and rules.is_sound(hearing, people, who, :understand, made.paths[at].understand)
-  }
-
-  prove every link in made.links() { rules.is_staffed(hearing, people, link) }
-  made
+  Plan { paths }
 }
 
 fn path_for(
@@ -62,6 +142,9 @@ fn path_for(
 
   claim rules.is_sound(hearing, people, participant, side, result)
   claim rules.is_shortest(hearing, people, participant, side, result)
+  claim every link: Link {
+    if rules.uses_link(result, link) { link.partners.is_empty() }
+  }
 
   need = Need(hearing, participant, side)
   prove every first: Direction, second: Direction, a: Int, b: Int {
@@ -82,69 +165,47 @@ fn path_for(
 
   options = ways.shortest(need, roster)
   way = options.min_by(option => not seats.has_chosen(need, option)) else return :missing
-  staff(way, roster, seats, hearing.team_size())
+  staff(way, roster, seats)
 }
 
-spec fn fills(link: Link, direction: Direction, roster: Roster, team_size: Int) -> Bool {
+spec fn leads(link: Link, direction: Direction, roster: Roster) -> Bool {
   link.from == direction.from
     and link.to == direction.to
     and roster.has(direction, link.interpreter)
-    and (every id in link.partners { roster.has(direction, id) })
-    and rules.is_team(link, team_size - 1)
+    and link.partners.is_empty()
 }
 
-fn staff(way: Way, roster: Roster, seats: Seating, team_size: TeamSize) -> Path {
+// Chooses who leads each link of this way.
+fn staff(way: Way, roster: Roster, seats: Seating) -> Path {
   claim match way {
     :same_language => result is :same_language
-    :direct(only) => result is :direct(link) and fills(link, only, roster, team_size)
+    :direct(only) => result is :direct(link) and leads(link, only, roster)
     :relay(inward, onward) => result is :relay(relay)
-      and fills(relay.first, inward, roster, team_size)
-      and fills(relay.second, onward, roster, team_size)
-      and rules.share_nobody(relay.first, relay.second)
+      and leads(relay.first, inward, roster)
+      and leads(relay.second, onward, roster)
+      and relay.first.interpreter != relay.second.interpreter
   }
 
   match way {
     :same_language => :same_language
-    :direct(only) => {
-      id = candidates(only, roster, seats).key_at(0)
-      :direct(new_link(only, id, seats.team(only, roster), [], team_size))
-    }
+    :direct(only) => :direct(new_link(only, candidates(only, roster, seats).key_at(0)))
     :relay(inward, onward) => {
       (a, b) = ways.two_people(candidates(inward, roster, seats), candidates(onward, roster, seats))
         else panic("an open relay has two people")
-      first = new_link(inward, a, seats.team(inward, roster), [b], team_size)
-      second = new_link(onward, b, seats.team(onward, roster), first.team(), team_size)
-      :relay(Relay { first, second })
+      :relay(Relay { first: new_link(inward, a), second: new_link(onward, b) })
     }
   }
 }
 
-// Those who were seated for this direction come first. Any of the others would have to double up,
-// which is still better than leaving a participant out.
+// Those who were seated for this direction come first, and of those, whoever has no other job. Any
+// of the others would have to double up, which is still better than leaving a participant out.
 fn candidates(direction: Direction, roster: Roster, seats: Seating) -> Set<Int> {
   claim every id: Int { result.has(id) == roster.has(direction, id) }
 
-  seats.team(direction, roster).union(roster.who(direction))
+  seated = seats.team(direction, roster)
+  seated.filter(id => not seats.stands_in(id)).union(seated).union(roster.who(direction))
 }
 
-// Partners only come from those who were seated here, since someone who has another pair of
-// languages too would get no rest.
-fn new_link(
-  direction: Direction,
-  interpreter: Int,
-  seated: Set<Int>,
-  taken: [Int],
-  team_size: TeamSize,
-) -> Link {
-  claim result.direction() == direction and result.interpreter == interpreter
-  claim every id in result.partners { seated.has(id) and not taken.has(id) }
-  claim rules.is_team(result, team_size - 1)
-
-  others = seated.filter(id => id != interpreter and not taken.has(id)).keys()
-  Link {
-    from: direction.from,
-    to: direction.to,
-    interpreter,
-    partners: others.first_items(team_size - 1),
-  }
+fn new_link(direction: Direction, interpreter: Int) -> Link {
+  Link { from: direction.from, to: direction.to, interpreter, partners: [] }
 }

@@ -84,6 +84,16 @@ test "nobody is made a partner while they're needed for another language" {
     == ["es>en:1 / en>es:1", "fr>en:2 / en>fr:2"]
 }
 
+test "nor is someone who is already on that pair of languages, for its other direction" {
+  (ann, bo, cy): (Str, Str, Str) = ("en>es", "es=en mam=en", "en>es")
+  hearing = long_hearing("es mam")
+  expect outcome(hearing, [ann, bo, cy]) == ["es>en:2 / en>es:1+3", "mam>en:2 / en>mam:2"]
+  expect outcome(hearing, [ann, bo]) == ["es>en:2 / en>es:1", "mam>en:2 / en>mam:2"]
+
+  // It's no better for Bo to lead that team.
+  expect outcome(hearing, [bo, ann, cy]) == ["es>en:1 / en>es:2+3", "mam>en:1 / en>mam:1"]
+}
+
 test "a lone direct interpreter is preferred to a relay that has its partners" {
   expect outcome(long_hearing("mam"), ["es=en", "es=en", "mam=es", "mam=es", "mam=en"])
     == ["mam>en:5 / en>mam:5"]

@@ -8,6 +8,8 @@ pub data Link { from: Text, to: Text, interpreter: Int, partners: List<Int> }
 
 pub fn Link.team(self) -> List<Int> { [@interpreter] + @partners }
 
+pub fn Link.has(self, id: Int) -> Bool { id == @interpreter or @partners.has(id) }
+
 pub fn Link.direction(self) -> Direction { Direction { from: @from, to: @to } }
 
 pub data Relay { first: Link, second: Link }

@@ -2,7 +2,7 @@
 // they judge, so that one slip can't change both.
 import ./facts { Direction, Hearing, Interpreter, Participant, Side }
 import ./party_names { PartyName, Reading }
-import ./plans { Link, Path }
+import ./plans { Link, Path, Plan }
 
 // ## Names
 
@@ -120,12 +120,48 @@ pub spec fn share_nobody(first: Link, second: Link) -> Bool {
     and every id in first.partners { not works_on(second, id) }
 }
 
+pub spec fn share_a_pair(first: Link, second: Link) -> Bool {
+  (first.from == second.from and first.to == second.to)
+    or (first.from == second.to and first.to == second.from)
+}
+
+// Whether someone works between two languages other than this link's.
+pub spec fn has_another_pair(links: [Link], link: Link, id: Int) -> Bool {
+  any other in links { works_on(other, id) and not share_a_pair(link, other) }
+}
+
+pub spec fn partners_can_rest(links: [Link]) -> Bool {
+  every link in links {
+    every id in link.partners { not has_another_pair(links, link, id) }
+  }
+}
+
 pub spec fn uses_link(path: Path, link: Link) -> Bool {
   match path {
     :same_language | :missing => false
     :direct(only) => link == only
     :relay(relay) => link == relay.first or link == relay.second
   }
+}
+
+spec fn links_on(path: Path) -> [Link] {
+  claim every link: Link { result.has(link) == uses_link(path, link) }
+
+  match path {
+    :same_language | :missing => []
+    :direct(only) => [only]
+    :relay(relay) => [relay.first, relay.second]
+  }
+}
+
+pub spec fn links_in(plan: Plan) -> [Link] {
+  claim every link: Link {
+    result.has(link) == any paths in plan.paths {
+      uses_link(paths.speak, link) or uses_link(paths.understand, link)
+    }
+  }
+
+  plan.paths.flat_map(paths => links_on(paths.speak) + links_on(paths.understand))
 }
 
 // A path that isn't reported as missing really does carry speech all the way.

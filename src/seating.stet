@@ -13,6 +13,8 @@ pub type Seating {
   // How many people each direction has been given. Moving someone never leaves it with fewer.
   promised: Map<Direction, Int> = Map(),
   chosen: Map<Need, Way> = Map(),
+  // Those who are expected to take a direction that has nobody seated, on top of their own.
+  stand_ins: Set<Int> = Set(),
 }
 
 pub fn Seating.new(needs: [Need], roster: Roster, team_size: Int) -> Seating {
@@ -35,8 +37,18 @@ pub fn Seating.new(needs: [Need], roster: Roster, team_size: Int) -> Seating {
     }
   }
 
+  for _, way in seating.chosen {
+    for direction in way.directions() {
+      if seating.team(direction, roster).is_empty() {
+        seating.stand_ins.add(roster.who(direction).key_at(0))
+      }
+    }
+  }
+
   seating
 }
+
+pub fn Seating.stands_in(self, id: Int) -> Bool { @stand_ins.has(id) }
 
 pub fn Seating.has_chosen(self, need: Need, way: Way) -> Bool { @chosen.get(need) == way }
 

@@ -56,18 +56,26 @@ fn any_interpreter(id: Int, edit rng: random.Rng) -> Interpreter {
   samples.interpreter(id, skills.join(" "))
 }
 
-test "with relays and one-way skills too, nobody is left idle while a link is short of them" {
+test "with relays and one-way skills too, a link has just the partners who can be spared" {
+  set_time_limit(120s)
   var rng = random.new(2), short = 0
-  for _ in 0..3_000 {
-    hearing = hearing_for(foreign.filter(_ => rng.below(2) == 0), 1 + rng.below(3))
+  for _ in 0..6_000 {
+    hearing = hearing_for(foreign.filter(_ => rng.below(2) == 0), 1 + rng.below(4))
     people = List.filled_by(rng.below(14), id => any_interpreter(id, edit rng))
-    plan = planner.plan(hearing, people)
-    working = plan.links().flat_map(link => link.team())
-    for shortage in Report(hearing, plan).missing_partners {
-      short += 1
+    links = planner.plan(hearing, people).links()
+    for link in links {
+      is_short = link.team().size < hearing.policy.team_size
+      if is_short { short += 1 }
+
+      elsewhere = links
+        .filter(other => other.direction().pair() != link.direction().pair())
+        .flat_map(other => other.team())
+      expect not link.partners.any(id => elsewhere.has(id))
+
       for person in people {
-        if person.skills.any(skill => skill.from == shortage.from and skill.to == shortage.to) {
-          expect working.has(person.id)
+        if is_short
+            and person.skills.any(skill => skill.from == link.from and skill.to == link.to) {
+          expect link.team().has(person.id) or elsewhere.has(person.id)
         }
       }
     }
