@@ -132,7 +132,8 @@ Postgres refuses two overlapping bookings of one interpreter, whichever copy of 
   direct interpreters who work both ways, that's compared with an exhaustive search. With relays or
   one-way skills it's a best effort, and may miss a better arrangement.
 - Reading interpreters from the database, saving and showing a plan, and replacing someone who
-  withdraws. These are compared with a plain model.
+  withdraws. These are compared with a plain model, as two courts schedule, amend, staff and
+  cancel hearings, while policies and interpreters' records change and time passes.
 - Who may call each route, retries, and requests that race.
 - Size. With 2,000 interpreters a hearing is staffed in about 20 ms, and the hardest one that we
   could make, of 100 participants, in 0.3 s (test/real_size.py). Private work adds to that.

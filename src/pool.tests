@@ -1,157 +1,224 @@
-// Runs the whole server against a plain model that's written from SPEC.md. The planner's proofs
-// stop at what it's told, so this is what checks the SQL that feeds it and saves its answer.
+// Runs the whole server against a plain model. The planner's proofs stop at what it's told, so this
+// is what checks the SQL that feeds it and saves its answer.
 import json
 import keys
 import random { Rng }
 import server/scenarios
+import ./fields
 import ./name_model
-import ./scenes { Person, fake_keys, listing, notice, on_march_2, with_court }
+import ./notices { Attendee, Role }
+import ./policy { Credential }
+import ./scenes { admin, fake_keys, notice, on_march_2, with_court }
+import ./service_model as model { World }
 
 with scenarios, Keys, keys.KeyChecks = fake_keys()
 
-const all_languages: List<Text> = ["en", "es", "fr", "mam", "ase"]
-const clients: List<Text> = ["Acme", "Bolt", "Crane", "Delta"]
+const names: List<Text> = ["Acme", "Bolt", "Crane", "Delta", "Elm"]
 
-// Times are hours of one day.
-data ModelInterpreter {
-  person: Person,
-  skills: List<Text> = [],
-  start: Int = 0,
-  end: Int = 0,
-  has_video: Bool = false,
-  private_clients: List<Text> = [],
+fn pick<T: Copy>(edit rng: Rng, choices: [T]) -> T { choices[rng.below(choices.size)] }
+
+fn any_policy(edit rng: Rng) -> Policy {
+  refused = Credential.all.get(rng.below(4))
+  Policy {
+    credentials: Credential.all.filter(each => each != refused),
+    partners_after_minutes: pick(edit rng, [0, 60, 120]),
+    team_size: 1 + rng.below(3),
+  }
 }
 
-data ModelHearing {
-  id: Int,
-  languages: List<Text>,
-  party: Text,
-  start: Int,
-  end: Int,
-  has_video: Bool,
-  booked: List<Int>,
+fn any_languages(edit rng: Rng) -> notices.Languages {
+  List.filled_by(1 + rng.below(4) / 3, _ => fields.LanguageCode(pick(edit rng, model.languages)))
 }
 
-data World { people: List<ModelInterpreter>, hearings: List<ModelHearing> = [] }
-
-// Returns the ids of those who could interpret from one language to another at this hearing.
-fn World.able(self, at: ModelHearing, from: Str, to: Str) -> List<Int> {
-  clashing =
-    @hearings.filter(other => other.id != at.id and other.start < at.end and at.start < other.end)
-  able = @people.filter(each => {
-    each.skills.has("{from}>{to}")
-      and each.start <= at.start
-      and at.end <= each.end
-      and not each.private_clients.has(at.party)
-      and ((from != "ase" and to != "ase") or (at.has_video and each.has_video))
-      and not clashing.any(other => other.booked.has(each.person.id))
+fn any_notice(edit rng: Rng, now: Int) -> Notice {
+  attendees = List.filled_by(1 + rng.below(3), _ => {
+    speaks = any_languages(edit rng)
+    Attendee {
+      name: pick(edit rng, names),
+      role: pick(edit rng, Role.all),
+      speaks,
+      understands: if rng.below(3) == 0 { any_languages(edit rng) } else { speaks },
+      has_video: rng.below(5) > 0,
+    }
   })
 
-  able.map(each => each.person.id)
+  start = now + rng.below(5)
+  Notice {
+    case_name: "Case {rng.below(1000)}",
+    time: on_march_2(start, start + 1 + rng.below(3)),
+    has_video: rng.below(5) > 0,
+    parties: [pick(edit rng, names)],
+    participants: json.AsText(attendees),
+  }
 }
 
-fn World.best_kind(self, at: ModelHearing, from: Str, to: Str) -> Text {
-  if from == to { return "same_language" }
-  if not @able(at, from, to).is_empty() { return "direct" }
-  has_relay = all_languages.any(shared => {
-    @able(at, from, shared).any(a => @able(at, shared, to).any(b => a != b))
-  })
-
-  if has_relay { "relay" } else { "missing" }
-}
-
-// Reads a hearing from the server and checks it. A path has to be the best one just after staffing.
-fn World.check(edit self, clerk: Person, index: Int, is_fresh: Bool) {
-  at = @hearings[index]
-  reply = clerk.client.get("/hearings/{at.id}")
-  shown = json.parse(reply.body)
-  var working = Set<Int>(), missing = 0
-  for position, language in at.languages {
-    for (side, from, to) in [("speak", language[..], "en"), ("understand", "en", language[..])] {
-      path = shown.at("paths").item(position).at(side)
-      kind = path.at("kind").text()
-      if is_fresh { expect kind == @best_kind(at, from, to) }
-      if kind == "missing" { missing += 1 }
-
-      var links = List<json.Node>()
-      if kind == "direct" { links = [path] }
-      if kind == "relay" { links = [path.at("first"), path.at("second")] }
-      for link in links {
-        team = link.at("partners").decode<List<Int>>() + [link.at("interpreter").int()]
-        able = @able(at, link.at("from").text(), link.at("to").text())
-        expect team.all(id => able.has(id))
-        if reply.text_at("status") == "ready" { expect team.size == min(at.end - at.start, 2) }
-        working.extend(team)
+fn any_skills(edit rng: Rng) -> List<Skill> {
+  model.languages.flat_map(from => {
+    model.languages.filter(to => to != from and rng.below(5) == 0).map(to => {
+      expires_at: Moment? = if rng.below(4) == 0 {
+        on_march_2(0, 10 + rng.below(8)).ends_at
+      } else {
+        none
       }
+
+      Skill { from, to, credential: pick(edit rng, Credential.all), expires_at }
+    })
+  })
+}
+
+// These are out of order, and may touch, overlap or leave a gap.
+fn any_times(edit rng: Rng) -> List<Span> {
+  noon = 11 + rng.below(4)
+  [on_march_2(noon - 1 + rng.below(3), 16 + rng.below(8)), on_march_2(7 + rng.below(3), noon)]
+}
+
+fn send_listing(who: model.Interpreter) {
+  body = json.object()
+    .put("has_video", who.has_video)
+    .put("skills", who.skills)
+    .put("availability", who.offered)
+  expect who.person.client.put(who.person.path(), body.finish()).status() == 204
+}
+
+fn new_world(edit rng: Rng) -> World {
+  scenes.add_languages()
+  courts = ["en", "es"].map(language => {
+    policy = any_policy(edit rng)
+    body = json.object().put("name", language).put("language", language).put("policy", policy)
+    id = admin().post("/courts", body.finish()).int_at("id")
+    model.Court { id, clerk: scenes.add_clerk("{language} clerk", id), language, policy }
+  })
+
+  people = List.filled_by(14, at => {
+    model.Interpreter {
+      person: scenes.add_interpreter("No. {at}"),
+      skills: any_skills(edit rng),
+      offered: any_times(edit rng),
+      has_video: at > 2,
+    }
+  })
+
+  for each in people { send_listing(each) }
+  World { courts, people }
+}
+
+type Change = skills | times | video | new_work | removed_work
+
+// Changes an interpreter's records. Each hearing that rules them out is staffed, soonest first.
+fn World.change_interpreter(edit self, edit rng: Rng, who: Int) {
+  edit each = @people[who]
+  change = pick(edit rng, Change.all)
+  match change {
+    :skills => each.skills = any_skills(edit rng)
+    :times => each.offered = any_times(edit rng)
+    :video => each.has_video = not each.has_video
+    :new_work => {
+      (client, is_private) = (pick(edit rng, names), rng.below(4) > 0)
+      reply = each.person.declare(client, if is_private { "private" } else { "court_appointed" })
+      each.work.push(model.Work { id: reply.int_at("id"), client, is_private })
+    }
+    :removed_work => if each.work.pop() is some(work) {
+      expect admin().delete("{each.person.path()}/work/{work.id}").status() == 204
     }
   }
 
-  expect reply.int_at("report.unserved.size") == missing
-  expect (reply.text_at("status") == "unserved") == (missing > 0)
-  expect scenes.booked(reply) == working.keys().sorted()
-}
-
-fn World.read_bookings(edit self, clerk: Person) {
-  for edit each in @hearings {
-    each.booked = scenes.booked(clerk.client.get("/hearings/{each.id}"))
+  if change is :skills | :times | :video { send_listing(each) }
+  @hearings.sort_by(at => at.notice.time.starts_at)
+  for index in 0..@hearings.size {
+    if not @may_keep(@hearings[index]) {
+      @check_staffed(index)
+      @seen.add("restaffed for {change}")
+    }
   }
 }
 
-fn ModelInterpreter.relist(edit self, edit rng: Rng) {
-  @skills = all_languages.flat_map(from => {
-    all_languages.filter(to => to != from and rng.below(8) == 0).map(to => "{from}>{to}")
-  })
+type Request = amend | staff_again | cancel
 
-  (@start, @end, @has_video) = (8 + rng.below(3), 15 + rng.below(4), rng.below(4) > 0)
-  body = listing(@skills.join(" "), [on_march_2(@start, @end)], @has_video)
-  expect @person.client.put(@person.path(), body).status() == 204
-}
-
-fn schedule_any(clerk: Person, edit rng: Rng) -> ModelHearing {
-  languages = List.filled_by(1 + rng.below(2), _ => all_languages[rng.below(5)])
-  (party, start, has_video) = (clients[rng.below(4)], 8 + rng.below(8), rng.below(4) > 0)
-  end = start + 1 + rng.below(2)
-  sent = Notice {
-    ..notice(languages.join(" "), on_march_2(start, end)),
-    parties: [party],
-    has_video,
+fn World.change_hearing(edit self, edit rng: Rng, index: Int) {
+  at = copy @hearings[index]
+  (request, new) = (pick(edit rng, Request.all), any_notice(edit rng, @hour))
+  court = pick(edit rng, @courts + [at.court, at.court, at.court])
+  status = match request {
+    :amend => court.clerk.client.put(at.path(), json.encode(new)).status()
+    :staff_again => court.clerk.client.post("{at.path()}/staffing", "").status()
+    :cancel => court.clerk.client.delete(at.path()).status()
   }
 
-  id = clerk.schedule(sent).int_at("id")
-  ModelHearing { id, languages, party, start, end, has_video, booked: [] }
+  @seen.add("{status}")
+  if court.id != at.court.id {
+    expect status == 404
+  } else if @is_over(at) {
+    expect status == 409
+  } else if request == :cancel {
+    expect status == 204 and court.clerk.client.get(at.path()).status() == 404
+    _ = @hearings.remove(index)
+  } else {
+    expect status == 200
+    if request == :amend { @hearings[index].notice = new }
+    @check_staffed(index)
+  }
+}
+
+// Those who are booked are likelier to be picked, since it's their changes that can restaff.
+fn World.any_position(self, edit rng: Rng) -> Int {
+  booked = @hearings.filter(at => not @is_over(at)).flat_map(at => at.booked())
+  id = pick(edit rng, @people.map(each => each.person.id) + booked + booked)
+  @people.find_where(each => each.person.id == id) else panic("only they are booked")
+}
+
+fn World.take_step(edit self, edit rng: Rng) {
+  (who, court) = (@any_position(edit rng), rng.below(@courts.size))
+  match rng.below(12) {
+    0 => {
+      @courts[court].policy = any_policy(edit rng)
+      body = json.encode(@courts[court].policy)
+      expect admin().put("/courts/{@courts[court].id}/policy", body).status() == 200
+    }
+    1..=6 => @change_interpreter(edit rng, who)
+    else => if rng.below(8) < @hearings.count(at => not @is_over(at)) {
+      @change_hearing(edit rng, rng.below(@hearings.size))
+    } else {
+      new = any_notice(edit rng, @hour)
+      id = @courts[court].clerk.schedule(new).int_at("id")
+      @hearings.push(model.Hearing { id, court: @courts[court], notice: new })
+      @check_staffed(@hearings.size - 1)
+    }
+  }
+
+  @check_kept()
+  @check_bookings(@people[who].person)
 }
 
 test "the server agrees with a plain model" {
-  set_time_limit(120s)
+  set_time_limit(5m)
   var rng = random.new(each(1, 2, 3))
-  with_court(clerk => {
-    var world = World {
-      people: List.filled_by(12, at => ModelInterpreter {
-        person: scenes.add_interpreter("No. {at}"),
-      }),
+  scenes.with_server(() => {
+    var world = new_world(edit rng)
+    for hour in 8..14 {
+      world.hour = hour
+      scenes.wait_until(on_march_2(hour, hour + 1).starts_at)
+      for _ in 0..40 { world.take_step(edit rng) }
     }
 
-    for edit each in world.people { each.relist(edit rng) }
-    for _ in 0..60 {
-      (action, who) = (rng.below(6), rng.below(12))
-      if action == 0 {
-        world.people[who].relist(edit rng)
-      } else if action == 1 {
-        client = clients[rng.below(4)]
-        expect world.people[who].person.declare(client).status() == 201
-        world.people[who].private_clients.push(client)
-      } else {
-        if world.hearings.size == 5 {
-          expect clerk.client.delete("/hearings/{world.hearings.remove(0).id}").status() == 204
-        }
-
-        world.hearings.push(schedule_any(clerk, edit rng))
-      }
-
-      world.read_bookings(clerk)
-      for index in 0..world.hearings.size {
-        world.check(clerk, index, is_fresh: action > 1 and index == world.hearings.size - 1)
-      }
+    for outcome in [
+      "same_language",
+      "direct",
+      "relay",
+      "missing",
+      "partners",
+      "doubled_up",
+      "ready",
+      "short_handed",
+      "unserved",
+      "200",
+      "204",
+      "404",
+      "409",
+      "restaffed for skills",
+      "restaffed for times",
+      "restaffed for new_work",
+    ] {
+      expect world.seen.has(outcome)
     }
   })
 }
