@@ -121,7 +121,13 @@ told of. src/rules.stet states them.
 
 ## What's checked at run time
 
-Postgres refuses two overlapping bookings of one interpreter, whichever copy of the server tries.
+Postgres refuses a commit that breaks one of these, whichever route or program makes it.
+src/database.stet states them.
+
+- An interpreter's bookings never overlap.
+- A hearing's bookings are for just the people in its plan, and for just its time.
+- Its plan has paths for as many people as attend. Its report lists as many gaps as there are
+  missing paths, and its status follows from its report.
 
 ## What's only tested
 

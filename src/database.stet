@@ -1,5 +1,6 @@
 // The tables. Every statement in the program is checked against them.
 import server/db
+import server/db_rules
 import server/idempotency_sql
 
 pub type Migrations {}
@@ -118,5 +119,38 @@ pub Migrations is db.Schema {
         create index booking_by_end on booking (ends_at)
         """,
     ),
+    // Postgres checks these rules before each commit. Earlier builds keep them too.
+    db_rules.always(
+      "booking_has_its_hearings_time",
+      "booking",
+      """
+        exists (select 1 from hearing where hearing.id = booking.hearing_id
+          and hearing.starts_at = booking.starts_at and hearing.ends_at = booking.ends_at)
+        """,
+    ).ignorable(),
+    db_rules.always(
+      "bookings_follow_the_plan",
+      "hearing",
+      """
+        array(select interpreter_id from booking where booking.hearing_id = hearing.id order by 1)
+          = array(select distinct planned::bigint from jsonb_array_elements(
+              jsonb_path_query_array(hearing.plan, '$.**.interpreter')
+                || jsonb_path_query_array(hearing.plan, '$.**.partners[*]')) planned order by 1)
+        """,
+    ).ignorable(),
+    db_rules.always(
+      "everyone_is_served_or_reported",
+      "hearing",
+      """
+        jsonb_array_length(plan -> 'paths') = jsonb_array_length(participants)
+          and jsonb_array_length(report -> 'unserved')
+            = jsonb_array_length(jsonb_path_query_array(plan, '$.paths[*].* ? (@.kind == "missing")'))
+          and status = case
+            when report -> 'unserved' <> '[]' then 'unserved'
+            when report -> 'missing_partners' <> '[]' or report -> 'doubled_up' <> '[]'
+              then 'short_handed'
+            else 'ready' end
+        """,
+    ).ignorable(),
   ]
 }
