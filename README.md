@@ -128,6 +128,12 @@ src/database.stet states them.
 - A hearing's bookings are for just the people in its plan, and for just its time.
 - Its plan has paths for as many people as attend. Its report lists as many gaps as there are
   missing paths, and its status follows from its report.
+- Nobody who's booked for a hearing that isn't over has a private client among its parties.
+
+SQL can't read a name, so that last check trusts the words and spellings that the server saved with
+it. It leaves out a hearing that hasn't been staffed since the check was added, and compares work
+that was declared before then only by its spellings. Staffing itself uses the whole rule for both. A
+build from before the check gets 500 if it changes the parties of a hearing that's been staffed since.
 
 ## What's only tested
 
@@ -144,4 +150,5 @@ src/database.stet states them.
 - Size. With 2,000 interpreters a hearing is staffed in about 20 ms, and the hardest one that we
   could make, of 100 participants, in 0.3 s (test/real_size.py). Private work adds to that.
   Measured by hand, 150,000 entries among the candidates add about 0.1 s for two parties, and 1 s
-  for 200. slow/most_clients.py tries 10,000 of the longest names against 300 parties.
+  for 200, and Postgres's check adds 20 ms for each 10,000 among those who are booked.
+  slow/most_clients.py tries 10,000 of the longest names against 300 parties.

@@ -152,5 +152,71 @@ pub Migrations is db.Schema {
             else 'ready' end
         """,
     ).ignorable(),
+    // SQL can't read a name, so it's saved as it was read. Older rows have null, or no readings.
+    db.step(
+      "add_party_readings",
+      "alter table earlier_work add column party_readings text[] not null default '\{}'",
+    ).ignorable(),
+    db.step("add_parties_read", "alter table hearing add column parties_read jsonb").ignorable(),
+    // An earlier build can't change the parties of a hearing that this one has staffed.
+    db_rules.always(
+      "every_party_was_read",
+      "hearing",
+      """
+        parties_read is null or parties_read -> 'typed'
+          = to_jsonb(parties) || jsonb_path_query_array(participants, '$[*] ? (@.role == "party").name')
+        """,
+    ),
+    db_rules.on_insert("no_conflict_at_new_hearing", "hearing", nobody_booked_has_a_conflict),
+    db_rules.on_update("no_conflict_at_changed_hearing", "hearing", nobody_booked_has_a_conflict),
+    db_rules.on_insert("no_conflict_from_new_work", "earlier_work", work_is_for_no_party),
+    db_rules.on_update("no_conflict_from_changed_work", "earlier_work", work_is_for_no_party),
   ]
 }
+
+// These two are parts of the steps above, so never edit them. Together they say that nobody who's
+// booked for a hearing that isn't over has a private client among its parties. Any change to who is
+// booked also changes the hearing's plan. A rule that's `always` true couldn't read the clock.
+//
+// There may be 10,000 clients and 300 parties. So unless all of a client's words are among the
+// parties', it's only compared with the parties whose rarest word it has.
+const nobody_booked_has_a_conflict: Literal = """
+  new.parties_read is null or not exists (
+    with party as materialized (
+      select saved.readings, saved.by_rarest_word, jsonb_object(saved.keys, saved.keys) as keys,
+        jsonb_object(used.words, used.words) as words
+      from hearing,
+        jsonb_to_record(hearing.parties_read) saved (keys text[], readings text[], by_rarest_word jsonb),
+        string_to_array(array_to_string(saved.readings, ' '), ' ') used (words)
+      where hearing.id = new.id and hearing.ends_at > now())
+    select 1 from party, booking join earlier_work work on work.interpreter_id = booking.interpreter_id
+    where booking.hearing_id = new.id and work.kind = 'private'
+      and (party.keys ?| work.party_keys or exists (
+        select 1
+        from unnest(work.party_readings) a (reading), string_to_array(a.reading, ' ') ours (words),
+          unnest(case
+            when party.words ?& ours.words then party.readings
+            when party.by_rarest_word ?| ours.words then array(
+              select jsonb_array_elements_text(party.by_rarest_word -> one.word)
+              from unnest(ours.words) one (word))
+            end) b (reading),
+          string_to_array(b.reading, ' ') theirs (words)
+        where case least(cardinality(ours.words), cardinality(theirs.words))
+          when 0 then false
+          when 1 then ours.words = theirs.words
+          else ours.words @> theirs.words or ours.words <@ theirs.words end)))
+  """
+
+const work_is_for_no_party: Literal = """
+  new.kind <> 'private' or not exists (
+    select 1 from booking join hearing on hearing.id = booking.hearing_id,
+      jsonb_to_record(hearing.parties_read) party (keys text[], readings text[])
+    where booking.interpreter_id = new.interpreter_id and booking.ends_at > now()
+      and (party.keys && new.party_keys or exists (
+        select 1 from unnest(new.party_readings) a (reading), string_to_array(a.reading, ' ') ours (words),
+          unnest(party.readings) b (reading), string_to_array(b.reading, ' ') theirs (words)
+        where case least(cardinality(ours.words), cardinality(theirs.words))
+          when 0 then false
+          when 1 then ours.words = theirs.words
+          else ours.words @> theirs.words or ours.words <@ theirs.words end)))
+  """

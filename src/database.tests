@@ -1,8 +1,11 @@
 // No route should be able to break the database's rules, so these send it plain statements.
 import keys
+import random
 import sql
 import server/scenarios
 import server/test_db
+import ./name_model
+import ./notices { Notice }
 import ./scenes { fake_keys, listed, notice, on_march_2, with_court }
 
 with scenarios, Keys, keys.KeyChecks = fake_keys()
@@ -78,6 +81,102 @@ test "a hearing can't be saved with someone who's neither served nor reported" {
       """
         insert into hearing (court_id, case_name, starts_at, ends_at, has_video, parties, participants)
         select court_id, case_name, starts_at, ends_at, has_video, parties, participants from hearing
+        """,
+    ])
+  })
+}
+
+fn is_refused_for_conflict(change: [Sql], undo: [Sql]) -> Bool {
+  refusal = refusal_of(change)
+  if refusal is some(why) {
+    expect why.contains("no_conflict")
+  } else {
+    expect refusal_of(undo) is none
+  }
+
+  refusal is not none
+}
+
+// Ann, who is 3, has one entry of work, and Bo, who is 4, has a hearing. This gives Bo her work, as
+// a route might that forgot his hearings, and gives Ann his place, as if staffing had missed it.
+fn refusals() -> List<Bool> {
+  [
+    is_refused_for_conflict(
+      [
+        """
+          insert into earlier_work (interpreter_id, party, party_keys, party_readings, kind)
+          select 4, party, party_keys, party_readings, kind from earlier_work
+          """,
+      ],
+      undo: ["delete from earlier_work where interpreter_id = 4"],
+    ),
+    is_refused_for_conflict(["update earlier_work set interpreter_id = 4"], undo: [
+      "update earlier_work set interpreter_id = 3",
+    ]),
+    is_refused_for_conflict(give_place(4, 3), undo: give_place(3, 4)),
+  ]
+}
+
+fn give_place(from: Int, to: Int) -> List<Sql> {
+  (before, after) = (": {from}", ": {to}")
+  [
+    "update booking set interpreter_id = {to}",
+    "update hearing set plan = replace(plan::text, {before}, {after})::jsonb",
+  ]
+}
+
+test "the database refuses a booking for a private client just if the names match" {
+  set_time_limit(5m)
+  var rng = random.new(1), refused = 0
+  with_court(clerk => {
+    (ann, bo) = (listed("Ann", ""), listed("Bo", "es=en"))
+    for _ in 0..150 {
+      (names, is_private) = (name_model.alike(edit rng, 3), rng.below(6) > 0)
+      var sent = Notice { ..notice("es"), parties: [names[1], "Bolt"] }
+      sent.participants.value[0].name = names[2]
+      sent.participants.value[0].role = :party
+      _ = ann.declare(names[0], if is_private { "private" } else { "court_appointed" })
+      expect scenes.booked(clerk.schedule(sent)) == [bo.id]
+
+      is_conflict = is_private and names[1..].any(party => name_model.is_match(names[0], party))
+      expect refusals() == [is_conflict, is_conflict, is_conflict]
+      expect refusal_of(["delete from hearing", "delete from earlier_work"]) is none
+      if is_conflict { refused += 1 }
+    }
+  })
+
+  expect 40 < refused < 110
+}
+
+test "a conflict is refused until the hearing is over, even if the work has only its keys" {
+  with_court(clerk => {
+    (ann, _) = (listed("Ann", ""), listed("Bo", "es=en"))
+    _ = ann.declare("ACME")
+    _ = clerk.schedule(notice("es"))
+    expect refusal_of(["update earlier_work set party_readings = default"]) is none
+    expect refusals() == [true, true, true]
+
+    scenes.wait_until(on_march_2(10, 11).ends_at)
+    expect refusals() == [false, false, false]
+  })
+}
+
+test "a hearing can't be added with a conflict, or given a party without being staffed" {
+  with_court(clerk => {
+    (ann, _) = (listed("Ann", ""), listed("Bo", "es=en"))
+    _ = ann.declare("ACME")
+    _ = clerk.schedule(notice("es"))
+    expect_each_breaks("every_party_was_read", [
+      "update hearing set parties = parties || 'Bolt'::text",
+      "update hearing set participants = replace(participants::text, 'witness', 'party')::jsonb",
+    ])
+    expect_each_breaks("no_conflict_at_new_hearing", [
+      """
+        with added as (
+          insert into hearing
+          select 2, court_id, case_name, starts_at, ends_at, has_video, parties, participants, policy,
+            replace(plan::text, ': 4', ': 3')::jsonb, report, status, parties_read from hearing)
+        insert into booking select 2, 3, starts_at, ends_at from booking
         """,
     ])
   })

@@ -11,7 +11,7 @@ import server/verbs { Verbs }
 import ./access { EarlierWork, Profile }
 import ./facts { WorkKind }
 import ./fields { Name }
-import ./party_names
+import ./party_names { PartyName }
 import ./staffing
 
 pub fn add_routes(edit router: http.Router<Text>) {
@@ -35,9 +35,10 @@ fn declare_work(profile: Profile, edit tx: Tx, new: NewEntry) -> Created<Entry> 
     fail error.conflict("An interpreter can have {max_entries} entries.", code: "too_many_entries")
   }
 
+  name = PartyName(new.party)
   entry = row.required(tx.execute_one<Entry>("""
-    insert into {work} (interpreter_id, party, party_keys, kind)
-    values ({profile.id}, {new.party}, {party_names.keys_of(new.party)}::text[], {new.kind})
+    insert into {work} (interpreter_id, party, party_keys, party_readings, kind)
+    values ({profile.id}, {new.party}, {name.keys}::text[], {name.saved_readings()}::text[], {new.kind})
     returning *
     """))
 

@@ -73,6 +73,13 @@ pub fn PartyIndex.new(names: [PartyName]) -> PartyIndex {
   PartyIndex { names, keys: Set.of(names.flat_map(name => name.keys)), by_word, by_rarest_word }
 }
 
+// Returns the saved readings of the names that are filed under each rarest word.
+pub fn PartyIndex.readings_by_rarest_word(self) -> Map<Text, List<Text>> {
+  Map.of(@by_rarest_word.positions.keys(), word => {
+    (word, @by_rarest_word.under(word).keys().flat_map(at => @names[at].saved_readings()))
+  })
+}
+
 // If two readings match, one has all the words of the other, and so has its rarest.
 pub fn PartyIndex.has_match(self, client: PartyName) -> Bool {
   claim result == any name in @names { rules.names_match(name, client) }

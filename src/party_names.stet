@@ -23,6 +23,13 @@ pub fn PartyName.matches(self, other: PartyName) -> Bool {
   })
 }
 
+// Returns each reading as its words with spaces between them, which is how the database's rules
+// take it. If names come to be read another way, a migration has to clear the readings that were
+// saved.
+pub fn PartyName.saved_readings(self) -> List<Text> {
+  @readings.map(reading => reading.keys().join(" "))
+}
+
 // A single word doesn't stand for a longer name.
 fn stands_for(part: Reading, whole: Reading) -> Bool {
   whole.has_all(part) and (part.size >= 2 or (part.size == 1 and part.has_all(whole)))

@@ -1,11 +1,12 @@
 // Plans a stored hearing and books its interpreters. Nothing else saves a plan or a booking.
-import json { AsText }
+import json { AsText, Json }
 import sql { Row }
 import server/db { Tx }
 import ./access { Profile }
 import ./courts
 import ./eligibility
 import ./notices { Notice }
+import ./party_index { PartyIndex }
 import ./planner
 import ./plans { Plan }
 import ./policy { Policy }
@@ -15,6 +16,25 @@ import ./spans { Span }
 
 data Stored is Row { id: Int, court_id: Int, notice: Notice }
 data Booking is Row { hearing_id: Int, interpreter_id: Int, time: Span }
+
+// What the database compares private clients with, before it commits. Nobody is shown this.
+data PartiesRead {
+  typed: List<Text>,
+  keys: List<Text>,
+  readings: List<Text>,
+  by_rarest_word: Map<Text, List<Text>>,
+}
+
+PartiesRead is Json { is_saved = true }
+
+fn PartiesRead.new(notice: Notice, parties: PartyIndex) -> PartiesRead {
+  PartiesRead {
+    typed: notice.party_names(),
+    keys: parties.keys.map(key => Text(key)),
+    readings: parties.names.flat_map(name => name.saved_readings()),
+    by_rarest_word: parties.readings_by_rarest_word(),
+  }
+}
 
 // Replaces the hearing's plan and bookings, under its court's policy of today.
 pub fn staff(edit tx: Tx, hearing_id: Int) {
@@ -26,7 +46,7 @@ pub fn staff(edit tx: Tx, hearing_id: Int) {
   tx.must_change("""
     update {access.all_hearings()}
     set policy = {court.policy}, plan = {AsText(plan)}, report = {AsText(report)},
-      status = {report.status()}
+      status = {report.status()}, parties_read = {AsText(PartiesRead(stored.notice, hearing.parties))}
     where id = {hearing_id}
     """)
 
@@ -57,7 +77,8 @@ data Planned is Row {
 // change to their records that could rule them out.
 pub fn recheck(edit tx: Tx, profile: Profile) {
   ahead = tx.all<Planned>("""
-    select hearing.*, court.language as court_language
+    select hearing.id, case_name, starts_at, ends_at, has_video, parties, participants, hearing.policy,
+      plan, court.language as court_language
     from {access.hearings_ahead_of(profile)} join {access.courts()} on court.id = hearing.court_id
     order by hearing.starts_at
     """)
