@@ -41,7 +41,7 @@
   Private work for them excludes an interpreter however long ago it was. Court-appointed work doesn't,
   and nor does work for a witness or for counsel.
 - A hearing that was staffed under an earlier rule for names comes under today's when it's next
-  staffed, or when its interpreter next changes their listing or declares work.
+  staffed, or when its interpreter's listing or work next changes.
 - When an interpreter's change rules them out of a hearing that isn't over, it's restaffed in the same
   request. Nobody is sent a message, so clerks and interpreters have to look at their lists.
 - Otherwise a plan stays as it is until the clerk amends the hearing or asks for staffing again. That

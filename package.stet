@@ -9,4 +9,5 @@ limits src/main.stet
   only src/access may use server/tables
   only src/pool may use src/access.all_skills, src/access.all_availability, src/access.all_earlier_work
   only src/pool, src/staffing may use src/access.all_accounts, src/access.all_hearings, src/access.all_bookings
+  only src/staffing may use src/access.records_of
   nobody may use db.unchecked

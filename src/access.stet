@@ -127,20 +127,38 @@ pub EarlierWork is row_ids.Table {
   fn column() -> row_ids.Column { EarlierWork.whole().ids_in("id") }
 }
 
-pub fn account_of(profile: Profile) -> sql.Writable<Accounts, sql.Everyone> {
-  Accounts.rows().where("id = {profile.id}")
+// An interpreter's records. A change to them can rule out a booking, so package.stet only lets
+// staffing.stet have these. Anyone else writes through `staffing.change_records`.
+pub data Records {
+  account: sql.Writable<Accounts, sql.Everyone>,
+  skills: sql.Writable<Skills, sql.Everyone>,
+  availability: sql.Writable<Availability, sql.Everyone>,
+  work: sql.Writable<EarlierWork, sql.Everyone>,
 }
 
-pub fn skills_of(profile: Profile) -> sql.Writable<Skills, sql.Everyone> {
-  Skills.rows().restrict_to("interpreter_id = {profile.id}")
+pub fn records_of(profile: Profile) -> Records {
+  Records {
+    account: Accounts.rows().where("id = {profile.id}"),
+    skills: Skills.rows().restrict_to("interpreter_id = {profile.id}"),
+    availability: Availability.rows().restrict_to("interpreter_id = {profile.id}"),
+    work: EarlierWork.rows().restrict_to("interpreter_id = {profile.id}"),
+  }
 }
 
-pub fn availability_of(profile: Profile) -> sql.Writable<Availability, sql.Everyone> {
-  Availability.rows().restrict_to("interpreter_id = {profile.id}")
+pub fn account_of(profile: Profile) -> sql.Rows<Accounts> {
+  Accounts.rows().read_only().where("id = {profile.id}")
 }
 
-pub fn work_of(profile: Profile) -> sql.Writable<EarlierWork, sql.Everyone> {
-  EarlierWork.rows().restrict_to("interpreter_id = {profile.id}")
+pub fn skills_of(profile: Profile) -> sql.Rows<Skills> {
+  all_skills().where("interpreter_id = {profile.id}")
+}
+
+pub fn availability_of(profile: Profile) -> sql.Rows<Availability> {
+  all_availability().where("interpreter_id = {profile.id}")
+}
+
+pub fn work_of(profile: Profile) -> sql.Rows<EarlierWork> {
+  all_earlier_work().where("interpreter_id = {profile.id}")
 }
 
 pub type Hearings {}

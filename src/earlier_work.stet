@@ -36,18 +36,22 @@ fn declare_work(profile: Profile, edit tx: Tx, new: NewEntry) -> Created<Entry> 
   }
 
   name = PartyName(new.party)
-  entry = row.required(tx.execute_one<Entry>("""
-    insert into {work} (interpreter_id, party, party_keys, party_readings, kind)
-    values ({profile.id}, {new.party}, {name.keys}::text[], {name.saved_readings()}::text[], {new.kind})
-    returning *
-    """))
+  entry = staffing.change_records(edit tx, profile, (same, records) => {
+    row.required(same.execute_one<Entry>("""
+      insert into {records.work} (interpreter_id, party, party_keys, party_readings, kind)
+      values ({profile.id}, {new.party}, {name.keys}::text[], {name.saved_readings()}::text[],
+        {new.kind})
+      returning *
+      """))
+  })
 
-  staffing.recheck(edit tx, profile)
   Created(entry)
 }
 
 // Only an admin can correct a mistake, or interpreters could hide a conflict to get a hearing.
 fn remove_work(profile: Profile, edit tx: Tx, work_id: Int) {
   if not profile.is_admin { fail error.forbidden() }
-  tx.must_change("delete from {access.work_of(profile)} where id = {work_id}")
+  staffing.change_records(edit tx, profile, (same, records) => {
+    same.must_change("delete from {records.work} where id = {work_id}")
+  })
 }

@@ -142,8 +142,9 @@ const saved_by_keys_alone: Sql = """
   """
 
 // The scene is given the clerk and Ann.
-fn with_old_rows(scene: fn(Person, Person)) {
-  test_db.run(main.main, database.Migrations.steps[..9], inserts: [saved_by_keys_alone], () => {
+fn with_old_rows(more: [Sql] = [], scene: fn(Person, Person)) {
+  inserts: List<Sql> = [saved_by_keys_alone] + more
+  test_db.run(main.main, database.Migrations.steps[..9], inserts: inserts, () => {
     scene(scenes.add_clerk("Cleo", 1), Person { id: 2, client: admin() })
   })
 }
@@ -157,16 +158,18 @@ test "work that an earlier build saved counts, and is still shown as it was type
   })
 }
 
-type Occasion = staffing | listing | declaring
+type Occasion = staffing | listing | declaring | correcting
 
 test "a hearing that an earlier build staffed stays until it or its interpreter is next looked at" {
   occasion = each(Occasion.all)
-  with_old_rows((clerk, ann) => {
+  mistake: Sql = "insert into earlier_work values (42, 2, 'Bolt', '\{bolt}', 'private')"
+  with_old_rows([mistake], (clerk, ann) => {
     expect outcome(clerk.client.get("/hearings/1")) == ("ready", [ann.id])
     _ = match occasion {
       :staffing => clerk.client.post("/hearings/1/staffing", "")
       :listing => ann.list("es=en")
       :declaring => ann.declare("Bolt", "court_appointed")
+      :correcting => admin().delete("{ann.path()}/work/42")
     }
 
     expect outcome(clerk.client.get("/hearings/1")) == ("unserved", [])

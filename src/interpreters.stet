@@ -41,13 +41,13 @@ fn replace_listing(profile: Profile, edit tx: Tx, new: Listing) {
     fail fields.invalid("skills", "must each be between two different languages")
   }
 
-  (skills, availability) = (access.skills_of(profile), access.availability_of(profile))
-  tx.must_change("update {access.account_of(profile)} set has_video = {new.has_video} where true")
-  tx.execute("delete from {skills} where true")
-  tx.execute("delete from {availability} where true")
-  _ = tx.insert_all(skills, new.skills.map(skill => SkillRow { interpreter_id: profile.id, skill }))
-  _ = tx.insert_all(availability, spans.merged(new.availability)
-    .map(span => SpanRow { interpreter_id: profile.id, span }))
-
-  staffing.recheck(edit tx, profile)
+  skills = new.skills.map(skill => SkillRow { interpreter_id: profile.id, skill })
+  times = spans.merged(new.availability).map(span => SpanRow { interpreter_id: profile.id, span })
+  staffing.change_records(edit tx, profile, (same, records) => {
+    same.must_change("update {records.account} set has_video = {new.has_video} where true")
+    same.execute("delete from {records.skills} where true")
+    same.execute("delete from {records.availability} where true")
+    _ = same.insert_all(records.skills, skills)
+    _ = same.insert_all(records.availability, times)
+  })
 }

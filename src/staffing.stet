@@ -73,9 +73,19 @@ data Planned is Row {
   plan: AsText<Plan>,
 }
 
-// Staffs afresh each hearing where this interpreter may no longer do their part. Call it after any
-// change to their records that could rule them out.
-pub fn recheck(edit tx: Tx, profile: Profile) {
+// This is the only way to write an interpreter's records, so no change can skip the recheck.
+pub fn change_records<R: Owned, E>(
+  edit tx: Tx,
+  profile: Profile,
+  change: fn(edit Tx, access.Records) -> R fails E,
+) -> R {
+  outcome = change(edit tx, access.records_of(profile))
+  recheck(edit tx, profile)
+  outcome
+}
+
+// Staffs afresh each hearing where this interpreter may no longer do their part.
+fn recheck(edit tx: Tx, profile: Profile) {
   ahead = tx.all<Planned>("""
     select hearing.id, case_name, starts_at, ends_at, has_video, parties, participants, hearing.policy,
       plan, court.language as court_language
