@@ -119,6 +119,16 @@ told of. src/rules.stet states them.
 - The report lists exactly the missing paths, and every link that lacks a partner. A hearing is only
   `ready` if its report is empty.
 
+Past the planner, these hold of whatever rows the database returns. What its statements read and
+write is only tested, or checked as below.
+
+- The planner is told of each name in `parties`, each participant who's a party, and no other.
+- Staffing only books people who, as they were just read for that hearing, are free and have no
+  private client among its parties. It books them for its time.
+- When an interpreter's records change, each hearing that's found for them is staffed again if they
+  may no longer work one of their links, and no other is. The compiler checks that their skills,
+  availability and work can't be written in any other way.
+
 ## What's checked at run time
 
 Postgres refuses a commit that breaks one of these, whichever route or program makes it.

@@ -32,6 +32,12 @@ pub Notice is Json, Row
 
 // A party who attends counts, even if the clerk didn't also put them in `parties`.
 pub fn Notice.party_names(self) -> List<Text> {
+  claim every name: Text {
+    result.has(name)
+      == ((any listed in @parties { listed == name })
+        or any each in @participants.value { each.role == :party and each.name == name })
+  }
+
   attending = @participants.value.filter(each => each.role == :party)
   @parties.map(name => Text(name)) + attending.map(each => Text(each.name))
 }

@@ -18,13 +18,7 @@ pub fn plan(hearing: Hearing, people: [Interpreter]) -> Plan {
   }
 
   // Said from the other side: whoever ends up booked is free, and is no party's own interpreter.
-  claim every id in result.interpreter_ids() {
-    any person in people {
-      person.id == id
-        and rules.is_free(hearing, person)
-        and not rules.worked_privately_for_a_party(hearing, person)
-    }
-  }
+  claim every id in result.interpreter_ids() { rules.may_be_booked(hearing, people, id) }
 
   // A partner has no other pair of languages, and one is only missing if nobody else can be spared.
   claim rules.partners_can_rest(rules.links_in(result))

@@ -50,7 +50,11 @@ pub fn Plan.links(self) -> List<Link> {
 }
 
 pub fn Plan.links_of(self, interpreter_id: Int) -> List<Link> {
-  @links().filter(link => link.team().has(interpreter_id))
+  claim every link: Link {
+    result.has(link) == (rules.links_in(self).has(link) and rules.works_on(link, interpreter_id))
+  }
+
+  @links().filter(link => link.has(interpreter_id))
 }
 
 // Returns everyone who has to be booked.

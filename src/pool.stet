@@ -12,6 +12,14 @@ import ./policy { Policy }
 import ./spans { Span }
 
 pub fn hearing(edit tx: Tx, notice: Notice, court_language: Text, policy: Policy) -> Hearing {
+  // The planner is told of every party, and of no other name.
+  claim if succeeds {
+    result.parties.names.size == notice.party_names().size
+      and every at, typed in notice.party_names() {
+        identical(result.parties.names[at], PartyName(typed))
+      }
+  }
+
   Hearing {
     time: notice.time,
     has_video: notice.has_video,

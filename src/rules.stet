@@ -69,6 +69,14 @@ pub spec fn is_eligible(
   }
 }
 
+pub spec fn may_be_booked(hearing: Hearing, people: [Interpreter], id: Int) -> Bool {
+  any person in people {
+    person.id == id
+      and is_free(hearing, person)
+      and not worked_privately_for_a_party(hearing, person)
+  }
+}
+
 // ## Paths
 
 pub spec fn may_start_in(hearing: Hearing, who: Participant, side: Side, language: Text) -> Bool {

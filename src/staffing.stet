@@ -5,6 +5,7 @@ import server/db { Tx }
 import ./access { Profile }
 import ./courts
 import ./eligibility
+import ./facts { Hearing, Interpreter }
 import ./notices { Notice }
 import ./party_index { PartyIndex }
 import ./planner
@@ -12,6 +13,7 @@ import ./plans { Plan }
 import ./policy { Policy }
 import ./pool
 import ./reports { Report }
+import ./rules
 import ./spans { Span }
 
 data Stored is Row { id: Int, court_id: Int, notice: Notice }
@@ -38,6 +40,21 @@ fn PartiesRead.new(notice: Notice, parties: PartyIndex) -> PartiesRead {
 
 // Replaces the hearing's plan and bookings, under its court's policy of today.
 pub fn staff(edit tx: Tx, hearing_id: Int) {
+  // Whoever is booked was just read for this hearing, is free, and is no party's own interpreter.
+  claim before book(_, id, time, ids) {
+    id == hearing_id and any pool.candidates(_, asked, asked_id) returned people {
+      asked_id == id
+        and time == asked.time
+        and every booked in ids { rules.may_be_booked(asked, people, booked) }
+    }
+  }
+
+  claim before pool.candidates(_, asked, _) {
+    any pool.hearing(_, _, _, _) returned described { identical(asked, described) }
+  }
+
+  claim if succeeds { book returned _ }
+
   stored = tx.find<Stored>(access.all_hearings(), hearing_id) else panic("the caller found it")
   court = courts.find(edit tx, stored.court_id) else panic("a hearing has a court")
   hearing = pool.hearing(edit tx, stored.notice, court.language, court.policy.value)
@@ -86,20 +103,57 @@ pub fn change_records<R: Owned, E>(
 
 // Staffs afresh each hearing where this interpreter may no longer do their part.
 fn recheck(edit tx: Tx, profile: Profile) {
-  ahead = tx.all<Planned>("""
-    select hearing.id, case_name, starts_at, ends_at, has_video, parties, participants, hearing.policy,
-      plan, court.language as court_language
-    from {access.hearings_ahead_of(profile)} join {access.courts()} on court.id = hearing.court_id
-    order by hearing.starts_at
-    """)
+  // No hearing that was found is skipped, and none is disturbed without need.
+  claim if succeeds { hearings_ahead returned _ }
+  claim if succeeds {
+    after hearings_ahead(_, _) returned found {
+      every each in found {
+        Planned.may_keep(each) returned true or staff(_, each.id) returned _
+      }
+    }
+  }
+
+  claim before staff(_, id) {
+    last Planned.may_keep(each, _, _) returned false and each.id == id
+  }
+
+  // Each is judged by its own notice and policy, and by this interpreter's records as they are now.
+  claim before Planned.may_keep(each, judged, who) {
+    (any pool.interpreter(_, asked) returned found {
+      asked.id == profile.id and identical(who, found)
+    })
+      and any pool.hearing(_, notice, language, policy) returned described {
+        identical(judged, described)
+          and identical(notice, each.notice)
+          and language == each.court_language
+          and policy == each.policy.value
+      }
+  }
+
+  ahead = hearings_ahead(edit tx, profile)
   if ahead.is_empty() { return }
 
   person = pool.interpreter(edit tx, profile)
   for planned in ahead {
     hearing = pool.hearing(edit tx, planned.notice, planned.court_language, planned.policy.value)
-    allowed = eligibility.directions_for(hearing, person)
-    if not planned.plan.value.links_of(person.id).all(link => allowed.has(link.direction())) {
-      staff(edit tx, planned.id)
-    }
+    if not planned.may_keep(hearing, person) { staff(edit tx, planned.id) }
   }
+}
+
+fn hearings_ahead(edit tx: Tx, profile: Profile) -> List<Planned> {
+  tx.all<Planned>("""
+    select hearing.id, case_name, starts_at, ends_at, has_video, parties, participants, hearing.policy,
+      plan, court.language as court_language
+    from {access.hearings_ahead_of(profile)} join {access.courts()} on court.id = hearing.court_id
+    order by hearing.starts_at
+    """)
+}
+
+fn Planned.may_keep(self, hearing: Hearing, person: Interpreter) -> Bool {
+  claim result == every link in rules.links_in(@plan.value) {
+    if rules.works_on(link, person.id) { rules.may_interpret(hearing, person, link.direction()) }
+  }
+
+  allowed = eligibility.directions_for(hearing, person)
+  @plan.value.links_of(person.id).all(link => allowed.has(link.direction()))
 }
