@@ -4,6 +4,12 @@
 - **What is an initial, when the words of two names are compared?** We take it as one letter of any
   alphabet. A digit is a word, and so is one character of Chinese, Japanese or Korean, which can be a
   whole name. So "王 伟" matches "王 伟 先生", and "Union Local 5" doesn't match "Transit Union Local 6".
+- **Is it all right that a clerk can test a guess at a private client?** They can schedule a hearing
+  with that name as a party and without it, and see who is booked. That follows from excluding anyone,
+  so we allow it. Nothing limits such tries, and a canceled hearing leaves no record.
+- **May an interpreter tell how many entries of work the others have made?** Entries are numbered in
+  one series, so the gaps in their own give a total. They don't show whose, for whom or of what kind,
+  and no clerk sees them, so we allow it.
 
 ## Rules that must always hold
 1. Everyone can speak to the court and understand it through at most two interpreters, or the clerk
@@ -18,6 +24,7 @@
 6. A long hearing gets the partners that the court's policy asks for, or the clerk is told that one
    is missing.
 7. A clerk only reaches their own court's hearings, and never sees an interpreter's private clients.
+   No reply to a clerk depends on those, beyond who is booked for which link.
 
 ## Other rules
 - One service has several courts, which share the interpreters. Booking is first come, first served,

@@ -156,6 +156,8 @@ build from before the check gets 500 if it changes the parties of a hearing that
 - Reading interpreters from the database, saving and showing a plan, and replacing someone who
   withdraws. These are compared with a plain model, as two courts schedule, amend, staff and
   cancel hearings, while policies and interpreters' records change and time passes.
+- That no reply to a clerk depends on an interpreter's private clients, beyond who is booked. Scenes
+  are played with different clients, and every route's replies are compared. Timing isn't compared.
 - Who may call each route, retries, and requests that race.
 - Size. With 2,000 interpreters a hearing is staffed in about 20 ms, and the hardest one that we
   could make, of 100 participants, in 0.3 s (test/real_size.py). Private work adds to that.
