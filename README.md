@@ -118,6 +118,9 @@ told of. src/rules.stet states them.
   who's eligible for it works in another pair.
 - The report lists exactly the missing paths, and every link that lacks a partner. A hearing is only
   `ready` if its report is empty.
+- A plan and its report depend on private clients only through who is ruled out. They're the same
+  whichever party the client is, whatever other clients there are, and if that person is simply not
+  free. The report tells nothing about interpreters that the plan doesn't (src/privacy.stet).
 
 Past the planner, these hold of whatever rows the database returns. What its statements read and
 write is only tested, or checked as below.
@@ -156,8 +159,8 @@ build from before the check gets 500 if it changes the parties of a hearing that
 - Reading interpreters from the database, saving and showing a plan, and replacing someone who
   withdraws. These are compared with a plain model, as two courts schedule, amend, staff and
   cancel hearings, while policies and interpreters' records change and time passes.
-- That no reply to a clerk depends on an interpreter's private clients, beyond who is booked. Scenes
-  are played with different clients, and every route's replies are compared. Timing isn't compared.
+- That nothing else in a reply to a clerk, such as a refusal, depends on private clients. Scenes are
+  played with different clients, and every route's replies are compared. Timing isn't compared.
 - Who may call each route, retries, and requests that race.
 - Size. With 2,000 interpreters a hearing is staffed in about 20 ms, and the hardest one that we
   could make, of 100 participants, in 0.3 s (test/real_size.py). Private work adds to that.

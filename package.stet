@@ -11,3 +11,6 @@ limits src/main.stet
   only src/pool, src/staffing may use src/access.all_accounts, src/access.all_hearings, src/access.all_bookings
   only src/staffing may use src/access.records_of
   nobody may use db.unchecked
+
+  // The pool has private clients in it, so no route may read it.
+  only src/staffing may use src/pool.candidates, src/pool.interpreter

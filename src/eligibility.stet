@@ -45,14 +45,35 @@ pub type Roster { ids: Map<Direction, Set<Int>> = Map() }
 
 const nobody: Set<Int> = Set()
 
+// Whether this roster has just those of `people` who are eligible.
+pub spec fn Roster.is_of(self, hearing: Hearing, people: [Interpreter]) -> Bool {
+  every direction: Direction, id: Int {
+    @has(direction, id) == rules.is_eligible(hearing, people, id, direction)
+  }
+}
+
+// All that planning knows of someone. If they have no directions, it doesn't say why.
+pub data Offer { id: Int, directions: List<Direction> }
+
+pub fn offers(hearing: Hearing, people: [Interpreter]) -> List<Offer> {
+  people.map(person => Offer { id: person.id, directions: directions_for(hearing, person) })
+}
+
 // Keeps the order of `people`, so list first whoever should be asked first.
 pub fn Roster.new(hearing: Hearing, people: [Interpreter]) -> Roster {
+  claim result.is_of(hearing, people)
+
+  Roster.of(offers(hearing, people))
+}
+
+fn Roster.of(offered: [Offer]) -> Roster {
   claim every direction: Direction, id: Int {
-    result.has(direction, id) == rules.is_eligible(hearing, people, id, direction)
+    result.has(direction, id)
+      == any offer in offered { offer.id == id and offer.directions.has(direction) }
   }
 
   var roster = Roster {}
-  for person in people { roster.add(person.id, directions_for(hearing, person)) }
+  for offer in offered { roster.add(offer.id, offer.directions) }
 
   roster
 }

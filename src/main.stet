@@ -22,6 +22,7 @@ import ./earlier_work
 import ./hearings
 import ./interpreters
 import ./languages
+import ./privacy
 
 fn add_routes(edit router: http.Router<Text>) {
   accounts.add_routes(edit router)

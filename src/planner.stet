@@ -35,7 +35,7 @@ pub fn plan(hearing: Hearing, people: [Interpreter]) -> Plan {
     participant => Side.all.map(side => Need(hearing, participant, side))
   )
   seats = Seating(needs, roster, hearing.team_size())
-  led = choose_leads(hearing, people, roster, seats)
+  led = choose_leads(hearing, roster, seats)
   made = partners.add(led, roster, seats, hearing.team_size())
   spec links = rules.links_in(made)
   prove every at, who in hearing.participants {
@@ -79,10 +79,7 @@ proof fn stays_sound(
   path: Path,
   links: [Link],
 ) {
-  require every direction: Direction, id: Int {
-    roster.has(direction, id) == rules.is_eligible(hearing, people, id, direction)
-  }
-
+  require roster.is_of(hearing, people)
   require rules.is_sound(hearing, people, who, side, led)
   require rules.is_shortest(hearing, people, who, side, led)
   require partners.extends_path(path, led, roster, hearing.team_size())
@@ -97,16 +94,14 @@ proof fn stays_sound(
 }
 
 // Returns a plan that has no partners yet.
-fn choose_leads(hearing: Hearing, people: [Interpreter], roster: Roster, seats: Seating) -> Plan {
-  proved require every direction: Direction, id: Int {
-    roster.has(direction, id) == rules.is_eligible(hearing, people, id, direction)
-  }
-
+fn choose_leads(hearing: Hearing, roster: Roster, seats: Seating) -> Plan {
   claim result.paths.size == hearing.participants.size
   claim every at, participant in hearing.participants {
-    every side: Side {
-      rules.is_sound(hearing, people, participant, side, result.paths[at].to(side))
-        and rules.is_shortest(hearing, people, participant, side, result.paths[at].to(side))
+    every people: [Interpreter], side: Side {
+      if roster.is_of(hearing, people) {
+        rules.is_sound(hearing, people, participant, side, result.paths[at].to(side))
+          and rules.is_shortest(hearing, people, participant, side, result.paths[at].to(side))
+      }
     }
   }
 
@@ -114,8 +109,8 @@ fn choose_leads(hearing: Hearing, people: [Interpreter], roster: Roster, seats: 
 
   paths = hearing.participants.map(participant => {
     Paths {
-      speak: path_for(hearing, people, roster, seats, participant, :speak),
-      understand: path_for(hearing, people, roster, seats, participant, :understand),
+      speak: path_for(hearing, roster, seats, participant, :speak),
+      understand: path_for(hearing, roster, seats, participant, :understand),
     }
   })
 
@@ -124,18 +119,18 @@ fn choose_leads(hearing: Hearing, people: [Interpreter], roster: Roster, seats: 
 
 fn path_for(
   hearing: Hearing,
-  people: [Interpreter],
   roster: Roster,
   seats: Seating,
   participant: Participant,
   side: Side,
 ) -> Path {
-  proved require every direction: Direction, id: Int {
-    roster.has(direction, id) == rules.is_eligible(hearing, people, id, direction)
+  claim every people: [Interpreter] {
+    if roster.is_of(hearing, people) {
+      rules.is_sound(hearing, people, participant, side, result)
+        and rules.is_shortest(hearing, people, participant, side, result)
+    }
   }
 
-  claim rules.is_sound(hearing, people, participant, side, result)
-  claim rules.is_shortest(hearing, people, participant, side, result)
   claim every link: Link {
     if rules.uses_link(result, link) { link.partners.is_empty() }
   }

@@ -58,8 +58,7 @@ pub fn staff(edit tx: Tx, hearing_id: Int) {
   stored = tx.find<Stored>(access.all_hearings(), hearing_id) else panic("the caller found it")
   court = courts.find(edit tx, stored.court_id) else panic("a hearing has a court")
   hearing = pool.hearing(edit tx, stored.notice, court.language, court.policy.value)
-  plan = planner.plan(hearing, pool.candidates(edit tx, hearing, hearing_id))
-  report = Report(hearing, plan)
+  (plan, report) = decide(hearing, pool.candidates(edit tx, hearing, hearing_id))
   tx.must_change("""
     update {access.all_hearings()}
     set policy = {court.policy}, plan = {AsText(plan)}, report = {AsText(report)},
@@ -68,6 +67,13 @@ pub fn staff(edit tx: Tx, hearing_id: Int) {
     """)
 
   book(edit tx, hearing_id, hearing.time, plan.interpreter_ids().keys())
+}
+
+// privacy.stet proves that what this returns gives away no private client.
+pub fn decide(hearing: Hearing, people: [Interpreter]) -> (Plan, Report) {
+  plan = planner.plan(hearing, people)
+  report = Report(hearing, plan)
+  (plan, report)
 }
 
 fn book(edit tx: Tx, hearing_id: Int, time: Span, ids: [Int]) {

@@ -1,0 +1,43 @@
+// Proves that staffing a hearing gives away no private client. Nothing calls this code. Each
+// function says `fails nothing`, so that staffing can't gain a refusal that isn't compared.
+import ./eligibility { Roster }
+import ./facts { Hearing, Interpreter }
+import ./rules
+import ./staffing
+
+// Whatever the interpreters' records are, the report says nothing that the plan doesn't.
+pub fn report_only_follows_the_plan(
+  hearing: Hearing,
+  ours: [Interpreter],
+  theirs: [Interpreter],
+) -> Bool fails nothing {
+  claim result
+
+  (first, second) = (staffing.decide(hearing, ours), staffing.decide(hearing, theirs))
+  first.0 != second.0 or first.1 == second.1
+}
+
+spec fn is_ruled_out(hearing: Hearing, person: Interpreter) -> Bool {
+  rules.worked_privately_for_a_party(hearing, person) or not rules.is_free(hearing, person)
+}
+
+// These may have any clients, availability and other hearings, if both or neither are ruled out.
+spec fn look_alike(hearing: Hearing, first: Interpreter, second: Interpreter) -> Bool {
+  first.id == second.id
+    and first.has_video == second.has_video
+    and first.skills == second.skills
+    and is_ruled_out(hearing, first) == is_ruled_out(hearing, second)
+}
+
+// A plan and its report depend on who is ruled out, and not on why, or on any other client.
+pub fn reasons_are_hidden(hearing: Hearing, ours: [Interpreter], theirs: [Interpreter]) -> Bool
+    fails nothing {
+  proved require ours.size == theirs.size
+  proved require every at, person in ours { look_alike(hearing, person, theirs[at]) }
+  claim result
+
+  (first, second) = (staffing.decide(hearing, ours), staffing.decide(hearing, theirs))
+  prove identical(eligibility.offers(hearing, ours), eligibility.offers(hearing, theirs))
+  prove identical(Roster(hearing, ours), Roster(hearing, theirs))
+  first == second
+}
