@@ -116,8 +116,8 @@ told of. src/rules.stet states them.
 - A team has nobody twice, and is no larger than the policy asks.
 - No partner also works in another pair of languages. A link only lacks a partner if everyone else
   who's eligible for it works in another pair.
-- The report lists exactly the missing paths, and every link that lacks a partner. A hearing is only
-  `ready` if its report is empty.
+- The report lists exactly the missing paths, the links that lack partners, and the people who have
+  more than one pair of languages. A hearing is `ready` just when its report is empty.
 - A plan and its report depend on private clients only through who is ruled out. They're the same
   whichever party the client is, whatever other clients there are, and if that person is simply not
   free. The report tells nothing about interpreters that the plan doesn't (src/privacy.stet).
@@ -126,6 +126,7 @@ Past the planner, these hold of whatever rows the database returns. What its sta
 write is only tested, or checked as below.
 
 - The planner is told of each name in `parties`, each participant who's a party, and no other.
+- Joining an interpreter's spans of availability adds no time, loses none, and leaves none touching.
 - Staffing only books people who, as they were just read for that hearing, are free and have no
   private client among its parties. It books them for its time.
 - When an interpreter's records change, each hearing that's found for them is staffed again if they
@@ -152,10 +153,10 @@ build from before the check gets 500 if it changes the parties of a hearing that
 
 - Reading a name's words and spellings, and finding the work that may match in the database. These
   are compared with a plain model on drawn names, and tried on rows that an earlier build saved.
-- Joining spans of availability that touch.
-- That people are shared out to fill every team, and that doubling up is avoided and reported. With
-  direct interpreters who work both ways, that's compared with an exhaustive search. With relays or
-  one-way skills it's a best effort, and may miss a better arrangement.
+- That people are shared out to fill every team, and that doubling up is avoided. With direct
+  interpreters who work both ways, that's compared with an exhaustive search. With relays or one-way
+  skills it's a best effort, and may miss a better arrangement.
+- The name and the reason that the report gives for someone who's unserved.
 - Reading interpreters from the database, saving and showing a plan, and replacing someone who
   withdraws. These are compared with a plain model, as two courts schedule, amend, staff and
   cancel hearings, while policies and interpreters' records change and time passes.

@@ -167,7 +167,7 @@ fn fill(edit links: List<Link>, at: Int, candidates: Set<Int>, wanted: Int) {
   }
 }
 
-fn has_another_pair(links: [Link], link: Link, id: Int) -> Bool {
+pub fn has_another_pair(links: [Link], link: Link, id: Int) -> Bool {
   claim result == rules.has_another_pair(links, link, id)
 
   links.any(other => other.has(id) and other.direction().pair() != link.direction().pair())

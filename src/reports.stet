@@ -3,6 +3,7 @@ import json { Json }
 import sql { Row }
 import ./eligibility { can_use }
 import ./facts { Direction, Hearing, Participant, Side }
+import ./partners
 import ./plans { Link, Plan }
 import ./rules
 
@@ -35,6 +36,14 @@ pub fn Report.new(hearing: Hearing, plan: Plan) -> Report {
     if link.partners.size < rules.partners_wanted(hearing) {
       any short in result.missing_partners { short.from == link.from and short.to == link.to }
     }
+  }
+
+  claim every short in result.missing_partners {
+    any link in rules.links_in(plan) { describes(short, link, rules.partners_wanted(hearing)) }
+  }
+
+  claim every id: Int {
+    result.doubled_up.has(id) == has_two_pairs(rules.links_in(plan), id)
   }
 
   links = plan.links()
@@ -80,7 +89,18 @@ fn gap_for(hearing: Hearing, at: Int, who: Participant, side: Side) -> Gap {
   Gap { participant: at, name: who.name, cannot: side, reason }
 }
 
+spec fn describes(short: Shortage, link: Link, partners_wanted: Int) -> Bool {
+  short.from == link.from
+    and short.to == link.to
+    and short.missing > 0
+    and short.missing == partners_wanted - link.partners.size
+}
+
 fn shortages(links: [Link], team_size: Int) -> List<Shortage> {
+  claim every short in result {
+    any link in links { describes(short, link, team_size - 1) }
+  }
+
   claim every link in links {
     if link.partners.size < team_size - 1 {
       any short in result { short.from == link.from and short.to == link.to }
@@ -98,11 +118,16 @@ fn shortages(links: [Link], team_size: Int) -> List<Shortage> {
   found
 }
 
-fn doubled_up(links: [Link]) -> List<Int> {
-  var pairs = Map<Int, Set<Direction>>()
-  for link in links {
-    for id in link.team() { pairs.get_or_insert(id, Set()).add(link.direction().pair()) }
+spec fn has_two_pairs(links: [Link], id: Int) -> Bool {
+  any link in links {
+    rules.works_on(link, id) and rules.has_another_pair(links, link, id)
   }
+}
 
-  pairs.keys().filter(id => pairs[id].size > 1)
+fn doubled_up(links: [Link]) -> List<Int> {
+  claim every id: Int { result.has(id) == has_two_pairs(links, id) }
+
+  found =
+    links.flat_map(link => link.team().filter(id => partners.has_another_pair(links, link, id)))
+  Set.of(found).keys()
 }

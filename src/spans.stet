@@ -18,11 +18,31 @@ pub fn Span.overlaps(self, other: Span) -> Bool {
   @starts_at < other.ends_at and other.starts_at < @ends_at
 }
 
+spec fn covers(spans: [Span], moment: Moment) -> Bool {
+  any span in spans { span.starts_at <= moment and moment < span.ends_at }
+}
+
+spec fn are_apart(spans: [Span]) -> Bool {
+  every later in 0..spans.size {
+    every earlier in 0..later { spans[earlier].ends_at < spans[later].starts_at }
+  }
+}
+
 // Returns the same time as the fewest spans, in order. Someone who offers a morning and its
 // afternoon can then take a hearing that runs over noon.
 pub fn merged(spans: [Span]) -> List<Span> {
+  claim every moment: Moment { covers(result, moment) == covers(spans, moment) }
+  claim are_apart(result)
+
+  in_order = spans.sorted_by(each => each.starts_at)
   var joined = List<Span>()
-  for span in spans.sorted_by(each => each.starts_at) {
+  for next, span in in_order {
+    invariant every moment: Moment { covers(joined, moment) == covers(in_order[..next], moment) }
+    invariant are_apart(joined)
+    invariant every done in joined {
+      every later in in_order[next..] { done.starts_at <= later.starts_at }
+    }
+
     if edit joined.last() is some(last) and span.starts_at <= last.ends_at {
       last.ends_at = max(last.ends_at, span.ends_at)
     } else {
