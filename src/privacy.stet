@@ -37,6 +37,8 @@ pub fn reasons_are_hidden(hearing: Hearing, ours: [Interpreter], theirs: [Interp
   claim result
 
   (first, second) = (staffing.decide(hearing, ours), staffing.decide(hearing, theirs))
+
+  // The planner only uses people to make its roster, and that comes out the same.
   prove identical(eligibility.offers(hearing, ours), eligibility.offers(hearing, theirs))
   prove identical(Roster(hearing, ours), Roster(hearing, theirs))
   first == second

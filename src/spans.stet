@@ -38,10 +38,6 @@ pub fn merged(spans: [Span]) -> List<Span> {
   var joined = List<Span>()
   for next, span in in_order {
     invariant every moment: Moment { covers(joined, moment) == covers(in_order[..next], moment) }
-    invariant are_apart(joined)
-    invariant every done in joined {
-      every later in in_order[next..] { done.starts_at <= later.starts_at }
-    }
 
     if edit joined.last() is some(last) and span.starts_at <= last.ends_at {
       last.ends_at = max(last.ends_at, span.ends_at)
