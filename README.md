@@ -125,7 +125,8 @@ told of. src/rules.stet states them.
 Past the planner, these hold of whatever rows the database returns. What its statements read and
 write is only tested, or checked as below.
 
-- The planner is told of each name in `parties`, each participant who's a party, and no other.
+- The planner is told the hearing's own time, and whether it has video. Its parties are each name in
+  `parties`, each participant who's a party, and no other. What else it's told is only tested.
 - Joining an interpreter's spans of availability adds no time, loses none, and leaves none touching.
 - Staffing only books people who, as they were just read for that hearing, are free and have no
   private client among its parties. It books them for its time.

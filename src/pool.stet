@@ -12,6 +12,13 @@ import ./policy { Policy }
 import ./spans { Span }
 
 pub fn hearing(edit tx: Tx, notice: Notice, court_language: Text, policy: Policy) -> Hearing {
+  claim if succeeds {
+    result.time == notice.time
+      and result.has_video == notice.has_video
+      and result.court_language == court_language
+      and result.policy == policy
+  }
+
   // The planner is told of every party, and of no other name.
   claim if succeeds {
     result.parties.names.size == notice.party_names().size
