@@ -7,6 +7,7 @@ import os
 import random
 import secrets
 import subprocess
+import threading
 import time
 from concurrent.futures import ThreadPoolExecutor
 from contextlib import contextmanager
@@ -126,18 +127,40 @@ def scarce_polyglots(clerk):
     assert shown["status"] == "short_handed"
 
 
+@contextmanager
+def while_scheduling(clerk):
+    """Has the clerk schedule other hearings, each of which has to be staffed too."""
+    add_interpreter([("fr", "en")])
+    done = threading.Event()
+
+    def schedule():
+        for hour in range(2000, 2600):
+            request = hearing([["fr"]], span(hour, 1))
+            assert call(clerk, "POST", "/hearings", request, 201)["status"] == "ready"
+            if done.wait(0.2):
+                return
+
+    with ThreadPoolExecutor(1) as pool:
+        scheduling = pool.submit(schedule)
+        try:
+            yield
+        finally:
+            done.set()
+        scheduling.result()
+
+
 def busy_interpreter_withdraws(clerk):
     number, token = add_account(name="Bo", role="interpreter")
     path = f"/interpreters/{number}"
     pairs = [("mam", "es")] + [("fr", code) for code in RARE[:49]]
     call(token, "PUT", path, listing(pairs, [span(20 + 2 * n, 1) for n in range(500)]), 204)
-    with timed("200 relays through Spanish, one after another"):
-        for n in range(200):
+    with timed("300 relays through Spanish, one after another"):
+        for n in range(300):
             shown = call(clerk, "POST", "/hearings", hearing([["mam"]], span(20 + 2 * n, 1)), 201)
             assert shown["status"] == "ready" and number in booked(shown)
 
     replacement = add_interpreter([("mam", "es")])
-    with timed("one conflict restaffs all 200"):
+    with while_scheduling(clerk), timed("one conflict restaffs all 300, while a clerk works"):
         call(token, "POST", f"{path}/work", {"party": "ACME", "kind": "private"}, 201)
     assert call(token, "GET", f"{path}/bookings")["items"] == []
     assert replacement in booked(call(clerk, "GET", f"/hearings/{shown['id']}"))
