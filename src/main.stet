@@ -58,6 +58,11 @@ fn main() {
   // Transactions behave as if they ran one at a time, across all copies of the server. So what a
   // handler has checked is still true when it commits.
   var opened = db.open_from_settings(db.all_serializable())
+
+  // Restaffing all of one interpreter's hearings can take seconds, and would lose to every shorter
+  // write unless those waited for it. A request has 30 s, for a try that loses and one that's
+  // alone.
+  opened.max_write_pause = 15s
   opened.migrate<database.Migrations>()
 
   // Up to four cores serve requests. They share what's created above, and the database's
