@@ -49,6 +49,54 @@ test "with many parties, an entry is found in any of the batches that are read" 
   })
 }
 
+// Each of these names has 95 words, and two readings.
+const wordy_clients: Sql = """
+  insert into account (name, role) values ('Ann', 'interpreter');
+  insert into earlier_work (interpreter_id, party, party_keys, kind)
+  select 2, 'Acme-Foods ' || words, array['acmefoods' || replace(words, ' ', '')], 'private'
+  from generate_series(1, 9999),
+    (select string_agg(chr(44033 + 29 * n), ' ') as words from generate_series(1, 93) n) korean
+  """
+
+// The scene is given the clerk, Ann and Bo.
+fn with_wordy_clients(scene: fn(Person, Person, Person)) {
+  test_db.run(main.main, database.Migrations.steps, inserts: [wordy_clients], () => {
+    scenes.add_languages()
+    ann = Person { id: 2, client: admin() }
+    _ = ann.list("es=en")
+    scene(scenes.add_clerk("Cleo", scenes.add_court()), ann, listed("Bo", "es=en"))
+  })
+}
+
+test "thousands of clients who match a party don't keep a hearing from being staffed" {
+  set_time_limit(120s)
+  with_wordy_clients((clerk, _, bo) => {
+    expect outcome(clerk.schedule(between(["Acme Foods"]))) == ("ready", [bo.id])
+  })
+}
+
+test "thousands of other clients don't keep someone from declaring a conflict" {
+  set_time_limit(120s)
+  with_wordy_clients((clerk, ann, bo) => {
+    expect booked(clerk.schedule(between(["Bolt"]))) == [ann.id]
+    expect ann.declare("Bolt").status() == 201
+    expect booked(clerk.client.get("/hearings/1")) == [bo.id]
+  })
+}
+
+test "a name of ligatures that spell out to thousands of letters is refused" {
+  with_court(clerk => {
+    (ann, swollen) = (listed("Ann", "es=en"), "\u{fdfa}".repeat(200))
+    expect ann.declare(swollen).status() == 400
+    expect clerk.schedule(between([swollen])).status() == 400
+
+    for name in ["Muhammad \u{fdfa} Trust", "\u{fb01}".repeat(200)] {
+      expect ann.declare(name).status() == 201
+      expect outcome(clerk.schedule(between([name]))) == ("unserved", [])
+    }
+  })
+}
+
 test "nobody is booked for their private client under another form of the name" {
   set_time_limit(120s)
   (first, second) = each(
