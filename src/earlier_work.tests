@@ -1,4 +1,5 @@
 import keys
+import unicode
 import server/db { Schema }
 import server/scenarios { Reply }
 import server/test_db
@@ -94,6 +95,22 @@ test "a name of ligatures that spell out to thousands of letters is refused" {
       expect ann.declare(name).status() == 201
       expect outcome(clerk.schedule(between([name]))) == ("unserved", [])
     }
+  })
+}
+
+test "no character makes a saved name much longer than a name may be" {
+  set_time_limit(120s)
+  characters = List.filled_by(0x20000, number => Char.of(u32(number)) else 'a')
+  ligatures = characters.filter(each => unicode.nfkc("{each}").char_count() > 4)
+  expect ligatures.size > 10
+  with_court(_ => {
+    ann = listed("Ann", "")
+    for each in ligatures {
+      for count in [20, 80, 200] { _ = ann.declare("{each}".repeat(count)) }
+    }
+
+    expect test_db.rows("select id from earlier_work").size >= ligatures.size
+    expect test_db.rows("select id from earlier_work where length(party_keys[1]) > 800").is_empty()
   })
 }
 

@@ -51,6 +51,8 @@ fn Declared.work(self) -> Work { Work { party: PartyName(@party), kind: @kind } 
 
 // This is for hearings that they're already booked for, which can't clash with their others.
 pub fn interpreter(edit tx: Tx, profile: Profile) -> Interpreter {
+  claim if succeeds { result.earlier_work.size <= 1 }
+
   Interpreter {
     id: profile.id,
     has_video: row.required(tx.one<Bool>("select has_video from {access.account_of(profile)}")),
@@ -66,6 +68,9 @@ pub fn interpreter(edit tx: Tx, profile: Profile) -> Interpreter {
 
 // Returns those who have a skill that one of the hearing's paths could use.
 pub fn candidates(edit tx: Tx, hearing: Hearing, hearing_id: Int) -> List<Interpreter> {
+  // One conflict is enough to exclude someone, and thousands wouldn't fit in memory.
+  claim if succeeds { every person in result { person.earlier_work.size <= 1 } }
+
   court = hearing.court_language
   spoken = hearing.participants.flat_map(each => each.speaks + each.understands)
   own = Set.of(spoken.filter(language => language != court)).keys()
@@ -96,6 +101,8 @@ fn with_skills(
   hearing_id: Int,
   wanted: sql.Rows<access.Skills>,
 ) -> List<Interpreter> {
+  claim if succeeds { every person in result { person.earlier_work.size <= 1 } }
+
   (start, end) = (hearing.time.starts_at, hearing.time.ends_at)
   skills = tx.all<SkillOf>("select * from {wanted} order by id")
   ids = Set.of(skills.map(found => found.interpreter_id)).keys()
