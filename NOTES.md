@@ -58,3 +58,5 @@
   can't be changed.
 - The limits are 100 participants of 5 languages each way and 200 other parties for a hearing, 4
   people in a team, and 100 skills, 500 spans and 10,000 entries of work for an interpreter.
+- A name has at most 200 characters, and a party's or a client's at most 400 once ligatures such as
+  "ﬁ" are spelled out.

@@ -30,6 +30,7 @@ fn list_work(profile: Profile, edit tx: Tx, paging: owned.Wanted<100>) -> Page<E
 }
 
 fn declare_work(profile: Profile, edit tx: Tx, new: NewEntry) -> Created<Entry> {
+  fields.check_party_name("party", new.party)
   work = access.work_of(profile)
   if row.required(tx.one<Int>("select count(*) from {work}")) >= max_entries {
     fail error.conflict("An interpreter can have {max_entries} entries.", code: "too_many_entries")

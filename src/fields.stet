@@ -1,8 +1,17 @@
 // Types for the fields that several kinds of request have.
 import error
+import unicode
 
 pub type Name = Text
   where 1 <= it.char_count() <= 200 and not it.is_blank(), "must have 1 to 200 characters"
+
+// Parties' and clients' names are compared with their ligatures spelled out, and one of those can
+// stand for 18 characters. This isn't part of Name, since names that are already saved may not fit.
+pub fn check_party_name(field: Str, name: Str) {
+  if unicode.nfkc(name).char_count() > 400 {
+    fail invalid(field, "must have at most 400 characters once its ligatures are spelled out")
+  }
+}
 
 const code_characters = ascii_set("abcdefghijklmnopqrstuvwxyz0123456789-")
 

@@ -38,6 +38,7 @@ fn check_notice(edit tx: Tx, notice: Notice) {
 
   // With no party, nobody would be checked for a conflict.
   if notice.party_names().is_empty() { fail fields.invalid("parties", "must name a party") }
+  for name in notice.party_names() { fields.check_party_name("parties", name) }
 }
 
 fn schedule(clerk: Clerk, edit tx: Tx, notice: Notice) -> Saved {

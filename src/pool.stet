@@ -45,31 +45,42 @@ pub fn hearing(edit tx: Tx, notice: Notice, court_language: Text, policy: Policy
   }
 }
 
-data Declared is Row { party: Text, kind: WorkKind }
+// The part of an interpreter's records that's the same for all of their hearings.
+pub data Listing { id: Int, has_video: Bool, skills: List<Skill>, availability: List<Span> }
 
-fn Declared.work(self) -> Work { Work { party: PartyName(@party), kind: @kind } }
-
-// This is for hearings that they're already booked for, which can't clash with their others.
-pub fn interpreter(edit tx: Tx, profile: Profile) -> Interpreter {
-  claim if succeeds { result.earlier_work.size <= 1 }
-
-  Interpreter {
+pub fn listing(edit tx: Tx, profile: Profile) -> Listing {
+  Listing {
     id: profile.id,
     has_video: row.required(tx.one<Bool>("select has_video from {access.account_of(profile)}")),
     skills: tx.all<Skill>("select * from {access.skills_of(profile)} order by id"),
     availability: tx.all<Span>(
       "select * from {access.availability_of(profile)} order by starts_at"
     ),
+  }
+}
+
+// This is for a hearing that they're already booked for, which can't clash with their others.
+pub fn interpreter(edit tx: Tx, listed: Listing, hearing: Hearing) -> Interpreter {
+  claim if succeeds { result.earlier_work.size <= 1 }
+
+  // With no skills their work can't matter, so no amount of it keeps them from being unlisted.
+  ids: List<Int> = if listed.skills.is_empty() { [] } else { [listed.id] }
+  Interpreter {
+    id: listed.id,
+    has_video: listed.has_video,
+    skills: listed.skills,
+    availability: listed.availability,
     other_hearings: [],
-    earlier_work: tx.all<Declared>("select party, kind from {access.work_of(profile)}")
-      .map(declared => declared.work()),
+    earlier_work: find_conflicts(edit tx, hearing.parties, ids).work_of(listed.id),
   }
 }
 
 // Returns those who have a skill that one of the hearing's paths could use.
 pub fn candidates(edit tx: Tx, hearing: Hearing, hearing_id: Int) -> List<Interpreter> {
   // One conflict is enough to exclude someone, and thousands wouldn't fit in memory.
-  claim if succeeds { every person in result { person.earlier_work.size <= 1 } }
+  claim if succeeds {
+    every person in result { person.earlier_work.size <= 1 }
+  }
 
   court = hearing.court_language
   spoken = hearing.participants.flat_map(each => each.speaks + each.understands)
@@ -91,7 +102,6 @@ pub fn candidates(edit tx: Tx, hearing: Hearing, hearing_id: Int) -> List<Interp
 data Account is Row { id: Int, has_video: Bool }
 data SkillOf is Row { interpreter_id: Int, skill: Skill }
 data SpanOf is Row { interpreter_id: Int, span: Span }
-data WorkOf is Row { interpreter_id: Int, declared: Declared }
 
 // Those who are booked for this hearing come first, so that they tend to keep it. Next are those
 // with the fewest skills, which leaves someone with a rare language free for another hearing.
@@ -101,7 +111,9 @@ fn with_skills(
   hearing_id: Int,
   wanted: sql.Rows<access.Skills>,
 ) -> List<Interpreter> {
-  claim if succeeds { every person in result { person.earlier_work.size <= 1 } }
+  claim if succeeds {
+    every person in result { person.earlier_work.size <= 1 }
+  }
 
   (start, end) = (hearing.time.starts_at, hearing.time.ends_at)
   skills = tx.all<SkillOf>("select * from {wanted} order by id")
@@ -114,6 +126,7 @@ fn with_skills(
       id
     """)
 
+  conflicts = find_conflicts(edit tx, hearing.parties, ids)
   var people = Map.of(accounts, account => {
     (id, has_video) = (account.id, account.has_video)
     (
@@ -124,7 +137,7 @@ fn with_skills(
         skills: [],
         availability: [],
         other_hearings: [],
-        earlier_work: [],
+        earlier_work: conflicts.work_of(id),
       },
     )
   })
@@ -146,18 +159,23 @@ fn with_skills(
     people[found.interpreter_id].other_hearings.push(found.span)
   }
 
-  for (id, work) in take private_work_for(edit tx, hearing.parties, ids) {
-    people[id].earlier_work.push(work)
-  }
-
   people.values()
 }
 
-const batch_size = 5_000
+// For each interpreter who has any, one entry of private work that matches a party.
+type Conflicts { entries: Map<Int, Work> = Map() }
 
-// The database only rules out entries that can't match. That may leave more than would fit in
-// memory, so they're read in batches.
-fn private_work_for(edit tx: Tx, parties: PartyIndex, ids: [Int]) -> List<(Int, Work)> {
+fn Conflicts.work_of(self, id: Int) -> List<Work> {
+  if @entries.get(id) is some(work) { [work] } else { [] }
+}
+
+data Declared is Row { interpreter_id: Int, party: Text }
+
+const batch_size = 500
+
+// The database only rules out entries that can't match. That may leave more than a request has the
+// memory or the CPU time to read at once, so they're read in batches.
+fn find_conflicts(edit tx: Tx, parties: PartyIndex, ids: [Int]) -> Conflicts {
   (keys, patterns) = (parties.keys.keys(), party_names.key_patterns(parties.names))
   likely = row.required(tx.one<List<Int>>("""
     select coalesce(array_agg(id), '\{}') from {access.all_earlier_work()}
@@ -165,15 +183,19 @@ fn private_work_for(edit tx: Tx, parties: PartyIndex, ids: [Int]) -> List<(Int, 
       and (party_keys[1] like any({patterns}) or party_keys && {keys}::text[])
     """))
 
-  var matching = List<(Int, Work)>()
+  var conflicts = Conflicts {}
   for batch in likely.chunks(batch_size) {
-    for found in tx.all<WorkOf>(
-      "select interpreter_id, party, kind from {access.all_earlier_work()} where id = any({batch})"
+    for found in tx.all<Declared>(
+      "select interpreter_id, party from {access.all_earlier_work()} where id = any({batch})"
     ) {
-      work = found.declared.work()
-      if parties.has_match(work.party) { matching.push((found.interpreter_id, work)) }
+      if conflicts.entries.has(found.interpreter_id) { continue }
+
+      party = PartyName(found.party)
+      if parties.has_match(party) {
+        conflicts.entries[found.interpreter_id] = Work { party, kind: :private }
+      }
     }
   }
 
-  matching
+  conflicts
 }

@@ -125,8 +125,8 @@ fn recheck(edit tx: Tx, profile: Profile) {
 
   // Each is judged by its own notice and policy, and by this interpreter's records as they are now.
   claim before Planned.may_keep(each, judged, who) {
-    (any pool.interpreter(_, asked) returned found {
-      asked.id == profile.id and identical(who, found)
+    (any pool.interpreter(_, _, asked) returned found {
+      identical(asked, judged) and identical(who, found)
     })
       and any pool.hearing(_, notice, language, policy) returned described {
         identical(judged, described)
@@ -136,12 +136,17 @@ fn recheck(edit tx: Tx, profile: Profile) {
       }
   }
 
+  claim before pool.interpreter(_, given, _) {
+    any pool.listing(_, asked) returned found { asked.id == profile.id and identical(given, found) }
+  }
+
   ahead = hearings_ahead(edit tx, profile)
   if ahead.is_empty() { return }
 
-  person = pool.interpreter(edit tx, profile)
+  listed = pool.listing(edit tx, profile)
   for planned in ahead {
     hearing = pool.hearing(edit tx, planned.notice, planned.court_language, planned.policy.value)
+    person = pool.interpreter(edit tx, listed, hearing)
     if not planned.may_keep(hearing, person) { staff(edit tx, planned.id) }
   }
 }
