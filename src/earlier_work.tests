@@ -127,6 +127,10 @@ test "nobody is booked for their private client under another form of the name" 
     ("John Smith", "Dr. John Smith Jr."),
     ("Ana Smith", "Ana Smith-Jones"),
     ("Ana De La Cruz", "Delacruz, Ana"),
+    ("Pen˜a, Ana", "Ana Peña"),
+    ("Juan Kꞌan", "Juan K'an"),
+    ("Saʿid Ali", "Said Ali"),
+    ("Acme™ Foods", "Acme Foods"),
   )
 
   (client, party) = each((first, second), (second, first))
