@@ -41,6 +41,30 @@ test "an apostrophe is read as a space and as nothing, however it's typed" {
   expect is_same_party(name, "Ana D Angelo Ruiz")
 }
 
+// Unicode calls these letters, though they're written as an apostrophe or an accent is.
+fn looks_like_a_mark(character: Char) -> Bool {
+  character is '\u{2b9}'..='\u{2bf}' | '\u{2c6}'..='\u{2cb}' | '\u{a78b}' | '\u{a78c}'
+}
+
+// Such as Ⓐ, № and ㈱, which are read as what they stand for.
+fn stands_for_a_word(character: Char) -> Bool {
+  spelled = unicode.nfkc("{character}").char_list()
+  character is not '™' | '℠' and spelled.any(each => unicode.is_letter(each) or each.is_digit())
+}
+
+test "every mark of punctuation, and every loose accent, is read as a space and as nothing" {
+  set_time_limit(120s)
+  marks = List.filled_by(0x10000, number => Char.of(u32(number)) else 'a').filter(each => {
+    looks_like_a_mark(each)
+      or (unicode.is_punctuation_or_symbol(each) and not stands_for_a_word(each))
+  })
+
+  expect marks.size > 3_000
+  for other in ["Ana Delrio Ruiz", "Ana Del Rio Ruiz"] {
+    expect marks.filter(mark => not is_same_party("Ana Del{mark}Rio", other)) == []
+  }
+}
+
 test "an initial is one letter of any alphabet" {
   initial = each("E", "É", "Æ", "Ọ\u{301}", "И", "ع")
   expect is_same_party("Ana {initial}. Ruiz", "Ana Ruiz Soto")
