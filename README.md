@@ -89,6 +89,8 @@ compared by itself, and it makes no difference which of the two the interpreter 
   GmbH, Inc, Incorporated, Limited, LLC, LLP, LP, Ltd, PLC, PLLC and the.
 - Each name is read with its punctuation as spaces, and with its punctuation taken out. Either
   reading of one may match either reading of the other, as with "Wal-Mart, Inc." and "Walmart".
+  Punctuation includes the apostrophes in "Kꞌan" and "Saʿid", and an accent that's typed beside its
+  letter, as in "Pen˜a". A "™" ends a word.
 
 Names also match if they're spelled the same once their words are run together, as with "Ana De La
 Cruz" and "Delacruz, Ana". For that, each name's words are taken as typed, or in alphabetical order,

@@ -60,6 +60,7 @@ const max_patterns = 200
 
 // Returns patterns for SQL's `like`. If a name's words match those of one of `names`, its first key
 // fits a pattern: the names share two words, or their only one, and that key has every word in it.
+// Try the key both as it is and without `disguised_marks`.
 pub fn key_patterns(names: [PartyName]) -> List<Text> {
   patterns = Set.of(names.flat_map(name => name.readings.flat_map(reading => patterns_of(reading))))
   if patterns.size > max_patterns { ["%"] } else { patterns.keys() }
@@ -77,8 +78,24 @@ fn patterns_of(reading: Reading) -> List<Text> {
 
 const filler: Set<Text> = Set.of(filler_in_keys + ["gmbh", "lp", "plc", "pllc"])
 
-// Reads a name with its punctuation as spaces, and with it taken out if that's any different.
+// A name is read as it is, and again if it has marks that people would take for punctuation. So the
+// readings that an earlier build saved for it are still among its readings.
 fn readings_of(name: Str) -> List<Reading> {
+  var readings = readings_as_typed(name)
+  if name.is_ascii() { return readings }
+
+  var plain = ""
+  for each in name.chars { plain.push_char(plain_form(each)) }
+
+  if plain != name {
+    for reading in readings_as_typed(plain) { _ = readings.push_unique(reading) }
+  }
+
+  readings
+}
+
+// Reads a name with its punctuation as spaces, and with it taken out if that's any different.
+fn readings_as_typed(name: Str) -> List<Reading> {
   // An acute accent is often typed for an apostrophe, and NFKC would make a space of it.
   text = unicode.nfkc(name.replace("´", "'"))
   spaced = reading_of(unicode.split_where(text, each => is_separator(each) or is_apostrophe(each)))
@@ -118,6 +135,19 @@ fn without(text: Str, is_dropped: fn(Char) -> Bool) -> Text {
   }
 
   kept
+}
+
+// People type these as apostrophes and accents, but to Unicode they're letters or spaces.
+pub const disguised_marks: Text = "Ꞌꞌʹʽʾʿˆˇˈˉˊ¨¯¸˘˙˚˛˜‗‾﹉﹊﹋﹌￣\u{2ba}\u{2cb}\u{2dd}"
+  + "\u{384}\u{385}\u{1fbd}\u{1fbf}\u{1fc0}\u{1fc1}\u{1fcd}\u{1fce}\u{1fcf}"
+  + "\u{1fdd}\u{1fde}\u{1fdf}\u{1fed}\u{1fee}\u{1ffd}\u{1ffe}"
+
+const disguised: Set<Char> = Set.of(disguised_marks.char_list())
+
+// A trademark sign ends a word, though NFKC would add two letters to it.
+fn plain_form(character: Char) -> Char {
+  if character is '™' | '℠' { return ' ' }
+  if disguised.has(character) { '\'' } else { character }
 }
 
 fn is_apostrophe(character: Char) -> Bool { character is '\'' | '‘' | '’' | 'ʻ' | 'ʼ' }

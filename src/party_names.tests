@@ -46,23 +46,27 @@ fn looks_like_a_mark(character: Char) -> Bool {
   character is '\u{2b9}'..='\u{2bf}' | '\u{2c6}'..='\u{2cb}' | '\u{a78b}' | '\u{a78c}'
 }
 
-// Such as Ⓐ, № and ㈱, which are read as what they stand for.
-fn stands_for_a_word(character: Char) -> Bool {
+// Such as Ⓐ, № and ㈱, and the marks that make one Japanese syllable into another.
+fn is_part_of_a_word(character: Char) -> Bool {
   spelled = unicode.nfkc("{character}").char_list()
-  character is not '™' | '℠' and spelled.any(each => unicode.is_letter(each) or each.is_digit())
+  character is '゛' | '゜' or spelled.any(each => unicode.is_letter(each) or each.is_digit())
 }
 
 test "every mark of punctuation, and every loose accent, is read as a space and as nothing" {
   set_time_limit(120s)
   marks = List.filled_by(0x10000, number => Char.of(u32(number)) else 'a').filter(each => {
     looks_like_a_mark(each)
-      or (unicode.is_punctuation_or_symbol(each) and not stands_for_a_word(each))
+      or (unicode.is_punctuation_or_symbol(each) and not is_part_of_a_word(each))
   })
 
   expect marks.size > 3_000
   for other in ["Ana Delrio Ruiz", "Ana Del Rio Ruiz"] {
     expect marks.filter(mark => not is_same_party("Ana Del{mark}Rio", other)) == []
   }
+}
+
+test "a trademark sign ends a word" {
+  expect is_same_party("Acme{each("™", "℠", "®")}{each("", " ")}Foods", "Acme Foods Stores")
 }
 
 test "an initial is one letter of any alphabet" {
@@ -83,9 +87,15 @@ test "every word is in the first key, and has nothing that `like` would misread"
   first: Text,
   second: Text,
 ) {
-  name = PartyName("{first}{each("", " ", "´", "%", "_", "\\", "\u{200b}")}{second}")
-  for word in name.readings.flat_map(reading => reading.keys()) {
-    expect Text(name.keys[0]).contains(word) and db.escape_like(word) == word
+  gaps: List<Text> = ["", " ", "´", "%", "_", "\\", "\u{200b}", "™"]
+  for gap in gaps + disguised_marks.char_list().map(mark => "{mark}") {
+    name = PartyName("{first}{gap}{second}")
+    key = Text(name.keys[0])
+    unmarked = without(key, each => disguised.has(each))
+    for reading in name.readings {
+      expect reading.all(word => key.contains(word)) or reading.all(word => unmarked.contains(word))
+      expect reading.all(word => db.escape_like(word) == word)
+    }
   }
 }
 

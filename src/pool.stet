@@ -180,7 +180,9 @@ fn find_conflicts(edit tx: Tx, parties: PartyIndex, ids: [Int]) -> Conflicts {
   likely = row.required(tx.one<List<Int>>("""
     select coalesce(array_agg(id), '\{}') from {access.all_earlier_work()}
     where interpreter_id = any({ids}) and kind = {WorkKind.private}
-      and (party_keys[1] like any({patterns}) or party_keys && {keys}::text[])
+      and (party_keys[1] like any({patterns}) or party_keys && {keys}::text[]
+        or (octet_length(party_keys[1]) > length(party_keys[1])
+          and translate(party_keys[1], {party_names.disguised_marks}, '') like any({patterns})))
     """))
 
   var conflicts = Conflicts {}
