@@ -110,3 +110,13 @@ test "each link gets one partner before any gets two" {
   expect outcome(hearing, ["es=en", "fr=en", "es=en fr=en", "es=en fr=en"])
     == ["es>en:1+3 / en>es:1+3", "fr>en:2+4 / en>fr:2+4"]
 }
+
+test "a relay doesn't count the same people as partners on both of its links" {
+  skills: List<Str> = ["mam=es es=en", "mam=es es=en", "mam=fr", "mam=fr", "fr=en", "fr=en"]
+  expect outcome(long_hearing("mam"), skills) == ["mam>fr:3+4 fr>en:5+6 / en>fr:5+6 fr>mam:3+4"]
+}
+
+test "a way to speak doesn't take the only person who could give a way to understand" {
+  expect outcome(short_hearing("fr mam"), ["fr=en de=en", "de>mam mam>fr es=en", "mam=es"])
+    == ["fr>en:1 / en>fr:1", "mam>es:3 es>en:2 / en>es:2 es>mam:3"]
+}
