@@ -83,3 +83,86 @@ test "with relays and one-way skills too, a link has just the partners who can b
 
   expect short > 1_000
 }
+
+// Each way is the directions that it takes.
+type Ways = List<List<Direction>>
+
+fn able(people: [Interpreter], direction: Direction) -> List<Int> {
+  people
+    .filter(
+      each => each.skills.any(skill => skill.from == direction.from and skill.to == direction.to)
+    )
+    .map(each => each.id)
+}
+
+// Returns the direct way if there is one, and otherwise each relay.
+fn allowed_ways(people: [Interpreter], from: Text, to: Text) -> Ways {
+  if not able(people, Direction { from, to }).is_empty() { return [[Direction { from, to }]] }
+
+  var relays = Ways()
+  for shared in foreign {
+    (first, second) = (Direction { from, to: shared }, Direction { from: shared, to })
+    if able(people, first).any(a => able(people, second).any(b => a != b)) {
+      relays.push([first, second])
+    }
+  }
+
+  relays
+}
+
+// Returns the most people that every link could have, by giving each person each of their pairs.
+// `pairs` has those that were given so far, by id.
+fn best_team(needs: [Ways], people: [Interpreter], pairs: [Direction]) -> Int {
+  if people.get(pairs.size) is some(next) {
+    own = Set.of(next.skills.map(skill => Direction { from: skill.from, to: skill.to }.pair()))
+    return own.map(pair => best_team(needs, people, pairs + [pair])).max() else panic("no skills")
+  }
+
+  for size in reverse 1..=2 {
+    if needs.all(options => options.any(way => way.all(direction => {
+      able(people, direction).count(id => pairs[id] == direction.pair()) >= size
+    }))) {
+      return size
+    }
+  }
+
+  0
+}
+
+// Nobody is direct for Mam or German, so their relays compete for people.
+fn relay_interpreter(id: Int, edit rng: random.Rng) -> Interpreter {
+  skills = List.filled_by(1 + rng.below(2), _ => {
+    (shared, other) = (["es", "fr"][rng.below(2)], ["en", "en", "mam", "mam", "de"][rng.below(5)])
+    match rng.below(6) {
+      0 => "{shared}>{other}"
+      1 => "{other}>{shared}"
+      else => "{shared}={other}"
+    }
+  })
+
+  samples.interpreter(id, skills.join(" "))
+}
+
+test "with relays and one-way skills too, a small hearing has full teams whenever it could" {
+  set_time_limit(5m)
+  var rng = random.new(3), full = 0, missed = 0
+  for _ in 0..3_000 {
+    languages = foreign.filter(language => language == "mam" or rng.below(4) == 0)
+    people = List.filled_by(3 + rng.below(7), id => relay_interpreter(id, edit rng))
+    needs =
+      languages.flat_map(own => [allowed_ways(people, own, "en"), allowed_ways(people, "en", own)])
+    best = best_team(needs.filter(options => not options.is_empty()), people, [])
+    if best == 2 { full += 1 }
+
+    for team_size in 1..=3 {
+      hearing = hearing_for(languages, team_size)
+      plan = planner.plan(hearing, people)
+      is_doubled = not Report(hearing, plan).doubled_up.is_empty()
+      is_short = plan.links().any(link => link.team().size < min(best, team_size))
+      if best > 0 and (is_doubled or is_short) { missed += 1 }
+    }
+  }
+
+  expect missed == 0
+  expect full > 500
+}
