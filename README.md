@@ -157,8 +157,9 @@ build from before the check gets 500 if it changes the parties of a hearing that
 - Reading a name's words and spellings, and finding the work that may match in the database. These
   are compared with a plain model on drawn names, and tried on rows that an earlier build saved.
 - That people are shared out to fill every team, and that doubling up is avoided. With direct
-  interpreters who work both ways, that's compared with an exhaustive search. With relays or one-way
-  skills it's a best effort, and may miss a better arrangement.
+  interpreters who work both ways, that's compared with an exhaustive search. So is a small hearing
+  with relays or one-way skills, if every link could have the same number of people to itself. If
+  some link can't, or the hearing is large, it's a best effort, and may miss a better arrangement.
 - The name and the reason that the report gives for someone who's unserved.
 - Reading interpreters from the database, saving and showing a plan, and replacing someone who
   withdraws. These are compared with a plain model, as two courts schedule, amend, staff and

@@ -3,8 +3,8 @@
 // lists the rules that must always hold.
 //
 // staffing.stet joins the routes to the planner, which is pure: eligibility.stet says who may work,
-// ways.stet which languages connect, seating.stet who should go where, and planner.stet puts those
-// together, with partners.stet. reports.stet then says what's missing.
+// ways.stet which languages connect, seating.stet and seat_search.stet who should go where, and
+// planner.stet puts those together, with partners.stet. reports.stet then says what's missing.
 
 import cores
 import keys

@@ -113,7 +113,9 @@ test "each link gets one partner before any gets two" {
 
 test "a relay doesn't count the same people as partners on both of its links" {
   skills: List<Str> = ["mam=es es=en", "mam=es es=en", "mam=fr", "mam=fr", "fr=en", "fr=en"]
-  expect outcome(long_hearing("mam"), skills) == ["mam>fr:3+4 fr>en:5+6 / en>fr:5+6 fr>mam:3+4"]
+  common: List<Str> = List.filled(each(0, 1_500), "de=en")
+  expect outcome(long_hearing("mam de"), skills + common)[..1]
+    == ["mam>fr:3+4 fr>en:5+6 / en>fr:5+6 fr>mam:3+4"]
 }
 
 test "a way to speak doesn't take the only person who could give a way to understand" {

@@ -2,14 +2,14 @@
 // This only gives advice. The planner's claims hold whatever it says.
 import ./eligibility { Roster }
 import ./facts { Direction }
+import ./seat_search { Seats }
 import ./ways { Need, Way }
 
 // A participant can have hundreds of possible relays, and trying to seat each is a search.
 const most_ways_tried = 8
 
 pub type Seating {
-  // The pair of languages that each person works in.
-  seats: Map<Int, Direction> = Map(),
+  seats: Seats = Map(),
   // How many people each direction has been given. Moving someone never leaves it with fewer.
   promised: Map<Direction, Int> = Map(),
   chosen: Map<Need, Way> = Map(),
@@ -17,16 +17,39 @@ pub type Seating {
   stand_ins: Set<Int> = Set(),
 }
 
-pub fn Seating.new(needs: [Need], roster: Roster, team_size: Int) -> Seating {
-  var seating = Seating {}
+type Choice = (Need, List<Way>)
 
+pub fn Seating.new(needs: [Need], roster: Roster, team_size: Int) -> Seating {
   // Those with the least choice go first, so that the others can share their interpreters.
   var choices = Set.of(needs).map(need => (need, ways.shortest(need, roster)))
+  choices.retain(choice => not choice.1.is_empty())
   choices.sort_by(choice => choice.1.size)
-  for (need, options) in choices {
-    if not options.is_empty() {
-      seating.chosen[need] = seating.choose(options, roster, team_size)
+  quick = Seating.starting_with(Map(), choices, roster, team_size)
+
+  // That never goes back on a way, so it can miss an arrangement whose teams are all larger.
+  for count in reverse quick.smallest_team(roster, team_size) + 1..=team_size {
+    seats = seat_search.find(choices.map(choice => choice.1), roster, count) else continue
+    found = Seating { seats }
+    for edit choice in choices {
+      choice.1.retain(way => way.directions().all(each => found.team(each, roster).size >= count))
     }
+
+    return Seating.starting_with(found.seats, choices, roster, team_size)
+  }
+
+  quick
+}
+
+// Chooses a way for each need in turn, and then seats the partners.
+fn Seating.starting_with(
+  take seats: Seats,
+  choices: [Choice],
+  roster: Roster,
+  team_size: Int,
+) -> Seating {
+  var seating = Seating { seats }
+  for (need, options) in choices {
+    seating.chosen[need] = seating.choose(options, roster, team_size)
   }
 
   // Nobody is spent as a partner until everyone has an interpreter, and every direction gets a
@@ -46,6 +69,11 @@ pub fn Seating.new(needs: [Need], roster: Roster, team_size: Int) -> Seating {
   }
 
   seating
+}
+
+fn Seating.smallest_team(self, roster: Roster, team_size: Int) -> Int {
+  directions = @chosen.values().flat_map(way => way.directions())
+  directions.map(direction => Int(@team(direction, roster).size)).min() else team_size
 }
 
 pub fn Seating.stands_in(self, id: Int) -> Bool { @stand_ins.has(id) }
