@@ -122,6 +122,15 @@ test "staffing again keeps those who are booked, unless a direct interpreter has
   })
 }
 
+test "staffing again keeps a relay, when one through another language is only as good" {
+  with_court(clerk => {
+    (ann, bo) = (listed("Ann", "mam=fr mam=es"), listed("Bo", "es=en"))
+    expect booked(clerk.schedule(notice("mam"))) == [ann.id, bo.id]
+    _ = listed("Cy", "fr=en")
+    expect booked(restaff(clerk, 1)) == [ann.id, bo.id]
+  })
+}
+
 test "an amended hearing is staffed for its new length, parties and time" {
   with_court(clerk => {
     (ann, bo) = (listed("Ann", "es=en"), listed("Bo", "es=en"))
