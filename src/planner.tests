@@ -122,3 +122,9 @@ test "a way to speak doesn't take the only person who could give a way to unders
   expect outcome(short_hearing("fr mam"), ["fr=en de=en", "de>mam mam>fr es=en", "mam=es"])
     == ["fr>en:1 / en>fr:1", "mam>es:3 es>en:2 / en>es:2 es>mam:3"]
 }
+
+test "working both ways is no advantage if only one is needed" {
+  var hearing = short_hearing("es")
+  hearing.participants[0].understands = ["en"]
+  expect outcome(hearing, ["es>en", "es=en"]) == ["es>en:1 / same"]
+}

@@ -166,3 +166,25 @@ test "with relays and one-way skills too, a small hearing has full teams wheneve
   expect missed == 0
   expect full > 500
 }
+
+test "of relays that would do equally well, the one with the earliest people is chosen" {
+  var rng = random.new(4), contested = 0, passed_over = 0
+  for _ in 0..2_000 {
+    // Each works both ways, on just one side of a relay.
+    people = List.filled_by(2 + rng.below(6), id => {
+      own = ["mam", "en"][rng.below(2)]
+      shared = foreign[..3].filter(_ => rng.below(2) == 0)
+      samples.interpreter(id, shared.map(language => "{own}={language}").join(" "))
+    })
+
+    relays = allowed_ways(people, "mam", "en")
+      .map(way => { way.map(direction => able(people, direction)[0]).sorted() })
+
+    booked = planner.plan(hearing_for(["mam"], 1), people).interpreter_ids().keys().sorted()
+    if booked != (relays.min() else []) { passed_over += 1 }
+    if relays.size > 1 { contested += 1 }
+  }
+
+  expect passed_over == 0
+  expect contested > 500
+}
