@@ -42,6 +42,7 @@
   leaves a partner missing.
 - Among interpreters who would do equally well, those already booked for the hearing come first, then
   those with the fewest skills, and then the oldest account. Accepted credentials all count the same.
+  Paths are settled one at a time, so if several compete for people, staffing again may still swap some.
 - Availability has to cover the whole hearing. Spans that touch are joined, and one hearing may start
   as another ends.
 - The parties are those in `parties` and the participants whose role is `party`. There has to be one.

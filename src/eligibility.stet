@@ -41,7 +41,7 @@ pub fn directions_for(hearing: Hearing, person: Interpreter) -> List<Direction> 
 }
 
 // The ids of those who may interpret at one hearing, for each direction.
-pub type Roster { ids: Map<Direction, Set<Int>> = Map() }
+pub type Roster { ids: Map<Direction, Set<Int>> = Map(), places: Map<Int, Int> }
 
 const nobody: Set<Int> = Set()
 
@@ -72,7 +72,10 @@ fn Roster.of(offered: [Offer]) -> Roster {
       == any offer in offered { offer.id == id and offer.directions.has(direction) }
   }
 
-  var roster = Roster {}
+  var roster = Roster {
+    places: Map.of_pairs(List.filled_by(offered.size, at => (offered[at].id, Int(at)))),
+  }
+
   for offer in offered { roster.add(offer.id, offer.directions) }
 
   roster
@@ -95,6 +98,9 @@ fn Roster.add(edit self, new_id: Int, directions: [Direction]) {
 }
 
 pub fn Roster.who(self, direction: Direction) -> read Set<Int> { @ids.get(direction) else nobody }
+
+// Whoever has the lower place should be asked first.
+pub fn Roster.place_of(self, id: Int) -> Int { @places[id] }
 
 pub fn Roster.has(self, direction: Direction, id: Int) -> Bool { @who(direction).has(id) }
 

@@ -10,6 +10,8 @@ const most_ways_tried = 8
 
 pub type Seating {
   seats: Seats = Map(),
+  // The directions that some need's ways could use.
+  useful: Set<Direction> = Set(),
   // How many people each direction has been given. Moving someone never leaves it with fewer.
   promised: Map<Direction, Int> = Map(),
   chosen: Map<Need, Way> = Map(),
@@ -47,7 +49,8 @@ fn Seating.starting_with(
   roster: Roster,
   team_size: Int,
 ) -> Seating {
-  var seating = Seating { seats }
+  useful = Set.of(choices.flat_map(choice => choice.1.flat_map(way => way.directions())))
+  var seating = Seating { seats, useful }
   for (need, options) in choices {
     seating.chosen[need] = seating.choose(options, roster, team_size)
   }
@@ -102,18 +105,22 @@ fn Seating.choose(edit self, options: [Way], roster: Roster, team_size: Int) -> 
 }
 
 // If nobody were moved, the cheapest way would have the fewest links with nobody of their own, then
-// the fewest missing partners, and then bring in the fewest people.
-fn Seating.cost_of(self, way: Way, roster: Roster, team_size: Int) -> (Int, Int, Int) {
-  var unfilled = 0, missing = 0, newcomers = 0
+// the fewest missing partners, then bring in the fewest people, and then the earliest.
+fn Seating.cost_of(self, way: Way, roster: Roster, team_size: Int) -> (Int, Int, Int, List<Int>) {
+  var unfilled = 0, missing = 0, newcomers = 0, places = List<Int>()
   for direction in way.directions() {
     seated = @team(direction, roster).size
     at_hand = seated + roster.who(direction).count(id => not @seats.has(id))
     if at_hand == 0 { unfilled += 1 }
-    if seated == 0 { newcomers += 1 }
+    if seated == 0 {
+      newcomers += 1
+      if @newcomer_for(direction, roster) is some(id) { places.push(roster.place_of(id)) }
+    }
+
     missing += max(team_size - at_hand, 0)
   }
 
-  (unfilled, missing, newcomers)
+  (unfilled, missing, newcomers, places.sorted())
 }
 
 // `moves` has where each person sat before, so that a dead end can be undone.
@@ -155,9 +162,11 @@ fn Seating.keep_promise(
   true
 }
 
-// Someone who works in both directions is taken first, since they can do the job of two.
+// Someone who works in both directions is taken first, if that could do the job of two.
 fn Seating.newcomer_for(self, direction: Direction, roster: Roster) -> Int? {
   free = roster.who(direction).keys().filter(id => not @seats.has(id))
+  if not @useful.has(direction.reversed()) { return free.first() }
+
   back = roster.who(direction.reversed())
   free.min_by(id => not back.has(id))
 }
