@@ -24,6 +24,12 @@ test "a signer at a telephone hearing is reported as needing video" {
     == [(:speak, :needs_video), (:understand, :needs_video)]
 }
 
+test "so is everyone at a telephone hearing of a court that signs" {
+  hearing = Hearing { ..short_hearing("en"), court_language: "ase", has_video: false }
+  expect report_on(hearing, ["ase=en"]).unserved.map(gap => gap.reason)
+    == [:needs_video, :needs_video]
+}
+
 test "a missing partner is reported once for each direction" {
   report = report_on(long_hearing("es es"), ["es=en", "es>en"])
   expect report.status() == :short_handed
