@@ -84,6 +84,13 @@ fn gaps(hearing: Hearing, plan: Plan) -> List<Gap> {
 }
 
 fn gap_for(hearing: Hearing, at: Int, who: Participant, side: Side) -> Gap {
+  // The clerk is sent to look for an interpreter just if one with video could help.
+  claim (result.reason == :no_interpreter) == any from: Text, to: Text {
+    rules.connects(hearing, who, side, from, to)
+      and rules.gets_through(hearing, from, true)
+      and rules.gets_through(hearing, to, true)
+  }
+
   only_signs = who.languages_to(side).all(each => not can_use(hearing, each, who.has_video))
   reason: Reason = if only_signs { :needs_video } else { :no_interpreter }
   Gap { participant: at, name: who.name, cannot: side, reason }
