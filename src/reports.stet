@@ -92,7 +92,8 @@ fn gap_for(hearing: Hearing, at: Int, who: Participant, side: Side) -> Gap {
   }
 
   only_signs = who.languages_to(side).all(each => not can_use(hearing, each, who.has_video))
-  reason: Reason = if only_signs { :needs_video } else { :no_interpreter }
+  court_is_unseen = not can_use(hearing, hearing.court_language, has_video: true)
+  reason: Reason = if only_signs or court_is_unseen { :needs_video } else { :no_interpreter }
   Gap { participant: at, name: who.name, cannot: side, reason }
 }
 
