@@ -120,6 +120,8 @@ told of. src/rules.stet states them.
   who's eligible for it works in another pair.
 - The report lists exactly the missing paths, the links that lack partners, and the people who have
   more than one pair of languages. A hearing is `ready` just when its report is empty.
+- Whoever is unserved is reported under their own name. The reason is `no_interpreter` just when an
+  interpreter with video could have served them, and is otherwise `needs_video`.
 - A plan and its report depend on private clients only through who is ruled out. They're the same
   whichever party the client is, whatever other clients there are, and if that person is simply not
   free. The report tells nothing about interpreters that the plan doesn't (src/privacy.stet).
@@ -127,14 +129,16 @@ told of. src/rules.stet states them.
 Past the planner, these hold of whatever rows the database returns. What its statements read and
 write is only tested, or checked as below.
 
-- The planner is told the hearing's own time, and whether it has video. Its parties are each name in
-  `parties`, each participant who's a party, and no other. What else it's told is only tested.
+- The planner is told the hearing's own time, whether it has video, and each participant's languages
+  and video. Its parties are each name in `parties`, each participant who's a party, and no other.
+  Its court's language and policy, which languages are signed, and the interpreters are only tested.
+- A hearing is staffed again once it's been amended.
 - Joining an interpreter's spans of availability adds no time, loses none, and leaves none touching.
 - Staffing only books people who, as they were just read for that hearing, are free and have no
   private client among its parties. It books them for its time.
 - When an interpreter's records change, each hearing that's found for them is staffed again if they
-  may no longer work one of their links, and no other is. The compiler checks that their skills,
-  availability and work can't be written in any other way.
+  may no longer work one of their links, and no other is. The compiler checks that no route
+  can reach their skills, availability and work to write them, except by asking for such a change.
 
 ## What's checked at run time
 
@@ -160,7 +164,6 @@ build from before the check gets 500 if it changes the parties of a hearing that
   interpreters who work both ways, that's compared with an exhaustive search. So is a small hearing
   with relays or one-way skills, if every link could have the same number of people to itself. If
   some link can't, or the hearing is large, it's a best effort, and may miss a better arrangement.
-- The name and the reason that the report gives for someone who's unserved.
 - Reading interpreters from the database, saving and showing a plan, and replacing someone who
   withdraws. These are compared with a plain model, as two courts schedule, amend, staff and
   cancel hearings, while policies and interpreters' records change and time passes.

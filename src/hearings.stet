@@ -68,6 +68,10 @@ fn find_unfinished(clerk: Clerk, edit tx: Tx, id: Int) -> Editable {
 }
 
 fn amend(clerk: Clerk, edit tx: Tx, id: Int, notice: Notice) -> Saved {
+  // The database wouldn't notice a plan that was made for other languages, or for video.
+  claim if succeeds { staffing.staff(_, id) returned _ }
+  claim before staffing.staff(_, _) { Tx.save returned _ }
+
   before = find_unfinished(clerk, edit tx, id)
   check_notice(edit tx, notice)
   tx.save(access.hearings_of(clerk), before, Editable { id, notice })

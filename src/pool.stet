@@ -5,11 +5,18 @@ import server/db { Tx }
 import server/row
 import ./access { Profile }
 import ./facts { Hearing, Interpreter, Participant, Skill, Work, WorkKind }
-import ./notices { Notice }
+import ./notices { Attendee, Notice }
 import ./party_index { PartyIndex }
 import ./party_names { PartyName }
 import ./policy { Policy }
 import ./spans { Span }
+
+spec fn describes(told: Participant, attendee: Attendee) -> Bool {
+  told.name == attendee.name and told.has_video == attendee.has_video and every language: Text {
+    told.speaks.has(language) == (any code in attendee.speaks { code == language })
+      and told.understands.has(language) == (any code in attendee.understands { code == language })
+  }
+}
 
 pub fn hearing(edit tx: Tx, notice: Notice, court_language: Text, policy: Policy) -> Hearing {
   claim if succeeds {
@@ -24,6 +31,14 @@ pub fn hearing(edit tx: Tx, notice: Notice, court_language: Text, policy: Policy
     result.parties.names.size == notice.party_names().size
       and every at, typed in notice.party_names() {
         identical(result.parties.names[at], PartyName(typed))
+      }
+  }
+
+  // It's told of everyone who attends, with their own languages and video.
+  claim if succeeds {
+    result.participants.size == notice.participants.value.size
+      and every at, attendee in notice.participants.value {
+        describes(result.participants[at], attendee)
       }
   }
 

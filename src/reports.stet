@@ -32,6 +32,7 @@ pub fn Report.new(hearing: Hearing, plan: Plan) -> Report {
     (plan.paths[at].to(side) is :missing) == lists(result.unserved, at, side)
   }
 
+  claim are_explained(result.unserved, hearing)
   claim every link in plan.links() {
     if link.partners.size < rules.partners_wanted(hearing) {
       any short in result.missing_partners { short.from == link.from and short.to == link.to }
@@ -66,11 +67,29 @@ spec fn lists(unserved: [Gap], at: Int, side: Side) -> Bool {
   any gap in unserved { gap.participant == at and gap.cannot == side }
 }
 
+// The clerk is sent to look for an interpreter just if one with video could help.
+spec fn explains(gap: Gap, hearing: Hearing, who: Participant) -> Bool {
+  gap.name == who.name
+    and (gap.reason == :no_interpreter) == any from: Text, to: Text {
+      rules.connects(hearing, who, gap.cannot, from, to)
+        and rules.gets_through(hearing, from, true)
+        and rules.gets_through(hearing, to, true)
+    }
+}
+
+spec fn are_explained(unserved: [Gap], hearing: Hearing) -> Bool {
+  every gap in unserved {
+    hearing.participants.get(gap.participant) is some(who) and explains(gap, hearing, who)
+  }
+}
+
 fn gaps(hearing: Hearing, plan: Plan) -> List<Gap> {
   require plan.paths.size == hearing.participants.size
   claim every at: Int, side: Side {
     lists(result, at, side) == (0 <= at < plan.paths.size and plan.paths[at].to(side) is :missing)
   }
+
+  claim are_explained(result, hearing)
 
   var found = List<Gap>()
   for next, who in hearing.participants {
@@ -84,12 +103,7 @@ fn gaps(hearing: Hearing, plan: Plan) -> List<Gap> {
 }
 
 fn gap_for(hearing: Hearing, at: Int, who: Participant, side: Side) -> Gap {
-  // The clerk is sent to look for an interpreter just if one with video could help.
-  claim (result.reason == :no_interpreter) == any from: Text, to: Text {
-    rules.connects(hearing, who, side, from, to)
-      and rules.gets_through(hearing, from, true)
-      and rules.gets_through(hearing, to, true)
-  }
+  claim result.participant == at and result.cannot == side and explains(result, hearing, who)
 
   only_signs = who.languages_to(side).all(each => not can_use(hearing, each, who.has_video))
   court_is_unseen = not can_use(hearing, hearing.court_language, has_video: true)

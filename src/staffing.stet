@@ -102,9 +102,21 @@ pub fn change_records<R: Owned, E>(
   profile: Profile,
   change: fn(edit Tx, access.Records) -> R fails E,
 ) -> R {
-  outcome = change(edit tx, access.records_of(profile))
+  claim if succeeds { recheck returned _ }
+  claim before recheck(_, who) { who.id == profile.id and write_records returned _ }
+
+  outcome = write_records(edit tx, profile, change)
   recheck(edit tx, profile)
   outcome
+}
+
+// This is a function so that a claim can name it.
+fn write_records<R: Owned, E>(
+  edit tx: Tx,
+  profile: Profile,
+  change: fn(edit Tx, access.Records) -> R fails E,
+) -> R {
+  change(edit tx, access.records_of(profile))
 }
 
 // Staffs afresh each hearing where this interpreter may no longer do their part.
