@@ -24,8 +24,7 @@ pub fn PartyName.matches(self, other: PartyName) -> Bool {
 }
 
 // Returns each reading as its words with spaces between them, which is how the database's rules
-// take it. If names come to be read another way, a migration has to clear the readings that were
-// saved.
+// take it. If a name comes to lose a reading, a migration has to clear those that were saved.
 pub fn PartyName.saved_readings(self) -> List<Text> {
   @readings.map(reading => reading.keys().join(" "))
 }

@@ -61,16 +61,33 @@ pub fn hearing(edit tx: Tx, notice: Notice, court_language: Text, policy: Policy
 }
 
 // The part of an interpreter's records that's the same for all of their hearings.
-pub data Listing { id: Int, has_video: Bool, skills: List<Skill>, availability: List<Span> }
+pub data Listing {
+  id: Int,
+  has_video: Bool,
+  skills: List<Skill>,
+  availability: List<Span>,
+  has_any_conflict: Bool,
+}
 
-pub fn listing(edit tx: Tx, profile: Profile) -> Listing {
+// `parties` are those of all of their hearings. Usually none is a client, and it's much quicker to
+// find that out for many hearings at once.
+pub fn listing(edit tx: Tx, profile: Profile, parties: Set<Text>) -> Listing {
+  skills = tx.all<Skill>("select * from {access.skills_of(profile)} order by id")
+
+  // With no skills their work can't matter, so no amount of it keeps them from being unlisted.
+  has_any_conflict = not skills.is_empty() and parties.keys().chunks(batch_size).any(batch => {
+    index = PartyIndex(batch.map(name => PartyName(name)))
+    find_conflicts(edit tx, index, [profile.id]).entries.has(profile.id)
+  })
+
   Listing {
     id: profile.id,
     has_video: row.required(tx.one<Bool>("select has_video from {access.account_of(profile)}")),
-    skills: tx.all<Skill>("select * from {access.skills_of(profile)} order by id"),
+    skills,
     availability: tx.all<Span>(
       "select * from {access.availability_of(profile)} order by starts_at"
     ),
+    has_any_conflict,
   }
 }
 
@@ -78,15 +95,19 @@ pub fn listing(edit tx: Tx, profile: Profile) -> Listing {
 pub fn interpreter(edit tx: Tx, listed: Listing, hearing: Hearing) -> Interpreter {
   claim if succeeds { result.earlier_work.size <= 1 }
 
-  // With no skills their work can't matter, so no amount of it keeps them from being unlisted.
-  ids: List<Int> = if listed.skills.is_empty() { [] } else { [listed.id] }
+  conflicts = if listed.has_any_conflict {
+    find_conflicts(edit tx, hearing.parties, [listed.id])
+  } else {
+    Conflicts {}
+  }
+
   Interpreter {
     id: listed.id,
     has_video: listed.has_video,
     skills: listed.skills,
     availability: listed.availability,
     other_hearings: [],
-    earlier_work: find_conflicts(edit tx, hearing.parties, ids).work_of(listed.id),
+    earlier_work: conflicts.work_of(listed.id),
   }
 }
 
@@ -192,11 +213,12 @@ const batch_size = 500
 // memory or the CPU time to read at once, so they're read in batches.
 fn find_conflicts(edit tx: Tx, parties: PartyIndex, ids: [Int]) -> Conflicts {
   (keys, patterns) = (parties.keys.keys(), party_names.key_patterns(parties.names))
+  any_mark = "[{party_names.disguised_marks}]"
   likely = row.required(tx.one<List<Int>>("""
     select coalesce(array_agg(id), '\{}') from {access.all_earlier_work()}
     where interpreter_id = any({ids}) and kind = {WorkKind.private}
       and (party_keys[1] like any({patterns}) or party_keys && {keys}::text[]
-        or (octet_length(party_keys[1]) > length(party_keys[1])
+        or (party_keys[1] ~ {any_mark}
           and translate(party_keys[1], {party_names.disguised_marks}, '') like any({patterns})))
     """))
 

@@ -149,13 +149,15 @@ fn recheck(edit tx: Tx, profile: Profile) {
   }
 
   claim before pool.interpreter(_, given, _) {
-    any pool.listing(_, asked) returned found { asked.id == profile.id and identical(given, found) }
+    any pool.listing(_, asked, _) returned found {
+      asked.id == profile.id and identical(given, found)
+    }
   }
 
   ahead = hearings_ahead(edit tx, profile)
   if ahead.is_empty() { return }
 
-  listed = pool.listing(edit tx, profile)
+  listed = pool.listing(edit tx, profile, Set.of(ahead.flat_map(each => each.notice.party_names())))
   for planned in ahead {
     hearing = pool.hearing(edit tx, planned.notice, planned.court_language, planned.policy.value)
     person = pool.interpreter(edit tx, listed, hearing)

@@ -5,6 +5,7 @@ import server/db
 import server/scenarios
 import server/test_db
 import ./scenes { booked, fake_keys, listed, listing, notice, on_march_2, with_court }
+import ./fields
 
 with scenarios, Keys, keys.KeyChecks = fake_keys()
 
@@ -20,6 +21,23 @@ test "declaring a conflict takes someone off that hearing at once, and finds a r
     expect bo.declare("acme inc").status() == 201
     expect booked(clerk.client.get(acme)) == []
     expect clerk.client.get(acme).text_at("status") == "unserved"
+  })
+}
+
+test "a conflict is found among hundreds of parties, whichever hearing has it" {
+  with_court(clerk => {
+    ann = listed("Ann", "es=en")
+    for id in 1..=3 {
+      parties = List.filled_by(200, number => fields.Name("Tenant {id * 1000 + number}"))
+      expect booked(clerk.schedule(Notice { ..notice("es", on_march_2(id, id + 1)), parties }))
+        == [ann.id]
+    }
+
+    theirs = each(1, 3)
+    expect ann.declare("Tenant {theirs}199").status() == 201
+    for id in 1..=3 {
+      expect booked(clerk.client.get("/hearings/{id}")).is_empty() == (id == theirs)
+    }
   })
 }
 
