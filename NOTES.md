@@ -10,6 +10,16 @@
 - **May an interpreter tell how many entries of work the others have made?** Entries are numbered in
   one series, so the gaps in their own give a total. They don't show whose, for whom or of what kind,
   and no clerk sees them, so we allow it.
+- **Should a hearing be staffed again by itself when a better interpreter comes free?** Today it keeps
+  its relay, or stays unserved, until its clerk asks. So rules 1 and 2 are about when it was staffed.
+- **What may change once a hearing has begun?** Today, anything. An interpreter who only drops the
+  minutes that have passed from their availability is taken off it, and its record shows just who was
+  booked at its end. We could instead ask only for the time that's left, and keep everyone who served.
+- **Should "H&M" match "H & M Inc."?** By the rule it doesn't, since the second is only initials and
+  "Inc". We could count the initials of a name that has nothing else.
+- **Will one interpreter ever leave more than 1,000 hearings at once?** They're restaffed in that
+  request, which may then run out of time and change nothing. A background job would have no limit,
+  but would leave them booked for a moment after they declared a conflict.
 
 ## Rules that must always hold
 1. Everyone can speak to the court and understand it through at most two interpreters, or the clerk
@@ -42,7 +52,7 @@
   leaves a partner missing.
 - Among interpreters who would do equally well, those already booked for the hearing come first, then
   those with the fewest skills, and then the oldest account. Accepted credentials all count the same.
-  Paths are settled one at a time, so if several compete for people, staffing again may still swap some.
+  Paths are settled one at a time, so where they compete, staffing again may still swap some people.
 - Availability has to cover the whole hearing. Spans that touch are joined, and one hearing may start
   as another ends.
 - The parties are those in `parties` and the participants whose role is `party`. There has to be one.
@@ -54,6 +64,10 @@
   request. Nobody is sent a message, so clerks and interpreters have to look at their lists.
 - Otherwise a plan stays as it is until the clerk amends the hearing or asks for staffing again. That
   includes a new policy, a new direct interpreter, and one who is freed by a cancellation.
+- Someone who can't sign for want of video, and who also lists a spoken language that nobody
+  interprets, is reported with `no_interpreter`.
+- `ADMIN_TOKEN` signs in as account 1. A token that's issued for that account works beside it, and
+  changing either doesn't end the other.
 - A hearing can be scheduled or changed until it ends. After that it's a record, and gets 409.
 - A language's code and whether it's signed, a court's language, and an account's role and court
   can't be changed.

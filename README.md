@@ -174,4 +174,7 @@ build from before the check gets 500 if it changes the parties of a hearing that
   could make, of 100 participants, in 0.3 s (test/real_size.py). Private work adds to that.
   Measured by hand, 150,000 entries among the candidates add about 0.1 s for two parties, and 1 s
   for 200, and Postgres's check adds 20 ms for each 10,000 among those who are booked.
-  slow/most_clients.py tries 10,000 of the longest names against 300 parties.
+  slow/most_clients.py tries 10,000 of the longest names against 300 parties. Names like those add
+  up to 1 s for each interpreter who has 10,000, so a dozen such people could make staffing fail.
+- Restaffing takes about 10 ms for each hearing that an interpreter leaves. If other writes keep
+  getting in its way, they wait for it, for up to 15 s. By hand, 1,000 hearings took 16 s in all.
