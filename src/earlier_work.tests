@@ -1,12 +1,14 @@
 import keys
 import unicode
 import server/db { Schema }
-import server/scenarios { Reply }
+import server/scenarios
 import server/test_db
 import ./database
 import ./main
 import ./notices { Notice }
-import ./scenes { Person, admin, booked, fake_keys, listed, notice, on_march_2, with_court }
+import ./scenes {
+  Person, admin, booked, fake_keys, listed, notice, on_march_2, outcome, with_court,
+}
 
 with scenarios, Keys, keys.KeyChecks = fake_keys()
 
@@ -32,8 +34,6 @@ test "the last entry that fits still counts, and the one after it is refused" {
 fn between(parties: List<Text>) -> Notice {
   Notice { ..notice("es"), parties: parties.map(name => fields.Name(name)) }
 }
-
-fn outcome(reply: Reply) -> (Text, List<Int>) { (reply.text_at("status"), booked(reply)) }
 
 test "with many parties, an entry is found in any of the batches that are read" {
   set_time_limit(120s)

@@ -136,6 +136,8 @@ pub fn booked(reply: Reply) -> List<Int> {
   List.filled_by(reply.int_at("interpreters.size"), at => reply.int_at("interpreters.{at}.id"))
 }
 
+pub fn outcome(reply: Reply) -> (Text, List<Int>) { (reply.text_at("status"), booked(reply)) }
+
 // Time passes quickest while the server is off.
 pub fn wait_until(moment: Moment) {
   scenarios.kill()

@@ -1,10 +1,13 @@
 import error
 import keys
 import tasks
+import time
 import server/db
 import server/scenarios
 import server/test_db
-import ./scenes { booked, fake_keys, listed, listing, notice, on_march_2, with_court }
+import ./scenes {
+  Person, booked, fake_keys, listed, listing, notice, on_march_2, outcome, wait_until, with_court,
+}
 import ./fields
 
 with scenarios, Keys, keys.KeyChecks = fake_keys()
@@ -102,5 +105,140 @@ test "the database itself refuses a second booking at the same time" {
         ann.id,
       ])) fails error.Error { status: 409, .. }
     }
+  })
+}
+
+// ## Hearings that have begun
+
+// Times of March 2, such as "09:30".
+fn during(start: Str, end: Str) -> Span {
+  Span { starts_at: moment_at(start), ends_at: moment_at(end) }
+}
+
+fn moment_at(clock: Str) -> Moment {
+  time.parse("2027-03-02T{clock}:00Z") else panic("that's a time")
+}
+
+fn with_pairs_after(minutes: Int, scene: fn(Person)) {
+  with_court(clerk => {
+    pairs = Policy { credentials: [:certified], partners_after_minutes: minutes, team_size: 2 }
+    expect scenes.admin().put("/courts/1/policy", json.encode(pairs)).status() == 200
+    scene(clerk)
+  })
+}
+
+fn offer(person: Person, start: Str, end: Str) {
+  expect person.list("mam=en", [during(start, end)]).status() == 204
+}
+
+fn free_from(start: Str, name: Str, skills: Str = "mam=en") -> Person {
+  person = scenes.add_interpreter(name)
+  expect person.list(skills, [during(start, "18:00")]).status() == 204
+  person
+}
+
+fn in_mam(start: Str = "10:00", end: Str = "13:00") -> Notice { notice("mam", during(start, end)) }
+
+test "someone stays at a hearing that has begun just while they offer the rest of it" {
+  with_pairs_after(600, clerk => {
+    bo = free_from("08:00", "Bo")
+    expect booked(clerk.schedule(in_mam())) == [bo.id]
+
+    wait_until(moment_at("11:00"))
+    offer(bo, "10:55", "18:00")
+    expect outcome(clerk.client.get("/hearings/1")) == ("ready", [bo.id])
+    expect bo.client.get("{bo.path()}/bookings").json_at("items.0.time")
+      == json.encode(during("10:00", "13:00"))
+
+    offer(bo, "10:55", "12:00")
+    expect outcome(clerk.client.get("/hearings/1")) == ("unserved", [])
+    expect bo.client.get("{bo.path()}/bookings").int_at("items.size") == 0
+  })
+}
+
+test "someone can join a hearing that has begun if they offer all the rest of it" {
+  with_pairs_after(600, clerk => {
+    expect outcome(clerk.schedule(in_mam())) == ("unserved", [])
+
+    wait_until(moment_at("11:00"))
+    ann = free_from("11:10", "Ann")
+    expect outcome(clerk.client.post("/hearings/1/staffing", "")) == ("unserved", [])
+    offer(ann, "10:59", "18:00")
+    expect outcome(clerk.client.post("/hearings/1/staffing", "")) == ("ready", [ann.id])
+    expect ann.client.get("{ann.path()}/bookings").json_at("items.0.time")
+      == json.encode(during("10:00", "13:00"))
+  })
+}
+
+// Ann has hearing 1 from 09:30 until `end`, and at 11:00 Bo declares a conflict at hearing 2. The
+// scene is given the clerk and Ann.
+fn after_bo_leaves(end: Str, scene: fn(Person, Person)) {
+  with_pairs_after(600, clerk => {
+    (ann, bo) = (free_from("08:00", "Ann"), free_from("08:00", "Bo"))
+    earlier = clerk.schedule(in_mam("09:30", end))
+    expect booked(earlier) == [ann.id] and booked(clerk.schedule(in_mam())) == [bo.id]
+
+    wait_until(moment_at("11:00"))
+    expect bo.declare("Acme").status() == 201
+    scene(clerk, ann)
+    expect clerk.client.get("/hearings/1").body == earlier.body
+  })
+}
+
+test "someone whose other hearing has ended stands in, and stays when this one is amended" {
+  after_bo_leaves("10:59", (clerk, ann) => {
+    expect outcome(clerk.client.get("/hearings/2")) == ("ready", [ann.id])
+    expect outcome(clerk.client.put("/hearings/2", json.encode(in_mam("09:45", "14:00"))))
+      == ("ready", [ann.id])
+  })
+}
+
+test "someone whose other hearing is still going doesn't stand in" {
+  after_bo_leaves("11:30", (clerk, _) => {
+    expect outcome(clerk.client.get("/hearings/2")) == ("unserved", [])
+  })
+}
+
+test "a hearing that's entered late gets a direct interpreter who has just come free" {
+  with_pairs_after(600, clerk => {
+    _ = (free_from("08:00", "Cy", "mam=es"), free_from("08:00", "Di", "es=en"))
+    ann = free_from("10:59", "Ann")
+
+    wait_until(moment_at("11:00"))
+    reply = clerk.schedule(in_mam())
+    expect outcome(reply) == ("ready", [ann.id])
+    expect reply.text_at("paths.0.speak.kind") == "direct"
+    expect reply.text_at("paths.0.understand.kind") == "direct"
+  })
+}
+
+test "a long hearing still gets a partner when little of it is left" {
+  with_pairs_after(60, clerk => {
+    bo = free_from("08:00", "Bo")
+    expect outcome(clerk.schedule(in_mam("10:00", "11:30"))) == ("short_handed", [bo.id])
+
+    wait_until(moment_at("11:00"))
+    ann = free_from("10:59", "Ann")
+    expect outcome(clerk.client.post("/hearings/1/staffing", "")) == ("ready", [bo.id, ann.id])
+  })
+}
+
+test "all of a hearing's time counts until it begins" {
+  with_pairs_after(600, clerk => {
+    wait_until(moment_at("11:00"))
+    _ = free_from("14:05", "Ann")
+    expect outcome(clerk.schedule(in_mam("14:00", "15:00"))) == ("unserved", [])
+  })
+}
+
+test "when hearings that have begun race for a stand-in, just one gets her" {
+  with_pairs_after(600, clerk => {
+    ann = free_from("08:00", "Ann")
+    expect booked(clerk.schedule(in_mam("09:30", "10:59"))) == [ann.id]
+
+    wait_until(moment_at("11:00"))
+    replies = tasks.map_index(4, _ => clerk.schedule(in_mam()))
+    expect replies.map(reply => reply.status()) == [201, 201, 201, 201]
+    expect replies.flat_map(reply => booked(reply)) == [ann.id]
   })
 }
