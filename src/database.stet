@@ -2,6 +2,11 @@
 import server/db
 import server/db_rules
 import server/idempotency_sql
+import server/row
+
+// The moment of the request. It stays the same all through a transaction, and it's what the rules
+// below and every copy of the server go by. So a hearing can't end between a check and a booking.
+pub fn now(edit tx: db.Tx) -> Moment { row.required(tx.one<Moment>("select now()")) }
 
 pub type Migrations {}
 

@@ -52,14 +52,16 @@ pub fn Participant.languages_to(self, side: Side) -> [Text] {
   }
 }
 
+// A hearing that's being staffed at `now`. It may have begun.
 pub data Hearing {
   time: Span,
+  now: Moment,
   has_video: Bool,
   court_language: Text,
   policy: Policy,
   parties: PartyIndex,
   participants: List<Participant>,
   signed_languages: Set<Text>,
-}
+} where now < time.ends_at
 
 pub fn Hearing.team_size(self) -> TeamSize { @policy.team_size_for(@time.length()) }

@@ -9,6 +9,7 @@ import server/owned
 import server/row
 import server/verbs { Verbs }
 import ./access { Clerk }
+import ./database
 import ./fields
 import ./languages
 import ./notices { Notice }
@@ -32,9 +33,9 @@ type Saved = http.Noted<db.NoNote, Int>
 
 fn saved(id: Int) -> Saved { http.Noted { note: (), reply: id } }
 
-fn check_notice(edit tx: Tx, notice: Notice) {
+fn check_notice(edit tx: Tx, notice: Notice, now: Moment) {
   languages.check_known(edit tx, "participants", notice.languages())
-  if notice.time.ends_at <= Clock.now() { fail fields.invalid("time", "is already over") }
+  if notice.time.ends_at <= now { fail fields.invalid("time", "is already over") }
 
   // With no party, nobody would be checked for a conflict.
   if notice.party_names().is_empty() { fail fields.invalid("parties", "must name a party") }
@@ -42,7 +43,8 @@ fn check_notice(edit tx: Tx, notice: Notice) {
 }
 
 fn schedule(clerk: Clerk, edit tx: Tx, notice: Notice) -> Saved {
-  check_notice(edit tx, notice)
+  now = database.now(edit tx)
+  check_notice(edit tx, notice, now)
   id = row.required(tx.execute_one<Int>("""
     insert into {access.hearings_of(clerk)}
       (court_id, case_name, starts_at, ends_at, has_video, parties, participants)
@@ -51,16 +53,16 @@ fn schedule(clerk: Clerk, edit tx: Tx, notice: Notice) -> Saved {
     returning id
     """))
 
-  staffing.staff(edit tx, id)
+  staffing.staff(edit tx, id, now)
   saved(id)
 }
 
 data Editable is Row { id: Int, notice: Notice }
 
 // Once a hearing is over, it's the record of who was booked.
-fn find_unfinished(clerk: Clerk, edit tx: Tx, id: Int) -> Editable {
+fn find_unfinished(clerk: Clerk, edit tx: Tx, id: Int, now: Moment) -> Editable {
   found = error.found(tx.find<Editable>(access.hearings_of(clerk), id))
-  if found.notice.time.ends_at <= Clock.now() {
+  if found.notice.time.ends_at <= now {
     fail error.conflict("That hearing is over.", code: "hearing_over")
   }
 
@@ -69,25 +71,28 @@ fn find_unfinished(clerk: Clerk, edit tx: Tx, id: Int) -> Editable {
 
 fn amend(clerk: Clerk, edit tx: Tx, id: Int, notice: Notice) -> Saved {
   // The database wouldn't notice a plan that was made for other languages, or for video.
-  claim if succeeds { staffing.staff(_, id) returned _ }
-  claim before staffing.staff(_, _) { Tx.save returned _ }
+  claim if succeeds { staffing.staff(_, id, _) returned _ }
+  claim before staffing.staff(_, _, _) { Tx.save returned _ }
 
-  before = find_unfinished(clerk, edit tx, id)
-  check_notice(edit tx, notice)
+  now = database.now(edit tx)
+  before = find_unfinished(clerk, edit tx, id, now)
+  check_notice(edit tx, notice, now)
   tx.save(access.hearings_of(clerk), before, Editable { id, notice })
-  staffing.staff(edit tx, id)
+  staffing.staff(edit tx, id, now)
   saved(id)
 }
 
 fn staff_again(clerk: Clerk, edit tx: Tx, id: Int) -> Saved {
-  _ = find_unfinished(clerk, edit tx, id)
-  staffing.staff(edit tx, id)
+  now = database.now(edit tx)
+  _ = find_unfinished(clerk, edit tx, id, now)
+  staffing.staff(edit tx, id, now)
   saved(id)
 }
 
 // Its bookings are deleted with it.
 fn cancel(clerk: Clerk, edit tx: Tx, id: Int) {
-  tx.delete(access.hearings_of(clerk), find_unfinished(clerk, edit tx, id))
+  now = database.now(edit tx)
+  tx.delete(access.hearings_of(clerk), find_unfinished(clerk, edit tx, id, now))
 }
 
 data Summary is Json, Row { id: Int, status: Status, case_name: Text, time: Span }

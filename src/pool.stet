@@ -18,9 +18,16 @@ spec fn describes(told: Participant, attendee: Attendee) -> Bool {
   }
 }
 
-pub fn hearing(edit tx: Tx, notice: Notice, court_language: Text, policy: Policy) -> Hearing {
+pub fn hearing(
+  edit tx: Tx,
+  notice: Notice,
+  court_language: Text,
+  policy: Policy,
+  now: Moment,
+) -> Hearing {
   claim if succeeds {
     result.time == notice.time
+      and result.now == now
       and result.has_video == notice.has_video
       and result.court_language == court_language
       and result.policy == policy
@@ -44,6 +51,7 @@ pub fn hearing(edit tx: Tx, notice: Notice, court_language: Text, policy: Policy
 
   Hearing {
     time: notice.time,
+    now,
     has_video: notice.has_video,
     court_language,
     policy,

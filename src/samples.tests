@@ -46,6 +46,7 @@ pub fn interpreters(texts: [Str]) -> List<Interpreter> {
 pub fn short_hearing(languages: Str) -> Hearing {
   Hearing {
     time: hours(10, 11),
+    now: Moment.epoch(),
     has_video: true,
     court_language: "en",
     policy: Policy {

@@ -4,6 +4,7 @@ import sql { Row }
 import server/db { Tx }
 import ./access { Profile }
 import ./courts
+import ./database
 import ./eligibility
 import ./facts { Hearing, Interpreter }
 import ./notices { Notice }
@@ -38,8 +39,8 @@ fn PartiesRead.new(notice: Notice, parties: PartyIndex) -> PartiesRead {
   }
 }
 
-// Replaces the hearing's plan and bookings, under its court's policy of today.
-pub fn staff(edit tx: Tx, hearing_id: Int) {
+// Replaces the hearing's plan and bookings, under its court's policy of today. It mustn't be over.
+pub fn staff(edit tx: Tx, hearing_id: Int, now: Moment) {
   // Whoever is booked was just read for this hearing, is free, and is no party's own interpreter.
   claim before book(_, id, time, ids) {
     id == hearing_id and any pool.candidates(_, asked, asked_id) returned people {
@@ -50,14 +51,15 @@ pub fn staff(edit tx: Tx, hearing_id: Int) {
   }
 
   claim before pool.candidates(_, asked, _) {
-    any pool.hearing(_, _, _, _) returned described { identical(asked, described) }
+    asked.now == now
+      and any pool.hearing(_, _, _, _, _) returned described { identical(asked, described) }
   }
 
   claim if succeeds { book returned _ }
 
   stored = tx.find<Stored>(access.all_hearings(), hearing_id) else panic("the caller found it")
   court = courts.find(edit tx, stored.court_id) else panic("a hearing has a court")
-  hearing = pool.hearing(edit tx, stored.notice, court.language, court.policy.value)
+  hearing = pool.hearing(edit tx, stored.notice, court.language, court.policy.value, now)
   (plan, report) = decide(hearing, pool.candidates(edit tx, hearing, hearing_id))
   tx.must_change("""
     update {access.all_hearings()}
@@ -126,13 +128,13 @@ fn recheck(edit tx: Tx, profile: Profile) {
   claim if succeeds {
     after hearings_ahead(_, _) returned found {
       every each in found {
-        Planned.may_keep(each) returned true or staff(_, each.id) returned _
+        Planned.may_keep(each) returned true or staff(_, each.id, _) returned _
       }
     }
   }
 
-  claim before staff(_, id) {
-    last Planned.may_keep(each, _, _) returned false and each.id == id
+  claim before staff(_, id, moment) {
+    last Planned.may_keep(each, judged, _) returned false and each.id == id and judged.now == moment
   }
 
   // Each is judged by its own notice and policy, and by this interpreter's records as they are now.
@@ -140,12 +142,16 @@ fn recheck(edit tx: Tx, profile: Profile) {
     (any pool.interpreter(_, _, asked) returned found {
       identical(asked, judged) and identical(who, found)
     })
-      and any pool.hearing(_, notice, language, policy) returned described {
+      and any pool.hearing(_, notice, language, policy, _) returned described {
         identical(judged, described)
           and identical(notice, each.notice)
           and language == each.court_language
           and policy == each.policy.value
       }
+  }
+
+  claim before pool.hearing(_, _, _, _, moment) {
+    any database.now(_) returned read_now { read_now == moment }
   }
 
   claim before pool.interpreter(_, given, _) {
@@ -157,11 +163,13 @@ fn recheck(edit tx: Tx, profile: Profile) {
   ahead = hearings_ahead(edit tx, profile)
   if ahead.is_empty() { return }
 
+  now = database.now(edit tx)
   listed = pool.listing(edit tx, profile, Set.of(ahead.flat_map(each => each.notice.party_names())))
   for planned in ahead {
-    hearing = pool.hearing(edit tx, planned.notice, planned.court_language, planned.policy.value)
+    hearing =
+      pool.hearing(edit tx, planned.notice, planned.court_language, planned.policy.value, now)
     person = pool.interpreter(edit tx, listed, hearing)
-    if not planned.may_keep(hearing, person) { staff(edit tx, planned.id) }
+    if not planned.may_keep(hearing, person) { staff(edit tx, planned.id, now) }
   }
 }
 
