@@ -15,6 +15,23 @@ fn has_conflict(hearing: Hearing, person: Interpreter) -> Bool {
 fn is_available(hearing: Hearing, person: Interpreter) -> Bool {
   claim result == rules.is_free(hearing, person)
 
+  // Nobody is wanted at a moment that they didn't offer, or when they're at another hearing.
+  claim every moment: Moment {
+    if result and rules.is_to_come(hearing, moment) {
+      (any offered in person.availability { rules.includes(offered, moment) })
+        and every other in person.other_hearings { not rules.includes(other, moment) }
+    }
+  }
+
+  // An offer is only turned down over a moment that's still to come.
+  claim result or every offered in person.availability {
+    any moment: Moment {
+      rules.is_to_come(hearing, moment)
+        and (not rules.includes(offered, moment)
+          or any other in person.other_hearings { rules.includes(other, moment) })
+    }
+  }
+
   person.availability.any(offered => offered.contains(hearing.time))
     and not person.other_hearings.any(other => other.overlaps(hearing.time))
 }

@@ -3,6 +3,7 @@
 import ./facts { Direction, Hearing, Interpreter, Participant, Side }
 import ./party_names { PartyName, Reading }
 import ./plans { Link, Path, Plan }
+import ./spans { Span }
 
 // ## Names
 
@@ -30,8 +31,17 @@ pub spec fn worked_privately_for_a_party(hearing: Hearing, person: Interpreter) 
   }
 }
 
+pub spec fn includes(span: Span, moment: Moment) -> Bool {
+  span.starts_at <= moment and moment < span.ends_at
+}
+
+pub spec fn is_to_come(hearing: Hearing, moment: Moment) -> Bool {
+  includes(hearing.time, moment) and moment >= hearing.now
+}
+
 pub spec fn is_free(hearing: Hearing, person: Interpreter) -> Bool {
-  (start, end) = (hearing.time.starts_at, hearing.time.ends_at)
+  start = if hearing.now > hearing.time.starts_at { hearing.now } else { hearing.time.starts_at }
+  end = hearing.time.ends_at
   (any offered in person.availability { offered.starts_at <= start and offered.ends_at >= end })
     and every other in person.other_hearings { other.ends_at <= start or other.starts_at >= end }
 }
