@@ -42,10 +42,10 @@ fn any_notice(edit rng: Rng, now: Int) -> Notice {
     }
   })
 
-  start = now + rng.below(5)
+  start = now - 2 + rng.below(7)
   Notice {
     case_name: "Case {rng.below(1000)}",
-    time: on_march_2(start, start + 1 + rng.below(3)),
+    time: on_march_2(start, max(start, now) + 1 + rng.below(3)),
     has_video: rng.below(5) > 0,
     parties: [pick(edit rng, names)],
     participants: json.AsText(attendees),
@@ -67,9 +67,10 @@ fn any_skills(edit rng: Rng) -> List<Skill> {
 }
 
 // These are out of order, and may touch, overlap or leave a gap.
-fn any_times(edit rng: Rng) -> List<Span> {
-  noon = 11 + rng.below(4)
-  [on_march_2(noon - 1 + rng.below(3), 16 + rng.below(8)), on_march_2(7 + rng.below(3), noon)]
+fn any_times(edit rng: Rng, now: Int) -> List<Span> {
+  start = pick(edit rng, [7, now - 1]) + rng.below(3)
+  noon = max(11 + rng.below(4), start + 1)
+  [on_march_2(noon - 1 + rng.below(3), max(16, noon + 2) + rng.below(8)), on_march_2(start, noon)]
 }
 
 fn send_listing(who: model.Interpreter) {
@@ -93,7 +94,7 @@ fn new_world(edit rng: Rng) -> World {
     model.Interpreter {
       person: scenes.add_interpreter("No. {at}"),
       skills: any_skills(edit rng),
-      offered: any_times(edit rng),
+      offered: any_times(edit rng, 8),
       has_video: at > 2,
     }
   })
@@ -110,7 +111,7 @@ fn World.change_interpreter(edit self, edit rng: Rng, who: Int) {
   change = pick(edit rng, Change.all)
   match change {
     :skills => each.skills = any_skills(edit rng)
-    :times => each.offered = any_times(edit rng)
+    :times => each.offered = any_times(edit rng, @hour)
     :video => each.has_video = not each.has_video
     :new_work => {
       (client, is_private) = (pick(edit rng, names), rng.below(4) > 0)
@@ -185,6 +186,7 @@ fn World.take_step(edit self, edit rng: Rng) {
     }
   }
 
+  @note_late_starts()
   @check_kept()
   @check_bookings(@people[who].person)
 }
@@ -217,6 +219,8 @@ test "the server agrees with a plain model" {
       "restaffed for skills",
       "restaffed for times",
       "restaffed for new_work",
+      "start not offered",
+      "elsewhere at the start",
     ] {
       expect world.seen.has(outcome)
     }

@@ -63,13 +63,15 @@ pub data World {
   seen: Set<Text> = Set(),
 }
 
-pub fn World.is_over(self, at: Hearing) -> Bool {
-  hours_of(at.notice.time).all(each => each < @hour)
+fn World.hours_left(self, at: Hearing) -> List<Int> {
+  hours_of(at.notice.time).filter(each => each >= @hour)
 }
+
+pub fn World.is_over(self, at: Hearing) -> Bool { @hours_left(at).is_empty() }
 
 // Returns the ids of those who could interpret from one language to another at this hearing.
 fn World.able(self, at: Hearing, from: Str, to: Str) -> List<Int> {
-  hours = hours_of(at.notice.time)
+  hours = @hours_left(at)
   clashing = @hearings.filter(other => {
     other.id != at.id and hours_of(other.notice.time).any(hour => hours.has(hour))
   })
@@ -195,6 +197,20 @@ pub fn World.check_staffed(edit self, index: Int) {
   if at.links.any(link => not link.partners.is_empty()) { @seen.add("partners") }
   if not doubled_up.is_empty() { @seen.add("doubled_up") }
   @hearings[index] = at
+}
+
+// Notes whether anyone is booked who couldn't have been at their hearing's start.
+pub fn World.note_late_starts(edit self) {
+  for each in @people {
+    theirs = @hearings.filter(at => at.booked().has(each.person.id))
+    for at in theirs.filter(at => not @is_over(at)) {
+      first = hours_of(at.notice.time)[0]
+      if not each.offered.any(span => hours_of(span).has(first)) { @seen.add("start not offered") }
+      if theirs.any(other => other.id != at.id and hours_of(other.notice.time).has(first)) {
+        @seen.add("elsewhere at the start")
+      }
+    }
+  }
 }
 
 // No hearing changes unless it's staffed, and each one that isn't over can still go ahead.
