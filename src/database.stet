@@ -176,8 +176,40 @@ pub Migrations is db.Schema {
     db_rules.on_update("no_conflict_at_changed_hearing", "hearing", nobody_booked_has_a_conflict),
     db_rules.on_insert("no_conflict_from_new_work", "earlier_work", work_is_for_no_party),
     db_rules.on_update("no_conflict_from_changed_work", "earlier_work", work_is_for_no_party),
+    // Someone who joins a hearing late is booked from then until its end.
+    db_rules.always(
+      "booking_is_the_rest_of_its_hearing",
+      "booking",
+      """
+        exists (select 1 from hearing where hearing.id = booking.hearing_id
+          and hearing.starts_at <= booking.starts_at and hearing.ends_at = booking.ends_at)
+        """,
+    ).ignorable(),
+    db_rules.on_insert("time_left_is_booked_at_new_booking", "booking", booking_has_the_time_left)
+      .ignorable(),
+    db_rules.on_update(
+      "time_left_is_booked_at_changed_booking",
+      "booking",
+      booking_has_the_time_left,
+    ).ignorable(),
+    db_rules.on_update(
+      "time_left_is_booked_at_changed_hearing",
+      "hearing",
+      """
+        not exists (select 1 from booking where booking.hearing_id = new.id
+          and booking.starts_at > greatest(new.starts_at, now()))
+        """,
+    ).ignorable(),
+    db_rules.drop("booking_has_its_hearings_time").ignorable(),
   ]
 }
+
+// This is part of the steps above, so never edit it. A booking may only leave out time that has
+// passed, or `one_hearing_at_a_time` would miss someone who's wanted at two hearings.
+const booking_has_the_time_left: Literal = """
+  not exists (select 1 from hearing where hearing.id = new.hearing_id
+    and new.starts_at > greatest(hearing.starts_at, now()))
+  """
 
 // These two are parts of the steps above, so never edit them. Together they say that nobody who's
 // booked for a hearing that isn't over has a private client among its parties. Any change to who is

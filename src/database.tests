@@ -41,8 +41,12 @@ fn with_relay(scene: fn()) {
 
 test "a hearing and its bookings can only move together" {
   with_relay(() => {
-    expect_each_breaks("booking_has_its_hearings_time", [
+    expect_each_breaks("time_left_is_booked", [
       "update hearing set starts_at = starts_at - interval '1 second'",
+      "update booking set starts_at = starts_at + interval '1 second' where interpreter_id = 5",
+    ])
+    expect_each_breaks("booking_is_the_rest_of_its_hearing", [
+      "update hearing set starts_at = starts_at + interval '1 second'",
       "update hearing set ends_at = ends_at + interval '1 second'",
       "update booking set ends_at = ends_at - interval '1 hour' where interpreter_id = 5",
     ])
@@ -51,6 +55,23 @@ test "a hearing and its bookings can only move together" {
       "update hearing set ends_at = ends_at + interval '1 hour'",
       "update booking set ends_at = ends_at + interval '1 hour'",
     ]) is none
+  })
+}
+
+test "a booking can leave out the part of its hearing that has passed, and no more" {
+  with_relay(() => {
+    scenes.wait_until(on_march_2(10, 11).ends_at)
+    expect_each_breaks("time_left_is_booked", [
+      "update booking set starts_at = now() + interval '1 second' where interpreter_id = 5",
+      """
+        with gone as (delete from booking returning *)
+        insert into booking select hearing_id, interpreter_id, now() + interval '1 second', ends_at
+        from gone
+        """,
+    ])
+
+    expect refusal_of(["update booking set starts_at = now() where interpreter_id = 5"]) is none
+    expect refusal_of(["update hearing set starts_at = starts_at - interval '1 hour'"]) is none
   })
 }
 
