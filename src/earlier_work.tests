@@ -9,6 +9,7 @@ import ./notices { Notice }
 import ./scenes {
   Person, admin, booked, fake_keys, listed, notice, on_march_2, outcome, with_court,
 }
+import ./spans { Span }
 
 with scenarios, Keys, keys.KeyChecks = fake_keys()
 
@@ -242,5 +243,15 @@ test "a hearing that an earlier build staffed stays until it or its interpreter 
     }
 
     expect outcome(clerk.client.get("/hearings/1")) == ("unserved", [])
+  })
+}
+
+test "a hearing that an earlier build staffed gets a stand-in once it has begun" {
+  with_old_rows((clerk, _) => {
+    rest = Span { ..on_march_2(14, 15), starts_at: on_march_2(14, 15).starts_at + 30m }
+    scenes.wait_until(rest.starts_at)
+    bo = scenes.add_interpreter("Bo")
+    _ = bo.list("es=en", [rest])
+    expect outcome(clerk.client.post("/hearings/1/staffing", "")) == ("ready", [bo.id])
   })
 }

@@ -32,8 +32,9 @@ fn is_available(hearing: Hearing, person: Interpreter) -> Bool {
     }
   }
 
-  person.availability.any(offered => offered.contains(hearing.time))
-    and not person.other_hearings.any(other => other.overlaps(hearing.time))
+  left = hearing.time_left()
+  person.availability.any(offered => offered.contains(left))
+    and not person.other_hearings.any(other => other.overlaps(left))
 }
 
 fn is_accepted(hearing: Hearing, skill: Skill) -> Bool {

@@ -64,4 +64,6 @@ pub data Hearing {
   signed_languages: Set<Text>,
 } where now < time.ends_at
 
+pub fn Hearing.time_left(self) -> Span { Span { ..@time, starts_at: max(@time.starts_at, @now) } }
+
 pub fn Hearing.team_size(self) -> TeamSize { @policy.team_size_for(@time.length()) }

@@ -159,7 +159,7 @@ fn with_skills(
     every person in result { person.earlier_work.size <= 1 }
   }
 
-  (start, end) = (hearing.time.starts_at, hearing.time.ends_at)
+  (start, end) = (hearing.time_left().starts_at, hearing.time.ends_at)
   skills = tx.all<SkillOf>("select * from {wanted} order by id")
   ids = Set.of(skills.map(found => found.interpreter_id)).keys()
   accounts = tx.all<Account>("""

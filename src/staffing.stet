@@ -42,10 +42,13 @@ fn PartiesRead.new(notice: Notice, parties: PartyIndex) -> PartiesRead {
 // Replaces the hearing's plan and bookings, under its court's policy of today. It mustn't be over.
 pub fn staff(edit tx: Tx, hearing_id: Int, now: Moment) {
   // Whoever is booked was just read for this hearing, is free, and is no party's own interpreter.
-  claim before book(_, id, time, ids) {
+  claim before book(_, id, time, left, ids) {
     id == hearing_id and any pool.candidates(_, asked, asked_id) returned people {
       asked_id == id
         and time == asked.time
+        and (every moment: Moment {
+          rules.includes(left, moment) == rules.is_to_come(asked, moment)
+        })
         and every booked in ids { rules.may_be_booked(asked, people, booked) }
     }
   }
@@ -68,7 +71,7 @@ pub fn staff(edit tx: Tx, hearing_id: Int, now: Moment) {
     where id = {hearing_id}
     """)
 
-  book(edit tx, hearing_id, hearing.time, plan.interpreter_ids().keys())
+  book(edit tx, hearing_id, hearing.time, hearing.time_left(), plan.interpreter_ids().keys())
 }
 
 // privacy.stet proves that what this returns gives away no private client.
@@ -78,7 +81,9 @@ pub fn decide(hearing: Hearing, people: [Interpreter]) -> (Plan, Report) {
   (plan, report)
 }
 
-fn book(edit tx: Tx, hearing_id: Int, time: Span, ids: [Int]) {
+// Books people for what's `left` of a hearing's `time`. Whoever stays keeps the part of that time
+// that they've already spent there.
+fn book(edit tx: Tx, hearing_id: Int, time: Span, left: Span, ids: [Int]) {
   // If two hearings race for someone, the constraint on bookings would refuse the loser outright.
   // Writing that person's row first makes it a conflict, so the loser plans again without them.
   accounts = access.all_accounts()
@@ -86,8 +91,14 @@ fn book(edit tx: Tx, hearing_id: Int, time: Span, ids: [Int]) {
   tx.execute("update {accounts} set has_video = has_video where id = any({ids})")
 
   bookings = access.all_bookings()
-  tx.execute("delete from {bookings} where hearing_id = {hearing_id}")
-  _ = tx.insert_all(bookings, ids.map(id => Booking { hearing_id, interpreter_id: id, time }))
+  tx.execute(
+    "delete from {bookings} where hearing_id = {hearing_id} and interpreter_id <> all({ids})"
+  )
+  rows = ids.map(id => Booking { hearing_id, interpreter_id: id, time: left })
+  _ = tx.insert_all(bookings, rows, on_conflict: """
+    (hearing_id, interpreter_id) do update set ends_at = excluded.ends_at,
+      starts_at = greatest({time.starts_at}, least(booking.starts_at, excluded.starts_at))
+    """)
 }
 
 data Planned is Row {

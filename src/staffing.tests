@@ -101,7 +101,8 @@ test "the database itself refuses a second booking at the same time" {
     _ = clerk.schedule(notice("es"))
     hearing_id = clerk.schedule(notice("es")).int_at("id")
     with db.Pool = db.new_pool(), db.Db = test_db.of_scene() {
-      expect db.transaction(tx => book(edit tx, hearing_id, on_march_2(9, 12), [
+      morning = on_march_2(9, 12)
+      expect db.transaction(tx => book(edit tx, hearing_id, morning, morning, [
         ann.id,
       ])) fails error.Error { status: 409, .. }
     }
@@ -240,5 +241,29 @@ test "when hearings that have begun race for a stand-in, just one gets her" {
     replies = tasks.map_index(4, _ => clerk.schedule(in_mam()))
     expect replies.map(reply => reply.status()) == [201, 201, 201, 201]
     expect replies.flat_map(reply => booked(reply)) == [ann.id]
+  })
+}
+
+test "a booking starts when its interpreter joined, and stays within a hearing that's moved" {
+  with_pairs_after(60, clerk => {
+    _ = free_from("08:00", "Bo")
+    _ = clerk.schedule(in_mam())
+    wait_until(moment_at("11:00"))
+    _ = free_from("08:00", "Ann")
+    _ = clerk.client.post("/hearings/1/staffing", "")
+
+    wait_until(moment_at("12:00"))
+    for (start, bo, ann) in [
+      ("09:00", "10:00", "11:00"),
+      ("10:30", "10:30", "11:00"),
+      ("14:00", "14:00", "14:00"),
+      ("10:00", "12:00", "12:00"),
+    ] {
+      expect clerk.client.put("/hearings/1", json.encode(in_mam(start, "16:00"))).status() == 200
+      starts = test_db.rows("""
+        select to_char(starts_at at time zone 'UTC', 'HH24:MI') from booking order by interpreter_id
+        """)
+      expect starts == [[bo], [ann]]
+    }
   })
 }
