@@ -103,6 +103,23 @@ def clerks_race(clerk):
     assert sorted(number for each in shown for number in booked(each)) == french
 
 
+def around_now(before, after):
+    now = datetime.now(timezone.utc)
+    ends = [(now + timedelta(seconds=offset)).isoformat() for offset in (-before, after)]
+    return {"starts_at": ends[0], "ends_at": ends[1]}
+
+
+def stand_ins_race(clerk):
+    team = [add_interpreter([("fr", "en")], around_now(0, 7200)) for _ in range(4)]
+    earlier = call(clerk, "POST", "/hearings", hearing([["fr"]], around_now(7200, 5)), 201)
+    time.sleep(5)
+    with timed("12 hearings that have begun race for 4 who have just come free"):
+        request = hearing([["fr"]], around_now(600, 600))
+        shown = at_once(lambda _: call(clerk, "POST", "/hearings", request, 201), range(12), 12)
+    assert sorted(number for each in shown for number in booked(each)) == team
+    assert booked(call(clerk, "GET", f"/hearings/{earlier['id']}")) == team
+
+
 def largest_hearing(clerk):
     names = [chr(0x20000 + n) * 200 for n in range(200)]
     for label, languages in [
@@ -193,4 +210,4 @@ def run(*scenes):
 
 
 if __name__ == "__main__":
-    run(clerks_race, largest_hearing, scarce_polyglots, busy_interpreter_withdraws)
+    run(clerks_race, stand_ins_race, largest_hearing, scarce_polyglots, busy_interpreter_withdraws)
