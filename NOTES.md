@@ -1,25 +1,9 @@
 # Notes
 
 ## Open questions
-- **What is an initial, when the words of two names are compared?** We take it as one letter of any
-  alphabet. A digit is a word, and so is one character of Chinese, Japanese or Korean, which can be a
-  whole name. So "王 伟" matches "王 伟 先生", and "Union Local 5" doesn't match "Transit Union Local 6".
-- **Is it all right that a clerk can test a guess at a private client?** They can schedule a hearing
-  with that name as a party and without it, and see who is booked. That follows from excluding anyone,
-  so we allow it. Nothing limits such tries, and a canceled hearing leaves no record.
-- **May an interpreter tell how many entries of work the others have made?** Entries are numbered in
-  one series, so the gaps in their own give a total. They don't show whose, for whom or of what kind,
-  and no clerk sees them, so we allow it.
-- **Should a hearing be staffed again by itself when a better interpreter comes free?** Today it keeps
-  its relay, or stays unserved, until its clerk asks. So rules 1 and 2 are about when it was staffed.
-- **What may change once a hearing has begun?** Today, anything. An interpreter who only drops the
-  minutes that have passed from their availability is taken off it, and its record shows just who was
-  booked at its end. We could instead ask only for the time that's left, and keep everyone who served.
-- **Should "H&M" match "H & M Inc."?** By the rule it doesn't, since the second is only initials and
-  "Inc". We could count the initials of a name that has nothing else.
-- **Will one interpreter ever leave more than 1,000 hearings at once?** They're restaffed in that
-  request, which may then run out of time and change nothing. A background job would have no limit,
-  but would leave them booked for a moment after they declared a conflict.
+- **Does leaving 1,000 hearings at once have to work while clerks are busy?** It works on a quiet
+  server, and 300 do while a clerk schedules several hearings a second. With 1,000 and that clerk,
+  the request got 503, so the interpreter stayed booked and had to send it again. We leave it so.
 
 ## Rules that must always hold
 1. Everyone can speak to the court and understand it through at most two interpreters, or the clerk
@@ -29,12 +13,14 @@
    rule in README.md, whenever they declared it. Nobody is passed over for a name that doesn't
    match, or for court-appointed work.
 4. Sign language is only used over video.
-5. An interpreter only works in a direction that they're qualified for, at a time that they offered,
-   and never at two hearings at once.
+5. An interpreter only works in a direction that they're qualified for, and has offered all of the
+   hearing's time that's still to come. Nobody is wanted at two hearings at the same moment, even
+   when requests race, and the database refuses to save that.
 6. A long hearing gets the partners that the court's policy asks for, or the clerk is told that one
    is missing.
 7. A clerk only reaches their own court's hearings, and never sees an interpreter's private clients.
    No reply to a clerk depends on those, beyond who is booked for which link.
+8. Time that has passed never takes anyone off a hearing, or keeps anyone from being booked for it.
 
 ## Other rules
 - One service has several courts, which share the interpreters. Booking is first come, first served,
@@ -53,8 +39,8 @@
 - Among interpreters who would do equally well, those already booked for the hearing come first, then
   those with the fewest skills, and then the oldest account. Accepted credentials all count the same.
   Paths are settled one at a time, so where they compete, staffing again may still swap some people.
-- Availability has to cover the whole hearing. Spans that touch are joined, and one hearing may start
-  as another ends.
+- Spans of availability that touch are joined, and one hearing may start as another ends.
+- The moment of a request is when its transaction began, by the database's clock.
 - The parties are those in `parties` and the participants whose role is `party`. There has to be one.
   Private work for them excludes an interpreter however long ago it was. Court-appointed work doesn't,
   and nor does work for a witness or for counsel.

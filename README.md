@@ -77,6 +77,18 @@ A hearing's `paths` give each participant a way to `speak` and a way to `underst
 - `short_handed`: everyone is served, but `report.missing_partners` or `report.doubled_up` isn't empty.
 - `unserved`: `report.unserved` says who can't speak or can't understand, and why.
 
+A hearing isn't staffed again by itself when someone better comes free. Its clerk has to ask.
+
+## Once a hearing has begun
+
+Someone is free for a hearing if their availability covers all of the time that's left, and none of
+their other hearings overlaps that. Before it begins, that's its whole time, and afterwards it's from
+the moment of the request to its end. Whether it's long always goes by its whole length.
+
+Someone who joins late is at the hearing only from when they're booked, though their bookings show
+the hearing's own time. A finished hearing shows just who was booked at its end, and not anyone who
+left it earlier.
+
 ## When a client is a party
 
 An interpreter is excluded if the name of a private client of theirs matches a party's. Each name is
@@ -87,6 +99,9 @@ compared by itself, and it makes no difference which of the two the interpreter 
 - Only whole words count, in any order, and a repeated word counts once.
 - Case, accents and initials don't count. Nor do these words: and, Co, Company, Corp, Corporation,
   GmbH, Inc, Incorporated, Limited, LLC, LLP, LP, Ltd, PLC, PLLC and the.
+- An initial is one letter of any alphabet. A digit is a word, and so is one character of Chinese,
+  Japanese or Korean. So "王 伟" matches "王 伟 先生", and "Union Local 5" doesn't match "Transit
+  Union Local 6".
 - Each name is read with its punctuation as spaces, and with its punctuation taken out. Either
   reading of one may match either reading of the other, as with "Wal-Mart, Inc." and "Walmart".
   Punctuation includes the apostrophes in "Kꞌan" and "Saʿid", and an accent that's typed beside its
@@ -98,8 +113,13 @@ or in that order without single letters from A to Z, single digits, and the word
 GmbH, LP, PLC and PLLC.
 
 **A misspelling, a nickname, or a single word of a longer name is still missed.** "López" doesn't
-match "María López", and "Acme Inc." doesn't match "Acme Holdings Inc.". A clerk can list a party's
-other names and spellings as further parties.
+match "María López", and "Acme Inc." doesn't match "Acme Holdings Inc.". Nor does "H&M" match
+"H & M Inc.". A clerk can list a party's other names and spellings as further parties.
+
+No clerk is shown a private client, but two things can be worked out:
+
+- A clerk can test a guess at a client, by naming it as a party and seeing who is booked.
+- An interpreter can tell from the numbering how many entries of work there are in all.
 
 ## What's proved
 
@@ -111,7 +131,9 @@ told of. src/rules.stet states them.
 - A path is only `missing` if no eligible interpreter or pair of them could carry it, and is only a
   relay if no eligible direct interpreter could.
 - Every interpreter and partner has an accepted, unexpired credential for that direction, is free
-  for the whole hearing, and has no private work that matches a party.
+  for the time that's left, and has no private work that matches a party.
+- Whoever counts as free has offered each moment of the hearing that's still to come, and has no other
+  hearing then. A span of availability is only turned down over such a moment.
 - Given the words and run-together spellings that were read from each name, a client matches a party
   just when the rule above says so. No other work excludes anyone. Reading a name is only tested.
 - A sign language is only used if the hearing has video, and so does each person who uses it.
@@ -131,11 +153,12 @@ write is only tested, or checked as below.
 
 - The planner is told the hearing's own time, whether it has video, and each participant's languages
   and video. Its parties are each name in `parties`, each participant who's a party, and no other.
-  Its court's language and policy, which languages are signed, and the interpreters are only tested.
+  Its court's language and policy, which languages are signed, the interpreters, and what time it is
+  now are only tested.
 - A hearing is staffed again once it's been amended.
 - Joining an interpreter's spans of availability adds no time, loses none, and leaves none touching.
 - Staffing only books people who, as they were just read for that hearing, are free and have no
-  private client among its parties. It books them for its time.
+  private client among its parties. It books them for all of its time that's still to come.
 - When an interpreter's records change, each hearing that's found for them is staffed again if they
   may no longer work one of their links, and no other is. The compiler checks that no route
   can reach their skills, availability and work to write them, except by asking for such a change.
@@ -146,7 +169,8 @@ Postgres refuses a commit that breaks one of these, whichever route or program m
 src/database.stet states them.
 
 - An interpreter's bookings never overlap.
-- A hearing's bookings are for just the people in its plan, and for just its time.
+- A hearing's bookings are for just the people in its plan, and lie within its time. Each covers all
+  of that time that's still to come.
 - Its plan has paths for as many people as attend. Its report lists as many gaps as there are
   missing paths, and its status follows from its report.
 - Nobody who's booked for a hearing that isn't over has a private client among its parties.
@@ -166,7 +190,7 @@ build from before the check gets 500 if it changes the parties of a hearing that
   some link can't, or the hearing is large, it's a best effort, and may miss a better arrangement.
 - Reading interpreters from the database, saving and showing a plan, and replacing someone who
   withdraws. These are compared with a plain model, as two courts schedule, amend, staff and
-  cancel hearings, while policies and interpreters' records change and time passes.
+  cancel hearings, before and after they begin, while policies and interpreters' records change.
 - That nothing else in a reply to a clerk, such as a refusal, depends on private clients. Scenes are
   played with different clients, and every route's replies are compared. Timing isn't compared.
 - Who may call each route, retries, and requests that race.
@@ -176,5 +200,8 @@ build from before the check gets 500 if it changes the parties of a hearing that
   for 200, and Postgres's check adds 20 ms for each 10,000 among those who are booked.
   slow/most_clients.py tries 10,000 of the longest names against 300 parties. Names like those add
   up to 1 s for each interpreter who has 10,000, so a dozen such people could make staffing fail.
-- Restaffing takes about 10 ms for each hearing that an interpreter leaves. If other writes keep
-  getting in its way, they wait for it, for up to 15 s. By hand, 1,000 hearings took 16 s in all.
+  Nobody can have more than 10,000 entries of work.
+- The hearings that an interpreter leaves are restaffed in that request, which is meant for up to
+  1,000 at once. Each takes 10 to 20 ms. If other writes keep getting in its way, they wait for it,
+  for up to 15 s. By hand, 1,000 hearings took 16 to 18 s on a quiet server. While a clerk kept
+  scheduling others, that request got 503, which changes nothing.
