@@ -1,9 +1,7 @@
 # Notes
 
 ## Open questions
-- **Does leaving 1,000 hearings at once have to work while clerks are busy?** It works on a quiet
-  server, and 300 do while a clerk schedules several hearings a second. With 1,000 and that clerk,
-  the request got 503, so the interpreter stayed booked and had to send it again. We leave it so.
+None.
 
 ## Rules that must always hold
 1. Everyone can speak to the court and understand it through at most two interpreters, or the clerk
@@ -19,8 +17,13 @@
 6. A long hearing gets the partners that the court's policy asks for, or the clerk is told that one
    is missing.
 7. A clerk only reaches their own court's hearings, and never sees an interpreter's private clients.
-   No reply to a clerk depends on those, beyond who is booked for which link.
+   No reply to a clerk depends on those, beyond who is or would be booked for which link. Neither a
+   search nor a move shows whether someone was ruled out by a private client or by not being free.
 8. Time that has passed never takes anyone off a hearing, or keeps anyone from being booked for it.
+9. A search tells the truth, and changes nothing. If nothing changes meanwhile, moving to a listed
+   time gives just that status and number of relays. No time is left out except by README.md's rules.
+10. A move gives at least what was asked, or leaves the hearing and every booking exactly as they
+    were, even when requests race.
 
 ## Other rules
 - One service has several courts, which share the interpreters. Booking is first come, first served,
@@ -55,6 +58,12 @@
 - `ADMIN_TOKEN` signs in as account 1. A token that's issued for that account works beside it, and
   changing either doesn't end the other.
 - A hearing can be scheduled or changed until it ends. After that it's a record, and gets 409.
+- A search's 200 hours include any that have passed. Its default length is the hearing's exact whole
+  length, even if the hearing has begun, or that isn't whole minutes, or is over 1,440 of them.
+- A move has to meet both its status and its relays. Fewer relays don't make up for `short_handed`.
+- A move only checks the new time, so a name that was saved under an earlier limit doesn't stop it.
+- A move's reply, like an amendment's, shows the hearing as it is by then, which on a retry may be
+  after later changes. A move that was refused is tried afresh under the same `Idempotency-Key`.
 - A language's code and whether it's signed, a court's language, and an account's role and court
   can't be changed.
 - The limits are 100 participants of 5 languages each way and 200 other parties for a hearing, 4

@@ -203,5 +203,6 @@ build from before the check gets 500 if it changes the parties of a hearing that
   Nobody can have more than 10,000 entries of work.
 - The hearings that an interpreter leaves are restaffed in that request, which is meant for up to
   1,000 at once. Each takes 10 to 20 ms. If other writes keep getting in its way, they wait for it,
-  for up to 15 s. By hand, 1,000 hearings took 16 to 18 s on a quiet server. While a clerk kept
-  scheduling others, that request got 503, which changes nothing.
+  for up to 15 s. By hand, 1,000 hearings took 16 to 18 s on a quiet server. Leaving that many isn't
+  meant to work while clerks are busy. It may then get 503, which changes nothing, and has to be sent
+  again. Leaving 300 works while a clerk schedules several hearings a second.
