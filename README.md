@@ -69,6 +69,7 @@ that's retried under the same `Idempotency-Key` header is done once, apart from 
 | Clerk | `GET /hearings` | Their court's, which `status` and `ends_after` narrow |
 | Clerk | `GET`, `PUT`, `DELETE /hearings/:id` | Shows it, amends and restaffs it, or cancels it |
 | Clerk | `POST /hearings/:id/staffing` | Looks again, as when more interpreters have signed up |
+| Clerk | `POST /hearings/:id/move` | Moves it, if it would be served at least as well as they ask |
 
 A hearing's `paths` give each participant a way to `speak` and a way to `understand`, whose `kind` is
 `same_language`, `direct`, `relay` or `missing`. Its `status` is one of these:
@@ -78,6 +79,16 @@ A hearing's `paths` give each participant a way to `speak` and a way to `underst
 - `unserved`: `report.unserved` says who can't speak or can't understand, and why.
 
 A hearing isn't staffed again by itself when someone better comes free. Its clerk has to ask.
+
+## Moving a hearing
+
+`POST /hearings/:id/move` takes a `time`, a `status` (`ready` or `short_handed`) and `relays` (0 to
+200). The time may be any that an amendment would accept. `relays` counts the paths that are relays,
+with speaking and understanding counted separately for each participant.
+
+The hearing is amended to that time, and the reply is an amendment's. But if it would be `unserved`,
+or `short_handed` where `ready` was asked, or have more relays than asked, nothing changes. The reply
+is then 409 with the code `time_unavailable`, and reads the same whatever the cause.
 
 ## Once a hearing has begun
 

@@ -27,7 +27,9 @@ fn set_up_court(name: Str) -> Customer {
   _ = scenes.listed("Ann", "es=en").declare("A private client")
   for hour in [10, 12] {
     hearing = Notice { ..notice("es", on_march_2(hour, hour + 1)), case_name: "State v. {name}" }
-    _ = clerk.client.put("/hearings/{clerk.schedule(hearing).int_at("id")}", json.encode(hearing))
+    id = clerk.schedule(hearing).int_at("id")
+    _ = clerk.client.put("/hearings/{id}", json.encode(hearing))
+    _ = clerk.move(scenes.item(hearing.time), id)
   }
 
   Customer {

@@ -18,6 +18,7 @@ import ./policy { Policy }
 import ./reports { Report, Status }
 import ./spans { Span }
 import ./staffing
+import ./times { Item }
 
 pub fn add_routes(edit router: http.Router<Text>) {
   router.change_then("POST /hearings", schedule, show_created)
@@ -25,6 +26,7 @@ pub fn add_routes(edit router: http.Router<Text>) {
   router.query("GET /hearings/:id", show)
   router.change_then("PUT /hearings/:id", amend, view)
   router.change_then("POST /hearings/:id/staffing", staff_again, view)
+  router.change_then("POST /hearings/:id/move", move, view)
   router.change("DELETE /hearings/:id", cancel)
 }
 
@@ -33,9 +35,13 @@ type Saved = http.Noted<db.NoNote, Int>
 
 fn saved(id: Int) -> Saved { http.Noted { note: (), reply: id } }
 
+fn check_time(time: Span, now: Moment) {
+  if time.ends_at <= now { fail fields.invalid("time", "is already over") }
+}
+
 fn check_notice(edit tx: Tx, notice: Notice, now: Moment) {
   languages.check_known(edit tx, "participants", notice.languages())
-  if notice.time.ends_at <= now { fail fields.invalid("time", "is already over") }
+  check_time(notice.time, now)
 
   // With no party, nobody would be checked for a conflict.
   if notice.party_names().is_empty() { fail fields.invalid("parties", "must name a party") }
@@ -53,7 +59,7 @@ fn schedule(clerk: Clerk, edit tx: Tx, notice: Notice) -> Saved {
     returning id
     """))
 
-  staffing.staff(edit tx, id, now)
+  _ = staffing.staff(edit tx, id, now)
   saved(id)
 }
 
@@ -78,14 +84,40 @@ fn amend(clerk: Clerk, edit tx: Tx, id: Int, notice: Notice) -> Saved {
   before = find_unfinished(clerk, edit tx, id, now)
   check_notice(edit tx, notice, now)
   tx.save(access.hearings_of(clerk), before, Editable { id, notice })
-  staffing.staff(edit tx, id, now)
+  _ = staffing.staff(edit tx, id, now)
+  saved(id)
+}
+
+// A refusal rolls the transaction back, so the hearing keeps its time and its bookings.
+fn move(clerk: Clerk, edit tx: Tx, id: Int, asked: Item) -> Saved {
+  claim if succeeds {
+    any staffing.staff(_, staffed_id, _) returned got {
+      staffed_id == id and asked.is_met_by(got.0, got.1)
+    }
+  }
+
+  claim before staffing.staff(_, _, _) { Tx.save returned _ }
+
+  now = database.now(edit tx)
+  before = find_unfinished(clerk, edit tx, id, now)
+  check_time(asked.time, now)
+  notice = Notice { ..before.notice, time: asked.time }
+  tx.save(access.hearings_of(clerk), before, Editable { id, notice })
+  (plan, report) = staffing.staff(edit tx, id, now)
+  if not asked.is_met_by(plan, report) {
+    fail error.conflict(
+      "The hearing can't be served as asked at that time.",
+      code: "time_unavailable",
+    )
+  }
+
   saved(id)
 }
 
 fn staff_again(clerk: Clerk, edit tx: Tx, id: Int) -> Saved {
   now = database.now(edit tx)
   _ = find_unfinished(clerk, edit tx, id, now)
-  staffing.staff(edit tx, id, now)
+  _ = staffing.staff(edit tx, id, now)
   saved(id)
 }
 

@@ -57,6 +57,13 @@ pub fn Plan.links_of(self, interpreter_id: Int) -> List<Link> {
   @links().filter(link => link.has(interpreter_id))
 }
 
+// Speaking and understanding count separately, for each participant.
+pub fn Plan.relay_count(self) -> Int {
+  claim result == rules.relays_in(self)
+
+  @paths.sum(paths => Int(paths.speak is :relay(_)) + Int(paths.understand is :relay(_)))
+}
+
 // Returns everyone who has to be booked.
 pub fn Plan.interpreter_ids(self) -> Set<Int> {
   claim every id: Int {

@@ -20,18 +20,27 @@ fn long_notice(languages: Str) -> Notice {
 // Has the clerk staff a hearing in each way that they can, and returns who was booked each time.
 fn Person.staff_each_way(self, hearing: Notice) -> Set<List<Int>> {
   scheduled = @schedule(hearing)
-  path = "/hearings/{scheduled.int_at("id")}"
+  id = scheduled.int_at("id")
+  path = "/hearings/{id}"
   replies = [
     scheduled,
     @client.put(path, json.encode(hearing)),
     @client.post("{path}/staffing", ""),
   ]
   for status in ["ready", "short_handed", "unserved"] {
+    _ = @move(scenes.item(on_march_2(14, 17), status), id)
     _ = @client.get("/hearings?status={status}")
   }
 
   expect @client.delete(path).status() == 204
   Set.of(replies.map(reply => booked(reply)))
+}
+
+// Has the clerk move a hearing that can only be short-handed, and returns who is then booked.
+fn Person.reschedule(self, hearing: Notice) -> List<Int> {
+  id = @schedule(hearing).int_at("id")
+  expect @move(scenes.item(on_march_2(18, 21)), id).status() == 409
+  booked(@move(scenes.item(on_march_2(18, 21), "short_handed"), id))
 }
 
 test "a clerk can't tell that there are clients who keep nobody from being booked" {
@@ -48,6 +57,7 @@ test "a clerk can't tell that there are clients who keep nobody from being booke
     var hearing = long_notice("es mam")
     hearing.participants.value[0].name = "María Ruiz"
     expect clerk.staff_each_way(hearing).keys() == [[ann.id]]
+    expect clerk.reschedule(long_notice("es")) == [ann.id]
   })
 }
 
@@ -67,6 +77,7 @@ test "a clerk can't tell a conflict from a withdrawal" {
     )
 
     expect clerk.staff_each_way(long_notice("es mam")).keys() == [[bo.id]]
+    expect clerk.reschedule(long_notice("es")) == [bo.id]
   }, except: routes_that_name_parties)
 }
 
@@ -84,5 +95,6 @@ test "a clerk can't tell which party was someone's client" {
     )
 
     expect clerk.staff_each_way(hearing).keys() == [[bo.id]]
+    expect clerk.reschedule(long_notice("es")) == [bo.id]
   }, except: routes_that_name_parties)
 }

@@ -182,6 +182,11 @@ pub spec fn links_in(plan: Plan) -> [Link] {
   plan.paths.flat_map(paths => links_on(paths.speak) + links_on(paths.understand))
 }
 
+pub spec fn relays_in(plan: Plan) -> Int {
+  plan.paths.count(paths => paths.speak is :relay(_))
+    + plan.paths.count(paths => paths.understand is :relay(_))
+}
+
 // A path that isn't reported as missing really does carry speech all the way.
 pub spec fn is_sound(
   hearing: Hearing,

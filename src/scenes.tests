@@ -80,6 +80,15 @@ pub fn on_march_2(start_hour: Int, end_hour: Int) -> Span {
   Span { starts_at: midnight + 1h * start_hour, ends_at: midnight + 1h * end_hour }
 }
 
+// Times of March 2, such as "09:30".
+pub fn during(start: Str, end: Str) -> Span {
+  Span { starts_at: moment_at(start), ends_at: moment_at(end) }
+}
+
+pub fn moment_at(clock: Str) -> Moment {
+  time.parse("2027-03-02T{clock}:00Z") else panic("that's a time")
+}
+
 // `skills` is written as for `samples.directions`.
 pub fn listing(skills: Str, times: [Span] = [on_march_2(0, 24)], has_video: Bool = true) -> Text {
   json.object()
@@ -99,10 +108,10 @@ pub fn Person.declare(self, party: Str, kind: Str = "private") -> Reply {
   @client.post("{@path()}/work", json.object().put("party", party).put("kind", kind).finish())
 }
 
-// Adds an interpreter who is free all of March 2.
-pub fn listed(name: Str, skills: Str) -> Person {
+// Adds an interpreter, who is free all of March 2 unless they're given other times.
+pub fn listed(name: Str, skills: Str, times: [Span] = [on_march_2(0, 24)]) -> Person {
   person = add_interpreter(name)
-  expect person.list(skills).status() == 204
+  expect person.list(skills, times).status() == 204
   person
 }
 
@@ -129,6 +138,14 @@ pub fn notice(languages: Str, time: Span = on_march_2(10, 11)) -> Notice {
 
 pub fn Person.schedule(self, hearing: Notice) -> Reply {
   @client.post("/hearings", json.encode(hearing))
+}
+
+pub fn item(time: Span, status: Str = "ready", relays: Int = 0) -> Text {
+  json.object().put("time", time).put("status", status).put("relays", relays).finish()
+}
+
+pub fn Person.move(self, asked: Str, hearing_id: Int = 1) -> Reply {
+  @client.post("/hearings/{hearing_id}/move", asked)
 }
 
 // Returns the ids of the interpreters in a reply that shows a hearing.

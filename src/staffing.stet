@@ -40,7 +40,7 @@ fn PartiesRead.new(notice: Notice, parties: PartyIndex) -> PartiesRead {
 }
 
 // Replaces the hearing's plan and bookings, under its court's policy of today. It mustn't be over.
-pub fn staff(edit tx: Tx, hearing_id: Int, now: Moment) {
+pub fn staff(edit tx: Tx, hearing_id: Int, now: Moment) -> (Plan, Report) {
   // Whoever is booked was just read for this hearing, is free, and is no party's own interpreter.
   claim before book(_, id, time, left, ids) {
     id == hearing_id and any pool.candidates(_, asked, asked_id) returned people {
@@ -72,6 +72,7 @@ pub fn staff(edit tx: Tx, hearing_id: Int, now: Moment) {
     """)
 
   book(edit tx, hearing_id, hearing.time, hearing.time_left(), plan.interpreter_ids().keys())
+  (plan, report)
 }
 
 // privacy.stet proves that what this returns gives away no private client.
@@ -180,7 +181,7 @@ fn recheck(edit tx: Tx, profile: Profile) {
     hearing =
       pool.hearing(edit tx, planned.notice, planned.court_language, planned.policy.value, now)
     person = pool.interpreter(edit tx, listed, hearing)
-    if not planned.may_keep(hearing, person) { staff(edit tx, planned.id, now) }
+    if not planned.may_keep(hearing, person) { _ = staff(edit tx, planned.id, now) }
   }
 }
 

@@ -1,12 +1,12 @@
 import error
 import keys
 import tasks
-import time
 import server/db
 import server/scenarios
 import server/test_db
 import ./scenes {
-  Person, booked, fake_keys, listed, listing, notice, on_march_2, outcome, wait_until, with_court,
+  Person, booked, during, fake_keys, listed, listing, moment_at, notice, on_march_2, outcome,
+  wait_until, with_court,
 }
 import ./fields
 
@@ -110,15 +110,6 @@ test "the database itself refuses a second booking at the same time" {
 }
 
 // ## Hearings that have begun
-
-// Times of March 2, such as "09:30".
-fn during(start: Str, end: Str) -> Span {
-  Span { starts_at: moment_at(start), ends_at: moment_at(end) }
-}
-
-fn moment_at(clock: Str) -> Moment {
-  time.parse("2027-03-02T{clock}:00Z") else panic("that's a time")
-}
 
 fn with_pairs_after(minutes: Int, scene: fn(Person)) {
   with_court(clerk => {
