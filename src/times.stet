@@ -29,3 +29,33 @@ pub fn Item.is_met_by(self, plan: Plan, report: Report) -> Bool {
   got = served(report.status())
   (got == :ready or got == @status) and plan.relay_count() <= @relays
 }
+
+// Returns each time of this length that lies within a window, and starts on a quarter hour that
+// isn't before `now`.
+pub fn within(windows: [Span], length: Duration, now: Moment) -> List<Span> {
+  require length > 0s
+
+  var found = List<Span>()
+  for window in windows {
+    var start = max(window.starts_at, now).round_up(15m)
+    while length <= window.ends_at - start {
+      found.push(Span { starts_at: start, ends_at: start + length })
+      start += 15m
+    }
+  }
+
+  found
+}
+
+// Goes down the ranking, and lists each item unless it overlaps one that's already listed.
+pub fn best(items: [Item], limit: Size) -> List<Item> {
+  ranked = items.sorted_by(item => (item.relays, item.status != :ready, item.time.starts_at))
+  var listed = List<Item>()
+  for item in ranked {
+    if listed.size < limit and not listed.any(better => better.time.overlaps(item.time)) {
+      listed.push(item)
+    }
+  }
+
+  listed
+}
