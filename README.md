@@ -69,6 +69,7 @@ that's retried under the same `Idempotency-Key` header is done once, apart from 
 | Clerk | `GET /hearings` | Their court's, which `status` and `ends_after` narrow |
 | Clerk | `GET`, `PUT`, `DELETE /hearings/:id` | Shows it, amends and restaffs it, or cancels it |
 | Clerk | `POST /hearings/:id/staffing` | Looks again, as when more interpreters have signed up |
+| Clerk | `POST /hearings/:id/times` | Finds times when everyone could be served |
 | Clerk | `POST /hearings/:id/move` | Moves it, if it would be served at least as well as they ask |
 
 A hearing's `paths` give each participant a way to `speak` and a way to `understand`, whose `kind` is
@@ -80,11 +81,28 @@ A hearing's `paths` give each participant a way to `speak` and a way to `underst
 
 A hearing isn't staffed again by itself when someone better comes free. Its clerk has to ask.
 
+## Finding a time
+
+`POST /hearings/:id/times` changes nothing, reserves nobody and names no interpreter. It takes:
+
+- `windows`: 1 to 100 spans when the court could sit, in any order. Those that touch or overlap are
+  joined, and may then total 200 hours at most.
+- `minutes`: the length wanted, 1 to 1,440. The default is the hearing's own length.
+- `limit`: 1 to 20. The default is 5.
+
+A time is tried if it lies wholly within a joined window, and starts on a quarter hour of UTC, no
+earlier than the request. It's judged as amending the hearing to that time would be. The reply has:
+
+- `items`, each with a `time`, a `status` and `relays`. That counts the paths that would be relays,
+  with speaking and understanding counted separately for each participant. Times that would be
+  `unserved` are left out. The rest are ranked by fewest relays, then `ready` before `short_handed`,
+  then earliest. Each is listed unless it overlaps one that's already listed, until there are `limit`.
+- `never_served`: the entries that `report.unserved` would have at every time tried, if any was.
+
 ## Moving a hearing
 
-`POST /hearings/:id/move` takes a `time`, a `status` (`ready` or `short_handed`) and `relays` (0 to
-200). The time may be any that an amendment would accept. `relays` counts the paths that are relays,
-with speaking and understanding counted separately for each participant.
+`POST /hearings/:id/move` takes an item: a `time`, a `status` (`ready` or `short_handed`) and `relays`
+(0 to 200). It needn't come from a search, and its time may be any that an amendment would accept.
 
 The hearing is amended to that time, and the reply is an amendment's. But if it would be `unserved`,
 or `short_handed` where `ready` was asked, or have more relays than asked, nothing changes. The reply

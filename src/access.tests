@@ -25,6 +25,9 @@ fn set_up_court(name: Str) -> Customer {
   clerk = scenes.add_clerk("{name} clerk", scenes.add_court())
   _ = admin().post("/accounts", `{"name":"Ada","role":"admin"}`)
   _ = scenes.listed("Ann", "es=en").declare("A private client")
+  var unserved = notice("mam")
+  unserved.participants.value[0].name = "{name} witness"
+  _ = clerk.search([on_march_2(9, 17)], clerk.schedule(unserved).int_at("id"))
   for hour in [10, 12] {
     hearing = Notice { ..notice("es", on_march_2(hour, hour + 1)), case_name: "State v. {name}" }
     id = clerk.schedule(hearing).int_at("id")
@@ -60,7 +63,12 @@ test "each route keeps courts apart" {
   access_test.run(
     with_languages,
     set_up_court,
-    [:shared("GET /languages"), :shared("GET /courts")],
+    [
+      :shared("GET /languages"),
+      :shared("GET /courts"),
+      // This is a length, so it works even if it equals one of another court's ids.
+      :shared_input("POST /hearings/:id/times", "minutes"),
+    ],
     read_rows: test_db.rows,
   )
 }

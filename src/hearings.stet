@@ -18,6 +18,7 @@ import ./policy { Policy }
 import ./reports { Report, Status }
 import ./spans { Span }
 import ./staffing
+import ./time_search { Found }
 import ./times { Item }
 
 pub fn add_routes(edit router: http.Router<Text>) {
@@ -26,6 +27,7 @@ pub fn add_routes(edit router: http.Router<Text>) {
   router.query("GET /hearings/:id", show)
   router.change_then("PUT /hearings/:id", amend, view)
   router.change_then("POST /hearings/:id/staffing", staff_again, view)
+  router.read("POST /hearings/:id/times", find_times)
   router.change_then("POST /hearings/:id/move", move, view)
   router.change("DELETE /hearings/:id", cancel)
 }
@@ -86,6 +88,29 @@ fn amend(clerk: Clerk, edit tx: Tx, id: Int, notice: Notice) -> Saved {
   tx.save(access.hearings_of(clerk), before, Editable { id, notice })
   _ = staffing.staff(edit tx, id, now)
   saved(id)
+}
+
+type Windows = List<Span> where 1 <= it.size <= 100, "must list 1 to 100 spans"
+type Minutes = Int where 1 <= it <= 1440
+type Limit = Int where 1 <= it <= 20
+
+data Wanted is Json { windows: Windows, minutes: Minutes? = none, limit: Limit = 5 }
+
+fn find_times(clerk: Clerk, request: http.Request, id: Int, wanted: Wanted) -> Found {
+  windows = spans.merged(wanted.windows)
+  if windows.sum(window => window.length()) > 200h {
+    fail fields.invalid("windows", "must total at most 200 hours")
+  }
+
+  search = db.snapshot(tx => {
+    now = database.now(edit tx)
+    own_length = find_unfinished(clerk, edit tx, id, now).notice.time.length()
+    length = wanted.minutes.map(minutes => 1m * minutes) else own_length
+    staffing.prepare_search(edit tx, id, times.within(windows, length, now), now)
+  })
+
+  // This can take seconds, so it holds neither a connection nor a core that serves requests.
+  request.compute(() => search.run(wanted.limit))
 }
 
 // A refusal rolls the transaction back, so the hearing keeps its time and its bookings.

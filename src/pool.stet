@@ -119,8 +119,15 @@ pub fn interpreter(edit tx: Tx, listed: Listing, hearing: Hearing) -> Interprete
   }
 }
 
-// Returns those who have a skill that one of the hearing's paths could use.
-pub fn candidates(edit tx: Tx, hearing: Hearing, hearing_id: Int) -> List<Interpreter> {
+// Returns those who have a skill that one of the hearing's paths could use, with what's needed to
+// tell whether they're free at any time within `during`. Who they are and their order don't depend
+// on any time, so a search can read them once.
+pub fn candidates(
+  edit tx: Tx,
+  hearing: Hearing,
+  hearing_id: Int,
+  during: [Span],
+) -> List<Interpreter> {
   // One conflict is enough to exclude someone, and thousands wouldn't fit in memory.
   claim if succeeds {
     every person in result { person.earlier_work.size <= 1 }
@@ -140,7 +147,7 @@ pub fn candidates(edit tx: Tx, hearing: Hearing, hearing_id: Int) -> List<Interp
       or (from_language = {court} and to_language = any({shared})))
     """)
 
-  with_skills(edit tx, hearing, hearing_id, useful)
+  with_skills(edit tx, hearing, hearing_id, during, useful)
 }
 
 data Account is Row { id: Int, has_video: Bool }
@@ -153,13 +160,13 @@ fn with_skills(
   edit tx: Tx,
   hearing: Hearing,
   hearing_id: Int,
+  during: [Span],
   wanted: sql.Rows<access.Skills>,
 ) -> List<Interpreter> {
   claim if succeeds {
     every person in result { person.earlier_work.size <= 1 }
   }
 
-  (start, end) = (hearing.time_left().starts_at, hearing.time.ends_at)
   skills = tx.all<SkillOf>("select * from {wanted} order by id")
   ids = Set.of(skills.map(found => found.interpreter_id)).keys()
   accounts = tx.all<Account>("""
@@ -190,20 +197,30 @@ fn with_skills(
 
   for found in tx.all<SpanOf>("""
     select * from {access.all_availability()}
-    where interpreter_id = any({ids}) and starts_at < {end} and ends_at > {start}
+    where interpreter_id = any({ids}) and {overlapping(during)}
     """) {
     people[found.interpreter_id].availability.push(found.span)
   }
 
   for found in tx.all<SpanOf>("""
     select * from {access.all_bookings()}
-    where interpreter_id = any({ids}) and starts_at < {end} and ends_at > {start}
+    where interpreter_id = any({ids}) and {overlapping(during)}
       and hearing_id <> {hearing_id}
     """) {
     people[found.interpreter_id].other_hearings.push(found.span)
   }
 
   people.values()
+}
+
+// The first line is the part that an index can answer.
+fn overlapping(spans: [Span]) -> sql.Fragment<SpanOf> {
+  (starts, ends) = (spans.map(span => span.starts_at), spans.map(span => span.ends_at))
+  """
+    starts_at < {ends.max()} and ends_at > {starts.min()}
+      and tstzrange(starts_at, ends_at) && (select range_agg(tstzrange(span.first, span.last))
+        from unnest({starts}::timestamptz[], {ends}::timestamptz[]) span (first, last))
+    """
 }
 
 // For each interpreter who has any, one entry of private work that matches a party.

@@ -27,6 +27,7 @@ fn Person.staff_each_way(self, hearing: Notice) -> Set<List<Int>> {
     @client.put(path, json.encode(hearing)),
     @client.post("{path}/staffing", ""),
   ]
+  _ = @search([on_march_2(0, 24)], id)
   for status in ["ready", "short_handed", "unserved"] {
     _ = @move(scenes.item(on_march_2(14, 17), status), id)
     _ = @client.get("/hearings?status={status}")
@@ -40,7 +41,7 @@ fn Person.staff_each_way(self, hearing: Notice) -> Set<List<Int>> {
 fn Person.reschedule(self, hearing: Notice) -> List<Int> {
   id = @schedule(hearing).int_at("id")
   expect @move(scenes.item(on_march_2(18, 21)), id).status() == 409
-  booked(@move(scenes.item(on_march_2(18, 21), "short_handed"), id))
+  booked(@move(@search([on_march_2(18, 21)], id).json_at("items.0"), id))
 }
 
 test "a clerk can't tell that there are clients who keep nobody from being booked" {

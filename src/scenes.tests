@@ -144,6 +144,19 @@ pub fn item(time: Span, status: Str = "ready", relays: Int = 0) -> Text {
   json.object().put("time", time).put("status", status).put("relays", relays).finish()
 }
 
+pub fn Person.search(
+  self,
+  windows: [Span],
+  hearing_id: Int = 1,
+  minutes: Int? = none,
+  limit: Int? = none,
+) -> Reply {
+  var body = json.object().put("windows", windows)
+  if minutes is some(length) { body = body.put("minutes", length) }
+  if limit is some(most) { body = body.put("limit", most) }
+  @client.post("/hearings/{hearing_id}/times", body.finish())
+}
+
 pub fn Person.move(self, asked: Str, hearing_id: Int = 1) -> Reply {
   @client.post("/hearings/{hearing_id}/move", asked)
 }
@@ -154,6 +167,26 @@ pub fn booked(reply: Reply) -> List<Int> {
 }
 
 pub fn outcome(reply: Reply) -> (Text, List<Int>) { (reply.text_at("status"), booked(reply)) }
+
+pub fn other_clerk() -> Person { add_clerk("Dov", add_court("Birch")) }
+
+pub fn saved_rows() -> List<List<Text?>> {
+  test_db.rows(
+    "select hearing::text from hearing union all select booking::text from booking order by 1"
+  )
+}
+
+// Hearing 1 has a relay from 10:00 to 11:00, and Ann could take it alone from 15:00 to 16:00. The
+// scene is given the clerk, Ann, Cy and Di.
+pub fn with_relay(scene: fn(Person, Person, Person, Person)) {
+  with_court(clerk => {
+    ann = listed("Ann", "mam=en", [on_march_2(15, 16)])
+    cy = listed("Cy", "mam=es", [on_march_2(9, 11)])
+    di = listed("Di", "es=en", [on_march_2(9, 11)])
+    expect booked(clerk.schedule(notice("mam"))) == [cy.id, di.id]
+    scene(clerk, ann, cy, di)
+  })
+}
 
 // Time passes quickest while the server is off.
 pub fn wait_until(moment: Moment) {

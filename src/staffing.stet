@@ -16,6 +16,7 @@ import ./pool
 import ./reports { Report }
 import ./rules
 import ./spans { Span }
+import ./time_search { Search }
 
 data Stored is Row { id: Int, court_id: Int, notice: Notice }
 data Booking is Row { hearing_id: Int, interpreter_id: Int, time: Span }
@@ -43,9 +44,10 @@ fn PartiesRead.new(notice: Notice, parties: PartyIndex) -> PartiesRead {
 pub fn staff(edit tx: Tx, hearing_id: Int, now: Moment) -> (Plan, Report) {
   // Whoever is booked was just read for this hearing, is free, and is no party's own interpreter.
   claim before book(_, id, time, left, ids) {
-    id == hearing_id and any pool.candidates(_, asked, asked_id) returned people {
+    id == hearing_id and any pool.candidates(_, asked, asked_id, during) returned people {
       asked_id == id
         and time == asked.time
+        and during.has(left)
         and (every moment: Moment {
           rules.includes(left, moment) == rules.is_to_come(asked, moment)
         })
@@ -53,7 +55,7 @@ pub fn staff(edit tx: Tx, hearing_id: Int, now: Moment) -> (Plan, Report) {
     }
   }
 
-  claim before pool.candidates(_, asked, _) {
+  claim before pool.candidates(_, asked, _, _) {
     asked.now == now
       and any pool.hearing(_, _, _, _, _) returned described { identical(asked, described) }
   }
@@ -63,7 +65,8 @@ pub fn staff(edit tx: Tx, hearing_id: Int, now: Moment) -> (Plan, Report) {
   stored = tx.find<Stored>(access.all_hearings(), hearing_id) else panic("the caller found it")
   court = courts.find(edit tx, stored.court_id) else panic("a hearing has a court")
   hearing = pool.hearing(edit tx, stored.notice, court.language, court.policy.value, now)
-  (plan, report) = decide(hearing, pool.candidates(edit tx, hearing, hearing_id))
+  (plan, report) =
+    decide(hearing, pool.candidates(edit tx, hearing, hearing_id, [hearing.time_left()]))
   tx.must_change("""
     update {access.all_hearings()}
     set policy = {court.policy}, plan = {AsText(plan)}, report = {AsText(report)},
@@ -73,6 +76,15 @@ pub fn staff(edit tx: Tx, hearing_id: Int, now: Moment) -> (Plan, Report) {
 
   book(edit tx, hearing_id, hearing.time, hearing.time_left(), plan.interpreter_ids().keys())
   (plan, report)
+}
+
+// Reads all that `staff` would, if the hearing were moved to any of these times.
+pub fn prepare_search(edit tx: Tx, hearing_id: Int, tried: [Span], now: Moment) -> Search {
+  stored = tx.find<Stored>(access.all_hearings(), hearing_id) else panic("the caller found it")
+  court = courts.find(edit tx, stored.court_id) else panic("a hearing has a court")
+  hearing = pool.hearing(edit tx, stored.notice, court.language, court.policy.value, now)
+  people = pool.candidates(edit tx, hearing, hearing_id, spans.merged(tried))
+  Search(hearing, people, tried)
 }
 
 // privacy.stet proves that what this returns gives away no private client.

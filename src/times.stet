@@ -7,7 +7,7 @@ import ./spans { Span }
 
 pub type Served = ready | short_handed
 
-table served(status: Status) -> Served? {
+pub table served(status: Status) -> Served? {
   :ready        => :ready
   :short_handed => :short_handed
   :unserved     => none

@@ -2,35 +2,14 @@ import json
 import keys
 import tasks
 import server/scenarios { Reply }
-import server/test_db
 import ./scenes {
-  Person, booked, during, fake_keys, item, listed, moment_at, notice, on_march_2, outcome,
-  wait_until, with_court,
+  Person, booked, during, fake_keys, item, listed, moment_at, notice, on_march_2, other_clerk,
+  outcome, saved_rows, wait_until, with_court, with_relay,
 }
 
 with scenarios, Keys, keys.KeyChecks = fake_keys()
 
-fn other_clerk() -> Person { scenes.add_clerk("Dov", scenes.add_court("Birch")) }
-
 fn time_of(reply: Reply) -> Span { json.decode<Span>(reply.json_at("time")) }
-
-fn saved_rows() -> List<List<Text?>> {
-  test_db.rows(
-    "select hearing::text from hearing union all select booking::text from booking order by 1"
-  )
-}
-
-// Hearing 1 has a relay from 10:00 to 11:00, and Ann could take it alone from 15:00 to 16:00. The
-// scene is given the clerk, Ann, Cy and Di.
-fn with_relay(scene: fn(Person, Person, Person, Person)) {
-  with_court(clerk => {
-    ann = listed("Ann", "mam=en", [on_march_2(15, 16)])
-    cy = listed("Cy", "mam=es", [on_march_2(9, 11)])
-    di = listed("Di", "es=en", [on_march_2(9, 11)])
-    expect booked(clerk.schedule(notice("mam"))) == [cy.id, di.id]
-    scene(clerk, ann, cy, di)
-  })
-}
 
 // ## Moving
 
