@@ -227,6 +227,56 @@ test "the server agrees with a plain model" {
   })
 }
 
+// The model's hearings take whole hours, so it only moves to such a time.
+fn World.search_and_move(edit self, edit rng: Rng, index: Int) {
+  at = copy @hearings[index]
+  hours = List.filled_by(12, _ => @hour - 1 + rng.below(9))
+  items = @check_search(at, hours, pick(edit rng, [20, 60, 120]), 1 + rng.below(8))
+  whole = items.filter(
+    each => [each.time.starts_at, each.time.ends_at].all(end => end.seconds() % 3600 == 0)
+  )
+  if whole.is_empty() { return }
+
+  item = pick(edit rng, whole)
+  for better in [
+    model.Item { ..item, status: "ready" },
+    model.Item { ..item, relays: max(item.relays - 1, 0) },
+  ] {
+    if better != item {
+      expect at.court.clerk.move(json.encode(better), at.id).status() == 409
+    }
+  }
+
+  @check_kept()
+  expect at.court.clerk.move(json.encode(item), at.id).text_at("status") == item.status
+  @hearings[index].notice.time = item.time
+  @check_staffed(index)
+  @seen.add("moved {item.status}")
+}
+
+test "searches agree with a plain model, and a move to a listed time gives just what was listed" {
+  set_time_limit(5m)
+  var rng = random.new(each(1, 2))
+  scenes.with_server(() => {
+    var world = new_world(edit rng)
+    for hour in 8..13 {
+      world.hour = hour
+      scenes.wait_until(on_march_2(hour, hour + 1).starts_at + 1s)
+      for _ in 0..20 {
+        world.take_step(edit rng)
+        index = rng.below(world.hearings.size + 1)
+        if world.hearings.get(index) is some(at) and not world.is_over(at) {
+          world.search_and_move(edit rng, index)
+        }
+      }
+    }
+
+    for outcome in ["moved ready", "moved short_handed", "never served", "ranked by relays"] {
+      expect world.seen.has(outcome)
+    }
+  })
+}
+
 // The court wants a team of four and has only four, so everyone who isn't excluded is booked.
 test "just those whose private client matches a party are left out, whenever they declare it" {
   set_time_limit(120s)

@@ -49,9 +49,13 @@ fn Hearing.carries(self, language: Str, has_video: Bool) -> Bool {
   language != "ase" or (@notice.has_video and has_video)
 }
 
+// Returns each hour that has any of this span in it. Only a search tries parts of hours.
 fn hours_of(span: Span) -> List<Int> {
   hours = List.filled_by(24, hour => hour)
-  hours.filter(hour => span.starts_at <= on_march_2(hour, hour + 1).starts_at < span.ends_at)
+  hours.filter(hour => {
+    whole = on_march_2(hour, hour + 1)
+    span.starts_at < whole.ends_at and whole.starts_at < span.ends_at
+  })
 }
 
 // `seen` names the kinds of outcome so far, so that a test can tell that it reached them.
@@ -130,6 +134,19 @@ fn World.check_path(edit self, at: Hearing, wanted: [Direction], path: json.Node
 data Gap is Json { participant: Int, name: Text, cannot: Text, reason: Text }
 data Shortage is Json { from: Text, to: Text, missing: Int }
 
+// For speaking and for understanding, returns the directions that would do, and the gap if none
+// does.
+fn Hearing.needs_of(self, position: Int) -> List<(List<Direction>, Gap)> {
+  who = @notice.participants.value[position]
+  [("speak", who.speaks), ("understand", who.understands)].map(((side, own)) => {
+    usable = own.filter(language => @carries(language, who.has_video))
+    inward = usable.map(language => Direction { from: language, to: @court.language })
+    wanted = if side == "speak" { inward } else { inward.map(each => each.reversed()) }
+    reason = if usable.is_empty() { "needs_video" } else { "no_interpreter" }
+    (wanted, Gap { participant: position, name: who.name, cannot: side, reason })
+  })
+}
+
 // Checks each team, and returns the partners that are missing.
 fn World.check_teams(self, at: Hearing) -> Set<Shortage> {
   var shortages = Set<Shortage>()
@@ -161,15 +178,9 @@ pub fn World.check_staffed(edit self, index: Int) {
   for position, who in at.notice.participants.value {
     paths = shown.at("paths").item(position)
     expect paths.at("name").text() == who.name
-    for (side, own) in [("speak", who.speaks), ("understand", who.understands)] {
-      usable = own.filter(language => at.carries(language, who.has_video))
-      inward = usable.map(language => Direction { from: language, to: at.court.language })
-      wanted = if side == "speak" { inward } else { inward.map(each => each.reversed()) }
-      at.links += @check_path(at, wanted, paths.at(side))
-      if paths.at(side).at("kind").text() == "missing" {
-        reason = if usable.is_empty() { "needs_video" } else { "no_interpreter" }
-        gaps.push(Gap { participant: position, name: who.name, cannot: side, reason })
-      }
+    for (wanted, gap) in at.needs_of(position) {
+      at.links += @check_path(at, wanted, paths.at(gap.cannot))
+      if paths.at(gap.cannot).at("kind").text() == "missing" { gaps.push(gap) }
     }
   }
 
@@ -197,6 +208,67 @@ pub fn World.check_staffed(edit self, index: Int) {
   if at.links.any(link => not link.partners.is_empty()) { @seen.add("partners") }
   if not doubled_up.is_empty() { @seen.add("doubled_up") }
   @hearings[index] = at
+}
+
+pub data Item is Json { time: Span, status: Text, relays: Int }
+
+fn Item.rank(self) -> (Int, Bool, Moment) { (@relays, @status == "short_handed", @time.starts_at) }
+
+fn Item.clashes(self, other: Item) -> Bool {
+  max(@time.starts_at, other.time.starts_at) < min(@time.ends_at, other.time.ends_at)
+}
+
+// Searches some hours for a hearing, checks the reply, and returns its items. The clock is just
+// past the hour. Whether a time is `ready` depends on who is chosen, so only a move can check that.
+pub fn World.check_search(
+  edit self,
+  at: Hearing,
+  hours: [Int],
+  minutes: Int,
+  limit: Int,
+) -> List<Item> {
+  reply =
+    at.court.clerk.search(hours.map(hour => on_march_2(hour, hour + 1)), at.id, minutes, limit)
+  items = json.decode<List<Item>>(reply.json_at("items"))
+  var moved = Hearing { ..at, court: @courts[at.court.id - 1] }
+  var served = List<Item>(), gaps_by_time = List<List<Gap>>()
+  for quarter in 4 * @hour + 1..96 {
+    starts_at = on_march_2(0, 1).starts_at + 15m * quarter
+    moved.notice.time = Span { starts_at, ends_at: starts_at + 1m * minutes }
+    if not hours_of(moved.notice.time).all(hour => hours.has(hour)) { continue }
+
+    var gaps = List<Gap>(), relays = 0
+    for position in 0..at.notice.participants.value.size {
+      for (wanted, gap) in moved.needs_of(position) {
+        kind = @best_kind(moved, wanted)
+        if kind == "relay" { relays += 1 }
+        if kind == "missing" { gaps.push(gap) }
+      }
+    }
+
+    if gaps.is_empty() {
+      served.push(Item { time: moved.notice.time, status: "short_handed", relays })
+    }
+
+    gaps_by_time.push(gaps)
+  }
+
+  expect items.size <= limit
+  for position, item in items {
+    expect served.has(Item { ..item, status: "short_handed" })
+    expect items[..position].all(better => better.rank() < item.rank() and not better.clashes(item))
+  }
+
+  for item in served {
+    better = items.filter(each => each.rank() <= item.rank())
+    expect better.size == limit or better.any(each => each.clashes(item))
+  }
+
+  always = (gaps_by_time.first() else []).filter(gap => gaps_by_time.all(gaps => gaps.has(gap)))
+  expect json.decode<List<Gap>>(reply.json_at("never_served")) == always
+  if not always.is_empty() { @seen.add("never served") }
+  if Set.of(items.map(item => item.relays)).size > 1 { @seen.add("ranked by relays") }
+  items
 }
 
 // Notes whether anyone is booked who couldn't have been at their hearing's start.
