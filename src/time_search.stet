@@ -1,10 +1,13 @@
-// Finds the best times for a hearing, by judging each as an amendment to it would be.
+// Finds the best times for a hearing, by judging each as an amendment to it would be. Planning
+// hundreds of times can take minutes, so only those that might be listed are planned.
 import json { Json }
-import ./facts { Hearing, Interpreter }
+import ./eligibility { Roster }
+import ./facts { Hearing, Interpreter, Participant, Side }
 import ./reports { Gap }
 import ./spans { Span }
 import ./staffing
 import ./times { Item }
+import ./ways { Need, Way }
 
 // `people` have private clients, so the route that holds a search can only run it.
 pub type Search { hearing: Hearing, people: List<Interpreter>, tried: List<Span> }
@@ -21,15 +24,51 @@ pub data Found { items: List<Item>, never_served: List<Gap> }
 pub Found is Json
 
 pub fn Search.run(self, limit: Size) -> Found {
-  var moved = copy @hearing, items = List<Item>(), never_served = List<Gap>()
-  for at, time in @tried {
+  var moved = copy @hearing, hopes = List<Item>()
+  moved.time = @tried.first() else return Found { items: [], never_served: [] }
+  var never_served = staffing.decide(moved, @people).1.unserved
+  for time in @tried {
     moved.time = time
-    (plan, report) = staffing.decide(moved, @people)
-    never_served = report.unserved.filter(gap => at == 0 or never_served.has(gap))
-    if times.served(report.status()) is some(status) {
-      items.push(Item { time, status, relays: plan.relay_count() })
-    }
+    roster = Roster(moved, @people)
+    never_served.retain(gap => {
+      ways_for(moved, roster, moved.participants[gap.participant], gap.cannot).is_empty()
+    })
+
+    if hope_for(moved, roster) is some(hope) { hopes.push(hope) }
   }
 
-  Found { items: times.best(items, limit), never_served }
+  Found { items: @settle(hopes, limit), never_served }
+}
+
+fn ways_for(hearing: Hearing, roster: Roster, who: Participant, side: Side) -> List<Way> {
+  ways.shortest(Need(hearing, who, side), roster)
+}
+
+// Returns what planning would give, except that it may hope in vain for `ready`.
+fn hope_for(hearing: Hearing, roster: Roster) -> Item? {
+  var relays = 0
+  for who in hearing.participants {
+    (speak, understand) =
+      (ways_for(hearing, roster, who, :speak), ways_for(hearing, roster, who, :understand))
+    if (try speak.first()) is :relay(_, _) { relays += 1 }
+    if (try understand.first()) is :relay(_, _) { relays += 1 }
+  }
+
+  Item { time: hearing.time, status: :ready, relays }
+}
+
+// Plans the best times, until all of the best have been planned. Planning never raises a time in
+// the ranking, so the rest couldn't change the list.
+fn Search.settle(self, take items: List<Item>, limit: Size) -> List<Item> {
+  var moved = copy @hearing, planned = Set<Item>()
+  loop {
+    listed = times.best(items, limit)
+    hope = listed.first_where(item => not planned.has(item)) else return listed
+    moved.time = hope.time
+    (plan, report) = staffing.decide(moved, @people)
+    status = times.served(report.status()) else panic("everyone had a way")
+    actual = Item { time: hope.time, status, relays: plan.relay_count() }
+    planned.add(actual)
+    items = items.map(item => if item == hope { actual } else { item })
+  }
 }

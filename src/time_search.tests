@@ -1,11 +1,15 @@
 import json
 import keys
+import random { Rng }
 import server/scenarios { Reply }
 import ./notices { Notice }
+import ./facts { Skill }
+import ./samples
 import ./scenes {
   Person, booked, during, fake_keys, item, listed, moment_at, notice, on_march_2, other_clerk,
   outcome, saved_rows, with_court, with_relay,
 }
+import ./party_names
 
 with scenarios, Keys, keys.KeyChecks = fake_keys()
 
@@ -160,4 +164,73 @@ test "a search keeps to its limits, and is for the hearing's own court's clerks"
     expect ann.search(sitting).status() == 403
     expect Person { id: 1, client: scenes.admin() }.search(sitting).status() == 403
   })
+}
+
+// ## The shortcuts
+
+fn Search.plan_every_time(self, limit: Size) -> Found {
+  var items = List<Item>(), never_served = List<Gap>()
+  for at, time in @tried {
+    (plan, report) = staffing.decide(Hearing { ..@hearing, time }, @people)
+    never_served = report.unserved.filter(gap => at == 0 or never_served.has(gap))
+    if times.served(report.status()) is some(status) {
+      items.push(Item { time, status, relays: plan.relay_count() })
+    }
+  }
+
+  Found { items: times.best(items, limit), never_served }
+}
+
+const codes: List<Text> = ["en", "es", "fr", "mam", "ase"]
+
+fn any_codes(edit rng: Rng) -> List<Text> {
+  List.filled_by(1 + rng.below(2), _ => codes[1 + rng.below(4)])
+}
+
+fn any_interpreter(edit rng: Rng, id: Int) -> Interpreter {
+  pairs = List.filled_by(1 + rng.below(4), _ => {
+    from = rng.below(5)
+    codes[from] + (if rng.below(4) == 0 { ">" } else { "=" }) + codes[(from + 1 + rng.below(4)) % 5]
+  })
+
+  var person = samples.interpreter(id, pairs.join(" "))
+  for edit skill in person.skills {
+    if rng.below(6) == 0 {
+      skill.expires_at = samples.hours(0, 1 + rng.below(8)).ends_at
+    }
+
+    if rng.below(12) == 0 { skill.credential = :provisional }
+  }
+
+  (start, busy) = (rng.below(4), rng.below(20))
+  person.availability = [samples.hours(start, start + 3 + rng.below(6))]
+  person.other_hearings = [samples.hours(busy, busy + 1)]
+  person.has_video = rng.below(6) > 0
+  if rng.below(12) == 0 {
+    person.earlier_work = [facts.Work { party: party_names.PartyName("Acme"), kind: :private }]
+  }
+
+  person
+}
+
+test "a search finds just what planning every time would" {
+  set_time_limit(5m)
+  var rng = random.new(each(1, 2, 3)), mixed = 0
+  for _ in 0..150 {
+    var hearing = samples.short_hearing("es ".repeat(1 + rng.below(3)))
+    hearing.policy.team_size = 1 + rng.below(3)
+    for edit who in hearing.participants {
+      who.speaks = any_codes(edit rng)
+      who.understands = if rng.below(4) == 0 { any_codes(edit rng) } else { who.speaks }
+    }
+
+    people = List.filled_by(3 + rng.below(20), id => any_interpreter(edit rng, id))
+    tried = List.filled_by(8, hour => samples.hours(hour, hour + 2))
+    (search, limit) = (Search(hearing, people, tried), 1 + rng.below(4))
+    expected = search.plan_every_time(limit)
+    expect search.run(limit) == expected
+    if Set.of(expected.items.map(each => each.status)).size > 1 { mixed += 1 }
+  }
+
+  expect mixed >= 10
 }
