@@ -4,6 +4,7 @@ import json { Json }
 import ./eligibility { Roster }
 import ./facts { Hearing, Interpreter, Participant, Side }
 import ./reports { Gap }
+import ./shortfall
 import ./spans { Span }
 import ./staffing
 import ./times { Item }
@@ -46,15 +47,18 @@ fn ways_for(hearing: Hearing, roster: Roster, who: Participant, side: Side) -> L
 
 // Returns what planning would give, except that it may hope in vain for `ready`.
 fn hope_for(hearing: Hearing, roster: Roster) -> Item? {
-  var relays = 0
+  var relays = 0, needs = List<List<Way>>()
   for who in hearing.participants {
     (speak, understand) =
       (ways_for(hearing, roster, who, :speak), ways_for(hearing, roster, who, :understand))
     if (try speak.first()) is :relay(_, _) { relays += 1 }
     if (try understand.first()) is :relay(_, _) { relays += 1 }
+    needs.push(speak)
+    needs.push(understand)
   }
 
-  Item { time: hearing.time, status: :ready, relays }
+  is_short = shortfall.is_certain(needs, roster, hearing.team_size())
+  Item { time: hearing.time, status: if is_short { :short_handed } else { :ready }, relays }
 }
 
 // Plans the best times, until all of the best have been planned. Planning never raises a time in
