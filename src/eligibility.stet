@@ -1,6 +1,7 @@
 // Who may interpret at a hearing, and in which directions.
 import ./facts { Direction, Hearing, Interpreter, Skill }
 import ./rules
+import ./spans { Span }
 
 pub fn can_use(hearing: Hearing, language: Str, has_video: Bool) -> Bool {
   not hearing.signed_languages.has(language) or (hearing.has_video and has_video)
@@ -129,4 +130,46 @@ pub fn Roster.directions_from(self, languages: [Text]) -> List<Direction> {
   }
 
   @ids.keys().filter(direction => languages.has(direction.from) and not @who(direction).is_empty())
+}
+
+// The roster of a hearing that's moved from one time to another. Few people come or go between
+// nearby times, so this is much quicker than a new roster for each. It doesn't keep their order, so
+// it can tell who is eligible, but not who would be chosen.
+pub type MovingRoster {
+  pub readonly hearing: Hearing,
+  pub readonly roster: Roster,
+  pub readonly people: [Interpreter],
+  were_available: List<Bool>,
+}
+
+pub fn MovingRoster.new(hearing: Hearing, people: [Interpreter]) -> MovingRoster {
+  were_available = people.map(person => is_available(hearing, person))
+  MovingRoster { hearing, roster: Roster(hearing, people), people, were_available }
+}
+
+pub fn MovingRoster.move_to(edit self, time: Span) {
+  last_end = @hearing.time.ends_at
+  @hearing.time = time
+  for at, person in @people {
+    is_free = is_available(@hearing, person)
+    if is_free != @were_available[at] or expires_between(person, last_end, time.ends_at) {
+      @were_available[at] = is_free
+      @roster.remove(person)
+      @roster.add(person.id, directions_for(@hearing, person))
+    }
+  }
+}
+
+fn expires_between(person: Interpreter, first: Moment, second: Moment) -> Bool {
+  person.skills.any(
+    skill => skill.expires_at is some(expiry) and (expiry < first) != (expiry < second)
+  )
+}
+
+fn Roster.remove(edit self, person: Interpreter) {
+  for skill in person.skills {
+    if edit @ids.get(Direction { from: skill.from, to: skill.to }) is some(ids) {
+      _ = ids.swap_remove(person.id)
+    }
+  }
 }

@@ -1,7 +1,7 @@
 // Finds the best times for a hearing, by judging each as an amendment to it would be. Planning
 // hundreds of times can take minutes, so only those that might be listed are planned.
 import json { Json }
-import ./eligibility { Roster }
+import ./eligibility { MovingRoster, Roster }
 import ./facts { Hearing, Interpreter, Participant, Side }
 import ./reports { Gap }
 import ./shortfall
@@ -25,17 +25,17 @@ pub data Found { items: List<Item>, never_served: List<Gap> }
 pub Found is Json
 
 pub fn Search.run(self, limit: Size) -> Found {
-  var moved = copy @hearing, hopes = List<Item>()
-  moved.time = @tried.first() else return Found { items: [], never_served: [] }
-  var never_served = staffing.decide(moved, @people).1.unserved
+  first = @tried.first() else return Found { items: [], never_served: [] }
+  var moving = MovingRoster(Hearing { ..@hearing, time: first }, @people), hopes = List<Item>()
+  var never_served = staffing.decide(moving.hearing, @people).1.unserved
   for time in @tried {
-    moved.time = time
-    roster = Roster(moved, @people)
+    moving.move_to(time)
     never_served.retain(gap => {
-      ways_for(moved, roster, moved.participants[gap.participant], gap.cannot).is_empty()
+      ways_for(moving.hearing, moving.roster, @hearing.participants[gap.participant], gap.cannot)
+        .is_empty()
     })
 
-    if hope_for(moved, roster) is some(hope) { hopes.push(hope) }
+    if hope_for(moving.hearing, moving.roster) is some(hope) { hopes.push(hope) }
   }
 
   Found { items: @settle(hopes, limit), never_served }
