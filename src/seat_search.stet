@@ -13,6 +13,9 @@ pub type Seats = Map<Int, Direction>
 
 data Move { id: Int, pair: Direction }
 
+// Thousands of people may be free, so their moves are counted and not listed.
+data Moves { count: Int = 0, first_for: Direction? = none }
+
 type Search {
   team_size: Int,
   seats: Seats = Map(),
@@ -34,8 +37,8 @@ fn Search.finish(edit self, needs: [List<Way>], roster: Roster) -> Bool {
   while @effort < most_effort {
     // The need with the least choice goes first, so that a dead end is found early.
     unmet = needs.filter_map(options => @moves_for_need(options, roster))
-    moves = unmet.min_by(each => each.size) else return true
-    move = moves.first() else break
+    moves = unmet.min_by(each => each.count) else return true
+    move = @first_move(moves.first_for else break, roster)
 
     @seats[move.id] = move.pair
     if @finish(needs, roster) { return true }
@@ -47,29 +50,46 @@ fn Search.finish(edit self, needs: [List<Way>], roster: Roster) -> Bool {
   false
 }
 
-// Returns moves of which one has to be made, or none if one of these ways has its teams.
-fn Search.moves_for_need(edit self, options: [Way], roster: Roster) -> List<Move>? {
-  var moves = List<Move>()
+// Counts moves of which one has to be made, or returns none if one of these ways has its teams.
+fn Search.moves_for_need(edit self, options: [Way], roster: Roster) -> Moves? {
+  var moves = Moves {}
   for way in options {
     short = way.directions().filter_map(direction => @moves_for_team(direction, roster))
-    moves.extend(try short.min_by(each => each.size))
+    fewest = try short.min_by(each => each.count)
+    if moves.count == 0 { moves = fewest } else { moves.count += fewest.count }
   }
 
   moves
 }
 
 // Returns none if the team is full, and no moves if too few people are left to fill it.
-fn Search.moves_for_team(edit self, direction: Direction, roster: Roster) -> List<Move>? {
-  (able, back, pair) = (roster.who(direction), roster.who(direction.reversed()), direction.pair())
+fn Search.moves_for_team(edit self, direction: Direction, roster: Roster) -> Moves? {
+  (able, pair) = (roster.who(direction), direction.pair())
   @effort += able.size
-  missing = @team_size - able.count(id => @seats.get(id) == pair)
+  seated = if able.size < @seats.size {
+    able.keys().filter(id => @seats.has(id))
+  } else {
+    @seats.keys().filter(id => able.has(id))
+  }
+
+  missing = @team_size - seated.count(id => @seats[id] == pair)
   if missing <= 0 { return none }
 
-  var free = able.keys().filter(id => {
-    not @seats.has(id) and not @dead_ends.any(move => move.id == id and move.pair == pair)
-  })
+  barred =
+    @dead_ends.count(move => able.has(move.id) and move.pair == pair and not @seats.has(move.id))
+  count = able.size - seated.size - barred
+  if count < missing { Moves {} } else { Moves { count, first_for: direction } }
+}
 
-  if free.size < missing { free.clear() }
-  free.sort_by(id => not back.has(id))
-  free.map(id => Move { id, pair })
+// Someone who works in both directions is tried first.
+fn Search.first_move(self, direction: Direction, roster: Roster) -> Move {
+  (back, pair) = (roster.who(direction.reversed()), direction.pair())
+  var one_way: Int? = none
+  for id in roster.who(direction) {
+    if @seats.has(id) or @dead_ends.any(move => move.id == id and move.pair == pair) { continue }
+    if back.has(id) { return Move { id, pair } }
+    one_way = one_way else id
+  }
+
+  Move { id: one_way else panic("a move was counted"), pair }
 }
