@@ -40,7 +40,7 @@ pub fn sign_in(request: http.SignInRequest, admin_token: keys.Key) -> auth.SignI
   })
 }
 
-pub check Clerk { pub court_id: Int }
+pub check Clerk { pub id: Int, pub court_id: Int }
 
 pub Clerk is verbs.Caller<Text> {
   checks = ["clerk"]
@@ -48,7 +48,7 @@ pub Clerk is verbs.Caller<Text> {
   fn admit(take by: SignedIn<Text>, _given: (), edit tx: Tx) -> Clerk {
     id = by.id.to_int() else panic("sign_in gives an account's id")
     court_id = tx.one<Int?>("select court_id from {Accounts.rows()} where id = {id}") else none
-    Clerk { court_id: court_id else fail error.forbidden() }
+    Clerk { id, court_id: court_id else fail error.forbidden() }
   }
 }
 

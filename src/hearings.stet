@@ -7,6 +7,7 @@ import server/db { Page, Tx }
 import server/http { Created }
 import server/owned
 import server/row
+import server/slots
 import server/verbs { Verbs }
 import ./access { Clerk }
 import ./database
@@ -27,9 +28,13 @@ pub fn add_routes(edit router: http.Router<Text>) {
   router.query("GET /hearings/:id", show)
   router.change_then("PUT /hearings/:id", amend, view)
   router.change_then("POST /hearings/:id/staffing", staff_again, view)
-  router.read("POST /hearings/:id/times", find_times)
   router.change_then("POST /hearings/:id/move", move, view)
   router.change("DELETE /hearings/:id", cancel)
+
+  // With a time limit of their own, searches don't count toward the other requests' limit at once.
+  router.with(http.Options { time_limit: 30s }, group => {
+    group.read("POST /hearings/:id/times", find_times)
+  })
 }
 
 // A change keeps only the hearing's id, so that a retry is shown the hearing as it is by then.
@@ -102,15 +107,26 @@ fn find_times(clerk: Clerk, request: http.Request, id: Int, wanted: Wanted) -> F
     fail fields.invalid("windows", "must total at most 200 hours")
   }
 
-  search = db.snapshot(tx => {
-    now = database.now(edit tx)
-    own_length = find_unfinished(clerk, edit tx, id, now).notice.time.length()
-    length = wanted.minutes.map(minutes => 1m * minutes) else own_length
-    staffing.prepare_search(edit tx, id, times.within(windows, length, now), now)
-  })
+  // A search can take seconds, and mustn't crowd out anyone else. So only a few of them hold
+  // connections, and it's then run off the cores that serve requests.
+  take_turn("searches by {clerk.id}", at_once: 2, () => {
+    search = take_turn("searches that are reading", at_once: 4, () => {
+      db.snapshot(tx => {
+        now = database.now(edit tx)
+        own_length = find_unfinished(clerk, edit tx, id, now).notice.time.length()
+        length = wanted.minutes.map(minutes => 1m * minutes) else own_length
+        staffing.prepare_search(edit tx, id, times.within(windows, length, now), now)
+      })
+    })
 
-  // This can take seconds, so it holds neither a connection nor a core that serves requests.
-  request.compute(() => search.run(wanted.limit))
+    request.compute(() => search.run(wanted.limit))
+  })
+}
+
+// The request's own time limit ends the wait.
+fn take_turn<R, E>(queue: Str, at_once: Int, work: fn() -> R fails E) -> R {
+  slots.run_when_free(queue, () => at_once, forever, work)
+    else fail error.unavailable("no turn came")
 }
 
 // A refusal rolls the transaction back, so the hearing keeps its time and its bookings.

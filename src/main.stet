@@ -5,6 +5,7 @@
 // staffing.stet joins the routes to the planner, which is pure: eligibility.stet says who may work,
 // ways.stet which languages connect, seating.stet and seat_search.stet who should go where, and
 // planner.stet puts those together, with partners.stet. reports.stet then says what's missing.
+// time_search.stet asks the planner about other times, and times.stet ranks them.
 
 import cores
 import keys
@@ -13,6 +14,7 @@ import system
 import server/config
 import server/db { Db, Tx }
 import server/http
+import server/slots
 import ./access { Role }
 import ./accounts
 import ./bookings
@@ -66,17 +68,19 @@ fn main() {
   opened.migrate<database.Migrations>()
 
   // Up to four cores serve requests. They share what's created above, and the database's
-  // connections. Each has its own copy of anything that's created inside this call.
-  cores.each(config.core_count(port), _ => {
-    with Db = opened {
-      http.serve(
-        host,
-        port,
-        http_config,
-        request => access.sign_in(request, admin_token),
-        http.json_errors,
-        add_routes,
-      )
-    }
-  })
+  // connections. Each has its own copy of anything that's created inside `cores.each`.
+  with slots.Slots = slots.SlotTable.new() {
+    cores.each(config.core_count(port), _ => {
+      with Db = opened {
+        http.serve(
+          host,
+          port,
+          http_config,
+          request => access.sign_in(request, admin_token),
+          http.json_errors,
+          add_routes,
+        )
+      }
+    })
+  }
 }

@@ -213,12 +213,13 @@ fn with_skills(
   people.values()
 }
 
-// The first line is the part that an index can answer.
+// The first line is for the B-tree indexes. Writing '[)' keeps Postgres from using the bookings'
+// GiST index instead, through which a serializable transaction can miss a conflict.
 fn overlapping(spans: [Span]) -> sql.Fragment<SpanOf> {
   (starts, ends) = (spans.map(span => span.starts_at), spans.map(span => span.ends_at))
   """
     starts_at < {ends.max()} and ends_at > {starts.min()}
-      and tstzrange(starts_at, ends_at) && (select range_agg(tstzrange(span.first, span.last))
+      and tstzrange(starts_at, ends_at, '[)') && (select range_agg(tstzrange(span.first, span.last))
         from unnest({starts}::timestamptz[], {ends}::timestamptz[]) span (first, last))
     """
 }

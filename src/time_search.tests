@@ -1,6 +1,7 @@
 import json
 import keys
 import random { Rng }
+import tasks
 import server/scenarios { Reply }
 import ./notices { Notice }
 import ./facts { Skill }
@@ -163,6 +164,21 @@ test "a search keeps to its limits, and is for the hearing's own court's clerks"
     expect other_clerk().search(sitting).status() == 404
     expect ann.search(sitting).status() == 403
     expect Person { id: 1, client: scenes.admin() }.search(sitting).status() == 403
+  })
+}
+
+test "searches that are sent at once all get their turn, and see a move whole or not at all" {
+  with_relay((clerk, _, _, _) => {
+    other = other_clerk()
+    id = other.schedule(notice("mam", on_march_2(12, 13))).int_at("id")
+    before = other.search(sitting, id).body
+    replies = tasks.map_index(8, turn => {
+      if turn == 0 { clerk.move(item(on_march_2(15, 16))) } else { other.search(sitting, id) }
+    })
+
+    after = other.search(sitting, id).body
+    expect replies[0].status() == 200 and before != after
+    expect replies[1..].all(reply => reply.body == before or reply.body == after)
   })
 }
 

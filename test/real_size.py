@@ -17,17 +17,23 @@ ADMIN = secrets.token_hex(16)
 PORTS = [int(os.environ["PORT"]), int(os.environ["PORT"]) + 1]
 TOMORROW = datetime.now(timezone.utc).replace(microsecond=0) + timedelta(days=1)
 RARE = [f"rare-{n}".ljust(35, "x") for n in range(200)]
-rng = random.Random(1)
+SEARCHED = 7000  # From this hour on, everyone's hours differ.
+rng, hours_rng = random.Random(1), random.Random(2)
 
 
-def call(token, method, path, body=None, status=200, port=None):
+def send(token, method, path, body=None, port=None):
     connection = http.client.HTTPConnection("127.0.0.1", port or random.choice(PORTS), timeout=60)
     headers = {"authorization": f"Bearer {token}", "content-type": "application/json"}
     connection.request(method, path, body and json.dumps(body), headers)
     reply = connection.getresponse()
     text = reply.read()
     connection.close()
-    assert reply.status == status, (method, path, reply.status, text[:300])
+    return reply.status, text
+
+
+def call(token, method, path, body=None, status=200, port=None):
+    got, text = send(token, method, path, body, port)
+    assert got == status, (method, path, got, text[:300])
     return json.loads(text) if text.startswith(b"{") else None
 
 
@@ -48,6 +54,11 @@ def span(start, hours):
     return {"starts_at": ends[0], "ends_at": ends[1]}
 
 
+def own_hours(start):
+    """Returns most of the 200 hours from `start`, and a different part each time."""
+    return span(start + hours_rng.uniform(0, 40), hours_rng.uniform(120, 160))
+
+
 def add_account(**fields):
     number = call(ADMIN, "POST", "/accounts", fields, 201)["id"]
     return number, call(ADMIN, "POST", f"/accounts/{number}/token", status=201)["token"]
@@ -62,9 +73,9 @@ def listing(pairs, times):
     return {"has_video": True, "skills": skills, "availability": times}
 
 
-def add_interpreter(pairs, when=span(0, 5000)):
+def add_interpreter(pairs, when=span(0, 5000), also=()):
     number = call(ADMIN, "POST", "/accounts", {"name": "Ann", "role": "interpreter"}, 201)["id"]
-    call(ADMIN, "PUT", f"/interpreters/{number}", listing(pairs, [when]), 204)
+    call(ADMIN, "PUT", f"/interpreters/{number}", listing(pairs, [when, *also]), 204)
     return number
 
 
@@ -91,7 +102,7 @@ def set_up():
         common = [[("es", "en")]] * 1500
         rare = [[(rng.choice(RARE), rng.choice(["en", "es", "es"])) for _ in range(3)] for _ in range(500)]
         for pairs in common + rare:
-            add_interpreter(pairs)
+            add_interpreter(pairs, also=[own_hours(SEARCHED)])
     return add_account(name="Cleo", role="clerk", court_id=court["id"])[1]
 
 
@@ -132,9 +143,9 @@ def largest_hearing(clerk):
         call(clerk, "DELETE", f"/hearings/{shown['id']}", status=204)
 
 
-def scarce_polyglots(clerk):
+def scarce_polyglots(clerk, when=span(6000, 8)):
     """Seating has most to search when everyone needs a relay, and too few people can do many."""
-    when, (own, shared) = span(6000, 8), (RARE[:150], RARE[150:])
+    own, shared = RARE[:150], RARE[150:]
     for _ in range(100):
         add_interpreter([(rng.choice(own), rng.choice(shared)) for _ in range(50)], when)
     for _ in range(30):
@@ -142,6 +153,7 @@ def scarce_polyglots(clerk):
     with timed("100 relays among 130 polyglots"):
         shown = call(clerk, "POST", "/hearings", hearing([rng.sample(own, 5) for _ in range(100)], when), 201)
     assert shown["status"] == "short_handed"
+    return shown["id"]
 
 
 @contextmanager

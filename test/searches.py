@@ -1,0 +1,85 @@
+#!/usr/bin/env python3
+"""Searches 200 hours among 2,000 interpreters, and races moves, on two copies of the built server."""
+import time
+from concurrent.futures import ThreadPoolExecutor
+
+from real_size import (
+    ADMIN, PORTS, RARE, SEARCHED, add_account, add_interpreter, at_once, booked, call, hearing,
+    own_hours, rng, run, send, span, timed,
+)
+
+
+def schedule(clerk, languages):
+    return call(clerk, "POST", "/hearings", hearing(languages, span(SEARCHED + 100, 2)), 201)["id"]
+
+
+def search(clerk, number, start=SEARCHED, status=200):
+    wanted = {"windows": [span(start + 2 * n, 2) for n in range(100)], "minutes": 120, "limit": 20}
+    return call(clerk, "POST", f"/hearings/{number}/times", wanted, status, PORTS[0])
+
+
+def five_participants(clerk):
+    """Fourteen people can't fill five teams, which is when the planner is at its slowest."""
+    scarce = ["quc", "cak", "kek", "kjb", "ixl"]
+    for code in scarce:
+        call(ADMIN, "POST", "/languages", {"code": code, "name": code, "is_signed": False}, 201)
+    for _ in range(14):
+        add_interpreter([(code, "es") for code in scarce], own_hours(SEARCHED))
+
+    for status, languages in [
+        ("ready", [rng.sample(RARE, 4) + ["es"] for _ in range(5)]),
+        ("short_handed", [[code] for code in scarce]),
+    ]:
+        number = schedule(clerk, languages)
+        with timed(f"a search for five people, who would be {status}"):
+            start = time.monotonic()
+            items = search(clerk, number)["items"]
+            assert time.monotonic() - start < 3
+        assert [item["status"] for item in items] == [status] * 20
+
+        shown = call(clerk, "POST", f"/hearings/{number}/move", items[-1])
+        kinds = [paths[side]["kind"] for paths in shown["paths"] for side in ("speak", "understand")]
+        assert (shown["status"], kinds.count("relay")) == (status, items[-1]["relays"])
+
+
+def beside_a_colleague(count, long_search):
+    """Sends searches all at once, while another clerk of that court uses the same copy of the server."""
+    other = add_account(name="Dov", role="clerk", court_id=1)[1]
+    with ThreadPoolExecutor(count) as pool:
+        searches = [pool.submit(long_search) for _ in range(count)]
+        while not all(each.done() for each in searches):
+            request = hearing([["es"]], span(SEARCHED + 100, 2))
+            number = call(other, "POST", "/hearings", request, 201, PORTS[0])["id"]
+            call(other, "POST", f"/hearings/{number}/move", search(other, number)["items"][-1], port=PORTS[0])
+            call(other, "DELETE", f"/hearings/{number}", status=204, port=PORTS[0])
+            time.sleep(0.2)
+        return [each.result() for each in searches]
+
+
+def largest_hearing(clerk):
+    number = schedule(clerk, [rng.sample(RARE, 5) for _ in range(100)])
+    with timed("a search for 100 people, while another clerk works"):
+        [found] = beside_a_colleague(1, lambda: search(clerk, number))
+    assert len(found["items"]) == 20
+
+
+def moves_race(clerk):
+    french = [add_interpreter([("fr", "en")], span(0, 20)) for _ in range(4)]
+    before = [call(clerk, "POST", "/hearings", hearing([["fr"]], span(n, 1)), 201) for n in range(12)]
+    asked = {"time": span(15, 1), "status": "ready", "relays": 0}
+    with timed("12 moves race for 4 interpreters"):
+        replies = at_once(lambda old: send(clerk, "POST", f"/hearings/{old['id']}/move", asked), before, 12)
+    assert sorted(status for status, _ in replies) == [200] * 4 + [409] * 8
+
+    taken = []
+    for old, (status, text) in zip(before, replies):
+        shown = call(clerk, "GET", f"/hearings/{old['id']}")
+        if status == 200:
+            taken += booked(shown)
+        else:
+            assert shown == old and b"time_unavailable" in text
+    assert sorted(taken) == french
+
+
+if __name__ == "__main__":
+    run(five_participants, largest_hearing, moves_race)
