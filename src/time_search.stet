@@ -4,6 +4,7 @@ import json { Json }
 import ./eligibility { MovingRoster, Roster }
 import ./facts { Hearing, Interpreter, Participant, Side }
 import ./reports { Gap }
+import ./rules
 import ./shortfall
 import ./spans { Span }
 import ./staffing
@@ -24,7 +25,20 @@ pub fn Search.new(
 pub data Found { items: List<Item>, never_served: List<Gap> }
 pub Found is Json
 
+// Whether staffing the hearing at this item's time gives just its status and relays.
+spec fn Search.bears_out(self, item: Item) -> Bool {
+  if item.time.ends_at <= @hearing.now { return false }
+
+  (plan, report) = staffing.decide(Hearing { ..@hearing, time: item.time }, @people)
+  rules.relays_in(plan) == item.relays and match item.status {
+    :ready => report.status() == :ready
+    :short_handed => report.status() == :short_handed
+  }
+}
+
 pub fn Search.run(self, limit: Size) -> Found {
+  claim every item in result.items { @bears_out(item) }
+
   first = @tried.first() else return Found { items: [], never_served: [] }
   var moving = MovingRoster(Hearing { ..@hearing, time: first }, @people), hopes = List<Item>()
   var never_served = staffing.decide(moving.hearing, @people).1.unserved
@@ -64,8 +78,13 @@ fn hope_for(hearing: Hearing, roster: Roster) -> Item? {
 // Plans the best times, until all of the best have been planned. Planning never raises a time in
 // the ranking, so the rest couldn't change the list.
 fn Search.settle(self, take items: List<Item>, limit: Size) -> List<Item> {
+  claim every item in result { @bears_out(item) }
+
   var moved = copy @hearing, planned = Set<Item>()
   loop {
+    invariant identical(moved, Hearing { ..@hearing, time: moved.time })
+    invariant every item in planned { @bears_out(item) }
+
     listed = times.best(items, limit)
     hope = listed.first_where(item => not planned.has(item)) else return listed
     moved.time = hope.time

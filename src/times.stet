@@ -30,15 +30,40 @@ pub fn Item.is_met_by(self, plan: Plan, report: Report) -> Bool {
   (got == :ready or got == @status) and plan.relay_count() <= @relays
 }
 
+spec fn is_on_a_quarter(moment: Moment) -> Bool { moment.micros() % 900_000_000 == 0 }
+
+spec fn is_tried(time: Span, window: Span, length: Duration, now: Moment) -> Bool {
+  window.starts_at <= time.starts_at
+    and time.ends_at <= window.ends_at
+    and time.ends_at - time.starts_at == length
+    and time.starts_at >= now
+    and is_on_a_quarter(time.starts_at)
+}
+
 // Returns each time of this length that lies within a window, and starts on a quarter hour that
 // isn't before `now`.
 pub fn within(windows: [Span], length: Duration, now: Moment) -> List<Span> {
   require length > 0s
+  claim every time: Span {
+    result.has(time) == any window in windows { is_tried(time, window, length, now) }
+  }
 
   var found = List<Span>()
-  for window in windows {
+  for next, window in windows {
+    invariant every time: Span {
+      found.has(time) == any done in windows[..next] { is_tried(time, done, length, now) }
+    }
+
+    spec earlier = found
     var start = max(window.starts_at, now).round_up(15m)
     while length <= window.ends_at - start {
+      invariant start >= now and start >= window.starts_at
+      invariant is_on_a_quarter(start) or start >= window.ends_at
+      invariant every time: Span {
+        found.has(time)
+          == (earlier.has(time) or (is_tried(time, window, length, now) and time.starts_at < start))
+      }
+
       found.push(Span { starts_at: start, ends_at: start + length })
       start += 15m
     }
@@ -47,11 +72,43 @@ pub fn within(windows: [Span], length: Duration, now: Moment) -> List<Span> {
   found
 }
 
+spec fn ranks_above(first: Item, second: Item) -> Bool {
+  if first.relays != second.relays { return first.relays < second.relays }
+  if first.status != second.status { return first.status == :ready }
+  first.time.starts_at < second.time.starts_at
+}
+
+spec fn clash(first: Item, second: Item) -> Bool {
+  max(first.time.starts_at, second.time.starts_at) < min(first.time.ends_at, second.time.ends_at)
+}
+
+spec fn are_ranked_and_apart(listed: [Item]) -> Bool {
+  every later in 0..listed.size {
+    every earlier in 0..later {
+      not ranks_above(listed[later], listed[earlier]) and not clash(listed[earlier], listed[later])
+    }
+  }
+}
+
+// It's listed, or overlaps a better item that is, or the list is full of better ones.
+spec fn is_accounted_for(item: Item, listed: [Item], limit: Int) -> Bool {
+  (any other in listed { clash(other, item) and not ranks_above(item, other) })
+    or (listed.size == limit and every other in listed { not ranks_above(item, other) })
+}
+
 // Goes down the ranking, and lists each item unless it overlaps one that's already listed.
 pub fn best(items: [Item], limit: Size) -> List<Item> {
+  claim result.size <= limit and are_ranked_and_apart(result)
+  claim every item in result { items.has(item) }
+  claim every item in items { is_accounted_for(item, result, limit) }
+
   ranked = items.sorted_by(item => (item.relays, item.status != :ready, item.time.starts_at))
   var listed = List<Item>()
-  for item in ranked {
+  for next, item in ranked {
+    invariant listed.size <= limit and are_ranked_and_apart(listed)
+    invariant every each in listed { ranked[..next].has(each) }
+    invariant every done in ranked[..next] { is_accounted_for(done, listed, limit) }
+
     if listed.size < limit and not listed.any(better => better.time.overlaps(item.time)) {
       listed.push(item)
     }
