@@ -141,6 +141,15 @@ pub type MovingRoster {
   pub readonly people: [Interpreter],
   were_available: List<Bool>,
 }
+  claim @were_available.size == @people.size
+  claim every at, person in @people { @were_available[at] == rules.is_free(@hearing, person) }
+  claim if have_own_ids(@people) { @roster.is_of(@hearing, @people) }
+
+spec fn have_own_ids(people: [Interpreter]) -> Bool {
+  every i in 0..people.size {
+    every j in 0..i { people[i].id != people[j].id }
+  }
+}
 
 pub fn MovingRoster.new(hearing: Hearing, people: [Interpreter]) -> MovingRoster {
   were_available = people.map(person => is_available(hearing, person))
@@ -148,9 +157,24 @@ pub fn MovingRoster.new(hearing: Hearing, people: [Interpreter]) -> MovingRoster
 }
 
 pub fn MovingRoster.move_to(edit self, time: Span) {
+  spec before = @hearing
   last_end = @hearing.time.ends_at
   @hearing.time = time
   for at, person in @people {
+    invariant @were_available.size == @people.size
+    invariant every i, each in @people {
+      @were_available[i]
+        == if i < at { rules.is_free(@hearing, each) } else { rules.is_free(before, each) }
+    }
+
+    invariant if have_own_ids(@people) {
+      every direction: Direction, id: Int {
+        @roster.has(direction, id)
+          == (rules.is_eligible(@hearing, @people[..at], id, direction)
+            or rules.is_eligible(before, @people[at..], id, direction))
+      }
+    }
+
     is_free = is_available(@hearing, person)
     if is_free != @were_available[at] or expires_between(person, last_end, time.ends_at) {
       @were_available[at] = is_free
@@ -167,7 +191,23 @@ fn expires_between(person: Interpreter, first: Moment, second: Moment) -> Bool {
 }
 
 fn Roster.remove(edit self, person: Interpreter) {
-  for skill in person.skills {
+  claim every direction: Direction, id: Int {
+    @has(direction, id)
+      == ((old self).has(direction, id)
+        and not (id == person.id and any skill in person.skills {
+          skill.from == direction.from and skill.to == direction.to
+        }))
+  }
+
+  for at, skill in person.skills {
+    invariant every direction: Direction, id: Int {
+      @has(direction, id)
+        == ((old self).has(direction, id)
+          and not (id == person.id and any done in person.skills[..at] {
+            done.from == direction.from and done.to == direction.to
+          }))
+    }
+
     if edit @ids.get(Direction { from: skill.from, to: skill.to }) is some(ids) {
       _ = ids.swap_remove(person.id)
     }

@@ -235,3 +235,26 @@ pub spec fn is_shortest(
       }
     }
 }
+
+// How many links it takes to serve someone, or none if they can't be served.
+pub spec fn fewest_links(
+  hearing: Hearing,
+  people: [Interpreter],
+  who: Participant,
+  side: Side,
+) -> Int? {
+  has_direct = any only: Direction, id: Int {
+    connects(hearing, who, side, only.from, only.to) and is_eligible(hearing, people, id, only)
+  }
+
+  has_relay = any first: Direction, second: Direction, a: Int, b: Int {
+    connects(hearing, who, side, first.from, second.to)
+      and first.to == second.from
+      and is_eligible(hearing, people, a, first)
+      and is_eligible(hearing, people, b, second)
+      and a != b
+  }
+
+  if connects(hearing, who, side, hearing.court_language, hearing.court_language) { return 0 }
+  if has_direct { 1 } else if has_relay { 2 } else { none }
+}

@@ -1,15 +1,14 @@
 // Finds the best times for a hearing, by judging each as an amendment to it would be. Planning
 // hundreds of times can take minutes, so only those that might be listed are planned.
 import json { Json }
-import ./eligibility { MovingRoster, Roster }
-import ./facts { Hearing, Interpreter, Participant, Side }
+import ./eligibility { MovingRoster }
+import ./facts { Hearing, Interpreter }
+import ./outlook { hope_for, ways_for }
 import ./reports { Gap }
 import ./rules
-import ./shortfall
 import ./spans { Span }
 import ./staffing
 import ./times { Item }
-import ./ways { Need, Way }
 
 // `people` have private clients, so the route that holds a search can only run it.
 pub type Search { hearing: Hearing, people: List<Interpreter>, tried: List<Span> }
@@ -53,26 +52,6 @@ pub fn Search.run(self, limit: Size) -> Found {
   }
 
   Found { items: @settle(hopes, limit), never_served }
-}
-
-fn ways_for(hearing: Hearing, roster: Roster, who: Participant, side: Side) -> List<Way> {
-  ways.shortest(Need(hearing, who, side), roster)
-}
-
-// Returns what planning would give, except that it may hope in vain for `ready`.
-fn hope_for(hearing: Hearing, roster: Roster) -> Item? {
-  var relays = 0, needs = List<List<Way>>()
-  for who in hearing.participants {
-    (speak, understand) =
-      (ways_for(hearing, roster, who, :speak), ways_for(hearing, roster, who, :understand))
-    if (try speak.first()) is :relay(_, _) { relays += 1 }
-    if (try understand.first()) is :relay(_, _) { relays += 1 }
-    needs.push(speak)
-    needs.push(understand)
-  }
-
-  is_short = shortfall.is_certain(needs, roster, hearing.team_size())
-  Item { time: hearing.time, status: if is_short { :short_handed } else { :ready }, relays }
 }
 
 // Plans the best times, until all of the best have been planned. Planning never raises a time in
