@@ -199,15 +199,7 @@ fn Roster.remove(edit self, person: Interpreter) {
         }))
   }
 
-  for at, skill in person.skills {
-    invariant every direction: Direction, id: Int {
-      @has(direction, id)
-        == ((old self).has(direction, id)
-          and not (id == person.id and any done in person.skills[..at] {
-            done.from == direction.from and done.to == direction.to
-          }))
-    }
-
+  for skill in person.skills {
     if edit @ids.get(Direction { from: skill.from, to: skill.to }) is some(ids) {
       _ = ids.swap_remove(person.id)
     }

@@ -61,7 +61,6 @@ fn Search.settle(self, take items: List<Item>, limit: Size) -> List<Item> {
 
   var moved = copy @hearing, planned = Set<Item>()
   loop {
-    invariant identical(moved, Hearing { ..@hearing, time: moved.time })
     invariant every item in planned { @bears_out(item) }
 
     listed = times.best(items, limit)

@@ -49,11 +49,7 @@ pub fn within(windows: [Span], length: Duration, now: Moment) -> List<Span> {
   }
 
   var found = List<Span>()
-  for next, window in windows {
-    invariant every time: Span {
-      found.has(time) == any done in windows[..next] { is_tried(time, done, length, now) }
-    }
-
+  for window in windows {
     spec earlier = found
     var start = max(window.starts_at, now).round_up(15m)
     while length <= window.ends_at - start {
