@@ -32,6 +32,10 @@ def most_clients_and_parties(clerk):
         shown = call(clerk, "POST", "/hearings", request, 201)
     assert booked(shown) == [number]
 
+    with timed("a search and a move find the same"):
+        found = call(clerk, "POST", f"/hearings/{shown['id']}/times", {"windows": [span(0, 200)], "limit": 20})
+        assert booked(call(clerk, "POST", f"/hearings/{shown['id']}/move", found["items"][-1])) == [number]
+
     with timed("the 10,000th is"):
         declare("00299, Pa")
     assert call(clerk, "GET", f"/hearings/{shown['id']}")["status"] == "unserved"

@@ -18,6 +18,12 @@ def search(clerk, number, start=SEARCHED, status=200):
     return call(clerk, "POST", f"/hearings/{number}/times", wanted, status, PORTS[0])
 
 
+def move_as_listed(clerk, number, item):
+    shown = call(clerk, "POST", f"/hearings/{number}/move", item)
+    kinds = [paths[side]["kind"] for paths in shown["paths"] for side in ("speak", "understand")]
+    assert (shown["status"], kinds.count("relay")) == (item["status"], item["relays"])
+
+
 def five_participants(clerk):
     """Fourteen people can't fill five teams, which is when the planner is at its slowest."""
     scarce = ["quc", "cak", "kek", "kjb", "ixl"]
@@ -36,10 +42,7 @@ def five_participants(clerk):
             items = search(clerk, number)["items"]
             assert time.monotonic() - start < 3
         assert [item["status"] for item in items] == [status] * 20
-
-        shown = call(clerk, "POST", f"/hearings/{number}/move", items[-1])
-        kinds = [paths[side]["kind"] for paths in shown["paths"] for side in ("speak", "understand")]
-        assert (shown["status"], kinds.count("relay")) == (status, items[-1]["relays"])
+        move_as_listed(clerk, number, items[-1])
 
 
 def beside_a_colleague(count, long_search):
@@ -61,6 +64,8 @@ def largest_hearing(clerk):
     with timed("a search for 100 people, while another clerk works"):
         [found] = beside_a_colleague(1, lambda: search(clerk, number))
     assert len(found["items"]) == 20
+    with timed("they're moved"):
+        move_as_listed(clerk, number, found["items"][-1])
 
 
 def moves_race(clerk):
