@@ -1,7 +1,9 @@
 # Notes
 
 ## Open questions
-None.
+- **Does the three seconds for a search have to hold for every hearing of five?** It holds for the
+  ordinary ones that we tried, but two that we built to be hard take 7 s and 23 s, and the hardest
+  hearing of 100 gets 504 (README.md has them). We would rather be slow or fail than leave out a time.
 
 ## Rules that must always hold
 1. Everyone can speak to the court and understand it through at most two interpreters, or the clerk
@@ -60,6 +62,7 @@ None.
 - A hearing can be scheduled or changed until it ends. After that it's a record, and gets 409.
 - A search's 200 hours include any that have passed. Its default length is the hearing's exact whole
   length, even if the hearing has begun, or that isn't whole minutes, or is over 1,440 of them.
+- A search that waits for its turn goes by the moment when that comes. It ignores `Idempotency-Key`.
 - A move has to meet both its status and its relays. Fewer relays don't make up for `short_handed`.
 - A move only checks the new time, so a name that was saved under an earlier limit doesn't stop it.
 - A move's reply, like an amendment's, shows the hearing as it is by then, which on a retry may be

@@ -99,6 +99,21 @@ earlier than the request. It's judged as amending the hearing to that time would
   then earliest. Each is listed unless it overlaps one that's already listed, until there are `limit`.
 - `never_served`: the entries that `report.unserved` would have at every time tried, if any was.
 
+A search is never cut short. If it hasn't finished in 30 s it gets 504, and the clerk should try fewer
+hours. These are the times for 200 hours, with 2,000 interpreters whose hours differ:
+
+| Hearing | Time |
+|-|-|
+| Five participants | Usually under 0.5 s, and up to 1.5 s if they have hundreds of possible relays or compete for a few people |
+| The same, if every interpreter offers 500 spans within those hours | 2 to 3 s, or 23 s if each also has 100 skills that the hearing could use |
+| Five with overlapping rare languages, and just too few people for teams of four at every time | 7 s |
+| 100 participants, with five languages each | About 3 s |
+| 100 who all need relays from 130 polyglots | 504, since each time takes up to 0.3 s |
+
+Searches take turns, so as not to hold up other requests. On each copy of the server a clerk has two
+running at once, and four in all may be reading the database. The rest wait, within their 30 s. So if
+many clerks send very large searches together, those may get 504, and other searches are slower.
+
 ## Moving a hearing
 
 `POST /hearings/:id/move` takes an item: a `time`, a `status` (`ready` or `short_handed`) and `relays`
@@ -147,7 +162,8 @@ match "María López", and "Acme Inc." doesn't match "Acme Holdings Inc.". Nor d
 
 No clerk is shown a private client, but two things can be worked out:
 
-- A clerk can test a guess at a client, by naming it as a party and seeing who is booked.
+- A clerk can test a guess at a client, by naming it as a party and seeing who is booked, or which
+  times are found.
 - An interpreter can tell from the numbering how many entries of work there are in all.
 
 ## What's proved
@@ -191,6 +207,18 @@ write is only tested, or checked as below.
 - When an interpreter's records change, each hearing that's found for them is staffed again if they
   may no longer work one of their links, and no other is. The compiler checks that no route
   can reach their skills, availability and work to write them, except by asking for such a change.
+- A move only succeeds if the hearing was staffed again with nobody unserved, no more relays than were
+  asked for, and an empty report if `ready` was. That a refusal changes nothing is only tested.
+- Each time that a search lists has just the status and relays that planning the hearing at that time
+  gives. That it's told of the same interpreters as a move is only tested.
+
+These parts of a search are each proved. That together they leave out no time is only tested.
+
+- Given the joined windows and the length, the times to try are just those that the rule names.
+- Given interpreters with different ids, it knows exactly who is eligible at each time. It only
+  drops a time as `unserved` if someone can't be served then, and counts the relays that are needed.
+- Given each time's status and relays, the list is in ranking order, within `limit`, and has no
+  overlaps. A time is only passed over for a better one that overlaps it, or a full list of better ones.
 
 ## What's checked at run time
 
@@ -220,8 +248,13 @@ build from before the check gets 500 if it changes the parties of a hearing that
 - Reading interpreters from the database, saving and showing a plan, and replacing someone who
   withdraws. These are compared with a plain model, as two courts schedule, amend, staff and
   cancel hearings, before and after they begin, while policies and interpreters' records change.
-- That nothing else in a reply to a clerk, such as a refusal, depends on private clients. Scenes are
-  played with different clients, and every route's replies are compared. Timing isn't compared.
+- A whole search, including `never_served`, and the shortcut that tells that a time can't be `ready`.
+  These are compared with planning every time. Searches, and moves to what they list, are also
+  compared with the plain model. test/searches.py and slow/hardest_search.py run large ones while
+  another clerk works, and the other times above were measured by hand.
+- That nothing else in a reply to a clerk, such as a refusal or a search, gives away a private
+  client. Scenes are played with different clients, or with no time offered in place of a client, and
+  every route's replies are compared. Timing isn't compared.
 - Who may call each route, retries, and requests that race.
 - Size. With 2,000 interpreters a hearing is staffed in about 20 ms, and the hardest one that we
   could make, of 100 participants, in 0.3 s (test/real_size.py). Private work adds to that.
