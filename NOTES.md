@@ -1,9 +1,13 @@
 # Notes
 
 ## Open questions
-- **Does the three seconds for a search have to hold for every hearing of five?** It holds for the
-  ordinary ones that we tried, but two that we built to be hard take 7 s and 23 s, and the hardest
-  hearing of 100 gets 504 (README.md has them). We would rather be slow or fail than leave out a time.
+- **What should a request show for someone whose private client is a party?** It shows `unavailable`,
+  just as if they weren't free. But if they're free and the hearing would have no place for them
+  anyway, it shows `no_place`. The ticket's order would give `unavailable` there too, which would give
+  away a client who keeps nobody from being booked, so rule 7 wins. The price is that, for such a
+  person, a client doesn't read the same as not being free. Putting `no_place` first would give both.
+- **May a request cost partners at a hearing that wouldn't be `ready` anyway?** We let it, since the
+  ticket only protects `ready`. It may then get a relay with smaller teams, and the report says so.
 
 ## Rules that must always hold
 1. Everyone can speak to the court and understand it through at most two interpreters, or the clerk
@@ -26,6 +30,9 @@
    time gives just that status and number of relays. No time is left out except by README.md's rules.
 10. A move gives at least what was asked, or leaves the hearing and every booking exactly as they
     were, even when requests race.
+11. A request's outcome is `booked` exactly when that person is among the hearing's interpreters.
+12. A hearing whose request isn't met is staffed just as it would be with no request. A request takes
+    nobody from another hearing, and never turns a `ready` hearing into a `short_handed` one.
 
 ## Other rules
 - One service has several courts, which share the interpreters. Booking is first come, first served,
@@ -41,9 +48,18 @@
 - A hearing is long if it lasts more than `partners_after_minutes`. Each link then wants `team_size`
   people. Nobody is made a partner while they're needed for another pair of languages, even if that
   leaves a partner missing.
-- Among interpreters who would do equally well, those already booked for the hearing come first, then
-  those with the fewest skills, and then the oldest account. Accepted credentials all count the same.
-  Paths are settled one at a time, so where they compete, staffing again may still swap some people.
+- Among interpreters who would do equally well, and weren't requested, those already booked for the
+  hearing come first, then those with the fewest skills, and then the oldest account. Accepted
+  credentials all count the same. Paths are settled one at a time, so where they compete, staffing
+  again may still swap some people.
+- A requested interpreter keeps the pair of languages that they'd have had anyway, or else takes one
+  that the hearing would use, even if they only work one way. Failing that, a path is changed to
+  another of the participant's languages, or to another relay.
+- A request is `no_place` if meeting it would take a relay where someone direct is free, or leave more
+  people with two pairs of languages. So is one for a signer who lacks video.
+- A `requested_interpreter` of null is no request. One who has listed nothing yet is `unavailable`.
+- A search and a move staff the hearing with its request, but a time isn't ranked or refused by
+  whether that's met. So a move can lose the requested person.
 - Spans of availability that touch are joined, and one hearing may start as another ends.
 - The moment of a request is when its transaction began, by the database's clock.
 - The parties are those in `parties` and the participants whose role is `party`. There has to be one.
@@ -54,7 +70,7 @@
 - When an interpreter's change rules them out of a hearing that isn't over, it's restaffed in the same
   request. Nobody is sent a message, so clerks and interpreters have to look at their lists.
 - Otherwise a plan stays as it is until the clerk amends the hearing or asks for staffing again. That
-  includes a new policy, a new direct interpreter, and one who is freed by a cancellation.
+  includes a new policy, a new direct interpreter, and one who comes free, even if they're requested.
 - Someone who can't sign for want of video, and who also lists a spoken language that nobody
   interprets, is reported with `no_interpreter`.
 - `ADMIN_TOKEN` signs in as account 1. A token that's issued for that account works beside it, and

@@ -99,8 +99,9 @@ earlier than the request. It's judged as amending the hearing to that time would
   then earliest. Each is listed unless it overlaps one that's already listed, until there are `limit`.
 - `never_served`: the entries that `report.unserved` would have at every time tried, if any was.
 
-A search is never cut short. If it hasn't finished in 30 s it gets 504, and the clerk should try fewer
-hours. These are the times for 200 hours, with 2,000 interpreters whose hours differ:
+A search for an ordinary hearing takes under three seconds. A hard one may take longer, since no time
+is ever left out. If it hasn't finished in 30 s it gets 504, and the clerk should try fewer hours.
+These are the times for 200 hours, with 2,000 interpreters whose hours differ:
 
 | Hearing | Time |
 |-|-|
