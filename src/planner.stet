@@ -3,12 +3,14 @@ import ./eligibility { Roster }
 import ./facts { Direction, Hearing, Interpreter, Participant, Side }
 import ./partners
 import ./plans { Link, Path, Paths, Plan, Relay }
+import ./reports { Report }
 import ./rules
 import ./seating { Seating }
 import ./ways { Need, Way }
 
-// Where several people would do equally well, the earlier in `people` is chosen.
-pub fn plan(hearing: Hearing, people: [Interpreter]) -> Plan {
+// The person who is `requested` gets a place if there is one. Otherwise, where several people would
+// do equally well, the earlier in `people` is chosen.
+pub fn plan(hearing: Hearing, people: [Interpreter], requested: Int? = none) -> Plan {
   claim result.paths.size == hearing.participants.size
   claim every at, participant in hearing.participants {
     every side: Side {
@@ -35,36 +37,85 @@ pub fn plan(hearing: Hearing, people: [Interpreter]) -> Plan {
     participant => Side.all.map(side => Need(hearing, participant, side))
   )
   seats = Seating(needs, roster, hearing.team_size())
+  usual = follow(hearing, roster, seats)
+  wanted = requested else return usual
+  place = place_for(wanted, usual, roster) else return usual
+  changed = follow(hearing, roster, seats.with_lead(wanted, place))
+  is_met = changed.interpreter_ids().has(wanted)
+  if is_met and Report(hearing, changed).may_replace(Report(hearing, usual)) {
+    changed
+  } else {
+    usual
+  }
+}
+
+// Returns where this person already works, or else a link that they could take over, in both
+// directions if they can.
+fn place_for(id: Int, made: Plan, roster: Roster) -> Direction? {
+  open = made.links().filter(link => roster.has(link.direction(), id))
+  best =
+    try open.min_by(link => (not link.has(id), not roster.has(link.direction().reversed(), id)))
+  best.direction()
+}
+
+spec fn keeps_the_rules(hearing: Hearing, people: [Interpreter], made: Plan) -> Bool {
+  made.paths.size == hearing.participants.size
+    and (every at, who in hearing.participants {
+      every side: Side {
+        rules.is_sound(hearing, people, who, side, made.paths[at].to(side))
+          and rules.is_shortest(hearing, people, who, side, made.paths[at].to(side))
+      }
+    })
+    and every link in rules.links_in(made) { rules.is_staffed(hearing, people, link) }
+}
+
+// Makes the plan that these seats suggest, as far as the rules allow.
+fn follow(hearing: Hearing, roster: Roster, seats: Seating) -> Plan {
+  claim result.paths.size == hearing.participants.size
+  claim every people: [Interpreter] {
+    if roster.is_of(hearing, people) { keeps_the_rules(hearing, people, result) }
+  }
+
+  claim rules.partners_can_rest(rules.links_in(result))
+  claim every link in rules.links_in(result) {
+    partners.is_filled(rules.links_in(result), link, roster, rules.partners_wanted(hearing))
+  }
+
   led = choose_leads(hearing, roster, seats)
   made = partners.add(led, roster, seats, hearing.team_size())
   spec links = rules.links_in(made)
-  prove every at, who in hearing.participants {
-    rules.is_sound(hearing, people, who, :speak, made.paths[at].speak)
-      and rules.is_sound(hearing, people, who, :understand, made.paths[at].understand)
+  prove every people: [Interpreter] {
+    if roster.is_of(hearing, people) { keeps_the_rules(hearing, people, made) }
   } by {
-    stays_sound(
-      hearing,
-      people,
-      roster,
-      who,
-      :speak,
-      led.paths[at].speak,
-      made.paths[at].speak,
-      links,
-    )
-    stays_sound(
-      hearing,
-      people,
-      roster,
-      who,
-      :understand,
-      led.paths[at].understand,
-      made.paths[at].understand,
-      links,
-    )
+    prove every at, who in hearing.participants {
+      rules.is_sound(hearing, people, who, :speak, made.paths[at].speak)
+        and rules.is_sound(hearing, people, who, :understand, made.paths[at].understand)
+    } by {
+      stays_sound(
+        hearing,
+        people,
+        roster,
+        who,
+        :speak,
+        led.paths[at].speak,
+        made.paths[at].speak,
+        links,
+      )
+      stays_sound(
+        hearing,
+        people,
+        roster,
+        who,
+        :understand,
+        led.paths[at].understand,
+        made.paths[at].understand,
+        links,
+      )
+    }
+
+    prove every link in rules.links_in(made) { rules.is_staffed(hearing, people, link) }
   }
 
-  prove every link in rules.links_in(made) { rules.is_staffed(hearing, people, link) }
   made
 }
 
@@ -186,13 +237,16 @@ fn staff(way: Way, roster: Roster, seats: Seating) -> Path {
   }
 }
 
-// Those who were seated for this direction come first, and of those, whoever has no other job. Any
-// of the others would have to double up, which is still better than leaving a participant out.
+// After a requested lead come those who were seated for this direction, and of those, whoever has
+// no other job. Any of the others would have to double up, which is still better than leaving a
+// participant out.
 fn candidates(direction: Direction, roster: Roster, seats: Seating) -> Set<Int> {
   claim every id: Int { result.has(id) == roster.has(direction, id) }
 
   seated = seats.team(direction, roster)
-  seated.filter(id => not seats.stands_in(id)).union(seated).union(roster.who(direction))
+  usual = seated.filter(id => not seats.stands_in(id)).union(seated).union(roster.who(direction))
+  lead = seats.lead_for(direction) else return usual
+  if usual.has(lead) { Set.of([lead]).union(usual) } else { usual }
 }
 
 fn new_link(direction: Direction, interpreter: Int) -> Link {

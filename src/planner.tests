@@ -11,8 +11,8 @@ fn describe(path: Path) -> Text {
 }
 
 // Returns each participant's path to the court, and then their path back.
-fn outcome(hearing: Hearing, skills: [Str]) -> List<Text> {
-  plan(hearing, interpreters(skills)).paths
+fn outcome(hearing: Hearing, skills: [Str], requested: Int? = none) -> List<Text> {
+  plan(hearing, interpreters(skills), requested).paths
     .map(paths => { "{describe(paths.speak)} / {describe(paths.understand)}" })
 }
 
@@ -127,4 +127,35 @@ test "working both ways is no advantage if only one is needed" {
   var hearing = short_hearing("es")
   hearing.participants[0].understands = ["en"]
   expect outcome(hearing, ["es>en", "es=en"]) == ["es>en:1 / same"]
+}
+
+// ## Requests
+
+test "someone who is requested goes first, and leads a team that they'd have been a partner on" {
+  skills: List<Str> = ["es=en", "es=en", "es=en"]
+  expect outcome(short_hearing("es"), skills, requested: 3) == ["es>en:3 / en>es:3"]
+  expect outcome(long_hearing("es"), skills, requested: 3) == ["es>en:3+1 / en>es:3+1"]
+  expect outcome(long_hearing("es"), skills, requested: 2) == ["es>en:2+1 / en>es:2+1"]
+}
+
+test "someone who is requested may take one direction, or one link of a relay" {
+  expect outcome(short_hearing("es"), ["es=en", "en>es"], requested: 2) == ["es>en:1 / en>es:2"]
+  expect outcome(short_hearing("mam"), ["mam=es", "es=en", "es=en"], requested: 3)
+    == ["mam>es:1 es>en:3 / en>es:3 es>mam:1"]
+  expect outcome(short_hearing("mam"), ["mam=es", "es=en", "mam=es es=en"], requested: 3)
+    == ["mam>es:3 es>en:2 / en>es:2 es>mam:3"]
+}
+
+test "someone who is requested keeps their own pair, or else takes one that they work both ways" {
+  hearing = short_hearing("es fr")
+  expect outcome(hearing, ["es=en", "es=en fr=en", "fr=en"], requested: 2)
+    == ["es>en:1 / en>es:1", "fr>en:2 / en>fr:2"]
+  expect outcome(hearing, ["es=en", "fr=en", "es>en fr=en"], requested: 3)
+    == ["es>en:1 / en>es:1", "fr>en:3 / en>fr:3"]
+}
+
+test "a request never makes a path longer" {
+  expect outcome(short_hearing("mam"), ["mam=en", "mam=es", "es=en"], requested: 2)
+    == ["mam>en:1 / en>mam:1"]
+  expect outcome(short_hearing("en"), ["es=en"], requested: 1) == ["same / same"]
 }

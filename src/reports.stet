@@ -63,6 +63,12 @@ pub fn Report.status(self) -> Status {
   if @missing_partners.is_empty() and @doubled_up.is_empty() { :ready } else { :short_handed }
 }
 
+// Whether a plan that meets a request may be used in place of the usual one. Doubling up stays a
+// last resort, even at a hearing that isn't ready.
+pub fn Report.may_replace(self, usual: Report) -> Bool {
+  (@status() == :ready or usual.status() != :ready) and @doubled_up.size <= usual.doubled_up.size
+}
+
 spec fn lists(unserved: [Gap], at: Int, side: Side) -> Bool {
   any gap in unserved { gap.participant == at and gap.cannot == side }
 }

@@ -17,7 +17,11 @@ pub type Seating {
   chosen: Map<Need, Way> = Map(),
   // Those who are expected to take a direction that has nobody seated, on top of their own.
   stand_ins: Set<Int> = Set(),
+  lead: Lead? = none,
 }
+
+// Someone who goes ahead of those who sit at a pair of languages.
+data Lead { id: Int, pair: Direction }
 
 type Choice = (Need, List<Way>)
 
@@ -77,6 +81,14 @@ fn Seating.starting_with(
 fn Seating.smallest_team(self, roster: Roster, team_size: Int) -> Int {
   directions = @chosen.values().flat_map(way => way.directions())
   directions.map(direction => Int(@team(direction, roster).size)).min() else team_size
+}
+
+pub fn Seating.with_lead(self, id: Int, direction: Direction) -> Seating {
+  Seating { ..self, lead: Lead { id, pair: direction.pair() } }
+}
+
+pub fn Seating.lead_for(self, direction: Direction) -> Int? {
+  if @lead is some(lead) and lead.pair == direction.pair() { lead.id } else { none }
 }
 
 pub fn Seating.stands_in(self, id: Int) -> Bool { @stand_ins.has(id) }
