@@ -39,23 +39,26 @@ pub fn plan(hearing: Hearing, people: [Interpreter], requested: Int? = none) -> 
   seats = Seating(needs, roster, hearing.team_size())
   usual = follow(hearing, roster, seats)
   wanted = requested else return usual
-  place = place_for(wanted, usual, roster) else return usual
-  changed = follow(hearing, roster, seats.with_lead(wanted, place))
-  is_met = changed.interpreter_ids().has(wanted)
-  if is_met and Report(hearing, changed).may_replace(Report(hearing, usual)) {
-    changed
-  } else {
-    usual
-  }
+  changed = give_a_place(hearing, roster, seats, usual, wanted)
+    else make_a_place(hearing, roster, needs, wanted)
+    else return usual
+  if Report(hearing, changed).may_replace(Report(hearing, usual)) { changed } else { usual }
 }
 
-// Returns where this person already works, or else a link that they could take over, in both
-// directions if they can.
-fn place_for(id: Int, made: Plan, roster: Roster) -> Direction? {
+// Has this person lead the pair of languages that they already have in the plan that was `made`
+// from these seats. If they have none, they take over a link, in both directions if they can.
+fn give_a_place(hearing: Hearing, roster: Roster, seats: Seating, made: Plan, id: Int) -> Plan? {
   open = made.links().filter(link => roster.has(link.direction(), id))
-  best =
+  place =
     try open.min_by(link => (not link.has(id), not roster.has(link.direction().reversed(), id)))
-  best.direction()
+  changed = follow(hearing, roster, seats.with_lead(id, place.direction()))
+  if changed.interpreter_ids().has(id) { changed } else { none }
+}
+
+// Shares people out afresh, so that some path takes a way that this person can work on.
+fn make_a_place(hearing: Hearing, roster: Roster, needs: [Need], id: Int) -> Plan? {
+  seats = try Seating.with_a_way_for(id, needs, roster, hearing.team_size())
+  give_a_place(hearing, roster, seats, follow(hearing, roster, seats), id)
 }
 
 spec fn keeps_the_rules(hearing: Hearing, people: [Interpreter], made: Plan) -> Bool {

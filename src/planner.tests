@@ -159,3 +159,27 @@ test "a request never makes a path longer" {
     == ["mam>en:1 / en>mam:1"]
   expect outcome(short_hearing("en"), ["es=en"], requested: 1) == ["same / same"]
 }
+
+test "a request can change a relay, or which of someone's languages is used" {
+  expect outcome(short_hearing("mam es"), ["mam=es", "es=en", "mam=fr", "fr=en"], each(3, 4))
+    == ["mam>fr:3 fr>en:4 / en>fr:4 fr>mam:3", "es>en:2 / en>es:2"]
+
+  var hearing = short_hearing("mam mam")
+  hearing.participants[1].speaks.push("es")
+  hearing.participants[1].understands.push("es")
+  expect outcome(hearing, ["mam=en", "es=en"], requested: 2)
+    == ["mam>en:1 / en>mam:1", "es>en:2 / en>es:2"]
+}
+
+test "a request only costs a partner if the hearing wouldn't be ready anyway" {
+  skills: List<Str> = ["mam=es", "mam=es", "es=en", "mam=fr", "fr=en", "es=en"]
+  expect outcome(long_hearing("mam"), skills, requested: 4)
+    == ["mam>es:1+2 es>en:3+6 / en>es:3+6 es>mam:1+2"]
+  expect outcome(long_hearing("mam"), skills[..5], requested: 4)
+    == ["mam>fr:4 fr>en:5 / en>es:3 es>mam:1+2"]
+}
+
+test "nobody takes a second pair of languages to meet a request" {
+  expect outcome(short_hearing("mam de ase"), ["mam=es", "es=en", "de=en fr=en", "mam=fr"], 4)
+    == ["mam>es:1 es>en:2 / en>es:2 es>mam:1", "de>en:3 / en>de:3", "missing / missing"]
+}

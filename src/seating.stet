@@ -23,13 +23,38 @@ pub type Seating {
 // Someone who goes ahead of those who sit at a pair of languages.
 data Lead { id: Int, pair: Direction }
 
-type Choice = (Need, List<Way>)
+// One of these ways has to be taken, for a need, or else to meet a request.
+type Choice = (Need?, List<Way>)
 
-pub fn Seating.new(needs: [Need], roster: Roster, team_size: Int) -> Seating {
-  // Those with the least choice go first, so that the others can share their interpreters.
-  var choices = Set.of(needs).map(need => (need, ways.shortest(need, roster)))
+// Those with the least choice go first, so that the others can share their interpreters.
+fn choices_for(needs: [Need], roster: Roster) -> List<Choice> {
+  var choices = Set.of(needs).map(need => (some(need), ways.shortest(need, roster)))
   choices.retain(choice => not choice.1.is_empty())
   choices.sort_by(choice => choice.1.size)
+  choices
+}
+
+pub fn Seating.new(needs: [Need], roster: Roster, team_size: Int) -> Seating {
+  Seating.settle(choices_for(needs, roster), roster, team_size)
+}
+
+// Has some need take a way that this person can work on, or returns none if no need has one.
+pub fn Seating.with_a_way_for(id: Int, needs: [Need], roster: Roster, team_size: Int) -> Seating? {
+  var choices = choices_for(needs, roster)
+  theirs = Set.of(choices.flat_map(choice => {
+    choice.1.filter(way => way.directions().any(direction => roster.has(direction, id)))
+  }))
+
+  if theirs.is_empty() { return none }
+
+  // These win a tie, so that someone who speaks through this person also listens through them.
+  for edit choice in choices { choice.1.sort_by(way => not theirs.has(way)) }
+
+  choices.insert(0, (none, theirs.keys()))
+  Seating.settle(choices, roster, team_size)
+}
+
+fn Seating.settle(take choices: List<Choice>, roster: Roster, team_size: Int) -> Seating {
   quick = Seating.starting_with(Map(), choices, roster, team_size)
 
   // That never goes back on a way, so it can miss an arrangement whose teams are all larger.
@@ -54,9 +79,15 @@ fn Seating.starting_with(
   team_size: Int,
 ) -> Seating {
   useful = Set.of(choices.flat_map(choice => choice.1.flat_map(way => way.directions())))
-  var seating = Seating { seats, useful }
+  var seating = Seating { seats, useful }, for_request: Way? = none
   for (need, options) in choices {
-    seating.chosen[need] = seating.choose(options, roster, team_size)
+    way = if for_request is some(taken) and options.has(taken) {
+      copy taken
+    } else {
+      seating.choose(options, roster, team_size)
+    }
+
+    if need is some(own) { seating.chosen[own] = way } else { for_request = way }
   }
 
   // Nobody is spent as a partner until everyone has an interpreter, and every direction gets a

@@ -188,3 +188,41 @@ test "of relays that would do equally well, the one with the earliest people is 
   expect passed_over == 0
   expect contested > 500
 }
+
+test "a request is met whenever a small hearing could have full teams with that person" {
+  set_time_limit(5m)
+  var rng = random.new(5), rerouted = 0, refused = 0
+  for round in 0..3_000 {
+    languages = foreign.filter(language => language == "mam" or rng.below(4) == 0)
+    people = List.filled_by(3 + rng.below(7), id => {
+      if round % 4 == 0 { any_interpreter(id, edit rng) } else { relay_interpreter(id, edit rng) }
+    })
+
+    wanted = rng.below(people.size)
+    needs = languages
+      .flat_map(own => [allowed_ways(people, own, "en"), allowed_ways(people, "en", own)])
+      .filter(options => not options.is_empty())
+    theirs = needs.flat_map(options => {
+      options.filter(way => way.any(direction => able(people, direction).has(wanted)))
+    })
+
+    best = best_team(needs + [theirs], people, [])
+    for team_size in 1..=3 {
+      hearing = hearing_for(languages, team_size)
+      (usual, plan) = (planner.plan(hearing, people), planner.plan(hearing, people, wanted))
+      fits_as_usual = usual.links().any(link => able(people, link.direction()).has(wanted))
+      expect not plan.links().any(link => link.partners.has(wanted))
+      if plan.interpreter_ids().has(wanted) {
+        expect plan.links().all(link => link.team().size >= min(best, team_size))
+        if best > 0 { expect Report(hearing, plan).doubled_up.is_empty() }
+        if not fits_as_usual { rerouted += 1 }
+      } else {
+        expect plan == usual and not fits_as_usual
+        expect best == 0 or (best < team_size and Report(hearing, usual).status() == :ready)
+        if not theirs.is_empty() { refused += 1 }
+      }
+    }
+  }
+
+  expect rerouted > 200 and refused > 20
+}
