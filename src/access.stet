@@ -80,6 +80,10 @@ Accounts is tables.Shared { name = "account" }
 
 pub fn accounts(_: Staff<Text>) -> sql.Writable<Accounts, sql.Everyone> { Accounts.rows() }
 
+pub fn is_interpreter(edit tx: Tx, id: Int) -> Bool {
+  tx.one<Role>("select role from {Accounts.rows()} where id = {id}") == :interpreter
+}
+
 pub type Languages {}
 
 Languages is tables.Shared {

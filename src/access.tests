@@ -68,6 +68,9 @@ test "each route keeps courts apart" {
       :shared("GET /courts"),
       // This is a length, so it works even if it equals one of another court's ids.
       :shared_input("POST /hearings/:id/times", "minutes"),
+      // Interpreters serve every court, so any clerk may request any of them.
+      :shared_input("POST /hearings", "requested_interpreter"),
+      :shared_input("PUT /hearings/:id", "requested_interpreter"),
     ],
     read_rows: test_db.rows,
   )

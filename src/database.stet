@@ -201,6 +201,24 @@ pub Migrations is db.Schema {
         """,
     ).ignorable(),
     db_rules.drop("booking_has_its_hearings_time").ignorable(),
+    // An earlier build would staff a hearing without its request, so these aren't ignorable.
+    db.step(
+      "add_requested_interpreter",
+      """
+        alter table hearing
+          add column requested_interpreter bigint references account,
+          add column request_outcome text
+        """,
+    ),
+    db_rules.always(
+      "request_outcome_follows_bookings",
+      "hearing",
+      """
+        (request_outcome is null) = (requested_interpreter is null)
+          and (request_outcome is not distinct from 'booked') = exists (select 1 from booking
+            where booking.hearing_id = hearing.id and booking.interpreter_id = hearing.requested_interpreter)
+        """,
+    ),
   ]
 }
 

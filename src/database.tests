@@ -107,6 +107,26 @@ test "a hearing can't be saved with someone who's neither served nor reported" {
   })
 }
 
+test "a request has an outcome, which is `booked` just if that person is" {
+  with_relay(() => {
+    expect_each_breaks("request_outcome_follows_bookings", [
+      "update hearing set requested_interpreter = 6",
+      "update hearing set request_outcome = 'no_place'",
+      "update hearing set requested_interpreter = 6, request_outcome = 'booked'",
+      "update hearing set requested_interpreter = 5, request_outcome = 'unavailable'",
+    ])
+
+    expect refusal_of(["update hearing set requested_interpreter = 5, request_outcome = 'booked'"])
+      is none
+    expect_each_breaks("request_outcome_follows_bookings", [
+      """
+        with gone as (delete from booking where interpreter_id = 5)
+        update hearing set plan = replace(plan::text, '[5]', '[]')::jsonb
+        """,
+    ])
+  })
+}
+
 fn is_refused_for_conflict(change: [Sql], undo: [Sql]) -> Bool {
   refusal = refusal_of(change)
   if refusal is some(why) {

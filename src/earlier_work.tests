@@ -255,3 +255,14 @@ test "a hearing that an earlier build staffed gets a stand-in once it has begun"
     expect outcome(clerk.client.post("/hearings/1/staffing", "")) == ("ready", [bo.id])
   })
 }
+
+test "a hearing that an earlier build saved has no request, and can be given one" {
+  with_old_rows((clerk, ann) => {
+    old_body = clerk.client.get("/hearings/1").body
+    expect not old_body.contains("request")
+
+    asking = Notice { ..json.decode<Notice>(old_body), requested_interpreter: ann.id }
+    reply = clerk.client.put("/hearings/1", json.encode(asking))
+    expect outcome(reply) == ("unserved", []) and reply.text_at("request_outcome") == "unavailable"
+  })
+}

@@ -7,13 +7,13 @@ pub fn can_use(hearing: Hearing, language: Str, has_video: Bool) -> Bool {
   not hearing.signed_languages.has(language) or (hearing.has_video and has_video)
 }
 
-fn has_conflict(hearing: Hearing, person: Interpreter) -> Bool {
+pub fn has_conflict(hearing: Hearing, person: Interpreter) -> Bool {
   claim result == rules.worked_privately_for_a_party(hearing, person)
 
   person.earlier_work.any(work => work.kind == :private and hearing.parties.has_match(work.party))
 }
 
-fn is_available(hearing: Hearing, person: Interpreter) -> Bool {
+pub fn is_available(hearing: Hearing, person: Interpreter) -> Bool {
   claim result == rules.is_free(hearing, person)
 
   // Nobody is wanted at a moment that they didn't offer, or when they're at another hearing.

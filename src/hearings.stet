@@ -17,6 +17,7 @@ import ./notices { Notice }
 import ./plans { Path, Plan }
 import ./policy { Policy }
 import ./reports { Report, Status }
+import ./requests { Outcome }
 import ./spans { Span }
 import ./staffing
 import ./time_search { Found }
@@ -53,6 +54,10 @@ fn check_notice(edit tx: Tx, notice: Notice, now: Moment) {
   // With no party, nobody would be checked for a conflict.
   if notice.party_names().is_empty() { fail fields.invalid("parties", "must name a party") }
   for name in notice.party_names() { fields.check_party_name("parties", name) }
+
+  if notice.requested_interpreter is some(id) and not access.is_interpreter(edit tx, id) {
+    fail fields.invalid("requested_interpreter", "names no interpreter")
+  }
 }
 
 fn schedule(clerk: Clerk, edit tx: Tx, notice: Notice) -> Saved {
@@ -60,9 +65,9 @@ fn schedule(clerk: Clerk, edit tx: Tx, notice: Notice) -> Saved {
   check_notice(edit tx, notice, now)
   id = row.required(tx.execute_one<Int>("""
     insert into {access.hearings_of(clerk)}
-      (court_id, case_name, starts_at, ends_at, has_video, parties, participants)
+      (court_id, case_name, starts_at, ends_at, has_video, parties, participants, requested_interpreter)
     values ({clerk.court_id}, {notice.case_name}, {notice.time.starts_at}, {notice.time.ends_at},
-      {notice.has_video}, {notice.parties}::text[], {notice.participants})
+      {notice.has_video}, {notice.parties}::text[], {notice.participants}, {notice.requested_interpreter})
     returning id
     """))
 
@@ -190,6 +195,7 @@ data Staffed is Row {
   plan: AsText<Plan>,
   report: AsText<Report>,
   status: Status,
+  request_outcome: Outcome?,
 }
 
 data NamedPaths { name: Text, speak: Path, understand: Path }
@@ -199,6 +205,7 @@ data View is Json {
   id: Int,
   status: Status,
   notice: Flat<Notice>,
+  request_outcome: Outcome?,
   policy: Policy,
   interpreters: List<Person>,
   paths: List<NamedPaths>,
@@ -212,6 +219,7 @@ fn view(clerk: Clerk, edit tx: Tx, id: Int) -> View? {
     id,
     status: found.status,
     notice: Flat(found.notice),
+    request_outcome: found.request_outcome,
     policy: found.policy.value,
     interpreters: tx.all<Person>("select id, name from {access.booked_by(clerk, id)} order by id"),
     paths: List.filled_by(attendees.size, at => {

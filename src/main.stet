@@ -4,8 +4,9 @@
 //
 // staffing.stet joins the routes to the planner, which is pure: eligibility.stet says who may work,
 // ways.stet which languages connect, seating.stet and seat_search.stet who should go where, and
-// planner.stet puts those together, with partners.stet. reports.stet then says what's missing.
-// time_search.stet asks the planner about other times, and times.stet ranks them.
+// planner.stet puts those together, with partners.stet. reports.stet then says what's missing, and
+// requests.stet what came of asking for someone. time_search.stet asks the planner about other
+// times, and times.stet ranks them.
 
 import cores
 import keys

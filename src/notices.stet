@@ -26,6 +26,7 @@ pub data Notice {
   has_video: Bool,
   parties: Parties,
   participants: AsText<Attendees>,
+  requested_interpreter: Int? = none,
 }
 
 pub Notice is Json, Row

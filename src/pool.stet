@@ -119,14 +119,15 @@ pub fn interpreter(edit tx: Tx, listed: Listing, hearing: Hearing) -> Interprete
   }
 }
 
-// Returns those who have a skill that one of the hearing's paths could use, with what's needed to
-// tell whether they're free at any time within `during`. Who they are and their order don't depend
-// on any time, so a search can read them once.
+// Returns those who have a skill that one of the hearing's paths could use, and whoever is
+// `requested`, with what's needed to tell whether they're free at any time within `during`. Who
+// they are and their order don't depend on any time, so a search can read them once.
 pub fn candidates(
   edit tx: Tx,
   hearing: Hearing,
   hearing_id: Int,
   during: [Span],
+  requested: Int?,
 ) -> List<Interpreter> {
   // One conflict is enough to exclude someone, and thousands wouldn't fit in memory.
   claim if succeeds {
@@ -147,7 +148,7 @@ pub fn candidates(
       or (from_language = {court} and to_language = any({shared})))
     """)
 
-  with_skills(edit tx, hearing, hearing_id, during, useful)
+  with_skills(edit tx, hearing, hearing_id, during, requested, useful)
 }
 
 data Account is Row { id: Int, has_video: Bool }
@@ -161,6 +162,7 @@ fn with_skills(
   hearing: Hearing,
   hearing_id: Int,
   during: [Span],
+  requested: Int?,
   wanted: sql.Rows<access.Skills>,
 ) -> List<Interpreter> {
   claim if succeeds {
@@ -168,7 +170,9 @@ fn with_skills(
   }
 
   skills = tx.all<SkillOf>("select * from {wanted} order by id")
-  ids = Set.of(skills.map(found => found.interpreter_id)).keys()
+  var ids = Set.of(skills.map(found => found.interpreter_id)).keys()
+  if requested is some(id) { _ = ids.push_unique(id) }
+
   accounts = tx.all<Account>("""
     select id, has_video from {access.all_accounts()} where id = any({ids})
     order by

@@ -10,10 +10,12 @@ pub fn report_only_follows_the_plan(
   hearing: Hearing,
   ours: [Interpreter],
   theirs: [Interpreter],
+  requested: Int?,
 ) -> Bool fails nothing {
   claim result
 
-  (first, second) = (staffing.decide(hearing, ours), staffing.decide(hearing, theirs))
+  (first, second) =
+    (staffing.decide(hearing, ours, requested), staffing.decide(hearing, theirs, requested))
   first.0 != second.0 or first.1 == second.1
 }
 
@@ -30,13 +32,18 @@ spec fn look_alike(hearing: Hearing, first: Interpreter, second: Interpreter) ->
 }
 
 // A plan and its report depend on who is ruled out, and not on why, or on any other client.
-pub fn reasons_are_hidden(hearing: Hearing, ours: [Interpreter], theirs: [Interpreter]) -> Bool
-    fails nothing {
+pub fn reasons_are_hidden(
+  hearing: Hearing,
+  ours: [Interpreter],
+  theirs: [Interpreter],
+  requested: Int?,
+) -> Bool fails nothing {
   proved require ours.size == theirs.size
   proved require every at, person in ours { look_alike(hearing, person, theirs[at]) }
   claim result
 
-  (first, second) = (staffing.decide(hearing, ours), staffing.decide(hearing, theirs))
+  (first, second) =
+    (staffing.decide(hearing, ours, requested), staffing.decide(hearing, theirs, requested))
 
   // The planner only uses people to make its roster, and that comes out the same.
   prove identical(eligibility.offers(hearing, ours), eligibility.offers(hearing, theirs))

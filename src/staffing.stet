@@ -14,6 +14,7 @@ import ./plans { Plan }
 import ./policy { Policy }
 import ./pool
 import ./reports { Report }
+import ./requests
 import ./rules
 import ./spans { Span }
 import ./time_search { Search }
@@ -44,7 +45,7 @@ fn PartiesRead.new(notice: Notice, parties: PartyIndex) -> PartiesRead {
 pub fn staff(edit tx: Tx, hearing_id: Int, now: Moment) -> (Plan, Report) {
   // Whoever is booked was just read for this hearing, is free, and is no party's own interpreter.
   claim before book(_, id, time, left, ids) {
-    id == hearing_id and any pool.candidates(_, asked, asked_id, during) returned people {
+    id == hearing_id and any pool.candidates(_, asked, asked_id, during, _) returned people {
       asked_id == id
         and time == asked.time
         and during.has(left)
@@ -55,7 +56,7 @@ pub fn staff(edit tx: Tx, hearing_id: Int, now: Moment) -> (Plan, Report) {
     }
   }
 
-  claim before pool.candidates(_, asked, _, _) {
+  claim before pool.candidates(_, asked, _, _, _) {
     asked.now == now
       and any pool.hearing(_, _, _, _, _) returned described { identical(asked, described) }
   }
@@ -65,12 +66,15 @@ pub fn staff(edit tx: Tx, hearing_id: Int, now: Moment) -> (Plan, Report) {
   stored = tx.find<Stored>(access.all_hearings(), hearing_id) else panic("the caller found it")
   court = courts.find(edit tx, stored.court_id) else panic("a hearing has a court")
   hearing = pool.hearing(edit tx, stored.notice, court.language, court.policy.value, now)
-  (plan, report) =
-    decide(hearing, pool.candidates(edit tx, hearing, hearing_id, [hearing.time_left()]))
+  requested = stored.notice.requested_interpreter
+  people = pool.candidates(edit tx, hearing, hearing_id, [hearing.time_left()], requested)
+  (plan, report) = decide(hearing, people, requested)
+  outcome = requested.map(id => requests.outcome(hearing, people, id, plan))
   tx.must_change("""
     update {access.all_hearings()}
     set policy = {court.policy}, plan = {AsText(plan)}, report = {AsText(report)},
-      status = {report.status()}, parties_read = {AsText(PartiesRead(stored.notice, hearing.parties))}
+      status = {report.status()}, parties_read = {AsText(PartiesRead(stored.notice, hearing.parties))},
+      request_outcome = {outcome}
     where id = {hearing_id}
     """)
 
@@ -83,13 +87,14 @@ pub fn prepare_search(edit tx: Tx, hearing_id: Int, tried: [Span], now: Moment) 
   stored = tx.find<Stored>(access.all_hearings(), hearing_id) else panic("the caller found it")
   court = courts.find(edit tx, stored.court_id) else panic("a hearing has a court")
   hearing = pool.hearing(edit tx, stored.notice, court.language, court.policy.value, now)
-  people = pool.candidates(edit tx, hearing, hearing_id, spans.merged(tried))
-  Search(hearing, people, tried)
+  requested = stored.notice.requested_interpreter
+  people = pool.candidates(edit tx, hearing, hearing_id, spans.merged(tried), requested)
+  Search(hearing, people, requested, tried)
 }
 
 // privacy.stet proves that what this returns gives away no private client.
-pub fn decide(hearing: Hearing, people: [Interpreter]) -> (Plan, Report) {
-  plan = planner.plan(hearing, people)
+pub fn decide(hearing: Hearing, people: [Interpreter], requested: Int?) -> (Plan, Report) {
+  plan = planner.plan(hearing, people, requested)
   report = Report(hearing, plan)
   (plan, report)
 }
@@ -200,7 +205,7 @@ fn recheck(edit tx: Tx, profile: Profile) {
 fn hearings_ahead(edit tx: Tx, profile: Profile) -> List<Planned> {
   tx.all<Planned>("""
     select hearing.id, case_name, starts_at, ends_at, has_video, parties, participants, hearing.policy,
-      plan, court.language as court_language
+      requested_interpreter, plan, court.language as court_language
     from {access.hearings_ahead_of(profile)} join {access.courts()} on court.id = hearing.court_id
     order by hearing.starts_at
     """)

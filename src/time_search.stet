@@ -11,14 +11,15 @@ import ./staffing
 import ./times { Item }
 
 // `people` have private clients, so the route that holds a search can only run it.
-pub type Search { hearing: Hearing, people: List<Interpreter>, tried: List<Span> }
+pub type Search { hearing: Hearing, people: List<Interpreter>, requested: Int?, tried: List<Span> }
 
 pub fn Search.new(
   take hearing: Hearing,
   take people: List<Interpreter>,
+  requested: Int?,
   take tried: List<Span>,
 ) -> Search {
-  Search { hearing, people, tried }
+  Search { hearing, people, requested, tried }
 }
 
 pub data Found { items: List<Item>, never_served: List<Gap> }
@@ -28,7 +29,7 @@ pub Found is Json
 spec fn Search.bears_out(self, item: Item) -> Bool {
   if item.time.ends_at <= @hearing.now { return false }
 
-  (plan, report) = staffing.decide(Hearing { ..@hearing, time: item.time }, @people)
+  (plan, report) = staffing.decide(Hearing { ..@hearing, time: item.time }, @people, @requested)
   rules.relays_in(plan) == item.relays and match item.status {
     :ready => report.status() == :ready
     :short_handed => report.status() == :short_handed
@@ -40,7 +41,7 @@ pub fn Search.run(self, limit: Size) -> Found {
 
   first = @tried.first() else return Found { items: [], never_served: [] }
   var moving = MovingRoster(Hearing { ..@hearing, time: first }, @people), hopes = List<Item>()
-  var never_served = staffing.decide(moving.hearing, @people).1.unserved
+  var never_served = staffing.decide(moving.hearing, @people, @requested).1.unserved
   for time in @tried {
     moving.move_to(time)
     never_served.retain(gap => {
@@ -66,7 +67,7 @@ fn Search.settle(self, take items: List<Item>, limit: Size) -> List<Item> {
     listed = times.best(items, limit)
     hope = listed.first_where(item => not planned.has(item)) else return listed
     moved.time = hope.time
-    (plan, report) = staffing.decide(moved, @people)
+    (plan, report) = staffing.decide(moved, @people, @requested)
     status = times.served(report.status()) else panic("everyone had a way")
     actual = Item { time: hope.time, status, relays: plan.relay_count() }
     planned.add(actual)

@@ -187,7 +187,7 @@ test "searches that are sent at once all get their turn, and see a move whole or
 fn Search.plan_every_time(self, limit: Size) -> Found {
   var items = List<Item>(), never_served = List<Gap>()
   for at, time in @tried {
-    (plan, report) = staffing.decide(Hearing { ..@hearing, time }, @people)
+    (plan, report) = staffing.decide(Hearing { ..@hearing, time }, @people, @requested)
     never_served = report.unserved.filter(gap => at == 0 or never_served.has(gap))
     if times.served(report.status()) is some(status) {
       items.push(Item { time, status, relays: plan.relay_count() })
@@ -232,6 +232,7 @@ fn any_interpreter(edit rng: Rng, id: Int) -> Interpreter {
 test "a search finds just what planning every time would" {
   set_time_limit(5m)
   var rng = random.new(each(1, 2, 3)), mixed = 0
+  requested: Int? = each(none, 2)
   for _ in 0..150 {
     var hearing = samples.short_hearing("es ".repeat(1 + rng.below(3)))
     hearing.policy.team_size = 1 + rng.below(3)
@@ -242,7 +243,7 @@ test "a search finds just what planning every time would" {
 
     people = List.filled_by(3 + rng.below(20), id => any_interpreter(edit rng, id))
     tried = List.filled_by(8, hour => samples.hours(hour, hour + 2))
-    (search, limit) = (Search(hearing, people, tried), 1 + rng.below(4))
+    (search, limit) = (Search(hearing, people, requested, tried), 1 + rng.below(4))
     expected = search.plan_every_time(limit)
     expect search.run(limit) == expected
     if Set.of(expected.items.map(each => each.status)).size > 1 { mixed += 1 }

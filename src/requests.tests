@@ -1,0 +1,154 @@
+import json
+import keys
+import tasks
+import server/scenarios { Reply }
+import ./notices { Notice }
+import ./scenes { Person, booked, fake_keys, item, listed, notice, on_march_2, saved_rows }
+import ./spans { Span }
+
+with scenarios, Keys, keys.KeyChecks = fake_keys()
+
+const sitting: List<Span> = [on_march_2(9, 17)]
+
+// The scene is given the clerk, and Ann, Bo and Eve, who all work between Mam and English.
+fn with_three(scene: fn(Person, Person, Person, Person)) {
+  scenes.with_court(clerk => {
+    policy = `{"credentials":["certified"],"partners_after_minutes":60,"team_size":2}`
+    expect scenes.admin().put("/courts/1/policy", policy).status() == 200
+    people = ["Ann", "Bo", "Eve"].map(name => listed(name, "mam=en", sitting))
+    scene(clerk, people[0], people[1], people[2])
+  })
+}
+
+fn asking_for(id: Int, time: Span = on_march_2(10, 11)) -> Notice {
+  Notice { ..notice("mam", time), requested_interpreter: id }
+}
+
+fn Person.amend(self, hearing: Notice) -> Reply { @client.put("/hearings/1", json.encode(hearing)) }
+
+fn Person.restaff(self, id: Int = 1) -> Reply { @client.post("/hearings/{id}/staffing", "") }
+
+// Returns what came of a ready hearing's request for this person, and who is booked.
+fn answer(reply: Reply, wanted: Person) -> (Text, List<Int>) {
+  expect reply.text_at("status") == "ready" and reply.int_at("requested_interpreter") == wanted.id
+  expect reply.json_at("report") == `{"unserved":[],"missing_partners":[],"doubled_up":[]}`
+  (reply.text_at("request_outcome"), booked(reply))
+}
+
+fn shows_a_request(reply: Reply) -> Bool { reply.body.contains("request") }
+
+test "a requested interpreter is booked, and only that hearing shows the request" {
+  with_three((clerk, ann, bo, _) => {
+    expect answer(clerk.schedule(asking_for(bo.id)), bo) == ("booked", [bo.id])
+    for list in [clerk.client.get("/hearings"), bo.client.get("{bo.path()}/bookings")] {
+      expect list.int_at("items.size") == 1 and not shows_a_request(list)
+    }
+
+    expect clerk.client.delete("/hearings/1").status() == 204
+    plain = clerk.schedule(notice("mam"))
+    expect scenes.outcome(plain) == ("ready", [ann.id]) and not shows_a_request(plain)
+  })
+}
+
+test "a request replaces whoever is booked, and an amendment without it removes it" {
+  with_three((clerk, ann, bo, _) => {
+    expect booked(clerk.schedule(notice("mam"))) == [ann.id]
+    expect answer(clerk.amend(asking_for(bo.id)), bo) == ("booked", [bo.id])
+    expect ann.client.get("{ann.path()}/bookings").int_at("items.size") == 0
+
+    plain = clerk.amend(notice("mam"))
+    expect booked(plain) == [bo.id] and not shows_a_request(plain)
+  })
+}
+
+test "a requested interpreter leads their team" {
+  with_three((clerk, ann, _, eve) => {
+    reply = clerk.schedule(asking_for(eve.id, on_march_2(10, 12)))
+    expect answer(reply, eve) == ("booked", [ann.id, eve.id])
+    for side in ["speak", "understand"] {
+      expect reply.int_at("paths.0.{side}.interpreter") == eve.id
+      expect reply.json_at("paths.0.{side}.partners") == "[{ann.id}]"
+    }
+
+    expect clerk.restaff().body == reply.body
+  })
+}
+
+test "a request counts when the hearing is moved, and doesn't keep it from moving" {
+  with_three((clerk, ann, bo, _) => {
+    _ = bo.list("mam=en", [on_march_2(13, 17)])
+    expect answer(clerk.schedule(asking_for(bo.id)), bo) == ("unavailable", [ann.id])
+    expect answer(clerk.move(item(on_march_2(14, 15))), bo) == ("booked", [bo.id])
+    expect answer(clerk.move(clerk.search(sitting).json_at("items.0")), bo)
+      == ("unavailable", [ann.id])
+  })
+}
+
+test "a request takes nobody from another hearing, and its outcome is as of the last staffing" {
+  with_three((clerk, ann, bo, _) => {
+    other = scenes.other_clerk()
+    theirs = other.schedule(asking_for(bo.id))
+    ours = clerk.schedule(asking_for(bo.id))
+    expect answer(ours, bo) == ("unavailable", [ann.id])
+    expect booked(theirs) == [bo.id] and other.client.get("/hearings/1").body == theirs.body
+
+    expect other.client.delete("/hearings/1").status() == 204
+    expect clerk.client.get("/hearings/2").body == ours.body
+    expect answer(clerk.restaff(2), bo) == ("booked", [bo.id])
+  })
+}
+
+test "a requested interpreter who withdraws, or declares a party as a client, is unavailable" {
+  with_three((clerk, ann, bo, _) => {
+    expect booked(clerk.schedule(asking_for(bo.id))) == [bo.id]
+    _ = if each(true, false) { bo.list("mam=en", [on_march_2(12, 17)]) } else { bo.declare("Acme") }
+    expect answer(clerk.client.get("/hearings/1"), bo) == ("unavailable", [ann.id])
+  })
+}
+
+test "someone whom the hearing can't use has no place, unless they aren't free" {
+  with_three((clerk, ann, _, _) => {
+    (flo, _) = (scenes.add_interpreter("Flo"), listed("Di", "es=en"))
+    listing = each(
+      scenes.listing("fr=en", sitting),
+      scenes.listing("", sitting),
+      scenes.listing("mam=es", sitting),
+      scenes.listing("mam=en", sitting).replace("certified", "registered"),
+    )
+    expect flo.client.put(flo.path(), listing).status() == 204
+    expect answer(clerk.schedule(asking_for(flo.id)), flo) == ("no_place", [ann.id])
+
+    expect flo.declare("Acme").status() == 201
+    expect answer(clerk.restaff(), flo) == ("no_place", [ann.id])
+    expect scenes.admin().delete("{flo.path()}/work/1").status() == 204
+
+    _ = flo.list("fr=en", [])
+    expect answer(clerk.restaff(), flo) == ("unavailable", [ann.id])
+
+    _ = flo.list("fr=en", sitting)
+    expect booked(clerk.schedule(notice("fr"))) == [flo.id]
+    expect answer(clerk.restaff(), flo) == ("unavailable", [ann.id])
+  })
+}
+
+test "only an interpreter can be requested" {
+  with_three((clerk, _, bo, _) => {
+    _ = clerk.schedule(asking_for(bo.id))
+    before = saved_rows()
+    for id in [clerk.id, 1, 99, 0, -1, Int.max_value()] {
+      for reply in [clerk.schedule(asking_for(id)), clerk.amend(asking_for(id))] {
+        expect reply.status() == 400 and reply.text_at("field") == "requested_interpreter"
+      }
+    }
+
+    expect saved_rows() == before
+  })
+}
+
+test "when hearings race to request someone, one gets him and the others are told" {
+  with_three((clerk, ann, bo, eve) => {
+    replies = tasks.map_index(3, _ => clerk.schedule(asking_for(bo.id)))
+    expect replies.map(reply => answer(reply, bo)).sorted()
+      == [("booked", [bo.id]), ("unavailable", [ann.id]), ("unavailable", [eve.id])]
+  })
+}
