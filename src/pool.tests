@@ -30,7 +30,7 @@ fn any_languages(edit rng: Rng) -> notices.Languages {
   List.filled_by(1 + rng.below(4) / 3, _ => fields.LanguageCode(pick(edit rng, model.languages)))
 }
 
-fn any_notice(edit rng: Rng, now: Int) -> Notice {
+fn World.any_notice(self, edit rng: Rng) -> Notice {
   attendees = List.filled_by(1 + rng.below(3), _ => {
     speaks = any_languages(edit rng)
     Attendee {
@@ -42,13 +42,18 @@ fn any_notice(edit rng: Rng, now: Int) -> Notice {
     }
   })
 
-  start = now - 2 + rng.below(7)
+  start = @hour - 2 + rng.below(7)
   Notice {
     case_name: "Case {rng.below(1000)}",
-    time: on_march_2(start, max(start, now) + 1 + rng.below(3)),
+    time: on_march_2(start, max(start, @hour) + 1 + rng.below(3)),
     has_video: rng.below(5) > 0,
     parties: [pick(edit rng, names)],
     participants: json.AsText(attendees),
+    requested_interpreter: if @has_requests and rng.below(4) > 0 {
+      pick(edit rng, @people).person.id
+    } else {
+      none
+    },
   }
 }
 
@@ -81,7 +86,7 @@ fn send_listing(who: model.Interpreter) {
   expect who.person.client.put(who.person.path(), body.finish()).status() == 204
 }
 
-fn new_world(edit rng: Rng) -> World {
+fn new_world(edit rng: Rng, has_requests: Bool) -> World {
   scenes.add_languages()
   courts = ["en", "es"].map(language => {
     policy = any_policy(edit rng)
@@ -100,7 +105,7 @@ fn new_world(edit rng: Rng) -> World {
   })
 
   for each in people { send_listing(each) }
-  World { courts, people }
+  World { courts, people, has_requests }
 }
 
 type Change = skills | times | video | new_work | removed_work
@@ -137,7 +142,7 @@ type Request = amend | staff_again | cancel
 
 fn World.change_hearing(edit self, edit rng: Rng, index: Int) {
   at = copy @hearings[index]
-  (request, new) = (pick(edit rng, Request.all), any_notice(edit rng, @hour))
+  (request, new) = (pick(edit rng, Request.all), @any_notice(edit rng))
   court = pick(edit rng, @courts + [at.court, at.court, at.court])
   status = match request {
     :amend => court.clerk.client.put(at.path(), json.encode(new)).status()
@@ -179,7 +184,7 @@ fn World.take_step(edit self, edit rng: Rng) {
     else => if rng.below(8) < @hearings.count(at => not @is_over(at)) {
       @change_hearing(edit rng, rng.below(@hearings.size))
     } else {
-      new = any_notice(edit rng, @hour)
+      new = @any_notice(edit rng)
       id = @courts[court].clerk.schedule(new).int_at("id")
       @hearings.push(model.Hearing { id, court: @courts[court], notice: new })
       @check_staffed(@hearings.size - 1)
@@ -193,9 +198,10 @@ fn World.take_step(edit self, edit rng: Rng) {
 
 test "the server agrees with a plain model" {
   set_time_limit(5m)
-  var rng = random.new(each(1, 2, 3))
+  seed = each(1, 2, 3, 4, 5)
+  var rng = random.new(seed)
   scenes.with_server(() => {
-    var world = new_world(edit rng)
+    var world = new_world(edit rng, has_requests: seed > 3)
     for hour in 8..14 {
       world.hour = hour
       scenes.wait_until(on_march_2(hour, hour + 1).starts_at)
@@ -223,6 +229,10 @@ test "the server agrees with a plain model" {
       "elsewhere at the start",
     ] {
       expect world.seen.has(outcome)
+    }
+
+    for outcome in ["booked", "unavailable", "no_place"] {
+      expect world.seen.has("request {outcome}") == world.has_requests
     }
   })
 }
@@ -256,9 +266,10 @@ fn World.search_and_move(edit self, edit rng: Rng, index: Int) {
 
 test "searches agree with a plain model, and a move to a listed time gives just what was listed" {
   set_time_limit(5m)
-  var rng = random.new(each(1, 2))
+  seed = each(1, 2, 3)
+  var rng = random.new(seed)
   scenes.with_server(() => {
-    var world = new_world(edit rng)
+    var world = new_world(edit rng, has_requests: seed > 2)
     for hour in 8..13 {
       world.hour = hour
       scenes.wait_until(on_march_2(hour, hour + 1).starts_at + 1s)

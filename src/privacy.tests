@@ -37,6 +37,11 @@ fn Person.staff_each_way(self, hearing: Notice) -> Set<List<Int>> {
   Set.of(replies.map(reply => booked(reply)))
 }
 
+// Has the clerk ask for someone who can't be booked, and returns who is.
+fn Person.request_in_vain(self, wanted: Person) -> List<List<Int>> {
+  @staff_each_way(Notice { ..long_notice("es"), requested_interpreter: wanted.id }).keys()
+}
+
 // Has the clerk move a hearing that can only be short-handed, and returns who is then booked.
 fn Person.reschedule(self, hearing: Notice) -> List<Int> {
   id = @schedule(hearing).int_at("id")
@@ -58,6 +63,7 @@ test "a clerk can't tell that there are clients who keep nobody from being booke
     var hearing = long_notice("es mam")
     hearing.participants.value[0].name = "María Ruiz"
     expect clerk.staff_each_way(hearing).keys() == [[ann.id]]
+    expect clerk.request_in_vain(bo) == [[ann.id]]
     expect clerk.reschedule(long_notice("es")) == [ann.id]
   })
 }
@@ -78,6 +84,7 @@ test "a clerk can't tell a conflict from a withdrawal" {
     )
 
     expect clerk.staff_each_way(long_notice("es mam")).keys() == [[bo.id]]
+    expect clerk.request_in_vain(ann) == [[bo.id]]
     expect clerk.reschedule(long_notice("es")) == [bo.id]
   }, except: routes_that_name_parties)
 }
@@ -96,6 +103,7 @@ test "a clerk can't tell which party was someone's client" {
     )
 
     expect clerk.staff_each_way(hearing).keys() == [[bo.id]]
+    expect clerk.request_in_vain(ann) == [[bo.id]]
     expect clerk.reschedule(long_notice("es")) == [bo.id]
   }, except: routes_that_name_parties)
 }

@@ -63,6 +63,7 @@ pub data World {
   courts: List<Court>,
   people: List<Interpreter>,
   hearings: List<Hearing> = [],
+  has_requests: Bool,
   hour: Int = 8,
   seen: Set<Text> = Set(),
 }
@@ -73,28 +74,38 @@ fn World.hours_left(self, at: Hearing) -> List<Int> {
 
 pub fn World.is_over(self, at: Hearing) -> Bool { @hours_left(at).is_empty() }
 
-// Returns the ids of those who could interpret from one language to another at this hearing.
-fn World.able(self, at: Hearing, from: Str, to: Str) -> List<Int> {
+fn World.is_free(self, at: Hearing, who: Interpreter) -> Bool {
   hours = @hours_left(at)
   clashing = @hearings.filter(other => {
     other.id != at.id and hours_of(other.notice.time).any(hour => hours.has(hour))
   })
 
-  able = @people.filter(each => {
-    each.skills.any(skill => {
-      skill.from == from
-        and skill.to == to
-        and at.court.policy.credentials.has(skill.credential)
-        and not (skill.expires_at is some(expiry) and expiry < at.notice.time.ends_at)
-    })
-      and hours.all(hour => each.offered.any(span => hours_of(span).has(hour)))
-      and not each.work.any(work => work.is_private and at.has_party(work.client))
-      and at.carries(from, each.has_video)
-      and at.carries(to, each.has_video)
-      and not clashing.any(other => other.booked().has(each.person.id))
-  })
+  hours.all(hour => who.offered.any(span => hours_of(span).has(hour)))
+    and not clashing.any(other => other.booked().has(who.person.id))
+}
 
-  able.map(each => each.person.id)
+fn Hearing.is_qualified(self, who: Interpreter, from: Str, to: Str) -> Bool {
+  who.skills.any(skill => {
+    skill.from == from
+      and skill.to == to
+      and @court.policy.credentials.has(skill.credential)
+      and not (skill.expires_at is some(expiry) and expiry < @notice.time.ends_at)
+  })
+    and @carries(from, who.has_video)
+    and @carries(to, who.has_video)
+}
+
+fn Hearing.has_client_of(self, who: Interpreter) -> Bool {
+  who.work.any(work => work.is_private and @has_party(work.client))
+}
+
+// Returns the ids of those who could interpret from one language to another at this hearing.
+fn World.able(self, at: Hearing, from: Str, to: Str) -> List<Int> {
+  @people
+    .filter(
+      each => at.is_qualified(each, from, to) and @is_free(at, each) and not at.has_client_of(each)
+    )
+    .map(each => each.person.id)
 }
 
 pub fn World.may_keep(self, at: Hearing) -> Bool {
@@ -164,6 +175,25 @@ fn World.check_teams(self, at: Hearing) -> Set<Shortage> {
   shortages
 }
 
+// This doesn't look for other ways to fit someone in, which seating.tests does.
+fn World.check_request(edit self, at: Hearing, outcome: Text?) {
+  expect (outcome is none) == (at.notice.requested_interpreter is none)
+  id = at.notice.requested_interpreter else return
+  who = @people.first_where(each => each.person.id == id) else panic("only they are requested")
+  fits = at.links.any(link => at.is_qualified(who, link.from, link.to))
+  expect (outcome == "booked") == at.booked().has(id)
+  expect not at.links.any(link => link.partners.has(id))
+  if not @is_free(at, who) {
+    expect outcome == "unavailable"
+  } else if fits {
+    expect outcome == if at.has_client_of(who) { "unavailable" } else { "booked" }
+  } else if not at.has_client_of(who) {
+    expect outcome != "unavailable"
+  }
+
+  if outcome is some(shown) { @seen.add("request {shown}") }
+}
+
 // Reads a hearing that the server should just have staffed, checks it, and remembers it.
 pub fn World.check_staffed(edit self, index: Int) {
   var at = copy @hearings[index]
@@ -184,6 +214,7 @@ pub fn World.check_staffed(edit self, index: Int) {
     }
   }
 
+  @check_request(at, shown.at("request_outcome").opt_text())
   shortages = @check_teams(at)
   doubled_up = at.booked().filter(id => {
     Set.of(at.links.filter(link => link.team().has(id)).map(link => link.pair())).size > 1
