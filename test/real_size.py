@@ -156,6 +156,26 @@ def scarce_polyglots(clerk, when=span(6000, 8)):
     return shown["id"]
 
 
+def requesting(clerk, number, interpreter):
+    shown = call(clerk, "GET", f"/hearings/{number}")
+    notice = {field: shown[field] for field in ["case_name", "time", "has_video", "parties", "participants"]}
+    return call(clerk, "PUT", f"/hearings/{number}", dict(notice, requested_interpreter=interpreter))
+
+
+def hardest_request(clerk, when=span(6000, 8)):
+    """No usual relay goes through German, so people are shared out twice, or thrice given a client."""
+    number = scarce_polyglots(clerk, when)
+    call(ADMIN, "POST", "/languages", {"code": "de", "name": "German", "is_signed": False}, 201)
+    add_interpreter([(code, "de") for code in RARE[:50]], when)
+    wanted = add_interpreter([("de", "en")], when)
+    with timed("that hearing requests someone who needs a new relay"):
+        assert requesting(clerk, number, wanted)["request_outcome"] == "booked"
+
+    call(ADMIN, "POST", f"/interpreters/{wanted}/work", {"party": "Acme", "kind": "private"}, 201)
+    with timed("and again, once a party is their client"):
+        assert requesting(clerk, number, wanted)["request_outcome"] == "unavailable"
+
+
 @contextmanager
 def while_scheduling(clerk):
     """Has the clerk schedule other hearings, each of which has to be staffed too."""
@@ -222,4 +242,4 @@ def run(*scenes):
 
 
 if __name__ == "__main__":
-    run(clerks_race, stand_ins_race, largest_hearing, scarce_polyglots, busy_interpreter_withdraws)
+    run(clerks_race, stand_ins_race, largest_hearing, hardest_request, busy_interpreter_withdraws)

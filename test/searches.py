@@ -5,7 +5,7 @@ from concurrent.futures import ThreadPoolExecutor
 
 from real_size import (
     ADMIN, PORTS, RARE, SEARCHED, add_account, add_interpreter, at_once, booked, call, hearing,
-    own_hours, rng, run, send, span, timed,
+    own_hours, requesting, rng, run, send, span, timed,
 )
 
 
@@ -32,17 +32,22 @@ def five_participants(clerk):
     for _ in range(14):
         add_interpreter([(code, "es") for code in scarce], own_hours(SEARCHED))
 
-    for status, languages in [
-        ("ready", [rng.sample(RARE, 4) + ["es"] for _ in range(5)]),
-        ("short_handed", [[code] for code in scarce]),
-    ]:
-        number = schedule(clerk, languages)
-        with timed(f"a search for five people, who would be {status}"):
+    def search_and_move(number, status, label):
+        with timed(label):
             start = time.monotonic()
             items = search(clerk, number)["items"]
             assert time.monotonic() - start < 3
         assert [item["status"] for item in items] == [status] * 20
         move_as_listed(clerk, number, items[-1])
+
+    for status, languages in [
+        ("ready", [rng.sample(RARE, 4) + ["es"] for _ in range(5)]),
+        ("short_handed", [[code] for code in scarce]),
+    ]:
+        number = schedule(clerk, languages)
+        search_and_move(number, status, f"a search for five people, who would be {status}")
+        requesting(clerk, number, add_interpreter([(languages[0][0], "en")], span(SEARCHED, 200)))
+        search_and_move(number, status, "the same, requesting someone with a rare language")
 
 
 def beside_a_colleague(count, long_search):
@@ -66,6 +71,11 @@ def largest_hearing(clerk):
     assert len(found["items"]) == 20
     with timed("they're moved"):
         move_as_listed(clerk, number, found["items"][-1])
+
+    wanted = add_interpreter([(code, "en") for code in RARE[:50]], span(SEARCHED, 200))
+    with timed("they request someone, and are searched for and moved again"):
+        assert wanted in booked(requesting(clerk, number, wanted))
+        move_as_listed(clerk, number, search(clerk, number)["items"][-1])
 
 
 def moves_race(clerk):
