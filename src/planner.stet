@@ -20,7 +20,11 @@ pub fn plan(hearing: Hearing, people: [Interpreter], requested: Int? = none) -> 
   }
 
   // Said from the other side: whoever ends up booked is free, and is no party's own interpreter.
-  claim every id in result.interpreter_ids() { rules.may_be_booked(hearing, people, id) }
+  claim every link in rules.links_in(result) {
+    every id: Int {
+      if rules.works_on(link, id) { rules.may_be_booked(hearing, people, id) }
+    }
+  }
 
   // A partner has no other pair of languages, and one is only missing if nobody else can be spared.
   claim rules.partners_can_rest(rules.links_in(result))
@@ -32,15 +36,47 @@ pub fn plan(hearing: Hearing, people: [Interpreter], requested: Int? = none) -> 
     }
   }
 
+  // A request only changes the plan if it's met, and then a ready hearing stays ready.
+  claim identical(result, usual_plan(hearing, people))
+    or (requested is some(id)
+      and result.interpreter_ids().has(id)
+      and Report(hearing, result).may_replace(Report(hearing, usual_plan(hearing, people))))
+
   roster = Roster(hearing, people)
-  needs = hearing.participants.flat_map(
-    participant => Side.all.map(side => Need(hearing, participant, side))
-  )
-  seats = Seating(needs, roster, hearing.team_size())
+  seats = Seating(needs_of(hearing), roster, hearing.team_size())
   usual = follow(hearing, roster, seats)
-  wanted = requested else return usual
-  changed = give_a_place(hearing, roster, seats, usual, wanted)
-    else make_a_place(hearing, roster, needs, wanted)
+  made = if requested is some(id) { meet_request(hearing, roster, seats, usual, id) } else { usual }
+
+  prove keeps_the_rules(hearing, people, made)
+  made
+}
+
+fn needs_of(hearing: Hearing) -> List<Need> {
+  hearing.participants.flat_map(who => Side.all.map(side => Need(hearing, who, side)))
+}
+
+// The plan with no request. Only a claim calls this, since `plan` has to keep the seats.
+fn usual_plan(hearing: Hearing, people: [Interpreter]) -> Plan {
+  roster = Roster(hearing, people)
+  follow(hearing, roster, Seating(needs_of(hearing), roster, hearing.team_size()))
+}
+
+// Returns the usual plan if there's no place for this person.
+fn meet_request(hearing: Hearing, roster: Roster, seats: Seating, usual: Plan, id: Int) -> Plan {
+  require usual.paths.size == hearing.participants.size
+  claim result.paths.size == hearing.participants.size
+  claim every people: [Interpreter] {
+    if roster.is_of(hearing, people) and keeps_the_rules(hearing, people, usual) {
+      keeps_the_rules(hearing, people, result)
+    }
+  }
+
+  claim identical(result, usual)
+    or (result.interpreter_ids().has(id)
+      and Report(hearing, result).may_replace(Report(hearing, usual)))
+
+  changed = give_a_place(hearing, roster, seats, usual, id)
+    else make_a_place(hearing, roster, id)
     else return usual
   if Report(hearing, changed).may_replace(Report(hearing, usual)) { changed } else { usual }
 }
@@ -48,6 +84,8 @@ pub fn plan(hearing: Hearing, people: [Interpreter], requested: Int? = none) -> 
 // Has this person lead the pair of languages that they already have in the plan that was `made`
 // from these seats. If they have none, they take over a link, in both directions if they can.
 fn give_a_place(hearing: Hearing, roster: Roster, seats: Seating, made: Plan, id: Int) -> Plan? {
+  claim if result is some(found) { found.interpreter_ids().has(id) }
+
   open = made.links().filter(link => roster.has(link.direction(), id))
   place =
     try open.min_by(link => (not link.has(id), not roster.has(link.direction().reversed(), id)))
@@ -56,8 +94,8 @@ fn give_a_place(hearing: Hearing, roster: Roster, seats: Seating, made: Plan, id
 }
 
 // Shares people out afresh, so that some path takes a way that this person can work on.
-fn make_a_place(hearing: Hearing, roster: Roster, needs: [Need], id: Int) -> Plan? {
-  seats = try Seating.with_a_way_for(id, needs, roster, hearing.team_size())
+fn make_a_place(hearing: Hearing, roster: Roster, id: Int) -> Plan? {
+  seats = try Seating.with_a_way_for(id, needs_of(hearing), roster, hearing.team_size())
   give_a_place(hearing, roster, seats, follow(hearing, roster, seats), id)
 }
 
@@ -69,7 +107,19 @@ spec fn keeps_the_rules(hearing: Hearing, people: [Interpreter], made: Plan) -> 
           and rules.is_shortest(hearing, people, who, side, made.paths[at].to(side))
       }
     })
-    and every link in rules.links_in(made) { rules.is_staffed(hearing, people, link) }
+    and (every link in rules.links_in(made) {
+      every id: Int {
+        if rules.works_on(link, id) { rules.may_be_booked(hearing, people, id) }
+      }
+    })
+    and rules.partners_can_rest(rules.links_in(made))
+    and every link in rules.links_in(made) {
+      link.partners.size == rules.partners_wanted(hearing) or every id: Int {
+        if rules.is_eligible(hearing, people, id, link.direction()) {
+          rules.works_on(link, id) or rules.has_another_pair(rules.links_in(made), link, id)
+        }
+      }
+    }
 }
 
 // Makes the plan that these seats suggest, as far as the rules allow.
@@ -77,11 +127,6 @@ fn follow(hearing: Hearing, roster: Roster, seats: Seating) -> Plan {
   claim result.paths.size == hearing.participants.size
   claim every people: [Interpreter] {
     if roster.is_of(hearing, people) { keeps_the_rules(hearing, people, result) }
-  }
-
-  claim rules.partners_can_rest(rules.links_in(result))
-  claim every link in rules.links_in(result) {
-    partners.is_filled(rules.links_in(result), link, roster, rules.partners_wanted(hearing))
   }
 
   led = choose_leads(hearing, roster, seats)
@@ -248,8 +293,9 @@ fn candidates(direction: Direction, roster: Roster, seats: Seating) -> Set<Int> 
 
   seated = seats.team(direction, roster)
   usual = seated.filter(id => not seats.stands_in(id)).union(seated).union(roster.who(direction))
+  prove every id: Int { usual.has(id) == roster.has(direction, id) }
   lead = seats.lead_for(direction) else return usual
-  if usual.has(lead) { Set.of([lead]).union(usual) } else { usual }
+  usual.filter(id => id == lead).union(usual)
 }
 
 fn new_link(direction: Direction, interpreter: Int) -> Link {

@@ -67,7 +67,7 @@ pub fn Plan.relay_count(self) -> Int {
 // Returns everyone who has to be booked.
 pub fn Plan.interpreter_ids(self) -> Set<Int> {
   claim every id: Int {
-    result.has(id) == any link in @links() { rules.works_on(link, id) }
+    result.has(id) == any link in rules.links_in(self) { rules.works_on(link, id) }
   }
 
   Set.of(@links().flat_map(link => link.team()))

@@ -2,6 +2,8 @@
 // function says `fails nothing`, so that staffing can't gain a refusal that isn't compared.
 import ./eligibility { Roster }
 import ./facts { Hearing, Interpreter }
+import ./planner
+import ./requests
 import ./rules
 import ./staffing
 
@@ -49,4 +51,21 @@ pub fn reasons_are_hidden(
   prove identical(eligibility.offers(hearing, ours), eligibility.offers(hearing, theirs))
   prove identical(Roster(hearing, ours), Roster(hearing, theirs))
   first == second
+}
+
+// If someone is requested and not booked, their clients only change the outcome if they'd be booked
+// without those. It's then `unavailable`, as it is for someone who isn't free.
+pub fn outcome_hides_clients(hearing: Hearing, people: [Interpreter], at: Int) -> Bool
+    fails nothing {
+  proved require 0 <= at < people.size
+  proved require every other, person in people { other == at or person.id != people[at].id }
+  proved require rules.worked_privately_for_a_party(hearing, people[at])
+  claim result
+
+  var cleared = copy people
+  cleared[at].earlier_work = []
+  id = people[at].id
+  shown = requests.outcome(hearing, people, id, planner.plan(hearing, people, id))
+  without = requests.outcome(hearing, cleared, id, planner.plan(hearing, cleared, id))
+  shown == if without == :booked { :unavailable } else { without }
 }

@@ -5,12 +5,25 @@ import ./eligibility
 import ./facts { Hearing, Interpreter }
 import ./planner
 import ./plans { Plan }
+import ./rules
 
 pub type Outcome = booked | unavailable | no_place
 pub Outcome is Json, Row
 
 // `plan` was made for these `people`, who have to include the one who is `requested`.
 pub fn outcome(hearing: Hearing, people: [Interpreter], requested: Int, plan: Plan) -> Outcome {
+  claim (result == :booked) == any link in rules.links_in(plan) { rules.works_on(link, requested) }
+
+  // Nobody has `no_place` unless they're free, or is `unavailable` unless they're ruled out.
+  claim result == :booked or any person in people {
+    person.id == requested
+      and if result == :no_place {
+        rules.is_free(hearing, person)
+      } else {
+        not rules.is_free(hearing, person) or rules.worked_privately_for_a_party(hearing, person)
+      }
+  }
+
   if plan.interpreter_ids().has(requested) { return :booked }
 
   at = people.find_where(person => person.id == requested) else panic("they're always read")
