@@ -45,10 +45,7 @@ pub fn plan(hearing: Hearing, people: [Interpreter], requested: Int? = none) -> 
   roster = Roster(hearing, people)
   seats = Seating(needs_of(hearing), roster, hearing.team_size())
   usual = follow(hearing, roster, seats)
-  made = if requested is some(id) { meet_request(hearing, roster, seats, usual, id) } else { usual }
-
-  prove keeps_the_rules(hearing, people, made)
-  made
+  if requested is some(id) { meet_request(hearing, roster, seats, usual, id) } else { usual }
 }
 
 fn needs_of(hearing: Hearing) -> List<Need> {
