@@ -81,6 +81,25 @@ A hearing's `paths` give each participant a way to `speak` and a way to `underst
 
 A hearing isn't staffed again by itself when someone better comes free. Its clerk has to ask.
 
+## Requesting an interpreter
+
+Scheduling and amending take an optional `requested_interpreter`, which is an interpreter's account
+id. Any other id gets 400. The request counts whenever the hearing is staffed, including by a move,
+until an amendment leaves it out.
+
+If the hearing can use that person, they're booked, even in place of someone who already is. On a team
+they're the `interpreter`. A request takes nobody from another hearing, never gives a relay to someone
+who could have a direct interpreter, and never turns a `ready` hearing into a `short_handed` one. If it
+isn't met, the hearing is staffed as if there were none, and nothing is added to its report.
+
+A hearing with a request shows `requested_interpreter`, and `request_outcome` as of its last staffing:
+
+- `booked`: they're among its `interpreters`.
+- `unavailable`: they haven't offered the time, or have another hearing then, or would be booked but
+  for a private client. The reply doesn't say which.
+- `no_place`: they're free, but the hearing has no place for them, as when they lack its languages or
+  an accepted credential. This is the same whoever their clients are.
+
 ## Finding a time
 
 `POST /hearings/:id/times` changes nothing, reserves nobody and names no interpreter. It takes:
@@ -110,6 +129,8 @@ These are the times for 200 hours, with 2,000 interpreters whose hours differ:
 | Five with overlapping rare languages, and just too few people for teams of four at every time | 7 s |
 | 100 participants, with five languages each | About 3 s |
 | 100 who all need relays from 130 polyglots | 504, since each time takes up to 0.3 s |
+
+A request can about double the time that's spent on planning, if the usual paths can't use that person.
 
 Searches take turns, so as not to hold up other requests. On each copy of the server a clerk has two
 running at once, and four in all may be reading the database. The rest wait, within their 30 s. So if
@@ -164,7 +185,7 @@ match "María López", and "Acme Inc." doesn't match "Acme Holdings Inc.". Nor d
 No clerk is shown a private client, but two things can be worked out:
 
 - A clerk can test a guess at a client, by naming it as a party and seeing who is booked, or which
-  times are found.
+  times are found. A request lets them aim that at one interpreter, and shows whether they're free.
 - An interpreter can tell from the numbering how many entries of work there are in all.
 
 ## What's proved
@@ -193,14 +214,20 @@ told of. src/rules.stet states them.
 - A plan and its report depend on private clients only through who is ruled out. They're the same
   whichever party the client is, whatever other clients there are, and if that person is simply not
   free. The report tells nothing about interpreters that the plan doesn't (src/privacy.stet).
+- Unless the requested person is in it, a plan is just what it would be with no request. If that one
+  would be `ready`, so is this. That a request is met when it could be is only tested.
+- A request's outcome is `booked` just when that person is in the plan. It's only `no_place` if they're
+  free, and only `unavailable` if they aren't, or have a private client among the parties.
+- If they have such a client, the outcome is what it would be with no clients, except that `booked`
+  becomes `unavailable`.
 
 Past the planner, these hold of whatever rows the database returns. What its statements read and
 write is only tested, or checked as below.
 
 - The planner is told the hearing's own time, whether it has video, and each participant's languages
   and video. Its parties are each name in `parties`, each participant who's a party, and no other.
-  Its court's language and policy, which languages are signed, the interpreters, and what time it is
-  now are only tested.
+  Its court's language and policy, which languages are signed, the interpreters, who is requested, and
+  what time it is now are only tested.
 - A hearing is staffed again once it's been amended.
 - Joining an interpreter's spans of availability adds no time, loses none, and leaves none touching.
 - Staffing only books people who, as they were just read for that hearing, are free and have no
@@ -231,6 +258,7 @@ src/database.stet states them.
   of that time that's still to come.
 - Its plan has paths for as many people as attend. Its report lists as many gaps as there are
   missing paths, and its status follows from its report.
+- It has an outcome just if it has a request, and that's `booked` just if that person is booked for it.
 - Nobody who's booked for a hearing that isn't over has a private client among its parties.
 
 SQL can't read a name, so that last check trusts the words and spellings that the server saved with
@@ -246,6 +274,8 @@ build from before the check gets 500 if it changes the parties of a hearing that
   interpreters who work both ways, that's compared with an exhaustive search. So is a small hearing
   with relays or one-way skills, if every link could have the same number of people to itself. If
   some link can't, or the hearing is large, it's a best effort, and may miss a better arrangement.
+- That a requested person is given a place, and is never a partner. For small hearings, that's compared
+  with an exhaustive search. Where sharing people out is a best effort, so is finding that place.
 - Reading interpreters from the database, saving and showing a plan, and replacing someone who
   withdraws. These are compared with a plain model, as two courts schedule, amend, staff and
   cancel hearings, before and after they begin, while policies and interpreters' records change.
@@ -258,7 +288,8 @@ build from before the check gets 500 if it changes the parties of a hearing that
   every route's replies are compared. Timing isn't compared.
 - Who may call each route, retries, and requests that race.
 - Size. With 2,000 interpreters a hearing is staffed in about 20 ms, and the hardest one that we
-  could make, of 100 participants, in 0.3 s (test/real_size.py). Private work adds to that.
+  could make, of 100 participants, in 0.3 s (test/real_size.py). With a request, that one takes up to
+  0.8 s. Private work adds to those.
   Measured by hand, 150,000 entries among the candidates add about 0.1 s for two parties, and 1 s
   for 200, and Postgres's check adds 20 ms for each 10,000 among those who are booked.
   slow/most_clients.py tries 10,000 of the longest names against 300 parties. Names like those add
