@@ -190,63 +190,72 @@ No clerk is shown a private client, but two things can be worked out:
 
 ## What's proved
 
-These hold for every plan that the planner returns, given the hearing and the interpreters that it's
-told of. src/rules.stet states them.
+Each proof takes the hearing, the interpreters and the time of day as its code is given them. **That
+those are the true ones is only tested.** That covers reading them from the database, putting each
+interpreter's skills, hours, bookings and clients together, and handing it all to the planner. Saving
+and showing the answer is only tested too, or checked as in the next section. src/rules.stet states
+the rules.
+
+Every plan keeps these rules:
 
 - Each path that isn't `missing` joins one of the participant's languages to the court's, through at
   most two links. Nobody works on both links of a relay.
 - A path is only `missing` if no eligible interpreter or pair of them could carry it, and is only a
   relay if no eligible direct interpreter could.
-- Every interpreter and partner has an accepted, unexpired credential for that direction, is free
-  for the time that's left, and has no private work that matches a party.
-- Whoever counts as free has offered each moment of the hearing that's still to come, and has no other
-  hearing then. A span of availability is only turned down over such a moment.
-- Given the words and run-together spellings that were read from each name, a client matches a party
-  just when the rule above says so. No other work excludes anyone. Reading a name is only tested.
+- Every interpreter and partner has an accepted, unexpired credential for that direction, is free,
+  and has no private work that matches a party.
+- Whoever counts as free has offered all of the hearing that's still to come, and has no other hearing
+  then. Time that has passed rules nobody out.
+- A client matches a party just when the rule for names says so, and no other work excludes anyone.
+  Reading a name into its words and spellings is only tested.
 - A sign language is only used if the hearing has video, and so does each person who uses it.
 - A team has nobody twice, and is no larger than the policy asks.
 - No partner also works in another pair of languages. A link only lacks a partner if everyone else
-  who's eligible for it works in another pair.
+  who's eligible for it works in another pair. That a hearing is `ready` whenever it could be isn't
+  proved, and isn't always so: another relay, or other people, might have filled every team.
 - The report lists exactly the missing paths, the links that lack partners, and the people who have
   more than one pair of languages. A hearing is `ready` just when its report is empty.
 - Whoever is unserved is reported under their own name. The reason is `no_interpreter` just when an
   interpreter with video could have served them, and is otherwise `needs_video`.
-- A plan and its report depend on private clients only through who is ruled out. They're the same
-  whichever party the client is, whatever other clients there are, and if that person is simply not
-  free. The report tells nothing about interpreters that the plan doesn't (src/privacy.stet).
-- Unless the requested person is in it, a plan is just what it would be with no request. If that one
-  would be `ready`, so is this. That a request is met when it could be is only tested.
-- A request's outcome is `booked` just when that person is in the plan. It's only `no_place` if they're
-  free, and only `unavailable` if they aren't, or have a private client among the parties.
-- If they have such a client, the outcome is what it would be with no clients, except that `booked`
-  becomes `unavailable`.
+- A plan and its report are the same whether someone is ruled out by a private client or by not being
+  free, and no other client changes them. The report tells nothing about interpreters that the plan
+  doesn't (src/privacy.stet).
 
-Past the planner, these hold of whatever rows the database returns. What its statements read and
-write is only tested, or checked as below.
+When someone is requested:
 
-- The planner is told the hearing's own time, whether it has video, and each participant's languages
-  and video. Its parties are each name in `parties`, each participant who's a party, and no other.
-  Its court's language and policy, which languages are signed, the interpreters, who is requested, and
-  what time it is now are only tested.
+- Unless they're in it, a plan is just what it would be with no request. A request never keeps a
+  hearing from being `ready`. That it's met when it could be is only tested.
+- The outcome is `booked` just when they're in the plan. It's only `no_place` if they're free, and
+  only `unavailable` if they aren't, or have a private client among the parties.
+- Such a client turns `booked` into `unavailable`, and changes no other outcome. So unlike a plan, an
+  outcome doesn't always make a client look like not being free.
+
+When a hearing is staffed or changed:
+
+- Describing a hearing for the planner keeps its time, whether it has video, and each participant's
+  languages and video. Its parties are each name in `parties`, each participant who's a party, and no
+  other.
+- Staffing only books people who are free and have no private client among the parties. It books them
+  for all of the time that's still to come.
 - A hearing is staffed again once it's been amended.
 - Joining an interpreter's spans of availability adds no time, loses none, and leaves none touching.
-- Staffing only books people who, as they were just read for that hearing, are free and have no
-  private client among its parties. It books them for all of its time that's still to come.
-- When an interpreter's records change, each hearing that's found for them is staffed again if they
-  may no longer work one of their links, and no other is. The compiler checks that no route
-  can reach their skills, availability and work to write them, except by asking for such a change.
+- When an interpreter's records change, each of their hearings is staffed again just if they may no
+  longer work one of their links. Finding those hearings is only tested. The compiler checks that no
+  route can write their skills, availability or work in any other way.
 - A move only succeeds if the hearing was staffed again with nobody unserved, no more relays than were
-  asked for, and an empty report if `ready` was. That a refusal changes nothing is only tested.
-- Each time that a search lists has just the status and relays that planning the hearing at that time
-  gives. That it's told of the same interpreters as a move is only tested.
+  asked for, and an empty report if `ready` was. That it gets the time that was asked for, and that a
+  refusal changes nothing, are only tested.
 
-These parts of a search are each proved. That together they leave out no time is only tested.
+Each time that a search lists has just the status and relays that planning the hearing then gives.
+These steps of a search are each proved too. Putting them together is only tested, so it isn't proved
+that the reply keeps to the windows, the ranking and `limit`, or that it leaves out no time.
 
 - Given the joined windows and the length, the times to try are just those that the rule names.
-- Given interpreters with different ids, it knows exactly who is eligible at each time. It only
-  drops a time as `unserved` if someone can't be served then, and counts the relays that are needed.
-- Given each time's status and relays, the list is in ranking order, within `limit`, and has no
-  overlaps. A time is only passed over for a better one that overlaps it, or a full list of better ones.
+- It knows exactly who is eligible at each time. It only drops a time as `unserved` if someone can't
+  be served then, and counts the relays that are needed.
+- Given each time's status and relays, the best are chosen in ranking order, within `limit`, and with
+  no overlaps. A time is only passed over for a better one that overlaps it, or a full list of better
+  ones.
 
 ## What's checked at run time
 
