@@ -196,3 +196,62 @@ test "a clerk lists their court's hearings by time, or just those that need atte
     }
   })
 }
+
+// ## Revisions
+
+fn revised(reply: scenarios.Reply) -> (Int, List<Int>) { (reply.int_at("revision"), booked(reply)) }
+
+test "an amendment from an older copy can't take away a party that a colleague added" {
+  with_court(clerk => {
+    ann = listed("Ann", "mam=en", [on_march_2(9, 17)])
+    _ = ann.declare("Birch Ltd")
+    expect revised(clerk.schedule(notice("mam"))) == (1, [ann.id])
+
+    retrying = Person { ..clerk, client: clerk.client.with_header("idempotency-key", "k") }
+    with_birch = Notice { ..notice("mam"), parties: ["Acme", "Birch Ltd"] }
+    amended = retrying.amend(with_birch, revision: 1)
+    expect revised(amended) == (2, []) and amended.text_at("status") == "unserved"
+    expect retrying.amend(with_birch, revision: 1).body == amended.body
+
+    (stale, before) =
+      (Notice { ..notice("mam"), requested_interpreter: ann.id }, scenes.saved_rows())
+    refused = clerk.amend(stale, revision: 1)
+    expect refused.status() == 409 and refused.text_at("code") == "hearing_changed"
+    expect scenes.saved_rows() == before
+    expect revised(clerk.restaff()) == (2, [])
+
+    expect revised(clerk.amend(stale)) == (3, [ann.id])
+    expect revised(clerk.move(scenes.item(on_march_2(14, 15)))) == (4, [ann.id])
+    expect clerk.move(scenes.item(on_march_2(18, 19))).status() == 409
+    expect tasks.map_index(2, _ => clerk.amend(stale, revision: 4).status()).sorted() == [200, 409]
+    expect not clerk.client.get("/hearings").contains("revision")
+    expect not ann.client.get("{ann.path()}/bookings").contains("revision")
+  })
+}
+
+test "an amendment's other refusals come before the one for its revision" {
+  with_court(clerk => {
+    _ = clerk.schedule(notice("mam"))
+    for number in [-1, 0, 2] {
+      expect clerk.amend(notice("mam"), number).text_at("code") == "hearing_changed"
+    }
+
+    body = json.encode(notice("mam")).replace(`"case_name"`, `"revision":9,"case_name"`)
+    for (field, from, to) in [
+      ("participants", `["mam"]`, `["xx"]`),
+      ("participants[0].role", "witness", "judge"),
+      ("case_name", "State v. Acme", ""),
+      ("case_name", `"case_name":"State v. Acme",`, ""),
+      ("revision", ":9,", `:"9",`),
+    ] {
+      reply = clerk.client.put("/hearings/1", body.replace(from, to))
+      expect reply.status() == 400 and reply.text_at("field") == field
+    }
+
+    expect clerk.client.put("/hearings/1", body.replace("revision", "revison")).status() == 400
+    expect clerk.client.post("/hearings", body).status() == 400
+    expect scenes.other_clerk().amend(notice("mam"), 9).status() == 404
+    scenes.wait_until(on_march_2(10, 11).ends_at)
+    expect clerk.amend(notice("mam"), 9).text_at("code") == "hearing_over"
+  })
+}

@@ -1,4 +1,3 @@
-import json
 import keys
 import tasks
 import server/scenarios { Reply }
@@ -23,10 +22,6 @@ fn with_three(scene: fn(Person, Person, Person, Person)) {
 fn asking_for(id: Int, time: Span = on_march_2(10, 11)) -> Notice {
   Notice { ..notice("mam", time), requested_interpreter: id }
 }
-
-fn Person.amend(self, hearing: Notice) -> Reply { @client.put("/hearings/1", json.encode(hearing)) }
-
-fn Person.restaff(self, id: Int = 1) -> Reply { @client.post("/hearings/{id}/staffing", "") }
 
 // Returns what came of a ready hearing's request for this person, and who is booked.
 fn answer(reply: Reply, wanted: Person) -> (Text, List<Int>) {

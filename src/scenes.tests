@@ -140,6 +140,14 @@ pub fn Person.schedule(self, hearing: Notice) -> Reply {
   @client.post("/hearings", json.encode(hearing))
 }
 
+pub fn Person.amend(self, hearing: Notice, revision: Int? = none, hearing_id: Int = 1) -> Reply {
+  var body = json.encode(hearing)
+  if revision is some(number) { body.insert(1, `"revision":` + "{number},") }
+  @client.put("/hearings/{hearing_id}", body)
+}
+
+pub fn Person.restaff(self, id: Int = 1) -> Reply { @client.post("/hearings/{id}/staffing", "") }
+
 pub fn item(time: Span, status: Str = "ready", relays: Int = 0) -> Text {
   json.object().put("time", time).put("status", status).put("relays", relays).finish()
 }
