@@ -255,3 +255,37 @@ test "an amendment's other refusals come before the one for its revision" {
     expect clerk.amend(notice("mam"), 9).text_at("code") == "hearing_over"
   })
 }
+
+// Amends hearing 1 from a fresh copy, until that's accepted.
+fn Person.add_party(self, party: Str) {
+  loop {
+    shown = @client.get("/hearings/1")
+    var changed = json.decode<Notice>(shown.body)
+    changed.parties.push(fields.Name(party))
+    reply = @amend(changed, shown.int_at("revision"))
+    if reply.status() == 200 { return }
+    expect reply.text_at("code") == "hearing_changed"
+  }
+}
+
+test "when clerks amend and move a hearing at once, nobody's change is lost" {
+  set_time_limit(5m)
+  with_court(clerk => {
+    _ = listed("Ann", "mam=en")
+    _ = clerk.schedule(Notice { ..notice("mam"), parties: ["Party 0"] })
+    _ = simulate(only: [], () => {
+      tasks.map_index(4, turn => {
+        if turn == 0 {
+          expect clerk.move(scenes.item(on_march_2(14, 15))).status() == 200
+        } else {
+          clerk.add_party("Party {turn}")
+        }
+      })
+    })
+
+    shown = clerk.client.get("/hearings/1")
+    ended = json.decode<Notice>(shown.body)
+    expect shown.int_at("revision") == 5 and ended.time == on_march_2(14, 15)
+    expect ended.parties.sorted() == ["Party 0", "Party 1", "Party 2", "Party 3"]
+  })
+}

@@ -144,8 +144,17 @@ fn World.change_hearing(edit self, edit rng: Rng, index: Int) {
   at = copy @hearings[index]
   (request, new) = (pick(edit rng, Request.all), @any_notice(edit rng))
   court = pick(edit rng, @courts + [at.court, at.court, at.court])
+
+  // No earlier copy of the hearing will do, whoever amends it and however it has changed since.
+  for stale in 1..at.revision {
+    expect court.clerk.amend(new, stale, at.id).status()
+      == if court.id == at.court.id { 409 } else { 404 }
+    @seen.add("stale")
+  }
+
+  revision: Int? = if at.id % 2 == 0 { at.revision } else { none }
   status = match request {
-    :amend => court.clerk.client.put(at.path(), json.encode(new)).status()
+    :amend => court.clerk.amend(new, revision, at.id).status()
     :staff_again => court.clerk.client.post("{at.path()}/staffing", "").status()
     :cancel => court.clerk.client.delete(at.path()).status()
   }
@@ -160,7 +169,11 @@ fn World.change_hearing(edit self, edit rng: Rng, index: Int) {
     _ = @hearings.remove(index)
   } else {
     expect status == 200
-    if request == :amend { @hearings[index].notice = new }
+    if request == :amend {
+      @hearings[index].notice = new
+      @hearings[index].revision += 1
+    }
+
     @check_staffed(index)
   }
 }
@@ -222,6 +235,7 @@ test "the server agrees with a plain model" {
       "204",
       "404",
       "409",
+      "stale",
       "restaffed for skills",
       "restaffed for times",
       "restaffed for new_work",
@@ -260,6 +274,7 @@ fn World.search_and_move(edit self, edit rng: Rng, index: Int) {
   @check_kept()
   expect at.court.clerk.move(json.encode(item), at.id).text_at("status") == item.status
   @hearings[index].notice.time = item.time
+  @hearings[index].revision += 1
   @check_staffed(index)
   @seen.add("moved {item.status}")
 }

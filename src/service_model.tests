@@ -27,7 +27,14 @@ pub fn Link.team(self) -> List<Int> { [@interpreter] + @partners }
 fn Link.pair(self) -> List<Text> { [@from, @to].sorted() }
 
 // `court` is as it was, and `body` is what its clerk was shown, when the hearing was last staffed.
-pub data Hearing { id: Int, court: Court, notice: Notice, links: List<Link> = [], body: Text = "" }
+pub data Hearing {
+  id: Int,
+  court: Court,
+  notice: Notice,
+  revision: Int = 1,
+  links: List<Link> = [],
+  body: Text = "",
+}
 
 pub fn Hearing.path(self) -> Text { "/hearings/{@id}" }
 
@@ -200,7 +207,7 @@ pub fn World.check_staffed(edit self, index: Int) {
   at.court = @courts[at.court.id - 1]
   reply = at.court.clerk.client.get(at.path())
   shown = json.parse(reply.body)
-  expect json.decode<Notice>(reply.body) == at.notice
+  expect json.decode<Notice>(reply.body) == at.notice and reply.int_at("revision") == at.revision
   expect shown.at("policy").decode<Policy>() == at.court.policy
 
   (at.links, at.body) = ([], reply.body)
