@@ -33,6 +33,8 @@
 11. A request's outcome is `booked` exactly when that person is among the hearing's interpreters.
 12. A hearing whose request isn't met is staffed just as it would be with no request. A request takes
     nobody from another hearing, and never turns a `ready` hearing into a `short_handed` one.
+13. An amendment that gives a `revision` never overwrites a later amendment or move, even when
+    requests race.
 
 ## Other rules
 - One service has several courts, which share the interpreters. Booking is first come, first served,
@@ -76,6 +78,7 @@
 - `ADMIN_TOKEN` signs in as account 1. A token that's issued for that account works beside it, and
   changing either doesn't end the other.
 - A hearing can be scheduled or changed until it ends. After that it's a record, and gets 409.
+- A `revision` of null is none. An amendment or a move that leaves everything as it was still raises it.
 - A search's 200 hours include any that have passed. Its default length is the hearing's exact whole
   length, even if the hearing has begun, or that isn't whole minutes, or is over 1,440 of them.
 - A search that waits for its turn goes by the moment when that comes. It ignores `Idempotency-Key`.

@@ -81,6 +81,15 @@ A hearing's `paths` give each participant a way to `speak` and a way to `underst
 
 A hearing isn't staffed again by itself when someone better comes free. Its clerk has to ask.
 
+## Amending a hearing
+
+A hearing shows a `revision`, which starts at 1. It rises by one with each successful amendment or
+move, and with nothing else. Lists don't show it.
+
+An amendment replaces the whole hearing, so it should give the `revision` that it was made from. If that
+isn't the current one, it gets 409 with the code `hearing_changed`, and changes nothing. Any other
+refusal comes first. **An amendment with no `revision` isn't checked, and can undo a colleague's.**
+
 ## Requesting an interpreter
 
 Scheduling and amending take an optional `requested_interpreter`, which is an interpreter's account
@@ -238,6 +247,8 @@ When a hearing is staffed or changed:
 - Staffing only books people who are free and have no private client among the parties. It books them
   for all of the time that's still to come.
 - A hearing is staffed again once it's been amended.
+- An amendment that gives a `revision` is only saved if the hearing was read at that revision. Raising
+  the revision, and what happens when requests race, are only tested.
 - Joining an interpreter's spans of availability adds no time, loses none, and leaves none touching.
 - When an interpreter's records change, each of their hearings is staffed again just if they may no
   longer work one of their links. Finding those hearings is only tested. The compiler checks that no

@@ -219,6 +219,8 @@ pub Migrations is db.Schema {
             where booking.hearing_id = hearing.id and booking.interpreter_id = hearing.requested_interpreter)
         """,
     ),
+    // An earlier build would amend a hearing without raising this.
+    db.step("add_revision", "alter table hearing add column revision bigint not null default 1"),
   ]
 }
 

@@ -266,3 +266,10 @@ test "a hearing that an earlier build saved has no request, and can be given one
     expect outcome(reply) == ("unserved", []) and reply.text_at("request_outcome") == "unavailable"
   })
 }
+
+test "a hearing that an earlier build saved is at its first revision" {
+  with_old_rows((clerk, _) => {
+    expect clerk.client.get("/hearings/1").int_at("revision") == 1
+    expect clerk.amend(notice("es"), revision: 1).int_at("revision") == 2
+  })
+}

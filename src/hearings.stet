@@ -75,7 +75,7 @@ fn schedule(clerk: Clerk, edit tx: Tx, notice: Notice) -> Saved {
   saved(id)
 }
 
-data Editable is Row { id: Int, notice: Notice }
+data Editable is Row { id: Int, revision: Int, notice: Notice }
 
 // Once a hearing is over, it's the record of who was booked.
 fn find_unfinished(clerk: Clerk, edit tx: Tx, id: Int, now: Moment) -> Editable {
@@ -87,15 +87,35 @@ fn find_unfinished(clerk: Clerk, edit tx: Tx, id: Int, now: Moment) -> Editable 
   found
 }
 
-fn amend(clerk: Clerk, edit tx: Tx, id: Int, notice: Notice) -> Saved {
+// Two of these that race both write the revision, so the loser is run again, and sees the winner's.
+fn revise(clerk: Clerk, edit tx: Tx, before: Editable, notice: Notice) {
+  after = Editable { id: before.id, revision: before.revision + 1, notice }
+  tx.save(access.hearings_of(clerk), before, after)
+}
+
+// `revision` is that of the copy that the clerk worked from.
+data Amendment is Json { notice: Flat<Notice>, revision: Int? = none }
+
+fn amend(clerk: Clerk, edit tx: Tx, id: Int, amendment: Amendment) -> Saved {
   // The database wouldn't notice a plan that was made for other languages, or for video.
   claim if succeeds { staffing.staff(_, id, _) returned _ }
   claim before staffing.staff(_, _, _) { Tx.save returned _ }
 
+  // Nothing is saved over a revision that the clerk hasn't seen.
+  claim before Tx.save(_, _, _, _) {
+    any find_unfinished(_, _, found_id, _) returned found {
+      found_id == id and (amendment.revision is none or amendment.revision == found.revision)
+    }
+  }
+
   now = database.now(edit tx)
   before = find_unfinished(clerk, edit tx, id, now)
-  check_notice(edit tx, notice, now)
-  tx.save(access.hearings_of(clerk), before, Editable { id, notice })
+  check_notice(edit tx, amendment.notice.value, now)
+  if amendment.revision is some(seen) and seen != before.revision {
+    fail error.conflict("That isn't the hearing's current revision.", code: "hearing_changed")
+  }
+
+  revise(clerk, edit tx, before, amendment.notice.value)
   _ = staffing.staff(edit tx, id, now)
   saved(id)
 }
@@ -147,8 +167,7 @@ fn move(clerk: Clerk, edit tx: Tx, id: Int, asked: Item) -> Saved {
   now = database.now(edit tx)
   before = find_unfinished(clerk, edit tx, id, now)
   check_time(asked.time, now)
-  notice = Notice { ..before.notice, time: asked.time }
-  tx.save(access.hearings_of(clerk), before, Editable { id, notice })
+  revise(clerk, edit tx, before, Notice { ..before.notice, time: asked.time })
   (plan, report) = staffing.staff(edit tx, id, now)
   if not asked.is_met_by(plan, report) {
     fail error.conflict(
@@ -190,6 +209,7 @@ fn list_hearings(
 
 data Staffed is Row {
   id: Int,
+  revision: Int,
   notice: Notice,
   policy: AsText<Policy>,
   plan: AsText<Plan>,
@@ -203,6 +223,7 @@ data Person is Row { id: Int, name: Text }
 
 data View is Json {
   id: Int,
+  revision: Int,
   status: Status,
   notice: Flat<Notice>,
   request_outcome: Outcome?,
@@ -217,6 +238,7 @@ fn view(clerk: Clerk, edit tx: Tx, id: Int) -> View? {
   (plan, attendees) = (found.plan.value, found.notice.participants.value)
   View {
     id,
+    revision: found.revision,
     status: found.status,
     notice: Flat(found.notice),
     request_outcome: found.request_outcome,

@@ -19,7 +19,7 @@ test "a move is an amendment of just the time, and frees whoever was booked" {
     expect moved.status() == 200 and outcome(moved) == ("ready", [ann.id])
     expect cy.client.get("{cy.path()}/bookings").int_at("items.size") == 0
     expect clerk.client.put("/hearings/1", json.encode(notice("mam", on_march_2(15, 16)))).body
-      == moved.body
+      == moved.body.replace(`"revision":2`, `"revision":3`)
   })
 }
 
