@@ -189,6 +189,24 @@ test "a partner is replaced for private work under part of an attending party's 
   })
 }
 
+test "nobody is booked for their own case" {
+  with_court(clerk => {
+    juana = listed("Juana Pérez", "es=en")
+    var attending = notice("es")
+    attending.participants.value[0].name = "PEREZ GARCIA, Juana"
+    attending.participants.value[0].role = :party
+    for own in [between(["PEREZ GARCIA, Juana"]), attending] {
+      expect outcome(clerk.schedule(own)) == ("unserved", [])
+      reply = clerk.schedule(Notice { ..own, requested_interpreter: juana.id })
+      expect booked(reply) == [] and reply.text_at("request_outcome") == "unavailable"
+      expect clerk.search([on_march_2(9, 17)], reply.int_at("id")).int_at("items.size") == 0
+    }
+
+    expect outcome(clerk.schedule(between(["Juana López"]))) == ("ready", [juana.id])
+    expect juana.client.get("{juana.path()}/work").int_at("items.size") == 0
+  })
+}
+
 // These rows were saved when names only matched by their keys. Ann is booked for her own client.
 const saved_by_keys_alone: Sql = """
   insert into language values ('en', 'en', false), ('es', 'es', false);
@@ -228,12 +246,18 @@ test "work that an earlier build saved counts, and is still shown as it was type
   })
 }
 
+// Each of these leaves Ann booked in a way that some earlier build allowed.
+const old_conflicts: List<Sql> = [
+  "select 1",
+  "delete from earlier_work where id = 41; update account set name = 'María López' where id = 2",
+]
+
 type Occasion = staffing | listing | declaring | correcting
 
 test "a hearing that an earlier build staffed stays until it or its interpreter is next looked at" {
   occasion = each(Occasion.all)
   mistake: Sql = "insert into earlier_work values (42, 2, 'Bolt', '\{bolt}', 'private')"
-  with_old_rows([mistake], (clerk, ann) => {
+  with_old_rows([mistake, old_conflicts[each(0..old_conflicts.size)]], (clerk, ann) => {
     expect outcome(clerk.client.get("/hearings/1")) == ("ready", [ann.id])
     _ = match occasion {
       :staffing => clerk.client.post("/hearings/1/staffing", "")
