@@ -343,3 +343,35 @@ test "just those whose private client matches a party are left out, whenever the
     }
   })
 }
+
+// Each name is tried as an account's own in one hour, and as another's private client in the next.
+test "an account's name counts just as a private client does" {
+  set_time_limit(120s)
+  var rng = random.new(1), seen = Set<(Bool, Text)>()
+  with_court(clerk => {
+    for round in 0..60 {
+      [name, party] = name_model.alike(edit rng, 2) else panic("two were drawn")
+      (skills, is_match) =
+        (pick<Text>(edit rng, ["es=en", "es=en", "fr=en"]), name_model.is_match(name, party))
+      outcomes = [0, 1].map(turn => {
+        time = on_march_2(2 * round + turn, 2 * round + turn + 1)
+        person = scenes.listed(if turn == 0 { name } else { "Someone Else" }, skills, [time])
+        if turn == 1 { expect person.declare(name).status() == 201 }
+
+        reply = clerk.schedule(Notice {
+          ..notice("es", time),
+          parties: [party],
+          requested_interpreter: person.id,
+        })
+
+        expect scenes.booked(reply).has(person.id) == (skills == "es=en" and not is_match)
+        reply.text_at("request_outcome")
+      })
+
+      expect outcomes[0] == outcomes[1]
+      seen.add((is_match, outcomes[0]))
+    }
+  })
+
+  expect seen.size == 4
+}
