@@ -13,9 +13,9 @@
 1. Everyone can speak to the court and understand it through at most two interpreters, or the clerk
    is told who can't. Nobody is reported as unserved if there is a way to serve them.
 2. Nobody gets a relay when a qualified direct interpreter is free. A relay is two different people.
-3. Nobody is booked, as interpreter or partner, if a private client of theirs matches a party by the
-   rule in README.md, whenever they declared it. Nobody is passed over for a name that doesn't
-   match, or for court-appointed work.
+3. Nobody is booked, as interpreter or partner, if their own name or a private client's matches a
+   party by the rule in README.md, whenever they declared it. Nobody is passed over for a name that
+   doesn't match, or for court-appointed work.
 4. Sign language is only used over video.
 5. An interpreter only works in a direction that they're qualified for, and has offered all of the
    hearing's time that's still to come. Nobody is wanted at two hearings at the same moment, even

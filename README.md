@@ -169,6 +169,10 @@ left it earlier.
 An interpreter is excluded if the name of a private client of theirs matches a party's. Each name is
 compared by itself, and it makes no difference which of the two the interpreter typed.
 
+**An interpreter's own account name counts as a private client,** here and wherever this page speaks of
+one, apart from Postgres's check. So nobody is booked for their own case, and a party's namesake is
+passed over too.
+
 - Names match if they have the same words, and at least one. They also match if one has two words or
   more and the other has all of those, as with "María López" and "María López García".
 - Only whole words count, in any order, and a repeated word counts once.
@@ -282,9 +286,9 @@ src/database.stet states them.
 - Nobody who's booked for a hearing that isn't over has a private client among its parties.
 
 SQL can't read a name, so that last check trusts the words and spellings that the server saved with
-it. It leaves out a hearing that hasn't been staffed since the check was added, and compares work
-that was declared before then only by its spellings. Staffing itself uses the whole rule for both. A
-build from before the check gets 500 if it changes the parties of a hearing that's been staffed since.
+it. It leaves out interpreters' own names, and a hearing that hasn't been staffed since the check was
+added. It compares work that was declared before then only by its spellings. Staffing itself uses the
+whole rule for all of these. A build from before the check gets 500 if it changes the parties of a hearing that's been staffed since.
 
 ## What's only tested
 

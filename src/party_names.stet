@@ -73,6 +73,27 @@ fn patterns_of(reading: Reading) -> List<Text> {
   words.flat_map(first => words.filter(word => word != first).map(second => "%{first}%{second}%"))
 }
 
+// Tells most names from a few others by their letters alone, which is ten times quicker than
+// reading them. A name that matches has every letter of one of the others' keys or patterns.
+pub type Sieve { wanted: List<u64> }
+
+pub fn Sieve.new(names: [PartyName]) -> Sieve {
+  keys = names.flat_map(name => name.keys.map(key => Text(key)))
+  Sieve { wanted: (keys + key_patterns(names)).map(text => bytes_in(text.replace("%", ""))) }
+}
+
+pub fn Sieve.may_match(self, typed: Str) -> Bool {
+  found = bytes_in(text_search.fold(unicode.nfkc(typed)))
+  @wanted.any(bits => (bits & found) == bits)
+}
+
+// Returns a bit for each byte. Some bytes share one.
+fn bytes_in(text: Str) -> u64 {
+  var bits: u64 = 0
+  for byte in text.bytes { bits |= u64(1) << (byte % 64) }
+  bits
+}
+
 // ## Readings
 
 const filler: Set<Text> = Set.of(filler_in_keys + ["gmbh", "lp", "plc", "pllc"])

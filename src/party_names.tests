@@ -2,7 +2,14 @@ import random
 import server/db
 import ./name_model
 
-fn is_same_party(first: Str, second: Str) -> Bool { PartyName(first).matches(PartyName(second)) }
+// Whatever matches has to get through the sieve too.
+fn is_same_party(first: Str, second: Str) -> Bool {
+  (ours, theirs) = (PartyName(first), PartyName(second))
+  if not ours.matches(theirs) { return false }
+
+  expect Sieve([ours]).may_match(second) and Sieve([theirs]).may_match(first)
+  true
+}
 
 test "a party is recognized however its name is typed" {
   expect is_same_party("María López", "LOPEZ,  Maria")

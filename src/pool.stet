@@ -7,7 +7,7 @@ import ./access { Profile }
 import ./facts { Hearing, Interpreter, Participant, Skill, Work, WorkKind }
 import ./notices { Attendee, Notice }
 import ./party_index { PartyIndex }
-import ./party_names { PartyName }
+import ./party_names { PartyName, Sieve }
 import ./policy { Policy }
 import ./spans { Span }
 
@@ -68,10 +68,12 @@ pub fn hearing(
   }
 }
 
+pub data Account { id: Int, name: Text, has_video: Bool }
+Account is Row
+
 // The part of an interpreter's records that's the same for all of their hearings.
 pub data Listing {
-  id: Int,
-  has_video: Bool,
+  account: Account,
   skills: List<Skill>,
   availability: List<Span>,
   has_any_conflict: Bool,
@@ -80,17 +82,18 @@ pub data Listing {
 // `parties` are those of all of their hearings. Usually none is a client, and it's much quicker to
 // find that out for many hearings at once.
 pub fn listing(edit tx: Tx, profile: Profile, parties: Set<Text>) -> Listing {
+  account =
+    row.required(tx.one<Account>("select id, name, has_video from {access.account_of(profile)}"))
   skills = tx.all<Skill>("select * from {access.skills_of(profile)} order by id")
 
   // With no skills their work can't matter, so no amount of it keeps them from being unlisted.
   has_any_conflict = not skills.is_empty() and parties.keys().chunks(batch_size).any(batch => {
     index = PartyIndex(batch.map(name => PartyName(name)))
-    find_conflicts(edit tx, index, [profile.id]).entries.has(profile.id)
+    find_conflicts(edit tx, index, [account]).entries.has(profile.id)
   })
 
   Listing {
-    id: profile.id,
-    has_video: row.required(tx.one<Bool>("select has_video from {access.account_of(profile)}")),
+    account,
     skills,
     availability: tx.all<Span>(
       "select * from {access.availability_of(profile)} order by starts_at"
@@ -104,18 +107,18 @@ pub fn interpreter(edit tx: Tx, listed: Listing, hearing: Hearing) -> Interprete
   claim if succeeds { result.earlier_work.size <= 1 }
 
   conflicts = if listed.has_any_conflict {
-    find_conflicts(edit tx, hearing.parties, [listed.id])
+    find_conflicts(edit tx, hearing.parties, [listed.account])
   } else {
     Conflicts {}
   }
 
   Interpreter {
-    id: listed.id,
-    has_video: listed.has_video,
+    id: listed.account.id,
+    has_video: listed.account.has_video,
     skills: listed.skills,
     availability: listed.availability,
     other_hearings: [],
-    earlier_work: conflicts.work_of(listed.id),
+    earlier_work: conflicts.work_of(listed.account.id),
   }
 }
 
@@ -151,7 +154,6 @@ pub fn candidates(
   with_skills(edit tx, hearing, hearing_id, during, requested, useful)
 }
 
-data Account is Row { id: Int, has_video: Bool }
 data SkillOf is Row { interpreter_id: Int, skill: Skill }
 data SpanOf is Row { interpreter_id: Int, span: Span }
 
@@ -174,14 +176,14 @@ fn with_skills(
   if requested is some(id) { _ = ids.push_unique(id) }
 
   accounts = tx.all<Account>("""
-    select id, has_video from {access.all_accounts()} where id = any({ids})
+    select id, name, has_video from {access.all_accounts()} where id = any({ids})
     order by
       id not in (select interpreter_id from {access.all_bookings()} where hearing_id = {hearing_id}),
       (select count(*) from {access.all_skills()} where interpreter_id = account.id),
       id
     """)
 
-  conflicts = find_conflicts(edit tx, hearing.parties, ids)
+  conflicts = find_conflicts(edit tx, hearing.parties, accounts)
   var people = Map.of(accounts, account => {
     (id, has_video) = (account.id, account.has_video)
     (
@@ -228,11 +230,19 @@ fn overlapping(spans: [Span]) -> sql.Fragment<SpanOf> {
     """
 }
 
-// For each interpreter who has any, one entry of private work that matches a party.
+// For each interpreter who has any, one entry of private work that matches a party. Their own
+// name counts as such an entry, so it rules them out, and is hidden, just as a client is.
 type Conflicts { entries: Map<Int, Work> = Map() }
 
 fn Conflicts.work_of(self, id: Int) -> List<Work> {
   if @entries.get(id) is some(work) { [work] } else { [] }
+}
+
+fn Conflicts.add_if_party(edit self, id: Int, typed: Str, parties: PartyIndex) {
+  if @entries.has(id) { return }
+
+  party = PartyName(typed)
+  if parties.has_match(party) { @entries[id] = Work { party, kind: :private } }
 }
 
 data Declared is Row { interpreter_id: Int, party: Text }
@@ -241,7 +251,8 @@ const batch_size = 500
 
 // The database only rules out entries that can't match. That may leave more than a request has the
 // memory or the CPU time to read at once, so they're read in batches.
-fn find_conflicts(edit tx: Tx, parties: PartyIndex, ids: [Int]) -> Conflicts {
+fn find_conflicts(edit tx: Tx, parties: PartyIndex, accounts: [Account]) -> Conflicts {
+  ids = accounts.map(account => account.id)
   (keys, patterns) = (parties.keys.keys(), party_names.key_patterns(parties.names))
   any_mark = "[{party_names.disguised_marks}]"
   likely = row.required(tx.one<List<Int>>("""
@@ -253,16 +264,16 @@ fn find_conflicts(edit tx: Tx, parties: PartyIndex, ids: [Int]) -> Conflicts {
     """))
 
   var conflicts = Conflicts {}
+  sieve = Sieve(parties.names)
+  for account in accounts {
+    if sieve.may_match(account.name) { conflicts.add_if_party(account.id, account.name, parties) }
+  }
+
   for batch in likely.chunks(batch_size) {
     for found in tx.all<Declared>(
       "select interpreter_id, party from {access.all_earlier_work()} where id = any({batch})"
     ) {
-      if conflicts.entries.has(found.interpreter_id) { continue }
-
-      party = PartyName(found.party)
-      if parties.has_match(party) {
-        conflicts.entries[found.interpreter_id] = Work { party, kind: :private }
-      }
+      conflicts.add_if_party(found.interpreter_id, found.party, parties)
     }
   }
 
