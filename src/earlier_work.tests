@@ -246,10 +246,49 @@ test "work that an earlier build saved counts, and is still shown as it was type
   })
 }
 
+// Each name is given with its words, as the builds that didn't fold these letters read them.
+const in_two_cases: List<[(Text, Text); 2]> = [
+  [("𐓏𐓘𐓻𐓘𐓻𐓟 Casino", "𐓏𐓘𐓻𐓘𐓻𐓟 casino"), ("𐓏𐒰𐓓𐒰𐓓𐒷 CASINO", "𐓏𐒰𐓓𐒰𐓓𐒷 casino")],
+  [("Ꮝꮙꮿ Ꮳꮃꭹ", "Ꮝꮙꮿ Ꮳꮃꭹ"), ("ᏍᏉᏯ ᏣᎳᎩ", "ᏍᏉᏯ ᏣᎳᎩ")],
+  [("Nɑh Tɑ", "nɑh tɑ"), ("NⱭH TⱭ", "nⱭh tⱭ")],
+  [("Θρᾴκη", "θρακη"), ("ΘΡΑΙΚΗ", "θραικη")],
+]
+
+type Declaration = before_the_hearing | after_it | under_an_earlier_build
+
+test "capitals hide no client, in any alphabet and whenever they were declared" {
+  set_time_limit(120s)
+  (names, first, declaration) =
+    (in_two_cases[each(0..in_two_cases.size)], each(0, 1), each(Declaration.all))
+  ((client, reading), (party, _)) = (names[first], names[1 - first])
+  words = reading.words().list()
+  keys: List<Text> = [words.join(""), words.sorted().join(""), words.sorted().join("")]
+  with_court(clerk => {
+    ann = listed("Ann", "es=en")
+    if declaration == :before_the_hearing { _ = ann.declare(client) }
+    if declaration == :under_an_earlier_build {
+      with db.Pool = db.new_pool(), db.Db = test_db.of_scene() {
+        db.transaction(tx => tx.execute(db.unchecked("""
+          insert into earlier_work (interpreter_id, party, party_keys, party_readings, kind)
+          values ({ann.id}, {client}, {keys}::text[], array[{reading}], 'private')
+          """)))
+      }
+    }
+
+    _ = clerk.schedule(between([party]))
+    if declaration == :after_it { _ = ann.declare(client) }
+    expect outcome(clerk.client.get("/hearings/1")) == ("unserved", [])
+  })
+}
+
 // Each of these leaves Ann booked in a way that some earlier build allowed.
 const old_conflicts: List<Sql> = [
   "select 1",
   "delete from earlier_work where id = 41; update account set name = 'María López' where id = 2",
+  """
+    update earlier_work set party = 'NⱭH TⱭ', party_keys = '\{nⱭhtⱭ}' where id = 41;
+    update hearing set parties = '\{Nɑh Tɑ}'
+    """,
 ]
 
 type Occasion = staffing | listing | declaring | correcting
