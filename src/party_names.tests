@@ -72,6 +72,36 @@ test "every mark of punctuation, and every loose accent, is read as a space and 
   }
 }
 
+test "case doesn't count, for any character that has one" {
+  set_time_limit(120s)
+  var cased = 0, missed = List<Char>()
+  for number in 0..0x20000 {
+    character = Char.of(u32(number)) else continue
+    plain = unicode.nfkc("{character}")
+    if unicode.upper(plain) == unicode.lower(plain) { continue }
+
+    cased += 1
+    for typed in ["{character}", unicode.nfd("{character}")] {
+      for other in [unicode.upper(plain), unicode.lower(plain)] {
+        // These match by their words, by their spelling as typed, and by it in alphabetical order.
+        if not is_same_party("Ana B{typed}d", "ANA B{other}D RUIZ")
+            or not is_same_party("Del B{typed}d", "DELB{other}D")
+            or not is_same_party("Del Rio, B{typed}d", "DELRIO, B{other}D") {
+          _ = missed.push_unique(character)
+        }
+      }
+    }
+  }
+
+  expect cased > 2_800
+  expect missed.size == 0
+}
+
+test "a match that hangs on a rare capital still holds" {
+  expect is_same_party("Nɑh NⱭH", "Nɑh NⱭH Casino")
+  expect is_same_party("Ɑna Ива", "ИваⱭna")
+}
+
 test "a trademark sign ends a word" {
   expect is_same_party("Acme{each("™", "℠", "®")}{each("", " ")}Foods", "Acme Foods Stores")
 }
