@@ -14,8 +14,8 @@
    is told who can't. Nobody is reported as unserved if there is a way to serve them.
 2. Nobody gets a relay when a qualified direct interpreter is free. A relay is two different people.
 3. Nobody is booked, as interpreter or partner, if their own name or a private client's matches a
-   party by the rule in README.md, whenever they declared it. Nobody is passed over for a name that
-   doesn't match, or for court-appointed work.
+   party by the rule in README.md, in whatever case it's typed and whenever they declared it. Nobody
+   is passed over for a name that doesn't match, or for court-appointed work.
 4. Sign language is only used over video.
 5. An interpreter only works in a direction that they're qualified for, and has offered all of the
    hearing's time that's still to come. Nobody is wanted at two hearings at the same moment, even
@@ -67,6 +67,7 @@
 - The parties are those in `parties` and the participants whose role is `party`. There has to be one.
   Private work for them excludes an interpreter however long ago it was. Court-appointed work doesn't,
   and nor does work for a witness or for counsel.
+- A Greek iota subscript is read both as an accent and as the iota that it becomes in capitals.
 - A hearing that was staffed under an earlier rule for names comes under today's when it's next
   staffed, or when its interpreter's listing or work next changes.
 - When an interpreter's change rules them out of a hearing that isn't over, it's restaffed in the same

@@ -176,8 +176,8 @@ passed over too.
 - Names match if they have the same words, and at least one. They also match if one has two words or
   more and the other has all of those, as with "María López" and "María López García".
 - Only whole words count, in any order, and a repeated word counts once.
-- Case, accents and initials don't count. Nor do these words: and, Co, Company, Corp, Corporation,
-  GmbH, Inc, Incorporated, Limited, LLC, LLP, LP, Ltd, PLC, PLLC and the.
+- Case doesn't count in any alphabet. Nor do accents, initials and these words: and, Co, Company, Corp,
+  Corporation, GmbH, Inc, Incorporated, Limited, LLC, LLP, LP, Ltd, PLC, PLLC and the.
 - An initial is one letter of any alphabet. A digit is a word, and so is one character of Chinese,
   Japanese or Korean. So "王 伟" matches "王 伟 先生", and "Union Local 5" doesn't match "Transit
   Union Local 6".
@@ -287,8 +287,9 @@ src/database.stet states them.
 
 SQL can't read a name, so that last check trusts the words and spellings that the server saved with
 it. It leaves out interpreters' own names, and a hearing that hasn't been staffed since the check was
-added. It compares work that was declared before then only by its spellings. Staffing itself uses the
-whole rule for all of these. A build from before the check gets 500 if it changes the parties of a hearing that's been staffed since.
+added. It compares work that was declared before then only by its spellings. In names that were saved
+before hearings had revisions, it tells capitals from small letters in Osage, Cherokee and some rarer
+letters. Staffing itself uses the whole rule for all of these. A build from before the check gets 500 if it changes the parties of a hearing that's been staffed since.
 
 ## What's only tested
 

@@ -11,8 +11,20 @@ pub type Reading = Set<Text>
 
 pub data PartyName { keys: List<PartyKey>, readings: List<Reading> }
 
+// Folding every letter can merge two words or change their order, and so lose a match. So it only
+// adds to a name's keys and readings.
 pub fn PartyName.new(typed: Str) -> PartyName {
-  PartyName { keys: keys_of(typed), readings: readings_of(typed) }
+  var name = PartyName {
+    keys: keys_of(typed, :common_letters),
+    readings: readings_of(typed, :common_letters),
+  }
+
+  if has_rare_letter(typed) {
+    for key in keys_of(typed, :every_letter) { _ = name.keys.push_unique(key) }
+    for reading in readings_of(typed, :every_letter) { _ = name.readings.push_unique(reading) }
+  }
+
+  name
 }
 
 pub fn PartyName.matches(self, other: PartyName) -> Bool {
@@ -44,8 +56,8 @@ const filler_in_keys: List<Text> = [
 // Case, accents and punctuation never count. The first key also ignores spacing, the second the
 // order of the words, and the third that order along with initials and words such as "Inc".
 // Each entry of work is saved with its keys and found by them, so a change here needs a migration.
-pub fn keys_of(name: Str) -> List<PartyKey> {
-  plain = without(text_search.fold(unicode.nfkc(name)), is_silent)
+fn keys_of(name: Str, folding: Folding) -> List<PartyKey> {
+  plain = without(folding.of(unicode.nfkc(name)), is_silent)
   words = unicode.split_where(plain, character => is_separator(character))
   sorted = words.sorted()
   var keys: List<PartyKey> = [PartyKey(words.join("")), PartyKey(sorted.join(""))]
@@ -59,7 +71,8 @@ const max_patterns = 200
 
 // Returns patterns for SQL's `like`. If a name's words match those of one of `names`, its first key
 // fits a pattern: the names share two words, or their only one, and that key has every word in it.
-// Try the key both as it is and without `disguised_marks`.
+// Try the key both as it is and without `disguised_marks`. This doesn't hold for a name that has
+// one of the `rare_letters`.
 pub fn key_patterns(names: [PartyName]) -> List<Text> {
   patterns = Set.of(names.flat_map(name => name.readings.flat_map(reading => patterns_of(reading))))
   if patterns.size > max_patterns { ["%"] } else { patterns.keys() }
@@ -74,7 +87,8 @@ fn patterns_of(reading: Reading) -> List<Text> {
 }
 
 // Tells most names from a few others by their letters alone, which is ten times quicker than
-// reading them. A name that matches has every letter of one of the others' keys or patterns.
+// reading them. A name that matches has every letter of one of the others' keys or patterns, or a
+// rare one.
 pub type Sieve { wanted: List<u64> }
 
 pub fn Sieve.new(names: [PartyName]) -> Sieve {
@@ -84,7 +98,7 @@ pub fn Sieve.new(names: [PartyName]) -> Sieve {
 
 pub fn Sieve.may_match(self, typed: Str) -> Bool {
   found = bytes_in(text_search.fold(unicode.nfkc(typed)))
-  @wanted.any(bits => (bits & found) == bits)
+  @wanted.any(bits => (bits & found) == bits) or has_rare_letter(typed)
 }
 
 // Returns a bit for each byte. Some bytes share one.
@@ -100,33 +114,36 @@ const filler: Set<Text> = Set.of(filler_in_keys + ["gmbh", "lp", "plc", "pllc"])
 
 // A name is read as it is, and again if it has marks that people would take for punctuation. So the
 // readings that an earlier build saved for it are still among its readings.
-fn readings_of(name: Str) -> List<Reading> {
-  var readings = readings_as_typed(name)
+fn readings_of(name: Str, folding: Folding) -> List<Reading> {
+  var readings = readings_as_typed(name, folding)
   if name.is_ascii() { return readings }
 
   var plain = ""
   for each in name.chars { plain.push_char(plain_form(each)) }
 
   if plain != name {
-    for reading in readings_as_typed(plain) { _ = readings.push_unique(reading) }
+    for reading in readings_as_typed(plain, folding) { _ = readings.push_unique(reading) }
   }
 
   readings
 }
 
 // Reads a name with its punctuation as spaces, and with it taken out if that's any different.
-fn readings_as_typed(name: Str) -> List<Reading> {
+fn readings_as_typed(name: Str, folding: Folding) -> List<Reading> {
   // An acute accent is often typed for an apostrophe, and NFKC would make a space of it.
   text = unicode.nfkc(name.replace("´", "'"))
-  spaced = reading_of(unicode.split_where(text, each => is_separator(each) or is_apostrophe(each)))
-  joined = reading_of(unicode.words(text))
+  spaced = reading_of(
+    unicode.split_where(text, each => is_separator(each) or is_apostrophe(each)),
+    folding,
+  )
+  joined = reading_of(unicode.words(text), folding)
   if spaced == joined { [spaced] } else { [spaced, joined] }
 }
 
-fn reading_of(typed_words: [Str]) -> Reading {
+fn reading_of(typed_words: [Str], folding: Folding) -> Reading {
   var reading = Set<Text>()
   for typed in typed_words {
-    word = letters_of(text_search.fold(typed))
+    word = letters_of(folding.of(typed))
 
     // Folding takes a loose accent off an initial, but makes two letters of Æ.
     if is_initial(word) or is_initial(letters_of(typed)) { continue }
@@ -143,6 +160,46 @@ fn is_initial(word: Str) -> Bool {
     and unicode.is_letter(first)
     and unicode.script(first) is not :han | :hangul | :hiragana | :katakana
 }
+
+// ## Case
+
+// Which letters lose their case. Accents are taken off either way.
+type Folding = common_letters | every_letter
+
+fn Folding.of(self, text: Str) -> Text {
+  match self {
+    :common_letters => text_search.fold(text)
+    :every_letter => text_search.fold(unicode.fold_full(text))
+  }
+}
+
+// These ranges have each letter whose case `text_search.fold` doesn't know, and some neighbors.
+const rare_letters: List<(Char, Char)> = [
+  ('\u{184}', '\u{19c}'),
+  ('\u{1a2}', '\u{1a7}'),
+  ('\u{1b8}', '\u{1bc}'),
+  ('\u{1f6}', '\u{1f7}'),
+  ('\u{345}', '\u{37f}'),
+  ('\u{3cf}', '\u{3ff}'),
+  ('\u{10a0}', '\u{10cd}'),
+  ('\u{13f8}', '\u{13fd}'),
+  ('\u{1c80}', '\u{1c89}'),
+  ('\u{1f80}', '\u{1ffc}'),
+  ('\u{2132}', '\u{2183}'),
+  ('\u{2c00}', '\u{2cf2}'),
+  ('\u{a640}', '\u{a7f5}'),
+  ('\u{ab70}', '\u{abbf}'),
+  ('\u{10400}', '\u{1d7ca}'),
+]
+
+fn has_rare_letter(name: Str) -> Bool {
+  not name.is_ascii()
+    and name.chars.any(each => rare_letters.any(((first, last)) => first <= each <= last))
+}
+
+// A regular expression that finds one.
+pub const any_rare_letter: Text =
+  "[{rare_letters.map(((first, last)) => "{first}-{last}").join("")}]"
 
 // ## Characters
 

@@ -80,6 +80,10 @@ test "case doesn't count, for any character that has one" {
     plain = unicode.nfkc("{character}")
     if unicode.upper(plain) == unicode.lower(plain) { continue }
 
+    // pool.stet counts on this.
+    folded = Folding.every_letter.of(plain)
+    expect folded == Folding.common_letters.of(plain) or not folded.is_ascii()
+
     cased += 1
     for typed in ["{character}", unicode.nfd("{character}")] {
       for other in [unicode.upper(plain), unicode.lower(plain)] {
@@ -126,13 +130,17 @@ test "every word is in the first key, and has nothing that `like` would misread"
 ) {
   gaps: List<Text> = ["", " ", "´", "%", "_", "\\", "\u{200b}", "™"]
   for gap in gaps + disguised_marks.char_list().map(mark => "{mark}") {
-    name = PartyName("{first}{gap}{second}")
+    typed = "{first}{gap}{second}"
+    name = PartyName(typed)
     key = Text(name.keys[0])
     unmarked = without(key, each => disguised.has(each))
-    for reading in name.readings {
+    for reading in readings_of(typed, :common_letters) {
       expect reading.all(word => key.contains(word)) or reading.all(word => unmarked.contains(word))
-      expect reading.all(word => db.escape_like(word) == word)
     }
+
+    // A name with a rare letter is found by that instead.
+    expect has_rare_letter(typed) or name.readings == readings_of(typed, :common_letters)
+    for reading in name.readings { expect reading.all(word => db.escape_like(word) == word) }
   }
 }
 
@@ -150,6 +158,6 @@ test "names match just when a plain model says so" (seed: Int) {
 test "a name's keys are still those that were saved for it" (seed: Int) {
   var rng = random.new(seed)
   for name in name_model.alike(edit rng, 6) {
-    expect keys_of(name) == name_model.saved_keys(name).map(key => PartyKey(key))
+    expect PartyName(name).keys == name_model.saved_keys(name).map(key => PartyKey(key))
   }
 }

@@ -255,12 +255,16 @@ fn find_conflicts(edit tx: Tx, parties: PartyIndex, accounts: [Account]) -> Conf
   ids = accounts.map(account => account.id)
   (keys, patterns) = (parties.keys.keys(), party_names.key_patterns(parties.names))
   any_mark = "[{party_names.disguised_marks}]"
+
+  // Saved keys may have the case of a rare letter. That can't matter if the parties' keys are ASCII.
+  may_differ_in_case = not keys.all(key => Text(key).is_ascii())
   likely = row.required(tx.one<List<Int>>("""
     select coalesce(array_agg(id), '\{}') from {access.all_earlier_work()}
     where interpreter_id = any({ids}) and kind = {WorkKind.private}
       and (party_keys[1] like any({patterns}) or party_keys && {keys}::text[]
         or (party_keys[1] ~ {any_mark}
-          and translate(party_keys[1], {party_names.disguised_marks}, '') like any({patterns})))
+          and translate(party_keys[1], {party_names.disguised_marks}, '') like any({patterns}))
+        or ({may_differ_in_case} and party ~ {party_names.any_rare_letter}))
     """))
 
   var conflicts = Conflicts {}
