@@ -147,3 +147,37 @@ test "when hearings race to request someone, one gets him and the others are tol
       == [("booked", [bo.id]), ("unavailable", [ann.id]), ("unavailable", [eve.id])]
   })
 }
+
+// Schedules a hearing that requests the last of these people. Returns its status, what came of the
+// request, the positions of those who are booked, and how many links lack a partner.
+fn Person.request_last(self, hearing: Notice, kinds: [Str]) -> (Text, Text, List<Int>, Int) {
+  ids = scenes.all_listed(kinds)
+  _ = scenes.add_language("de")
+  reply = @schedule(Notice { ..hearing, requested_interpreter: ids.last() })
+  (
+    reply.text_at("status"),
+    reply.text_at("request_outcome"),
+    booked(reply).map(id => id - ids[0]),
+    reply.int_at("report.missing_partners.size"),
+  )
+}
+
+test "a request costs no partner, even at a hearing that isn't ready" {
+  long = notice("mam de", on_march_2(10, 12))
+  teams: List<Str> = ["mam=es", "mam=es", "es=en", "es=en", "fr=en"]
+  scenes.with_court(clerk => match each(0..3) {
+    0 => expect clerk.request_last(long, teams + ["mam=fr"])
+      == ("unserved", "no_place", [0, 1, 2, 3], 0)
+    1 => expect clerk.request_last(long, teams + ["de=en", "mam=fr"])
+      == ("short_handed", "no_place", [0, 1, 2, 3, 5], 2)
+    else => expect clerk.request_last(long, ["mam=es", "es=en", "fr=en", "mam=fr"])
+      == ("unserved", "booked", [2, 3], 4)
+  })
+}
+
+test "a request gives nobody a third pair of languages" {
+  scenes.with_court(clerk => {
+    expect clerk.request_last(notice("fr es de"), ["es=en de=en mam=en", "fr=es", "fr=mam"])
+      == ("short_handed", "no_place", [0, 1], 0)
+  })
+}

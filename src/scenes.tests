@@ -115,6 +115,14 @@ pub fn listed(name: Str, skills: Str, times: [Span] = [on_march_2(0, 24)]) -> Pe
   person
 }
 
+// Adds an interpreter of each of these kinds, and any language that's new, and returns their ids.
+pub fn all_listed(kinds: [Str]) -> List<Int> {
+  kinds.map(skills => {
+    for skill in samples.skills(skills) { _ = add_language(skill.from) }
+    listed("Ann", skills).id
+  })
+}
+
 // A video hearing with a witness for each of these languages.
 pub fn notice(languages: Str, time: Span = on_march_2(10, 11)) -> Notice {
   witnesses = languages.words().map(code => {
