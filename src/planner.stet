@@ -42,6 +42,11 @@ pub fn plan(hearing: Hearing, people: [Interpreter], requested: Int? = none) -> 
       and result.interpreter_ids().has(id)
       and Report(hearing, result).may_replace(Report(hearing, usual_plan(hearing, people))))
 
+  // Whatever the status, a request leaves no more partners missing, and no more pairs to double up on.
+  claim Report(hearing, result).partners_missing()
+    <= Report(hearing, usual_plan(hearing, people)).partners_missing()
+  claim result.extra_pairs() <= usual_plan(hearing, people).extra_pairs()
+
   roster = Roster(hearing, people)
   seats = Seating(needs_of(hearing), roster, hearing.team_size())
   usual = follow(hearing, roster, seats)

@@ -72,3 +72,9 @@ pub fn Plan.interpreter_ids(self) -> Set<Int> {
 
   Set.of(@links().flat_map(link => link.team()))
 }
+
+// Counts the pairs of languages that people take beyond their first.
+pub fn Plan.extra_pairs(self) -> Int {
+  jobs = Set.of(@links().flat_map(link => link.team().map(id => (id, link.direction().pair()))))
+  jobs.size - @interpreter_ids().size
+}

@@ -63,6 +63,8 @@ pub fn Report.status(self) -> Status {
   if @missing_partners.is_empty() and @doubled_up.is_empty() { :ready } else { :short_handed }
 }
 
+pub fn Report.partners_missing(self) -> Int { @missing_partners.sum(short => short.missing) }
+
 // Whether a plan that meets a request may be used in place of the usual one. Doubling up stays a
 // last resort, even at a hearing that isn't ready.
 pub fn Report.may_replace(self, usual: Report) -> Bool {

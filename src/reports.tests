@@ -40,3 +40,11 @@ test "someone who has two pairs of languages is reported" {
   report = report_on(short_hearing("es fr de"), ["de=en", "es=en fr=en"])
   expect report.status() == :short_handed and report.doubled_up == [2]
 }
+
+test "the totals count each missing partner, and each pair of languages beyond someone's first" {
+  var hearing = long_hearing("es es fr de mam")
+  hearing.policy.team_size = 3
+  plan = planner.plan(hearing, interpreters(["es=en fr=en de>en", "mam=en", "mam=en"]))
+  expect plan.extra_pairs() == 2
+  expect Report(hearing, plan).partners_missing() == 5 * 2 + 2 * 1
+}
