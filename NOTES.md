@@ -1,13 +1,7 @@
 # Notes
 
 ## Open questions
-- **What should a request show for someone whose private client is a party?** It shows `unavailable`,
-  just as if they weren't free. But if they're free and the hearing would have no place for them
-  anyway, it shows `no_place`. The ticket's order would give `unavailable` there too, which would give
-  away a client who keeps nobody from being booked, so rule 7 wins. The price is that, for such a
-  person, a client doesn't read the same as not being free. Putting `no_place` first would give both.
-- **May a request cost partners at a hearing that wouldn't be `ready` anyway?** We let it, since the
-  ticket only protects `ready`. It may then get a relay with smaller teams, and the report says so.
+None.
 
 ## Rules that must always hold
 1. Everyone can speak to the court and understand it through at most two interpreters, or the clerk
@@ -25,6 +19,8 @@
 7. A clerk only reaches their own court's hearings, and never sees an interpreter's private clients.
    No reply to a clerk depends on those, beyond who is or would be booked for which link. Neither a
    search nor a move shows whether someone was ruled out by a private client or by not being free.
+   `no_place` reads the same whoever their clients are. A clerk who compares several replies can tell
+   a client from not being free. Like testing a guess at a client, that's allowed.
 8. Time that has passed never takes anyone off a hearing, or keeps anyone from being booked for it.
 9. A search tells the truth, and changes nothing. If nothing changes meanwhile, moving to a listed
    time gives just that status and number of relays. No time is left out except by README.md's rules.
@@ -32,7 +28,8 @@
     were, even when requests race.
 11. A request's outcome is `booked` exactly when that person is among the hearing's interpreters.
 12. A hearing whose request isn't met is staffed just as it would be with no request. A request takes
-    nobody from another hearing, and never turns a `ready` hearing into a `short_handed` one.
+    nobody from another hearing, and never turns a `ready` hearing into a `short_handed` one. It never
+    leaves more partners missing, or more pairs of languages that people take beyond their first.
 13. An amendment that gives a `revision` never overwrites a later amendment or move, even when
     requests race.
 
@@ -59,6 +56,8 @@
   another of the participant's languages, or to another relay.
 - A request is `no_place` if meeting it would take a relay where someone direct is free, or leave more
   people with two pairs of languages. So is one for a signer who lacks video.
+- Missing partners are totaled as the report lists them, so a direction counts once, however many
+  participants share it.
 - A `requested_interpreter` of null is no request. One who has listed nothing yet is `unavailable`.
 - A search and a move staff the hearing with its request, but a time isn't ranked or refused by
   whether that's met. So a move can lose the requested person.

@@ -98,7 +98,9 @@ until an amendment leaves it out.
 
 If the hearing can use that person, they're booked, even in place of someone who already is. On a team
 they're the `interpreter`. A request takes nobody from another hearing, never gives a relay to someone
-who could have a direct interpreter, and never turns a `ready` hearing into a `short_handed` one. If it
+who could have a direct interpreter, and never turns a `ready` hearing into a `short_handed` one.
+Whatever the status, it never raises the total of missing partners, or the total of pairs of languages
+that people take beyond their first. If it could only be met that way, it's `no_place`. If it
 isn't met, the hearing is staffed as if there were none, and nothing is added to its report.
 
 A hearing with a request shows `requested_interpreter`, and `request_outcome` as of its last staffing:
@@ -199,6 +201,7 @@ No clerk is shown a private client, but two things can be worked out:
 
 - A clerk can test a guess at a client, by naming it as a party and seeing who is booked, or which
   times are found. A request lets them aim that at one interpreter, and shows whether they're free.
+  By comparing several replies, they can tell a client from not being free.
 - An interpreter can tell from the numbering how many entries of work there are in all.
 
 ## What's proved
@@ -237,7 +240,9 @@ Every plan keeps these rules:
 When someone is requested:
 
 - Unless they're in it, a plan is just what it would be with no request. A request never keeps a
-  hearing from being `ready`. That it's met when it could be is only tested.
+  hearing from being `ready`, and never raises the total of partners that the report lists as missing.
+- Nor does it raise the count of pairs of languages that people take beyond their first. Counting those
+  is only tested, and so is meeting a request when it could be met.
 - The outcome is `booked` just when they're in the plan. It's only `no_place` if they're free, and
   only `unavailable` if they aren't, or have a private client among the parties.
 - Such a client turns `booked` into `unavailable`, and changes no other outcome. So unlike a plan, an

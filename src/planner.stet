@@ -5,7 +5,9 @@ import ./partners
 import ./plans { Link, Path, Paths, Plan, Relay }
 import ./reports { Report }
 import ./rules
-import ./seating { Seating }
+import ./seat_search
+import ./seating { Choices, Seating }
+import ./shortfall
 import ./ways { Need, Way }
 
 // The person who is `requested` gets a place if there is one. Otherwise, where several people would
@@ -42,25 +44,27 @@ pub fn plan(hearing: Hearing, people: [Interpreter], requested: Int? = none) -> 
       and result.interpreter_ids().has(id)
       and Report(hearing, result).may_replace(Report(hearing, usual_plan(hearing, people))))
 
-  // Whatever the status, a request leaves no more partners missing, and no more pairs to double up on.
+  // Whatever the status, a request leaves no more partners missing, and no more pairs to double up
+  // on.
   claim Report(hearing, result).partners_missing()
     <= Report(hearing, usual_plan(hearing, people)).partners_missing()
   claim result.extra_pairs() <= usual_plan(hearing, people).extra_pairs()
 
   roster = Roster(hearing, people)
-  seats = Seating(needs_of(hearing), roster, hearing.team_size())
+  seats = usual_seats(hearing, roster)
   usual = follow(hearing, roster, seats)
   if requested is some(id) { meet_request(hearing, roster, seats, usual, id) } else { usual }
 }
 
-fn needs_of(hearing: Hearing) -> List<Need> {
-  hearing.participants.flat_map(who => Side.all.map(side => Need(hearing, who, side)))
+fn usual_seats(hearing: Hearing, roster: Roster) -> Seating {
+  var effort = 0
+  Seating(Choices(hearing, roster), roster, hearing.team_size(), edit effort)
 }
 
 // The plan with no request. Only a claim calls this, since `plan` has to keep the seats.
 fn usual_plan(hearing: Hearing, people: [Interpreter]) -> Plan {
   roster = Roster(hearing, people)
-  follow(hearing, roster, Seating(needs_of(hearing), roster, hearing.team_size()))
+  follow(hearing, roster, usual_seats(hearing, roster))
 }
 
 // Returns the usual plan if there's no place for this person.
@@ -74,13 +78,19 @@ fn meet_request(hearing: Hearing, roster: Roster, seats: Seating, usual: Plan, i
   }
 
   claim identical(result, usual)
-    or (result.interpreter_ids().has(id)
-      and Report(hearing, result).may_replace(Report(hearing, usual)))
+    or (result.interpreter_ids().has(id) and may_replace(hearing, result, usual))
 
-  changed = give_a_place(hearing, roster, seats, usual, id)
-    else make_a_place(hearing, roster, id)
-    else return usual
-  if Report(hearing, changed).may_replace(Report(hearing, usual)) { changed } else { usual }
+  if give_a_place(hearing, roster, seats, usual, id) is some(changed)
+      and may_replace(hearing, changed, usual) {
+    return changed
+  }
+
+  make_a_place(hearing, roster, usual, id) else usual
+}
+
+fn may_replace(hearing: Hearing, made: Plan, usual: Plan) -> Bool {
+  Report(hearing, made).may_replace(Report(hearing, usual))
+    and made.extra_pairs() <= usual.extra_pairs()
 }
 
 // Has this person lead the pair of languages that they already have in the plan that was `made`
@@ -95,10 +105,50 @@ fn give_a_place(hearing: Hearing, roster: Roster, seats: Seating, made: Plan, id
   if changed.interpreter_ids().has(id) { changed } else { none }
 }
 
-// Shares people out afresh, so that some path takes a way that this person can work on.
-fn make_a_place(hearing: Hearing, roster: Roster, id: Int) -> Plan? {
-  seats = try Seating.with_a_way_for(id, needs_of(hearing), roster, hearing.team_size())
-  give_a_place(hearing, roster, seats, follow(hearing, roster, seats), id)
+// Shares people out afresh, so that some path takes a way that this person can work on. It stops at
+// the first plan that's as good as the usual one, and otherwise takes the best that may replace
+// that.
+fn make_a_place(hearing: Hearing, roster: Roster, usual: Plan, id: Int) -> Plan? {
+  claim if result is some(found) {
+    found.paths.size == hearing.participants.size
+      and found.interpreter_ids().has(id)
+      and may_replace(hearing, found, usual)
+      and every people: [Interpreter] {
+        if roster.is_of(hearing, people) { keeps_the_rules(hearing, people, found) }
+      }
+  }
+
+  (choices, team_size) = (Choices(hearing, roster), hearing.team_size())
+  most_missing = Report(hearing, usual).partners_missing()
+  var best: Plan? = none, effort = 0
+  for taken in choices.ways_for(id, roster, team_size) {
+    invariant if best is some(found) {
+      found.paths.size == hearing.participants.size
+        and found.interpreter_ids().has(id)
+        and may_replace(hearing, found, usual)
+        and every people: [Interpreter] {
+          if roster.is_of(hearing, people) { keeps_the_rules(hearing, people, found) }
+        }
+    }
+
+    if effort >= seat_search.most_effort { break }
+    if shortfall.fewest_missing(taken, roster, team_size) > most_missing { continue }
+
+    seats = Seating(choices.taking(taken), roster, team_size, edit effort)
+    made = give_a_place(hearing, roster, seats, follow(hearing, roster, seats), id) else continue
+    if not may_replace(hearing, made, usual) { continue }
+    if shortage(hearing, made) <= shortage(hearing, usual) { return made }
+    if best is some(other) and shortage(hearing, other) <= shortage(hearing, made) { continue }
+    best = made
+  }
+
+  best
+}
+
+// The lowest is best. Doubling up counts most, and then the smallest teams.
+fn shortage(hearing: Hearing, made: Plan) -> (Int, List<Int>) {
+  missing = Report(hearing, made).missing_partners.map(short => short.missing)
+  (made.extra_pairs(), missing.sorted().reversed())
 }
 
 spec fn keeps_the_rules(hearing: Hearing, people: [Interpreter], made: Plan) -> Bool {

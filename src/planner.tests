@@ -171,15 +171,27 @@ test "a request can change a relay, or which of someone's languages is used" {
     == ["mam>en:1 / en>mam:1", "es>en:2 / en>es:2"]
 }
 
-test "a request only costs a partner if the hearing wouldn't be ready anyway" {
+test "a request never costs a partner" {
   skills: List<Str> = ["mam=es", "mam=es", "es=en", "mam=fr", "fr=en", "es=en"]
   expect outcome(long_hearing("mam"), skills, requested: 4)
     == ["mam>es:1+2 es>en:3+6 / en>es:3+6 es>mam:1+2"]
   expect outcome(long_hearing("mam"), skills[..5], requested: 4)
-    == ["mam>fr:4 fr>en:5 / en>es:3 es>mam:1+2"]
+    == ["mam>es:1+2 es>en:3 / en>es:3 es>mam:1+2"]
+}
+
+test "if one of a requested person's relays would cost a partner, another is tried" {
+  skills: List<Str> = ["mam=es", "es=en", "de=en fr=en", "de=en", "pt=en", "mam=fr mam=pt"]
+  expect outcome(long_hearing("mam de"), skills, requested: 6)
+    == ["mam>pt:6 pt>en:5 / en>pt:5 pt>mam:6", "de>en:3+4 / en>de:3+4"]
 }
 
 test "nobody takes a second pair of languages to meet a request" {
   expect outcome(short_hearing("mam de ase"), ["mam=es", "es=en", "de=en fr=en", "mam=fr"], 4)
     == ["mam>es:1 es>en:2 / en>es:2 es>mam:1", "de>en:3 / en>de:3", "missing / missing"]
+}
+
+test "someone who has to stand in on a relay doesn't keep a requested partner from leading" {
+  skills: List<Str> = ["fr=en fr=mam", "es=en fr=en", "es=de fr>mam", "es=de"]
+  expect outcome(long_hearing("es de mam"), skills, requested: 4)[1]
+    == "de>es:4 es>en:2 / en>es:2 es>de:4"
 }

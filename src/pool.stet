@@ -256,7 +256,8 @@ fn find_conflicts(edit tx: Tx, parties: PartyIndex, accounts: [Account]) -> Conf
   (keys, patterns) = (parties.keys.keys(), party_names.key_patterns(parties.names))
   any_mark = "[{party_names.disguised_marks}]"
 
-  // Saved keys may have the case of a rare letter. That can't matter if the parties' keys are ASCII.
+  // Saved keys may have the case of a rare letter. That can't matter if the parties' keys are
+  // ASCII.
   may_differ_in_case = not keys.all(key => Text(key).is_ascii())
   likely = row.required(tx.one<List<Int>>("""
     select coalesce(array_agg(id), '\{}') from {access.all_earlier_work()}

@@ -6,7 +6,7 @@ import ./facts { Direction }
 import ./ways { Way }
 
 // How many times a search may look at an interpreter, before it gives up.
-const most_effort = 300_000
+pub const most_effort = 300_000
 
 // The pair of languages that each person works in.
 pub type Seats = Map<Int, Direction>
@@ -24,10 +24,12 @@ type Search {
   effort: Int = 0,
 }
 
-// Each need is given as the ways that would serve it.
-pub fn find(needs: [List<Way>], roster: Roster, team_size: Int) -> Seats? {
+// Each need is given as the ways that would serve it. Adds what it spends to `effort`.
+pub fn find(needs: [List<Way>], roster: Roster, team_size: Int, edit effort: Int) -> Seats? {
   var search = Search { team_size }
-  if search.finish(needs, roster) { search.seats } else { none }
+  is_found = search.finish(needs, roster)
+  effort += search.effort
+  if is_found { search.seats } else { none }
 }
 
 // Seats the rest of the teams, or returns false and leaves the seats as they were.

@@ -1,12 +1,17 @@
 // Shares the interpreters out, so that each works in one pair of languages if that can be done.
 // This only gives advice. The planner's claims hold whatever it says.
+part choices
+
 import ./eligibility { Roster }
-import ./facts { Direction }
+import ./facts { Direction, Hearing, Side }
 import ./seat_search { Seats }
 import ./ways { Need, Way }
 
 // A participant can have hundreds of possible relays, and trying to seat each is a search.
 const most_ways_tried = 8
+
+// About how many of a search's steps it takes to weigh one way.
+const effort_per_way = 100
 
 pub type Seating {
   seats: Seats = Map(),
@@ -23,46 +28,20 @@ pub type Seating {
 // Someone who goes ahead of those who sit at a pair of languages.
 data Lead { id: Int, pair: Direction }
 
-// One of these ways has to be taken, for a need, or else to meet a request.
-type Choice = (Need?, List<Way>)
-
-// Those with the least choice go first, so that the others can share their interpreters.
-fn choices_for(needs: [Need], roster: Roster) -> List<Choice> {
-  var choices = Set.of(needs).map(need => (some(need), ways.shortest(need, roster)))
-  choices.retain(choice => not choice.1.is_empty())
-  choices.sort_by(choice => choice.1.size)
-  choices
-}
-
-pub fn Seating.new(needs: [Need], roster: Roster, team_size: Int) -> Seating {
-  Seating.settle(choices_for(needs, roster), roster, team_size)
-}
-
-// Has some need take a way that this person can work on, or returns none if no need has one.
-pub fn Seating.with_a_way_for(id: Int, needs: [Need], roster: Roster, team_size: Int) -> Seating? {
-  var choices = choices_for(needs, roster)
-  theirs = Set.of(choices.flat_map(choice => {
-    choice.1.filter(way => way.directions().any(direction => roster.has(direction, id)))
-  }))
-
-  if theirs.is_empty() { return none }
-
-  // These win a tie, so that someone who speaks through this person also listens through them.
-  for edit choice in choices { choice.1.sort_by(way => not theirs.has(way)) }
-
-  choices.insert(0, (none, theirs.keys()))
-  Seating.settle(choices, roster, team_size)
-}
-
-fn Seating.settle(take choices: List<Choice>, roster: Roster, team_size: Int) -> Seating {
+// Adds what it spends to `effort`, which is counted as in seat_search.stet.
+pub fn Seating.new(given: Choices, roster: Roster, team_size: Int, edit effort: Int) -> Seating {
+  var choices = copy given.all
+  effort += effort_per_way * choices.sum(choice => Int(choice.options.size))
   quick = Seating.starting_with(Map(), choices, roster, team_size)
 
   // That never goes back on a way, so it can miss an arrangement whose teams are all larger.
   for count in reverse quick.smallest_team(roster, team_size) + 1..=team_size {
-    seats = seat_search.find(choices.map(choice => choice.1), roster, count) else continue
+    seats = seat_search.find(options_of(choices), roster, count, edit effort) else continue
     found = Seating { seats }
     for edit choice in choices {
-      choice.1.retain(way => way.directions().all(each => found.team(each, roster).size >= count))
+      choice.options.retain(
+        way => way.directions().all(each => found.team(each, roster).size >= count)
+      )
     }
 
     return Seating.starting_with(found.seats, choices, roster, team_size)
@@ -78,16 +57,9 @@ fn Seating.starting_with(
   roster: Roster,
   team_size: Int,
 ) -> Seating {
-  useful = Set.of(choices.flat_map(choice => choice.1.flat_map(way => way.directions())))
-  var seating = Seating { seats, useful }, for_request: Way? = none
-  for (need, options) in choices {
-    way = if for_request is some(taken) and options.has(taken) {
-      copy taken
-    } else {
-      seating.choose(options, roster, team_size)
-    }
-
-    if need is some(own) { seating.chosen[own] = way } else { for_request = way }
+  var seating = Seating { seats, useful: ways.directions_of(options_of(choices)) }
+  for choice in choices {
+    seating.chosen[choice.need] = seating.choose(choice.options, roster, team_size)
   }
 
   // Nobody is spent as a partner until everyone has an interpreter, and every direction gets a
@@ -98,15 +70,27 @@ fn Seating.starting_with(
     }
   }
 
-  for _, way in seating.chosen {
-    for direction in way.directions() {
-      if seating.team(direction, roster).is_empty() {
-        seating.stand_ins.add(roster.who(direction).key_at(0))
-      }
+  seating.find_stand_ins(roster)
+  seating
+}
+
+// A link with nobody seated goes to the first person who could take it, but a relay needs two
+// people.
+fn Seating.find_stand_ins(edit self, roster: Roster) {
+  for _, way in @chosen {
+    directions = way.directions()
+    if directions.all(direction => not @team(direction, roster).is_empty()) { continue }
+
+    able = directions.map(direction => @team(direction, roster).union(roster.who(direction)))
+    var leads = able.map(ids => ids.key_at(0))
+    if able is [firsts, seconds] and ways.two_people(firsts, seconds) is some((first, second)) {
+      leads = [first, second]
+    }
+
+    for at, id in leads {
+      if @seats.get(id) != directions[at].pair() { @stand_ins.add(id) }
     }
   }
-
-  seating
 }
 
 fn Seating.smallest_team(self, roster: Roster, team_size: Int) -> Int {

@@ -32,6 +32,11 @@ pub fn is_certain(needs: [List<Way>], roster: Roster, team_size: Int) -> Bool {
   false
 }
 
+// Returns how many partners would be missing on these ways, even if nobody were wanted elsewhere.
+pub fn fewest_missing(taken: [Way], roster: Roster, team_size: Int) -> Int {
+  taken.sum(way => way.directions().sum(each => max(team_size - roster.who(each).size, 0)))
+}
+
 // Of posts that might share a pair, and so a team, this keeps the one with the fewest people.
 fn in_different_pairs(take posts: List<Post>, roster: Roster) -> List<Post> {
   var taken = Set<Direction>(), kept = List<Post>()

@@ -29,6 +29,19 @@ pub fn Way.directions(self) -> List<Direction> {
   }
 }
 
+pub fn Way.reversed(self) -> Way {
+  match self {
+    :same_language => self
+    :direct(only) => :direct(only.reversed())
+    :relay(first, second) => :relay(second.reversed(), first.reversed())
+  }
+}
+
+// Each need is given as the ways that would serve it.
+pub fn directions_of(needs: [List<Way>]) -> Set<Direction> {
+  Set.of(needs.flat_map(options => options.flat_map(way => way.directions())))
+}
+
 pub spec fn is_open(way: Way, need: Need, roster: Roster) -> Bool {
   match way {
     :same_language => any language in need.sources { need.targets.has(language) }

@@ -1,0 +1,60 @@
+// What there is to decide at one hearing: which of its shortest ways each need takes.
+part of seating
+
+data Choice { need: Need, options: List<Way> }
+
+pub type Choices { all: List<Choice> }
+
+// Those with the least choice go first, so that the others can share their interpreters.
+pub fn Choices.new(hearing: Hearing, roster: Roster) -> Choices {
+  participants = hearing.participants.map(who => Side.all.map(side => Need(hearing, who, side)))
+  var all = Set.of(participants.flat_map(needs => needs))
+    .map(need => Choice { need, options: ways.shortest(need, roster) })
+  all.retain(choice => not choice.options.is_empty())
+  all.sort_by(choice => choice.options.size)
+  Choices { all }
+}
+
+fn options_of(choices: [Choice]) -> List<List<Way>> { choices.map(choice => choice.options) }
+
+fn Choices.no_seats(self) -> Seating { Seating { useful: ways.directions_of(options_of(@all)) } }
+
+// Returns the sets of ways that would give this person a place, with the most promising first. Each
+// way comes alone, and with its reverse. If they can work on both, that's first, so that someone
+// who speaks through them also listens through them.
+pub fn Choices.ways_for(self, id: Int, roster: Roster, team_size: Int) -> List<List<Way>> {
+  seating = @no_seats()
+  var costs = Map<Way, (Int, Int, Int, List<Int>)>()
+  for choice in @all {
+    for way in choice.options {
+      if way.directions().any(direction => roster.has(direction, id)) {
+        costs[way] = seating.cost_of(way, roster, team_size)
+      }
+    }
+  }
+
+  var found = List<List<Way>>(), listed = Set<Way>()
+  for way in costs.keys().sorted_by(way => costs[way]) {
+    back = way.reversed()
+    if costs.has(back) and not listed.has(back) { found.push([way, back]) }
+    found.push([way])
+    if not costs.has(back) and @all.any(choice => choice.options.has(back)) {
+      found.push([way, back])
+    }
+
+    listed.add(way)
+  }
+
+  found
+}
+
+// Has each need that can take one of these ways do so, and go first.
+pub fn Choices.taking(self, taken: [Way]) -> Choices {
+  var changed = copy self
+  for edit choice in changed.all {
+    if taken.first_where(way => choice.options.has(way)) is some(way) { choice.options = [way] }
+  }
+
+  changed.all.sort_by(choice => not taken.has(choice.options[0]))
+  changed
+}
