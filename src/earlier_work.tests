@@ -267,12 +267,10 @@ test "capitals hide no client, in any alphabet and whenever they were declared" 
     ann = listed("Ann", "es=en")
     if declaration == :before_the_hearing { _ = ann.declare(client) }
     if declaration == :under_an_earlier_build {
-      with db.Pool = db.new_pool(), db.Db = test_db.of_scene() {
-        db.transaction(tx => tx.execute(db.unchecked("""
-          insert into earlier_work (interpreter_id, party, party_keys, party_readings, kind)
-          values ({ann.id}, {client}, {keys}::text[], array[{reading}], 'private')
-          """)))
-      }
+      scenes.send_sql("""
+        insert into earlier_work (interpreter_id, party, party_keys, party_readings, kind)
+        values ({ann.id}, {client}, {keys}::text[], array[{reading}], 'private')
+        """)
     }
 
     _ = clerk.schedule(between([party]))

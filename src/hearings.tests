@@ -197,6 +197,61 @@ test "a clerk lists their court's hearings by time, or just those that need atte
   })
 }
 
+// ## Sharing people out
+
+// The two for Portuguese look like full teams on each link, but only French has enough for both.
+const for_mam: List<Str> = [
+  "mam=pt pt=en", "mam=pt pt=en", "mam=fr fr=it", "mam=fr fr=it", "fr=en fr=it", "fr=en fr=it",
+]
+
+fn expect_french_relay(reply: scenarios.Reply) {
+  for side in ["speak", "understand"] { expect reply.text_at("paths.0.{side}.first.to") == "fr" }
+}
+
+test "one witness's shortage doesn't cost another their partners" {
+  with_court(clerk => {
+    ids = scenes.all_listed(for_mam + ["de=en"])
+    reply = clerk.schedule(notice("mam de", on_march_2(10, 12)))
+    expect scenes.outcome(reply) == ("short_handed", ids[2..])
+    expect_french_relay(reply)
+    expect reply.json_at("report.missing_partners")
+      == `[{"from":"de","to":"en","missing":1},{"from":"en","to":"de","missing":1}]`
+  })
+}
+
+const spare_spanish: Sql = """
+  with added as (
+    insert into account (name, role) select 'Spare', 'interpreter' from generate_series(1, 1950)
+    returning id),
+  offered as (insert into availability select id, '2027-03-02 09:00Z', '2027-03-02 17:00Z' from added)
+  insert into skill (interpreter_id, from_language, to_language, credential)
+  select id, source, target, 'certified' from added, (values ('es', 'en'), ('en', 'es')) way (source, target)
+  """
+
+test "spare people don't keep a small hearing from being ready" {
+  set_time_limit(120s)
+  with_court(clerk => {
+    rare: List<fields.LanguageCode> = ["quc", "kek", "cak", "ixl", "kjb", "acr"]
+    _ = scenes.all_listed(for_mam)
+    for code in rare { _ = scenes.all_listed(["{code}=es", "{code}=es"]) }
+    scenes.send_sql(spare_spanish)
+
+    var hearing = notice("mam quc cak kjb", on_march_2(10, 12))
+    for at in 1..4 {
+      hearing.participants.value[at].speaks.push(rare[2 * at - 1])
+      hearing.participants.value[at].understands.push(rare[2 * at - 1])
+    }
+
+    reply = clerk.schedule(hearing)
+    expect reply.text_at("status") == "ready"
+    expect_french_relay(reply)
+
+    first = clerk.search([on_march_2(9, 17)]).json_at("items.0")
+    expect first == scenes.item(on_march_2(9, 11), relays: 8)
+    expect clerk.move(first).text_at("status") == "ready"
+  })
+}
+
 // ## Revisions
 
 fn revised(reply: scenarios.Reply) -> (Int, List<Int>) { (reply.int_at("revision"), booked(reply)) }

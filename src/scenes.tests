@@ -2,6 +2,7 @@
 // starts on 2027-03-01, just after 09:00 UTC.
 import json
 import keys { FakeKeys }
+import sql
 import time
 import server/db { Schema }
 import server/scenarios { Reply, TestClient, as_user }
@@ -185,6 +186,13 @@ pub fn booked(reply: Reply) -> List<Int> {
 pub fn outcome(reply: Reply) -> (Text, List<Int>) { (reply.text_at("status"), booked(reply)) }
 
 pub fn other_clerk() -> Person { add_clerk("Dov", add_court("Birch")) }
+
+// Writes to the scene's database, behind the server's back.
+pub fn send_sql(statement: Sql) {
+  with db.Pool = db.new_pool(), db.Db = test_db.of_scene() {
+    db.transaction(tx => tx.execute(db.unchecked(statement)))
+  }
+}
 
 pub fn saved_rows() -> List<List<Text?>> {
   test_db.rows(
