@@ -1,7 +1,8 @@
 // Seating is advice that no proof covers, so these try it in many small worlds.
 import random
-import ./facts { Hearing, Interpreter }
+import ./facts { Interpreter, Participant }
 import ./planner
+import ./plans { Plan }
 import ./reports { Report }
 import ./samples
 
@@ -191,6 +192,81 @@ test "with relays and one-way skills too, a small hearing has full teams wheneve
 
   expect missed == 0
   expect full > 500
+}
+
+fn with_more(people: [Interpreter], kinds: [Str]) -> List<Interpreter> {
+  people + List.filled_by(kinds.size, at => samples.interpreter(people.size + at, kinds[at]))
+}
+
+test "a shortage costs nothing to participants who don't compete for the same people" {
+  set_time_limit(5m)
+  var rng = random.new(6), changed = 0, missed = 0
+  for _ in 0..6_000 {
+    (languages, team_size) =
+      (foreign.filter(language => language == "mam" or rng.below(4) == 0), 1 + rng.below(3))
+    people = List.filled_by(3 + rng.below(7), id => relay_interpreter(id, edit rng))
+    (alone, together) =
+      (hearing_for(languages, team_size), hearing_for(languages + ["quc", "kek"], team_size))
+    (ours, too_few) = (languages.size, 1 + rng.below(2 * team_size - 1))
+
+    apart = with_more(people, List.filled(too_few, "quc=en kek=en"))
+    if planner.plan(together, apart).paths[..ours] != planner.plan(alone, apart).paths {
+      changed += 1
+    }
+
+    // Here everyone may use the same people for Spanish, but there are enough of those.
+    sharing = with_more(
+      people,
+      List.filled<Str>(too_few, "quc=es kek=es") + List.filled<Str>(team_size, "es=en"),
+    )
+    theirs = Plan { paths: planner.plan(together, sharing).paths[..ours] }
+    if is_full(alone, planner.plan(alone, sharing)) and not is_full(alone, theirs) { missed += 1 }
+  }
+
+  expect [changed, missed] == [0, 0]
+}
+
+fn is_full(hearing: Hearing, plan: Plan) -> Bool {
+  report = Report(hearing, plan)
+  report.missing_partners.is_empty() and report.doubled_up.is_empty()
+}
+
+// If each link could have one person, then with a team of each person it could have a team.
+test "spare people never keep a small hearing from having full teams" {
+  set_time_limit(5m)
+  var rng = random.new(7), tried = 0, missed = 0
+  for _ in 0..3_000 {
+    (languages, team_size) =
+      (foreign.filter(language => language == "mam" or rng.below(4) == 0), 2 + rng.below(3))
+    few = List.filled_by(3 + rng.below(5), id => relay_interpreter(id, edit rng))
+    needs = languages.flat_map(own => [allowed_ways(few, own, "en"), allowed_ways(few, "en", own)])
+    if best_team(needs, few, []) == 0 { continue }
+
+    // Three more witnesses have three languages each, which all go through Portuguese.
+    var hearing = hearing_for(languages, team_size), kinds = with_more(few, ["pt=en"])
+    for name in ["a", "b", "c"] {
+      own = List.filled_by(3, number => "{name}{number}")
+      hearing.participants.push(Participant {
+        name,
+        speaks: own,
+        understands: own,
+        has_video: true,
+      })
+
+      for code in own { kinds = with_more(kinds, ["{code}=pt"]) }
+    }
+
+    var people = kinds.flat_map(kind => List.filled(team_size, kind))
+    people += List.filled(rng.below(40), kinds[rng.below(kinds.size)])
+    people += List.filled(if rng.below(3) == 0 { 20 } else { 2_000 - people.size }, kinds[few.size])
+    for at, edit person in people { person.id = at }
+
+    tried += 1
+    if not is_full(hearing, planner.plan(hearing, people)) { missed += 1 }
+  }
+
+  expect missed == 0
+  expect tried > 800
 }
 
 test "of relays that would do equally well, the one with the earliest people is chosen" {
