@@ -41,6 +41,9 @@ None.
 - Everyone who shares a language shares its interpreters, and so does a relay through that language.
 - One interpreter may take two pairs of languages as a last resort, and the hearing is then
   short-handed.
+- A shortage costs nothing to participants who don't compete for the same people, directly or through
+  other participants. Spare people don't keep a small hearing from being `ready`. Where there are too
+  few, every link gets a first partner before any gets a second.
 - A lone direct interpreter beats a relay that has its partners. The missing partner is reported.
 - "Qualified" means a credential for that very direction, of a kind that the court accepts, which
   lasts until the hearing ends. Interpreters list their own credentials, and nobody verifies them.

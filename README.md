@@ -303,7 +303,9 @@ letters. Staffing itself uses the whole rule for all of these. A build from befo
 - That people are shared out to fill every team, and that doubling up is avoided. With direct
   interpreters who work both ways, that's compared with an exhaustive search. So is a small hearing
   with relays or one-way skills, if every link could have the same number of people to itself. If
-  some link can't, or the hearing is large, it's a best effort, and may miss a better arrangement.
+  some link can't, it's a best effort for the participants who compete for its people, and may miss a
+  better arrangement. So it is if the hearing is large. Small hearings are also drawn beside a shortage
+  that they don't compete with, and among up to 2,000 spare people, neither of which may cost them anything.
 - That a requested person is given a place, and is never a partner. For small hearings, that's compared
   with an exhaustive search. Where sharing people out is a best effort, so is finding that place.
 - Reading interpreters from the database, saving and showing a plan, and replacing someone who

@@ -17,7 +17,13 @@ pub fn Choices.new(hearing: Hearing, roster: Roster) -> Choices {
 
 fn options_of(choices: [Choice]) -> List<List<Way>> { choices.map(choice => choice.options) }
 
-fn Choices.no_seats(self) -> Seating { Seating { useful: ways.directions_of(options_of(@all)) } }
+fn Choices.at(self, positions: [Int]) -> List<Choice> { positions.map(at => @all[at]) }
+
+fn Choices.way_count(self) -> Int { @all.sum(choice => Int(choice.options.size)) }
+
+fn Choices.no_seats(self) -> Seating {
+  Seating { useful: Frozen.of(ways.directions_of(options_of(@all))) }
+}
 
 // Returns the sets of ways that would give this person a place, with the most promising first. Each
 // way comes alone, and with its reverse. If they can work on both, that's first, so that someone

@@ -3,7 +3,6 @@
 // it may give up on a large hearing.
 import ./eligibility { Roster }
 import ./facts { Direction }
-import ./ways { Way }
 
 // How many times a search may look at an interpreter, before it gives up.
 pub const most_effort = 300_000
@@ -13,20 +12,23 @@ pub type Seats = Map<Int, Direction>
 
 data Move { id: Int, pair: Direction }
 
-// Thousands of people may be free, so their moves are counted and not listed.
+// Hundreds of people may be free, so their moves are counted and not listed.
 data Moves { count: Int = 0, first_for: Direction? = none }
 
 type Search {
-  team_size: Int,
   seats: Seats = Map(),
   // The moves that lead nowhere from these seats.
   dead_ends: List<Move> = [],
   effort: Int = 0,
 }
 
-// Each need is given as the ways that would serve it. Adds what it spends to `effort`.
-pub fn find(needs: [List<Way>], roster: Roster, team_size: Int, edit effort: Int) -> Seats? {
-  var search = Search { team_size }
+// A need is met once each direction of one of its ways has a team of this size. A way leaves out the
+// directions that are sure to be filled, so spare people cost no effort.
+pub data Demand { ways: List<List<Direction>>, team_size: Int }
+
+// Adds what it spends to `effort`.
+pub fn find(needs: [Demand], roster: Roster, edit effort: Int) -> Seats? {
+  var search = Search {}
   is_found = search.finish(needs, roster)
   effort += search.effort
   if is_found { search.seats } else { none }
@@ -34,11 +36,11 @@ pub fn find(needs: [List<Way>], roster: Roster, team_size: Int, edit effort: Int
 
 // Seats the rest of the teams, or returns false and leaves the seats as they were.
 // allow(may-not-terminate): each turn that has a move spends some of the effort.
-fn Search.finish(edit self, needs: [List<Way>], roster: Roster) -> Bool {
+fn Search.finish(edit self, needs: [Demand], roster: Roster) -> Bool {
   known = @dead_ends.size
   while @effort < most_effort {
     // The need with the least choice goes first, so that a dead end is found early.
-    unmet = needs.filter_map(options => @moves_for_need(options, roster))
+    unmet = needs.filter_map(need => @moves_for_need(need, roster))
     moves = unmet.min_by(each => each.count) else return true
     move = @first_move(moves.first_for else break, roster)
 
@@ -53,10 +55,10 @@ fn Search.finish(edit self, needs: [List<Way>], roster: Roster) -> Bool {
 }
 
 // Counts moves of which one has to be made, or returns none if one of these ways has its teams.
-fn Search.moves_for_need(edit self, options: [Way], roster: Roster) -> Moves? {
+fn Search.moves_for_need(edit self, need: Demand, roster: Roster) -> Moves? {
   var moves = Moves {}
-  for way in options {
-    short = way.directions().filter_map(direction => @moves_for_team(direction, roster))
+  for way in need.ways {
+    short = way.filter_map(direction => @moves_for_team(direction, need.team_size, roster))
     fewest = try short.min_by(each => each.count)
     if moves.count == 0 { moves = fewest } else { moves.count += fewest.count }
   }
@@ -65,16 +67,21 @@ fn Search.moves_for_need(edit self, options: [Way], roster: Roster) -> Moves? {
 }
 
 // Returns none if the team is full, and no moves if too few people are left to fill it.
-fn Search.moves_for_team(edit self, direction: Direction, roster: Roster) -> Moves? {
+fn Search.moves_for_team(
+  edit self,
+  direction: Direction,
+  team_size: Int,
+  roster: Roster,
+) -> Moves? {
   (able, pair) = (roster.who(direction), direction.pair())
-  @effort += able.size
+  @effort += min(able.size, @seats.size + 1)
   seated = if able.size < @seats.size {
     able.keys().filter(id => @seats.has(id))
   } else {
     @seats.keys().filter(id => able.has(id))
   }
 
-  missing = @team_size - seated.count(id => @seats[id] == pair)
+  missing = team_size - seated.count(id => @seats[id] == pair)
   if missing <= 0 { return none }
 
   barred =

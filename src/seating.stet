@@ -1,10 +1,12 @@
 // Shares the interpreters out, so that each works in one pair of languages if that can be done.
 // This only gives advice. The planner's claims hold whatever it says.
-part choices
+part choices, reseating
 
 import ./eligibility { Roster }
 import ./facts { Direction, Hearing, Side }
-import ./seat_search { Seats }
+import ./rivals
+import ./seat_search { Demand, Seats }
+import ./shortfall
 import ./ways { Need, Way }
 
 // A participant can have hundreds of possible relays, and trying to seat each is a search.
@@ -16,7 +18,7 @@ const effort_per_way = 100
 pub type Seating {
   seats: Seats = Map(),
   // The directions that some need's ways could use.
-  useful: Set<Direction> = Set(),
+  useful: Frozen<Set<Direction>>,
   // How many people each direction has been given. Moving someone never leaves it with fewer.
   promised: Map<Direction, Int> = Map(),
   chosen: Map<Need, Way> = Map(),
@@ -29,49 +31,50 @@ pub type Seating {
 data Lead { id: Int, pair: Direction }
 
 // Adds what it spends to `effort`, which is counted as in seat_search.stet.
-pub fn Seating.new(given: Choices, roster: Roster, team_size: Int, edit effort: Int) -> Seating {
-  var choices = copy given.all
-  effort += effort_per_way * choices.sum(choice => Int(choice.options.size))
-  quick = Seating.starting_with(Map(), choices, roster, team_size)
-
-  // That never goes back on a way, so it can miss an arrangement whose teams are all larger.
-  for count in reverse quick.smallest_team(roster, team_size) + 1..=team_size {
-    seats = seat_search.find(options_of(choices), roster, count, edit effort) else continue
-    found = Seating { seats }
-    for edit choice in choices {
-      choice.options.retain(
-        way => way.directions().all(each => found.team(each, roster).size >= count)
-      )
-    }
-
-    return Seating.starting_with(found.seats, choices, roster, team_size)
-  }
-
-  quick
+pub fn Seating.new(choices: Choices, roster: Roster, team_size: Int, edit effort: Int) -> Seating {
+  effort += effort_per_way * choices.way_count()
+  var seating = choices.no_seats()
+  seating.serve(choices.all, roster, team_size)
+  seating.mend_shortages(choices, roster, team_size, edit effort)
+  seating.find_stand_ins(roster)
+  seating
 }
 
-// Chooses a way for each need in turn, and then seats the partners.
-fn Seating.starting_with(
-  take seats: Seats,
-  choices: [Choice],
-  roster: Roster,
-  team_size: Int,
-) -> Seating {
-  var seating = Seating { seats, useful: ways.directions_of(options_of(choices)) }
+// Chooses a way for each of these needs in turn, and then seats their partners.
+fn Seating.serve(edit self, choices: [Choice], roster: Roster, team_size: Int) {
   for choice in choices {
-    seating.chosen[choice.need] = seating.choose(choice.options, roster, team_size)
+    @chosen[choice.need] = @choose(choice.options, roster, team_size)
   }
 
   // Nobody is spent as a partner until everyone has an interpreter, and every direction gets a
   // first partner before any gets a second.
+  directions = Set.of(@directions_for(choices))
   for count in 2..=team_size {
-    for direction in seating.promised.keys() {
-      if seating.promised[direction] == count - 1 { _ = seating.fill([direction], count, roster) }
+    for direction in directions {
+      if @promised[direction] == count - 1 { _ = @fill([direction], count, roster) }
     }
   }
 
-  seating.find_stand_ins(roster)
-  seating
+  @release_spares(directions, roster)
+}
+
+// A direction is listed once for each need that uses it.
+fn Seating.directions_for(self, choices: [Choice]) -> List<Direction> {
+  choices.flat_map(choice => @chosen[choice.need].directions())
+}
+
+// Frees whoever sits at these directions' pairs of languages, beyond those who were promised.
+fn Seating.release_spares(edit self, directions: Set<Direction>, roster: Roster) {
+  for pair in Set.of(directions.map(direction => direction.pair())) {
+    var seated = Set<Int>(), working = Set<Int>()
+    for direction in [pair, pair.reversed()] {
+      team = @team(direction, roster).keys()
+      seated.extend(team)
+      working.extend(team.first_items(@promised.get(direction) else 0))
+    }
+
+    for id in seated.difference(working) { _ = @seats.swap_remove(id) }
+  }
 }
 
 // A link with nobody seated goes to the first person who could take it, but a relay needs two
@@ -91,11 +94,6 @@ fn Seating.find_stand_ins(edit self, roster: Roster) {
       if @seats.get(id) != directions[at].pair() { @stand_ins.add(id) }
     }
   }
-}
-
-fn Seating.smallest_team(self, roster: Roster, team_size: Int) -> Int {
-  directions = @chosen.values().flat_map(way => way.directions())
-  directions.map(direction => Int(@team(direction, roster).size)).min() else team_size
 }
 
 pub fn Seating.with_lead(self, id: Int, direction: Direction) -> Seating {

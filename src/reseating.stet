@@ -1,0 +1,99 @@
+// Goes back over a seating that was made one need at a time. Each step seats a few needs afresh,
+// around the others, and is only kept if it does better.
+part of seating
+
+// Frees everyone who only works for these needs.
+fn Seating.without(self, choices: [Choice], roster: Roster) -> Seating {
+  var rest = copy self, dropped = Set.of(@directions_for(choices))
+  for choice in choices { _ = rest.chosen.swap_remove(choice.need) }
+  for _, way in rest.chosen {
+    for direction in way.directions() { _ = dropped.swap_remove(direction) }
+  }
+
+  for direction in dropped { _ = rest.promised.swap_remove(direction) }
+  rest.release_spares(dropped, roster)
+  rest
+}
+
+// Counts the pairs of languages for which someone would have to double up. It then counts the
+// directions that have nobody, those with fewer than two people, and so on. To break a tie, it
+// counts them again for each of these needs that uses them. The lowest is best.
+fn Seating.shortage(self, choices: [Choice], team_size: Int) -> List<Int> {
+  unfilled =
+    @promised.filter_map((direction, size) => if size == 0 { direction.pair() } else { none })
+  var counts: List<Int> = [Set.of(unfilled).size]
+  for sizes in [@promised.values(), @directions_for(choices).map(each => @promised[each])] {
+    for wanted in 1..=team_size { counts.push(sizes.count(size => size < wanted)) }
+  }
+
+  counts
+}
+
+fn Seating.has_teams_of(self, size: Int, choices: [Choice]) -> Bool {
+  @directions_for(choices).all(direction => @promised[direction] >= size)
+}
+
+// Each group of rivals is searched by itself, so that one's shortage costs the others nothing.
+fn Seating.mend_shortages(
+  edit self,
+  choices: Choices,
+  roster: Roster,
+  team_size: Int,
+  edit effort: Int,
+) {
+  if @has_teams_of(team_size, choices.all) { return }
+
+  options = options_of(choices.all)
+  scarce = rivals.scarce(options, roster, team_size)
+  for group in rivals.groups(options, scarce, roster) {
+    @try_larger_teams(choices.at(group), scarce, roster, team_size, edit effort)
+  }
+}
+
+// A need asks for teams of `count`, or else for the largest that it could have with no rivals.
+fn Choice.demand(self, count: Int, scarce: Set<Direction>, roster: Roster) -> Demand {
+  wanted = @options.map(way => way.directions().filter(direction => scarce.has(direction)))
+  sizes = wanted.map(way => way.map(direction => Int(roster.who(direction).size)).min() else count)
+  Demand { ways: wanted, team_size: min(count, sizes.max() else panic("a choice has a way")) }
+}
+
+// Choosing in turn never goes back on a way, so it can miss seats whose teams are all larger.
+fn Seating.try_larger_teams(
+  edit self,
+  group: [Choice],
+  scarce: Set<Direction>,
+  roster: Roster,
+  team_size: Int,
+  edit effort: Int,
+) {
+  var demands = group.map(choice => choice.demand(team_size, scarce, roster))
+  for count in reverse 1..=team_size {
+    var is_met = true, largest = List<List<Way>>()
+    for at, edit demand in demands {
+      demand.team_size = min(demand.team_size, count)
+      if demand.team_size == count { largest.push(group[at].options) }
+      if not @has_teams_of(demand.team_size, group[at..at + 1]) { is_met = false }
+    }
+
+    if is_met { return }
+    if largest.is_empty() or shortfall.is_certain(largest, roster, count) { continue }
+
+    seats = seat_search.find(demands, roster, edit effort) else continue
+    var found = @without(group, roster), narrowed = copy group
+    for id, pair in seats { found.seats[id] = pair }
+    for at, demand in demands {
+      narrowed[at].options.retain(way => way.directions().all(each => {
+        not scarce.has(each) or found.team(each, roster).size >= demand.team_size
+      }))
+    }
+
+    // Whoever was taken from another group had a direction that isn't scarce, and can be replaced.
+    for direction, promised in copy found.promised { _ = found.fill([direction], promised, roster) }
+
+    found.serve(narrowed, roster, team_size)
+    if found.shortage(group, team_size) < @shortage(group, team_size) {
+      self = found
+      return
+    }
+  }
+}
