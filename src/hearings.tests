@@ -252,6 +252,41 @@ test "spare people don't keep a small hearing from being ready" {
   })
 }
 
+// Adds Portuguese to the languages of the witness at this position.
+fn with_portuguese(take hearing: Notice, at: Int) -> Notice {
+  hearing.participants.value[at].speaks.push("pt")
+  hearing.participants.value[at].understands.push("pt")
+  hearing
+}
+
+test "correcting a case's name doesn't replace a partner, or change the witness's language" {
+  with_court(clerk => {
+    team = scenes.all_listed(["es=en pt=en", "pt=en fr=en"])
+    hearing = with_portuguese(notice("es", on_march_2(10, 12)), 0)
+    first = clerk.schedule(hearing)
+    expect scenes.outcome(first) == ("ready", team) and first.text_at("paths.0.speak.from") == "pt"
+
+    _ = scenes.all_listed(["es=en de=en fr=en"])
+    if each(false, true) { scenes.wait_until(scenes.moment_at("11:00")) }
+    for reply in [clerk.amend(Notice { ..hearing, case_name: "People v. Acme" }), clerk.restaff()] {
+      expect booked(reply) == team and reply.json_at("paths") == first.json_at("paths")
+    }
+  })
+}
+
+test "a witness keeps their interpreter as others come and go" {
+  with_court(clerk => {
+    bo = scenes.all_listed(["pt=en"])[0]
+    expect booked(clerk.schedule(with_portuguese(notice("es"), 0))) == [bo]
+
+    (cy, di) = (listed("Cy", "es=en").id, listed("Di", "fr=en").id)
+    expect booked(clerk.amend(with_portuguese(notice("fr es es"), 2))) == [bo, cy, di]
+    expect booked(clerk.amend(with_portuguese(notice("es es"), 1))) == [bo, cy]
+    expect booked(clerk.move(scenes.item(on_march_2(14, 15)))) == [bo, cy]
+    expect booked(clerk.amend(notice("es"))) == [cy]
+  })
+}
+
 // ## Revisions
 
 fn revised(reply: scenarios.Reply) -> (Int, List<Int>) { (reply.int_at("revision"), booked(reply)) }
