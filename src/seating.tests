@@ -334,3 +334,107 @@ test "a request is met whenever a small hearing could have that person at no cos
 
   expect rerouted > 200 and refused > 20
 }
+
+// ## The order of choice
+
+// Plans a hearing that has a plan already. As in pool.stet, those who are booked come first.
+fn plan_again(hearing: Hearing, people: [Interpreter], last: Plan) -> Plan {
+  booked = last.interpreter_ids()
+  planner.plan(hearing, people.sorted_by(person => not booked.has(person.id)))
+}
+
+// The lowest is best: the fullest teams, then the fewest who aren't booked, and then the earliest.
+fn rank_of(teams: [List<Int>], booked: Set<Int>) -> (List<Int>, Int, List<Int>) {
+  newcomers = teams.flat_map(team => team).filter(id => not booked.has(id)).sorted()
+  (teams.map(team => Int(team.size)).sorted().map(size => -size), newcomers.size, newcomers)
+}
+
+// Returns every way of giving these directions teams, with nobody on two.
+fn all_teams(way: [Direction], people: [Interpreter], team_size: Int) -> List<List<List<Int>>> {
+  var found: List<List<List<Int>>> = [way.map(_ => List<Int>())]
+  for link, direction in way {
+    for id in able(people, direction) {
+      var joined =
+        found.filter(teams => teams[link].size < team_size and not teams.any(team => team.has(id)))
+      for edit teams in joined { teams[link].push(id) }
+      found += joined
+    }
+  }
+
+  found
+}
+
+test "a witness gets the first people who do as well as any, whichever language or relay that takes" {
+  set_time_limit(5m)
+  var rng = random.new(8), contested = 0, passed_over = 0
+  for round in 0..4_000 {
+    var hearing = hearing_for(["mam"], 1 + rng.below(3))
+    hearing.participants[0].speaks.push("de")
+    hearing.participants[0].understands.push("de")
+    pairs = if round % 3 == 0 { "mam=en de=en" } else { "mam=es mam=fr de=es de=fr es=en fr=en" }
+    people = List.filled_by(3 + rng.below(7), id => {
+      samples.interpreter(id, pairs.words().filter(_ => rng.below(3) == 0).join(" "))
+    })
+
+    // It may have been staffed before some of them were free, and before others withdrew.
+    last = planner.plan(hearing, people.filter(_ => round % 2 == 0 and rng.below(4) > 0))
+    (booked, free) = (last.interpreter_ids(), people.filter(_ => rng.below(6) > 0))
+    options = allowed_ways(free, "mam", "en") + allowed_ways(free, "de", "en")
+    ranks = options.flat_map(
+      way => all_teams(way, free, hearing.team_size()).map(teams => rank_of(teams, booked))
+    )
+    best = ranks.min() else continue
+    if options.size > 1 { contested += 1 }
+
+    paths = plan_again(hearing, free, last).paths[0]
+    if Side.all.any(
+      side => rank_of(paths.to(side).links().map(link => link.team()), booked) != best
+    ) {
+      passed_over += 1
+    }
+  }
+
+  expect passed_over == 0
+  expect contested > 2_000
+}
+
+fn jobs_in(plan: Plan) -> List<(Direction, List<Int>)> {
+  plan.links().map(link => (link.direction(), link.team().sorted()))
+}
+
+fn lengths_in(plan: Plan) -> List<Int> {
+  plan.paths.flat_map(paths => Side.all.map(side => Int(paths.to(side).links().size)))
+}
+
+test "full teams keep their people and languages, unless a newcomer makes a path shorter" {
+  set_time_limit(5m)
+  var rng = random.new(9), tried = 0, disturbed = 0
+  for _ in 0..8_000 {
+    hearing = hearing_for(
+      foreign.filter(language => language == "mam" or rng.below(3) == 0),
+      1 + rng.below(3),
+    )
+    people = List.filled_by(6 + rng.below(12), id => relay_interpreter(id, edit rng))
+    last = planner.plan(hearing, people.filter(_ => rng.below(3) > 0))
+    again = plan_again(hearing, people, last)
+    if last.links().is_empty()
+        or not is_full(hearing, last)
+        or lengths_in(again) != lengths_in(last) {
+      continue
+    }
+
+    // Someone withdraws, and the last to sign up has just their skills.
+    booked = last.interpreter_ids().keys()
+    gone = booked[rng.below(booked.size)]
+    others = people.filter(person => person.id != gone) + [Interpreter { ..people[gone], id: 99 }]
+    staying = plan_again(hearing, others, last).interpreter_ids()
+
+    tried += 1
+    if jobs_in(again) != jobs_in(last) or not booked.all(id => id == gone or staying.has(id)) {
+      disturbed += 1
+    }
+  }
+
+  expect disturbed == 0
+  expect tried > 1_000
+}
