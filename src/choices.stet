@@ -3,7 +3,9 @@ part of seating
 
 data Choice { need: Need, options: List<Way> }
 
-pub type Choices { all: List<Choice> }
+fn Choice.only(self, way: Way) -> Choice { Choice { need: @need, options: [way] } }
+
+pub type Choices { all: List<Choice>, last: Frozen<LastPlan> }
 
 // Those with the least choice go first, so that the others can share their interpreters.
 pub fn Choices.new(hearing: Hearing, roster: Roster) -> Choices {
@@ -12,7 +14,7 @@ pub fn Choices.new(hearing: Hearing, roster: Roster) -> Choices {
     .map(need => Choice { need, options: ways.shortest(need, roster) })
   all.retain(choice => not choice.options.is_empty())
   all.sort_by(choice => choice.options.size)
-  Choices { all }
+  Choices { all, last: Frozen.of(LastPlan(hearing)) }
 }
 
 fn options_of(choices: [Choice]) -> List<List<Way>> { choices.map(choice => choice.options) }
@@ -22,7 +24,7 @@ fn Choices.at(self, positions: [Int]) -> List<Choice> { positions.map(at => @all
 fn Choices.way_count(self) -> Int { @all.sum(choice => Int(choice.options.size)) }
 
 fn Choices.no_seats(self) -> Seating {
-  Seating { useful: Frozen.of(ways.directions_of(options_of(@all))) }
+  Seating { useful: Frozen.of(ways.directions_of(options_of(@all))), last: @last }
 }
 
 // Returns the sets of ways that would give this person a place, with the most promising first. Each

@@ -3,6 +3,7 @@ import json { Json }
 import sql { Row }
 import ./party_index { PartyIndex }
 import ./party_names { PartyName }
+import ./plans { Paths }
 import ./policy { Credential, Policy, TeamSize }
 import ./spans { Span }
 
@@ -14,6 +15,10 @@ pub fn Direction.reversed(self) -> Direction { Direction { from: @to, to: @from 
 // Returns the same value for a direction and its reverse.
 pub fn Direction.pair(self) -> Direction {
   if @from < @to { self } else { @reversed() }
+}
+
+pub fn Direction.is_in(self, pair: Direction) -> Bool {
+  self == pair or (@from == pair.to and @to == pair.from)
 }
 
 // A credential for one direction.
@@ -62,6 +67,8 @@ pub data Hearing {
   parties: PartyIndex,
   participants: List<Participant>,
   signed_languages: Set<Text>,
+  // Those who were to attend when it was last staffed, and the paths that they were given.
+  last_staffed: List<(Participant, Paths)> = [],
 } where now < time.ends_at
 
 pub fn Hearing.time_left(self) -> Span { Span { ..@time, starts_at: max(@time.starts_at, @now) } }

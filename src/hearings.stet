@@ -98,8 +98,8 @@ data Amendment is Json { notice: Flat<Notice>, revision: Int? = none }
 
 fn amend(clerk: Clerk, edit tx: Tx, id: Int, amendment: Amendment) -> Saved {
   // The database wouldn't notice a plan that was made for other languages, or for video.
-  claim if succeeds { staffing.staff(_, id, _) returned _ }
-  claim before staffing.staff(_, _, _) { Tx.save returned _ }
+  claim if succeeds { staffing.staff(_, id, _, _) returned _ }
+  claim before staffing.staff(_, _, _, _) { Tx.save returned _ }
 
   // Nothing is saved over a revision that the clerk hasn't seen.
   claim before Tx.save(_, _, _, _) {
@@ -116,7 +116,7 @@ fn amend(clerk: Clerk, edit tx: Tx, id: Int, amendment: Amendment) -> Saved {
   }
 
   revise(clerk, edit tx, before, amendment.notice.value)
-  _ = staffing.staff(edit tx, id, now)
+  _ = staffing.staff(edit tx, id, now, amended_from: before.notice)
   saved(id)
 }
 
@@ -157,12 +157,12 @@ fn take_turn<R, E>(queue: Str, at_once: Int, work: fn() -> R fails E) -> R {
 // A refusal rolls the transaction back, so the hearing keeps its time and its bookings.
 fn move(clerk: Clerk, edit tx: Tx, id: Int, asked: Item) -> Saved {
   claim if succeeds {
-    any staffing.staff(_, staffed_id, _) returned got {
+    any staffing.staff(_, staffed_id, _, _) returned got {
       staffed_id == id and asked.is_met_by(got.0, got.1)
     }
   }
 
-  claim before staffing.staff(_, _, _) { Tx.save returned _ }
+  claim before staffing.staff(_, _, _, _) { Tx.save returned _ }
 
   now = database.now(edit tx)
   before = find_unfinished(clerk, edit tx, id, now)

@@ -94,13 +94,20 @@ fn may_replace(hearing: Hearing, made: Plan, usual: Plan) -> Bool {
 }
 
 // Has this person lead the pair of languages that they already have in the plan that was `made`
-// from these seats. If they have none, they take over a link, in both directions if they can.
+// from these seats. If they have none, they take over a link, in both directions if they can, and
+// from a newcomer rather than someone who's booked.
 fn give_a_place(hearing: Hearing, roster: Roster, seats: Seating, made: Plan, id: Int) -> Plan? {
   claim if result is some(found) { found.interpreter_ids().has(id) }
 
   open = made.links().filter(link => roster.has(link.direction(), id))
-  place =
-    try open.min_by(link => (not link.has(id), not roster.has(link.direction().reversed(), id)))
+  place = try open.min_by(link => {
+    (
+      not link.has(id),
+      not roster.has(link.direction().reversed(), id),
+      link.team().all(each => seats.was_booked(each)),
+    )
+  })
+
   changed = follow(hearing, roster, seats.with_lead(id, place.direction()))
   if changed.interpreter_ids().has(id) { changed } else { none }
 }

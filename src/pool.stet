@@ -8,6 +8,7 @@ import ./facts { Hearing, Interpreter, Participant, Skill, Work, WorkKind }
 import ./notices { Attendee, Notice }
 import ./party_index { PartyIndex }
 import ./party_names { PartyName, Sieve }
+import ./plans { Paths }
 import ./policy { Policy }
 import ./spans { Span }
 
@@ -18,12 +19,24 @@ spec fn describes(told: Participant, attendee: Attendee) -> Bool {
   }
 }
 
+fn participant(attendee: Attendee) -> Participant {
+  claim describes(result, attendee)
+
+  Participant {
+    name: attendee.name,
+    speaks: attendee.speaks.map(code => Text(code)),
+    understands: attendee.understands.map(code => Text(code)),
+    has_video: attendee.has_video,
+  }
+}
+
 pub fn hearing(
   edit tx: Tx,
   notice: Notice,
   court_language: Text,
   policy: Policy,
   now: Moment,
+  last_staffed: [(Attendee, Paths)],
 ) -> Hearing {
   claim if succeeds {
     result.time == notice.time
@@ -56,14 +69,8 @@ pub fn hearing(
     court_language,
     policy,
     parties: PartyIndex(notice.party_names().map(name => PartyName(name))),
-    participants: notice.participants.value.map(each => {
-      Participant {
-        name: each.name,
-        speaks: each.speaks.map(code => Text(code)),
-        understands: each.understands.map(code => Text(code)),
-        has_video: each.has_video,
-      }
-    }),
+    participants: notice.participants.value.map(each => participant(each)),
+    last_staffed: last_staffed.map(((attendee, paths)) => (participant(attendee), paths)),
     signed_languages: Set.of(tx.all<Text>("select code from {access.languages()} where is_signed")),
   }
 }

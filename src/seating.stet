@@ -4,6 +4,7 @@ part choices, reseating
 
 import ./eligibility { Roster }
 import ./facts { Direction, Hearing, Side }
+import ./last_plan { LastPlan }
 import ./rivals
 import ./seat_search { Demand, Seats }
 import ./shortfall
@@ -19,6 +20,7 @@ pub type Seating {
   seats: Seats = Map(),
   // The directions that some need's ways could use.
   useful: Frozen<Set<Direction>>,
+  last: Frozen<LastPlan>,
   // How many people each direction has been given. Moving someone never leaves it with fewer.
   promised: Map<Direction, Int> = Map(),
   chosen: Map<Need, Way> = Map(),
@@ -34,10 +36,25 @@ data Lead { id: Int, pair: Direction }
 pub fn Seating.new(choices: Choices, roster: Roster, team_size: Int, edit effort: Int) -> Seating {
   effort += effort_per_way * choices.way_count()
   var seating = choices.no_seats()
-  seating.serve(choices.all, roster, team_size)
+  var kept = choices.all.map(choice => seating.keep_last_way(choice, roster))
+  kept.sort_by(choice => choice.options.size)
+  seating.serve(kept, roster, team_size)
   seating.mend_shortages(choices, roster, team_size, edit effort)
   seating.find_stand_ins(roster)
   seating
+}
+
+// If the way that this need has is still among its shortest, it keeps that, and those who work on
+// it.
+fn Seating.keep_last_way(edit self, choice: Choice, roster: Roster) -> Choice {
+  way = choice.options.first_where(option => @last.takes(choice.need, option)) else return choice
+  for direction in way.directions() {
+    for id in roster.who(direction) {
+      if @last.is_booked(id) and @last.has(direction, id) { @seats[id] = direction.pair() }
+    }
+  }
+
+  choice.only(way)
 }
 
 // Chooses a way for each of these needs in turn, and then seats their partners.
@@ -104,16 +121,29 @@ pub fn Seating.lead_for(self, direction: Direction) -> Int? {
   if @lead is some(lead) and lead.pair == direction.pair() { lead.id } else { none }
 }
 
+pub fn Seating.was_booked(self, id: Int) -> Bool { @last.is_booked(id) }
+
 pub fn Seating.stands_in(self, id: Int) -> Bool { @stand_ins.has(id) }
 
 pub fn Seating.has_chosen(self, need: Need, way: Way) -> Bool { @chosen.get(need) == way }
 
-// Returns those who sit at this direction's pair of languages, and can interpret it.
+// Returns those who sit at this direction's pair of languages, and can interpret it. Whoever is
+// booked for it comes first.
 pub fn Seating.team(self, direction: Direction, roster: Roster) -> Set<Int> {
   claim every id in result { roster.has(direction, id) }
 
-  seat = direction.pair()
-  roster.who(direction).filter(id => @seats.get(id) == seat)
+  seated = @seated_for(direction, roster)
+  Set.of(seated.sorted_by(id => (not @last.has(direction, id), roster.place_of(id))))
+}
+
+// The same people, in any order. Thousands may be able, or hundreds seated, so this looks at the
+// fewer.
+fn Seating.seated_for(self, direction: Direction, roster: Roster) -> List<Int> {
+  claim every id in result { roster.has(direction, id) }
+
+  able = roster.who(direction)
+  ids = if able.size < @seats.size { able.keys() } else { @seats.keys() }
+  ids.filter(id => @seats.get(id) is some(seat) and able.has(id) and direction.is_in(seat))
 }
 
 // Seats an interpreter on each link of the best way that can have them, or else on what it can.
@@ -134,7 +164,7 @@ fn Seating.choose(edit self, options: [Way], roster: Roster, team_size: Int) -> 
 fn Seating.cost_of(self, way: Way, roster: Roster, team_size: Int) -> (Int, Int, Int, List<Int>) {
   var unfilled = 0, missing = 0, newcomers = 0, places = List<Int>()
   for direction in way.directions() {
-    seated = @team(direction, roster).size
+    seated = @seated_for(direction, roster).size
     at_hand = seated + roster.who(direction).count(id => not @seats.has(id))
     if at_hand == 0 { unfilled += 1 }
     if seated == 0 {
@@ -176,7 +206,7 @@ fn Seating.keep_promise(
   edit search: Search,
 ) -> Bool {
   promised = @promised.get(direction) else return true
-  while @team(direction, roster).size < promised {
+  while @seated_for(direction, roster).size < promised {
     if @newcomer_for(direction, roster) is some(id) {
       @seat(id, direction, edit search)
     } else if not @move_someone(direction, roster, edit search) {

@@ -340,7 +340,11 @@ test "a request is met whenever a small hearing could have that person at no cos
 // Plans a hearing that has a plan already. As in pool.stet, those who are booked come first.
 fn plan_again(hearing: Hearing, people: [Interpreter], last: Plan) -> Plan {
   booked = last.interpreter_ids()
-  planner.plan(hearing, people.sorted_by(person => not booked.has(person.id)))
+  last_staffed = List.filled_by(last.paths.size, at => (hearing.participants[at], last.paths[at]))
+  planner.plan(
+    Hearing { ..hearing, last_staffed },
+    people.sorted_by(person => not booked.has(person.id)),
+  )
 }
 
 // The lowest is best: the fullest teams, then the fewest who aren't booked, and then the earliest.

@@ -7,10 +7,10 @@ import ./courts
 import ./database
 import ./eligibility
 import ./facts { Hearing, Interpreter }
-import ./notices { Notice }
+import ./notices { Attendee, Notice }
 import ./party_index { PartyIndex }
 import ./planner
-import ./plans { Plan }
+import ./plans { Paths, Plan }
 import ./policy { Policy }
 import ./pool
 import ./reports { Report }
@@ -19,7 +19,14 @@ import ./rules
 import ./spans { Span }
 import ./time_search { Search }
 
-data Stored is Row { id: Int, court_id: Int, notice: Notice }
+// A hearing that's being scheduled has no plan yet.
+data Stored is Row { id: Int, court_id: Int, notice: Notice, plan: AsText<Plan?> }
+
+fn Stored.last_staffed(self, planned_for: Notice) -> List<(Attendee, Paths)> {
+  plan = @plan.value else return []
+  List.filled_by(plan.paths.size, at => (planned_for.participants.value[at], plan.paths[at]))
+}
+
 data Booking is Row { hearing_id: Int, interpreter_id: Int, time: Span }
 
 // What the database compares private clients with, before it commits. Nobody is shown this.
@@ -42,7 +49,13 @@ fn PartiesRead.new(notice: Notice, parties: PartyIndex) -> PartiesRead {
 }
 
 // Replaces the hearing's plan and bookings, under its court's policy of today. It mustn't be over.
-pub fn staff(edit tx: Tx, hearing_id: Int, now: Moment) -> (Plan, Report) {
+// If it has just been amended, its plan is still for the notice that it was `amended_from`.
+pub fn staff(
+  edit tx: Tx,
+  hearing_id: Int,
+  now: Moment,
+  amended_from: Notice? = none,
+) -> (Plan, Report) {
   // Whoever is booked was just read for this hearing, is free, and is no party's own interpreter.
   claim before book(_, id, time, left, ids) {
     id == hearing_id and any pool.candidates(_, asked, asked_id, during, _) returned people {
@@ -58,14 +71,16 @@ pub fn staff(edit tx: Tx, hearing_id: Int, now: Moment) -> (Plan, Report) {
 
   claim before pool.candidates(_, asked, _, _, _) {
     asked.now == now
-      and any pool.hearing(_, _, _, _, _) returned described { identical(asked, described) }
+      and any pool.hearing(_, _, _, _, _, _) returned described { identical(asked, described) }
   }
 
   claim if succeeds { book returned _ }
 
   stored = tx.find<Stored>(access.all_hearings(), hearing_id) else panic("the caller found it")
   court = courts.find(edit tx, stored.court_id) else panic("a hearing has a court")
-  hearing = pool.hearing(edit tx, stored.notice, court.language, court.policy.value, now)
+  last_staffed = stored.last_staffed(amended_from else stored.notice)
+  hearing =
+    pool.hearing(edit tx, stored.notice, court.language, court.policy.value, now, last_staffed)
   requested = stored.notice.requested_interpreter
   people = pool.candidates(edit tx, hearing, hearing_id, [hearing.time_left()], requested)
   (plan, report) = decide(hearing, people, requested)
@@ -86,7 +101,9 @@ pub fn staff(edit tx: Tx, hearing_id: Int, now: Moment) -> (Plan, Report) {
 pub fn prepare_search(edit tx: Tx, hearing_id: Int, tried: [Span], now: Moment) -> Search {
   stored = tx.find<Stored>(access.all_hearings(), hearing_id) else panic("the caller found it")
   court = courts.find(edit tx, stored.court_id) else panic("a hearing has a court")
-  hearing = pool.hearing(edit tx, stored.notice, court.language, court.policy.value, now)
+  last_staffed = stored.last_staffed(stored.notice)
+  hearing =
+    pool.hearing(edit tx, stored.notice, court.language, court.policy.value, now, last_staffed)
   requested = stored.notice.requested_interpreter
   people = pool.candidates(edit tx, hearing, hearing_id, spans.merged(tried), requested)
   Search(hearing, people, requested, tried)
@@ -157,12 +174,12 @@ fn recheck(edit tx: Tx, profile: Profile) {
   claim if succeeds {
     after hearings_ahead(_, _) returned found {
       every each in found {
-        Planned.may_keep(each) returned true or staff(_, each.id, _) returned _
+        Planned.may_keep(each) returned true or staff(_, each.id, _, _) returned _
       }
     }
   }
 
-  claim before staff(_, id, moment) {
+  claim before staff(_, id, moment, _) {
     last Planned.may_keep(each, judged, _) returned false and each.id == id and judged.now == moment
   }
 
@@ -171,7 +188,7 @@ fn recheck(edit tx: Tx, profile: Profile) {
     (any pool.interpreter(_, _, asked) returned found {
       identical(asked, judged) and identical(who, found)
     })
-      and any pool.hearing(_, notice, language, policy, _) returned described {
+      and any pool.hearing(_, notice, language, policy, _, _) returned described {
         identical(judged, described)
           and identical(notice, each.notice)
           and language == each.court_language
@@ -179,7 +196,7 @@ fn recheck(edit tx: Tx, profile: Profile) {
       }
   }
 
-  claim before pool.hearing(_, _, _, _, moment) {
+  claim before pool.hearing(_, _, _, _, moment, _) {
     any database.now(_) returned read_now { read_now == moment }
   }
 
@@ -196,7 +213,7 @@ fn recheck(edit tx: Tx, profile: Profile) {
   listed = pool.listing(edit tx, profile, Set.of(ahead.flat_map(each => each.notice.party_names())))
   for planned in ahead {
     hearing =
-      pool.hearing(edit tx, planned.notice, planned.court_language, planned.policy.value, now)
+      pool.hearing(edit tx, planned.notice, planned.court_language, planned.policy.value, now, [])
     person = pool.interpreter(edit tx, listed, hearing)
     if not planned.may_keep(hearing, person) { _ = staff(edit tx, planned.id, now) }
   }
