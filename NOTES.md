@@ -50,10 +50,14 @@ None.
 - A hearing is long if it lasts more than `partners_after_minutes`. Each link then wants `team_size`
   people. Nobody is made a partner while they're needed for another pair of languages, even if that
   leaves a partner missing.
-- Among interpreters who would do equally well, and weren't requested, those already booked for the
-  hearing come first, then those with the fewest skills, and then the oldest account. Accepted
-  credentials all count the same. Paths are settled one at a time, so where they compete, staffing
-  again may still swap some people.
+- Among interpreters and partners who would do equally well, and weren't requested, those already
+  booked for the hearing come first, then those with the fewest skills, and then the oldest account.
+  Accepted credentials all count the same.
+- Between languages or relays whose teams would be as full, the one that brings in the fewest people who
+  aren't booked wins, and then the one with the first of them in that order.
+- Staffing again keeps each participant's languages and people, unless others give a shorter path, less
+  doubling up or fuller teams. Needing fewer people isn't doing better. Where paths compete for
+  people, some may still be swapped.
 - A requested interpreter keeps the pair of languages that they'd have had anyway, or else takes one
   that the hearing would use, even if they only work one way. Failing that, a path is changed to
   another of the participant's languages, or to another relay.

@@ -79,7 +79,9 @@ A hearing's `paths` give each participant a way to `speak` and a way to `underst
 - `short_handed`: everyone is served, but `report.missing_partners` or `report.doubled_up` isn't empty.
 - `unserved`: `report.unserved` says who can't speak or can't understand, and why.
 
-A hearing isn't staffed again by itself when someone better comes free. Its clerk has to ask.
+A hearing isn't staffed again by itself when someone better comes free. Its clerk has to ask. Unless
+paths compete for people, staffing it again replaces nobody with someone who does no better and wasn't
+requested.
 
 ## Amending a hearing
 
@@ -306,6 +308,9 @@ letters. Staffing itself uses the whole rule for all of these. A build from befo
   some link can't, it's a best effort for the participants who compete for its people, and may miss a
   better arrangement. So it is if the hearing is large. Small hearings are also drawn beside a shortage
   that they don't compete with, and among up to 2,000 spare people, neither of which may cost them anything.
+- The order of choice, and that nobody who's booked is replaced by someone who does no better. For one
+  witness whose interpreters work both ways, that's compared with every possible team. Drawn hearings
+  with full teams are also staffed again, after people sign up or withdraw.
 - That a requested person is given a place, and is never a partner. For small hearings, that's compared
   with an exhaustive search. Where sharing people out is a best effort, so is finding that place.
 - Reading interpreters from the database, saving and showing a plan, and replacing someone who

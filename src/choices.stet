@@ -5,7 +5,12 @@ data Choice { need: Need, options: List<Way> }
 
 fn Choice.only(self, way: Way) -> Choice { Choice { need: @need, options: [way] } }
 
-pub type Choices { all: List<Choice>, last: Frozen<LastPlan> }
+pub type Choices {
+  all: List<Choice>,
+  // The positions in `all` of each participant's needs.
+  by_participant: List<List<Int>>,
+  last: Frozen<LastPlan>,
+}
 
 // Those with the least choice go first, so that the others can share their interpreters.
 pub fn Choices.new(hearing: Hearing, roster: Roster) -> Choices {
@@ -14,7 +19,14 @@ pub fn Choices.new(hearing: Hearing, roster: Roster) -> Choices {
     .map(need => Choice { need, options: ways.shortest(need, roster) })
   all.retain(choice => not choice.options.is_empty())
   all.sort_by(choice => choice.options.size)
-  Choices { all, last: Frozen.of(LastPlan(hearing)) }
+  by_participant = Set.of(participants).map(needs => {
+    needs
+      .filter_map(need => all.find_where(choice => choice.need == need))
+      .map(at => Int(at))
+      .sorted()
+  })
+
+  Choices { all, by_participant, last: Frozen.of(LastPlan(hearing)) }
 }
 
 fn options_of(choices: [Choice]) -> List<List<Way>> { choices.map(choice => choice.options) }
@@ -31,13 +43,14 @@ fn Choices.no_seats(self) -> Seating {
 // way comes alone, and with its reverse. If they can work on both, that's first, so that someone
 // who speaks through them also listens through them.
 pub fn Choices.ways_for(self, id: Int, roster: Roster, team_size: Int) -> List<List<Way>> {
-  seating = @no_seats()
-  var costs = Map<Way, (Int, Int, Int, List<Int>)>()
+  var seating = @no_seats(), costs = Map<Way, Cost>()
   for choice in @all {
     for way in choice.options {
-      if way.directions().any(direction => roster.has(direction, id)) {
-        costs[way] = seating.cost_of(way, roster, team_size)
-      }
+      if costs.has(way) { continue }
+
+      theirs = way.directions().first_where(direction => roster.has(direction, id)) else continue
+      seating.seats[id] = theirs.pair()
+      costs[way] = seating.whole_teams(way, roster, team_size).cost
     }
   }
 

@@ -287,6 +287,15 @@ test "a witness keeps their interpreter as others come and go" {
   })
 }
 
+test "those who come free when a witness is removed don't replace another witness's people" {
+  with_court(clerk => {
+    ids = scenes.all_listed(["de=fr mam=fr", "fr=en", "es=en", "mam=es it=pt ase=pt"])
+    expect booked(clerk.schedule(notice("mam es"))) == ids[2..]
+    expect booked(clerk.amend(notice("de mam es"))) == ids
+    expect booked(clerk.amend(notice("mam es"))) == ids[2..]
+  })
+}
+
 // ## Revisions
 
 fn revised(reply: scenarios.Reply) -> (Int, List<Int>) { (reply.int_at("revision"), booked(reply)) }

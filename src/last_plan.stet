@@ -1,9 +1,10 @@
 // How a hearing is staffed at present, which staffing it again starts from.
 import ./facts { Direction, Hearing, Side }
+import ./plans { Link }
 import ./ways { Need, Way }
 
 pub type LastPlan {
-  directions: Map<Need, List<Direction>> = Map(),
+  links: Map<Need, List<Link>> = Map(),
   teams: Map<Direction, Set<Int>> = Map(),
   booked: Set<Int> = Set(),
 }
@@ -14,7 +15,7 @@ pub fn LastPlan.new(hearing: Hearing) -> LastPlan {
   for (participant, paths) in hearing.last_staffed {
     for side in Side.all {
       links = paths.to(side).links()
-      last.directions[Need(hearing, participant, side)] = links.map(link => link.direction())
+      last.links[Need(hearing, participant, side)] = links
       for link in links {
         last.teams.get_or_insert(link.direction(), Set()).extend(link.team())
         last.booked.extend(link.team())
@@ -34,5 +35,10 @@ pub fn LastPlan.has(self, direction: Direction, id: Int) -> Bool {
 }
 
 pub fn LastPlan.takes(self, need: Need, way: Way) -> Bool {
-  @directions.get(need) is some(taken) and taken == way.directions()
+  @links.get(need) is some(links) and links.map(link => link.direction()) == way.directions()
+}
+
+pub fn LastPlan.people_for(self, need: Need) -> List<Int> {
+  links = @links.get(need) else return []
+  links.flat_map(link => link.team())
 }

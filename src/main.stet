@@ -3,7 +3,7 @@
 // lists the rules that must always hold.
 //
 // staffing.stet joins the routes to the planner, which is pure: eligibility.stet says who may work,
-// ways.stet which languages connect, seating.stet and seat_search.stet who should go where, and
+// ways.stet which languages connect, seating.stet and its parts who should go where, and
 // planner.stet puts those together, with partners.stet. reports.stet then says what's missing, and
 // requests.stet what came of asking for someone. time_search.stet asks the planner about other
 // times, and times.stet ranks them.

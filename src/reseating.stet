@@ -45,16 +45,24 @@ fn Seating.mend_shortages(
 
   options = options_of(choices.all)
   scarce = rivals.scarce(options, roster, team_size)
-  for group in rivals.groups(options, scarce, roster) {
-    if not @last.is_empty() { @try_afresh(choices.at(group), roster, team_size) }
-    @try_larger_teams(choices.at(group), scarce, roster, team_size, edit effort)
+  for positions in rivals.groups(options, scarce, roster) {
+    group = choices.at(positions)
+    if @has_teams_of(team_size, group) { continue }
+
+    before = @shortage(group, team_size)
+    if not @last.is_empty() { @try_afresh(group, roster, team_size) }
+    @try_larger_teams(group, scarce, roster, team_size, edit effort)
+    if @shortage(group, team_size) == before { continue }
+
+    // Those take the first seats that will do, whoever has them.
+    for own in choices.by_participant {
+      if own.any(at => positions.has(at)) { @try_whole_teams(choices.at(own), roster, team_size) }
+    }
   }
 }
 
 // Keeping the last plan's ways may leave a group shorter than a new hearing's would be.
 fn Seating.try_afresh(edit self, group: [Choice], roster: Roster, team_size: Int) {
-  if @has_teams_of(team_size, group) { return }
-
   var tried = @without(group, roster)
   tried.serve(group, roster, team_size)
   if tried.shortage(group, team_size) < @shortage(group, team_size) { self = tried }

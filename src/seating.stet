@@ -1,6 +1,6 @@
 // Shares the interpreters out, so that each works in one pair of languages if that can be done.
 // This only gives advice. The planner's claims hold whatever it says.
-part choices, reseating
+part choices, reseating, whole_teams
 
 import ./eligibility { Roster }
 import ./facts { Direction, Hearing, Side }
@@ -39,6 +39,7 @@ pub fn Seating.new(choices: Choices, roster: Roster, team_size: Int, edit effort
   var kept = choices.all.map(choice => seating.keep_last_way(choice, roster))
   kept.sort_by(choice => choice.options.size)
   seating.serve(kept, roster, team_size)
+  seating.choose_whole_teams(choices, roster, team_size)
   seating.mend_shortages(choices, roster, team_size, edit effort)
   seating.find_stand_ins(roster)
   seating
