@@ -129,7 +129,11 @@ pub fn Roster.directions_from(self, languages: [Text]) -> List<Direction> {
     result.has(direction) == (languages.has(direction.from) and not @who(direction).is_empty())
   }
 
-  @ids.keys().filter(direction => languages.has(direction.from) and not @who(direction).is_empty())
+  @ids.filter_map((direction, ids) => if languages.has(direction.from) and not ids.is_empty() {
+    direction
+  } else {
+    none
+  })
 }
 
 // The roster of a hearing that's moved from one time to another. Few people come or go between

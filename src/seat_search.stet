@@ -22,8 +22,8 @@ type Search {
   effort: Int = 0,
 }
 
-// A need is met once each direction of one of its ways has a team of this size. A way leaves out the
-// directions that are sure to be filled, so spare people cost no effort.
+// A need is met once each direction of one of its ways has a team of this size. A way leaves out
+// the directions that are sure to be filled, so spare people cost no effort.
 pub data Demand { ways: List<List<Direction>>, team_size: Int }
 
 // Adds what it spends to `effort`.

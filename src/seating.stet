@@ -220,11 +220,15 @@ fn Seating.keep_promise(
 
 // Someone who works in both directions is taken first, if that could do the job of two.
 fn Seating.newcomer_for(self, direction: Direction, roster: Roster) -> Int? {
-  free = roster.who(direction).keys().filter(id => not @seats.has(id))
-  if not @useful.has(direction.reversed()) { return free.first() }
+  back = direction.reversed()
+  var one_way: Int? = none
+  for id in roster.who(direction) {
+    if @seats.has(id) { continue }
+    if not @useful.has(back) or roster.has(back, id) { return id }
+    one_way = one_way else id
+  }
 
-  back = roster.who(direction.reversed())
-  free.min_by(id => not back.has(id))
+  one_way
 }
 
 // Takes someone from another seat, if that can be filled again. This is the augmenting path of a
