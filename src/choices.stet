@@ -5,12 +5,7 @@ data Choice { need: Need, options: List<Way> }
 
 fn Choice.only(self, way: Way) -> Choice { Choice { need: @need, options: [way] } }
 
-pub type Choices {
-  all: List<Choice>,
-  // The positions in `all` of each participant's needs.
-  by_participant: List<List<Int>>,
-  last: Frozen<LastPlan>,
-}
+pub type Choices { all: List<Choice>, participants: Set<List<Need>>, last: Frozen<LastPlan> }
 
 // Those with the least choice go first, so that the others can share their interpreters.
 pub fn Choices.new(hearing: Hearing, roster: Roster) -> Choices {
@@ -19,17 +14,16 @@ pub fn Choices.new(hearing: Hearing, roster: Roster) -> Choices {
     .map(need => Choice { need, options: ways.shortest(need, roster) })
   all.retain(choice => not choice.options.is_empty())
   all.sort_by(choice => choice.options.size)
-  by_participant = Set.of(participants).map(needs => {
-    needs
-      .filter_map(need => all.find_where(choice => choice.need == need))
-      .map(at => Int(at))
-      .sorted()
-  })
-
-  Choices { all, by_participant, last: Frozen.of(LastPlan(hearing)) }
+  Choices { all, participants: Set.of(participants), last: Frozen.of(LastPlan(hearing)) }
 }
 
 fn options_of(choices: [Choice]) -> List<List<Way>> { choices.map(choice => choice.options) }
+
+// Returns the positions of each participant's needs.
+fn Choices.by_participant(self) -> List<List<Int>> {
+  positions = Map.of_pairs(List.filled_by(@all.size, at => (@all[at].need, Int(at))))
+  @participants.map(needs => needs.filter_map(need => positions.get(need)).sorted())
+}
 
 fn Choices.at(self, positions: [Int]) -> List<Choice> { positions.map(at => @all[at]) }
 
@@ -69,13 +63,12 @@ pub fn Choices.ways_for(self, id: Int, roster: Roster, team_size: Int) -> List<L
   found
 }
 
+fn Choice.taking(self, taken: [Way]) -> Choice? {
+  @only(try taken.first_where(way => @options.has(way)))
+}
+
 // Has each need that can take one of these ways do so, and go first.
 pub fn Choices.taking(self, taken: [Way]) -> Choices {
-  var changed = copy self
-  for edit choice in changed.all {
-    if taken.first_where(way => choice.options.has(way)) is some(way) { choice.options = [way] }
-  }
-
-  changed.all.sort_by(choice => not taken.has(choice.options[0]))
-  changed
+  all = @all.map(choice => choice.taking(taken) else choice)
+  Choices { ..self, all: all.sorted_by(choice => not taken.has(choice.options[0])) }
 }

@@ -85,7 +85,10 @@ fn meet_request(hearing: Hearing, roster: Roster, seats: Seating, usual: Plan, i
     return changed
   }
 
-  make_a_place(hearing, roster, usual, id) else usual
+  rerouted = make_a_place(hearing, roster, seats, usual, id) else return usual
+  made =
+    give_a_place(hearing, roster, rerouted, follow(hearing, roster, rerouted), id) else return usual
+  if may_replace(hearing, made, usual) { made } else { usual }
 }
 
 fn may_replace(hearing: Hearing, made: Plan, usual: Plan) -> Bool {
@@ -112,48 +115,44 @@ fn give_a_place(hearing: Hearing, roster: Roster, seats: Seating, made: Plan, id
   if changed.interpreter_ids().has(id) { changed } else { none }
 }
 
-// Shares people out afresh, so that some path takes a way that this person can work on. It stops at
-// the first plan that's as good as the usual one, and otherwise takes the best that may replace
-// that.
-fn make_a_place(hearing: Hearing, roster: Roster, usual: Plan, id: Int) -> Plan? {
-  claim if result is some(found) {
-    found.paths.size == hearing.participants.size
-      and found.interpreter_ids().has(id)
-      and may_replace(hearing, found, usual)
-      and every people: [Interpreter] {
-        if roster.is_of(hearing, people) { keeps_the_rules(hearing, people, found) }
-      }
-  }
-
+// Looks for seats where some path takes a way that this person can work on, first around the other
+// paths, and then by sharing everyone out afresh. It stops at a plan that's as good as the usual
+// one, and otherwise takes the best that may replace that.
+fn make_a_place(
+  hearing: Hearing,
+  roster: Roster,
+  seats: Seating,
+  usual: Plan,
+  id: Int,
+) -> Seating? {
   (choices, team_size) = (Choices(hearing, roster), hearing.team_size())
   most_missing = Report(hearing, usual).partners_missing()
-  var best: Plan? = none, effort = 0
+  var allowed = List<(Shortage, Seating)>(), effort = 0
   for taken in choices.ways_for(id, roster, team_size) {
-    invariant if best is some(found) {
-      found.paths.size == hearing.participants.size
-        and found.interpreter_ids().has(id)
-        and may_replace(hearing, found, usual)
-        and every people: [Interpreter] {
-          if roster.is_of(hearing, people) { keeps_the_rules(hearing, people, found) }
-        }
-    }
-
     if effort >= seat_search.most_effort { break }
     if shortfall.fewest_missing(taken, roster, team_size) > most_missing { continue }
 
-    seats = Seating(choices.taking(taken), roster, team_size, edit effort)
-    made = give_a_place(hearing, roster, seats, follow(hearing, roster, seats), id) else continue
-    if not may_replace(hearing, made, usual) { continue }
-    if shortage(hearing, made) <= shortage(hearing, usual) { return made }
-    if best is some(other) and shortage(hearing, other) <= shortage(hearing, made) { continue }
-    best = made
+    for is_afresh in [false, true] {
+      tried = if is_afresh {
+        Seating(choices.taking(taken), roster, team_size, edit effort)
+      } else {
+        seats.rerouted(choices, taken, roster, team_size)
+      }
+
+      made = give_a_place(hearing, roster, tried, follow(hearing, roster, tried), id) else continue
+      if not may_replace(hearing, made, usual) { continue }
+      if shortage(hearing, made) <= shortage(hearing, usual) { return tried }
+      allowed.push((shortage(hearing, made), tried))
+    }
   }
 
-  best
+  (try allowed.min_by(each => each.0)).1
 }
 
 // The lowest is best. Doubling up counts most, and then the smallest teams.
-fn shortage(hearing: Hearing, made: Plan) -> (Int, List<Int>) {
+type Shortage = (Int, List<Int>)
+
+fn shortage(hearing: Hearing, made: Plan) -> Shortage {
   missing = Report(hearing, made).missing_partners.map(short => short.missing)
   (made.extra_pairs(), missing.sorted().reversed())
 }

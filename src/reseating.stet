@@ -15,6 +15,22 @@ fn Seating.without(self, choices: [Choice], roster: Roster) -> Seating {
   rest
 }
 
+// Has each need that can take one of these ways do so, and leaves the other needs as they are.
+pub fn Seating.rerouted(
+  self,
+  choices: Choices,
+  taken: [Way],
+  roster: Roster,
+  team_size: Int,
+) -> Seating {
+  changed = choices.all.filter_map(choice => choice.taking(taken))
+  var seating = @without(changed, roster)
+  seating.serve(changed, roster, team_size)
+  seating.try_whole_teams(changed, roster, team_size)
+  seating.find_stand_ins(roster)
+  seating
+}
+
 // Counts the pairs of languages for which someone would have to double up. It then counts the
 // directions that have nobody, those with fewer than two people, and so on. To break a tie, it
 // counts them again for each of these needs that uses them. The lowest is best.
@@ -55,7 +71,7 @@ fn Seating.mend_shortages(
     if @shortage(group, team_size) == before { continue }
 
     // Those take the first seats that will do, whoever has them.
-    for own in choices.by_participant {
+    for own in choices.by_participant() {
       if own.any(at => positions.has(at)) { @try_whole_teams(choices.at(own), roster, team_size) }
     }
   }

@@ -13,8 +13,9 @@ import ./ways { Need, Way }
 // A participant can have hundreds of possible relays, and trying to seat each is a search.
 const most_ways_tried = 8
 
-// About how many of a search's steps it takes to weigh one way.
+// About how many of a search's steps it takes to weigh one way, and to plan for one need.
 const effort_per_way = 100
+const effort_per_need = 2_000
 
 pub type Seating {
   seats: Seats = Map(),
@@ -34,7 +35,7 @@ data Lead { id: Int, pair: Direction }
 
 // Adds what it spends to `effort`, which is counted as in seat_search.stet.
 pub fn Seating.new(choices: Choices, roster: Roster, team_size: Int, edit effort: Int) -> Seating {
-  effort += effort_per_way * choices.way_count()
+  effort += effort_per_way * choices.way_count() + effort_per_need * choices.all.size
   var seating = choices.no_seats()
   var kept = choices.all.map(choice => seating.keep_last_way(choice, roster))
   kept.sort_by(choice => choice.options.size)
@@ -98,6 +99,7 @@ fn Seating.release_spares(edit self, directions: Set<Direction>, roster: Roster)
 // A link with nobody seated goes to the first person who could take it, but a relay needs two
 // people.
 fn Seating.find_stand_ins(edit self, roster: Roster) {
+  @stand_ins.clear()
   for _, way in @chosen {
     directions = way.directions()
     if directions.all(direction => not @team(direction, roster).is_empty()) { continue }

@@ -14,7 +14,7 @@ fn Seating.choose_whole_teams(edit self, choices: Choices, roster: Roster, team_
     []
   }
 
-  for group in Set.of(together + choices.by_participant) {
+  for group in Set.of(together + choices.by_participant()) {
     @try_whole_teams(choices.at(group), roster, team_size)
   }
 }

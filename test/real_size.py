@@ -168,7 +168,17 @@ def hardest_request(clerk, when=span(6000, 8)):
     call(ADMIN, "POST", "/languages", {"code": "de", "name": "German", "is_signed": False}, 201)
     add_interpreter([(code, "de") for code in RARE[:50]], when)
     wanted = add_interpreter([("de", "en")], when)
-    with timed("that hearing requests someone who needs a new relay"):
+    with timed("that hearing requests someone whose relay would lack its partners"):
+        assert requesting(clerk, number, wanted)["request_outcome"] == "no_place"
+
+    call(ADMIN, "POST", f"/interpreters/{wanted}/work", {"party": "Acme", "kind": "private"}, 201)
+    with timed("and again, once a party is their client"):
+        assert requesting(clerk, number, wanted)["request_outcome"] == "no_place"
+
+    for _ in range(4):
+        add_interpreter([(code, "de") for code in RARE[:50]], when)
+        wanted = add_interpreter([("de", "en")], when)
+    with timed("that hearing requests someone whose relay would have them"):
         assert requesting(clerk, number, wanted)["request_outcome"] == "booked"
 
     call(ADMIN, "POST", f"/interpreters/{wanted}/work", {"party": "Acme", "kind": "private"}, 201)
