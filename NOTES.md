@@ -18,9 +18,9 @@ None.
    is missing.
 7. A clerk only reaches their own court's hearings, and never sees an interpreter's private clients.
    No reply to a clerk depends on those, beyond who is or would be booked for which link. Neither a
-   search nor a move shows whether someone was ruled out by a private client or by not being free.
-   `no_place` reads the same whoever their clients are. A clerk who compares several replies can tell
-   a client from not being free. Like testing a guess at a client, that's allowed.
+   search nor a move shows by itself whether someone was ruled out by a private client or by not being
+   free. `no_place` reads the same whoever their clients are. A clerk who compares several replies can
+   tell a client from not being free. Like testing a guess at a client, that's allowed.
 8. Time that has passed never takes anyone off a hearing, or keeps anyone from being booked for it.
 9. A search tells the truth, and changes nothing. If nothing changes meanwhile, moving to a listed
    time gives just that status and number of relays. No time is left out except by README.md's rules.
@@ -53,10 +53,10 @@ None.
 - Among interpreters and partners who would do equally well, and weren't requested, those already
   booked for the hearing come first, then those with the fewest skills, and then the oldest account.
   Accepted credentials all count the same.
-- Between languages or relays whose teams would be as full, the one that brings in the fewest people who
-  aren't booked wins, and then the one with the first of them in that order.
-- Staffing again keeps each participant's languages and people, unless others give a shorter path, less
-  doubling up or fuller teams. Needing fewer people isn't doing better. Where paths compete for
+- Between languages or relays whose teams would be as full, the one that brings in the fewest people
+  who aren't booked wins, and then the one with the first of them in that order.
+- Staffing again keeps each participant's languages and people, unless others give a shorter path,
+  less doubling up or fuller teams. Needing fewer people isn't doing better. Where paths compete for
   people, some may still be swapped.
 - A requested interpreter keeps the pair of languages that they'd have had anyway, or else takes one
   that the hearing would use, even if they only work one way. Failing that, a path is changed to
@@ -85,7 +85,8 @@ None.
 - `ADMIN_TOKEN` signs in as account 1. A token that's issued for that account works beside it, and
   changing either doesn't end the other.
 - A hearing can be scheduled or changed until it ends. After that it's a record, and gets 409.
-- A `revision` of null is none. An amendment or a move that leaves everything as it was still raises it.
+- A `revision` of null is none. An amendment or a move that leaves everything as it was still raises
+  it.
 - A search's 200 hours include any that have passed. Its default length is the hearing's exact whole
   length, even if the hearing has begun, or that isn't whole minutes, or is over 1,440 of them.
 - A search that waits for its turn goes by the moment when that comes. It ignores `Idempotency-Key`.

@@ -88,9 +88,10 @@ requested.
 A hearing shows a `revision`, which starts at 1. It rises by one with each successful amendment or
 move, and with nothing else. Lists don't show it.
 
-An amendment replaces the whole hearing, so it should give the `revision` that it was made from. If that
-isn't the current one, it gets 409 with the code `hearing_changed`, and changes nothing. Any other
-refusal comes first. **An amendment with no `revision` isn't checked, and can undo a colleague's.**
+An amendment replaces the whole hearing, so it should give the `revision` that it was made from. If
+that isn't the current one, it gets 409 with the code `hearing_changed`, and changes nothing. Any
+other refusal comes first. **An amendment with no `revision` isn't checked, and can undo a
+colleague's.**
 
 ## Requesting an interpreter
 
@@ -139,11 +140,13 @@ These are the times for 200 hours, with 2,000 interpreters whose hours differ:
 |-|-|
 | Five participants | Usually under 0.5 s, and up to 1.5 s if they have hundreds of possible relays or compete for a few people |
 | The same, if every interpreter offers 500 spans within those hours | 2 to 3 s, or 23 s if each also has 100 skills that the hearing could use |
-| Five with overlapping rare languages, and just too few people for teams of four at every time | 7 s |
+| Five with overlapping rare languages, and just too few people for teams of four at every time | 7 to 15 s |
 | 100 participants, with five languages each | About 3 s |
 | 100 who all need relays from 130 polyglots | 504, since each time takes up to 0.3 s |
 
-A request can about double the time that's spent on planning, if the usual paths can't use that person.
+If the usual paths can't use someone who's requested, that can about triple the time that's spent on
+planning a large hearing. For a small one that lacks partners, it can add 50 ms to each time that's
+planned.
 
 Searches take turns, so as not to hold up other requests. On each copy of the server a clerk has two
 running at once, and four in all may be reading the database. The rest wait, within their 30 s. So if
@@ -173,15 +176,15 @@ left it earlier.
 An interpreter is excluded if the name of a private client of theirs matches a party's. Each name is
 compared by itself, and it makes no difference which of the two the interpreter typed.
 
-**An interpreter's own account name counts as a private client,** here and wherever this page speaks of
-one, apart from Postgres's check. So nobody is booked for their own case, and a party's namesake is
+**An interpreter's own account name counts as a private client,** here and wherever this page speaks
+of one, apart from Postgres's check. So nobody is booked for their own case, and a party's namesake is
 passed over too.
 
 - Names match if they have the same words, and at least one. They also match if one has two words or
   more and the other has all of those, as with "María López" and "María López García".
 - Only whole words count, in any order, and a repeated word counts once.
-- Case doesn't count in any alphabet. Nor do accents, initials and these words: and, Co, Company, Corp,
-  Corporation, GmbH, Inc, Incorporated, Limited, LLC, LLP, LP, Ltd, PLC, PLLC and the.
+- Case doesn't count in any alphabet. Nor do accents, initials and these words: and, Co, Company,
+  Corp, Corporation, GmbH, Inc, Incorporated, Limited, LLC, LLP, LP, Ltd, PLC, PLLC and the.
 - An initial is one letter of any alphabet. A digit is a word, and so is one character of Chinese,
   Japanese or Korean. So "王 伟" matches "王 伟 先生", and "Union Local 5" doesn't match "Transit
   Union Local 6".
@@ -243,8 +246,8 @@ When someone is requested:
 
 - Unless they're in it, a plan is just what it would be with no request. A request never keeps a
   hearing from being `ready`, and never raises the total of partners that the report lists as missing.
-- Nor does it raise the count of pairs of languages that people take beyond their first. Counting those
-  is only tested, and so is meeting a request when it could be met.
+- Nor does it raise the count of pairs of languages that people take beyond their first. Counting
+  those is only tested, and so is meeting a request when it could be met.
 - The outcome is `booked` just when they're in the plan. It's only `no_place` if they're free, and
   only `unavailable` if they aren't, or have a private client among the parties.
 - Such a client turns `booked` into `unavailable`, and changes no other outcome. So unlike a plan, an
@@ -296,23 +299,27 @@ SQL can't read a name, so that last check trusts the words and spellings that th
 it. It leaves out interpreters' own names, and a hearing that hasn't been staffed since the check was
 added. It compares work that was declared before then only by its spellings. In names that were saved
 before hearings had revisions, it tells capitals from small letters in Osage, Cherokee and some rarer
-letters. Staffing itself uses the whole rule for all of these. A build from before the check gets 500 if it changes the parties of a hearing that's been staffed since.
+letters. Staffing itself uses the whole rule for all of these. A build from before the check gets 500
+if it changes the parties of a hearing that's been staffed since.
 
 ## What's only tested
 
 - Reading a name's words and spellings, and finding the work that may match in the database. These
-  are compared with a plain model on drawn names, and tried on rows that an earlier build saved.
+  are compared with a plain model on drawn names, and tried on rows that an earlier build saved. So is
+  counting an interpreter's own name as a client. Every character that has a case is tried in both.
 - That people are shared out to fill every team, and that doubling up is avoided. With direct
   interpreters who work both ways, that's compared with an exhaustive search. So is a small hearing
   with relays or one-way skills, if every link could have the same number of people to itself. If
   some link can't, it's a best effort for the participants who compete for its people, and may miss a
-  better arrangement. So it is if the hearing is large. Small hearings are also drawn beside a shortage
-  that they don't compete with, and among up to 2,000 spare people, neither of which may cost them anything.
+  better arrangement. So it is if the hearing is large. Small hearings are also drawn beside a
+  shortage that they don't compete with, and among up to 2,000 spare people, neither of which may cost
+  them anything.
 - The order of choice, and that nobody who's booked is replaced by someone who does no better. For one
   witness whose interpreters work both ways, that's compared with every possible team. Drawn hearings
   with full teams are also staffed again, after people sign up or withdraw.
-- That a requested person is given a place, and is never a partner. For small hearings, that's compared
-  with an exhaustive search. Where sharing people out is a best effort, so is finding that place.
+- That a requested person is given a place, and is never a partner. For small hearings that could have
+  full teams, or have one witness, that's compared with an exhaustive search. Where sharing people out
+  is a best effort, so is finding that place.
 - Reading interpreters from the database, saving and showing a plan, and replacing someone who
   withdraws. These are compared with a plain model, as two courts schedule, amend, staff and
   cancel hearings, before and after they begin, while policies and interpreters' records change.
@@ -326,7 +333,7 @@ letters. Staffing itself uses the whole rule for all of these. A build from befo
 - Who may call each route, retries, and requests that race.
 - Size. With 2,000 interpreters a hearing is staffed in about 20 ms, and the hardest one that we
   could make, of 100 participants, in 0.3 s (test/real_size.py). With a request, that one takes up to
-  0.8 s. Private work adds to those.
+  1 s. Private work adds to those, and 2,000 of the longest account names add up to 0.4 s.
   Measured by hand, 150,000 entries among the candidates add about 0.1 s for two parties, and 1 s
   for 200, and Postgres's check adds 20 ms for each 10,000 among those who are booked.
   slow/most_clients.py tries 10,000 of the longest names against 300 parties. Names like those add

@@ -11,7 +11,7 @@ import ./shortfall
 import ./ways { Need, Way }
 
 // The person who is `requested` gets a place if there is one. Otherwise, where several people would
-// do equally well, the earlier in `people` is chosen.
+// do equally well, whoever has the job keeps it, or else the earlier in `people` is chosen.
 pub fn plan(hearing: Hearing, people: [Interpreter], requested: Int? = none) -> Plan {
   claim result.paths.size == hearing.participants.size
   claim every at, participant in hearing.participants {

@@ -1,5 +1,4 @@
-// Tells which of a hearing's needs compete for people. Each is given as the ways that would serve
-// it.
+// Tells which needs compete for people. Each is given as the ways that would serve it.
 import ./eligibility { Roster }
 import ./facts { Direction }
 import ./ways { Way }

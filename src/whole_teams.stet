@@ -5,8 +5,7 @@ part of seating
 // With more ways than this, it takes too long to weigh them for groups as well as for participants.
 const most_ways_together = 2_000
 
-// Participants who share people may have to change together, so they're tried before each by
-// itself.
+// Participants who share people may have to change together. After that, each is tried alone.
 fn Seating.choose_whole_teams(edit self, choices: Choices, roster: Roster, team_size: Int) {
   together = if choices.way_count() <= most_ways_together {
     rivals.groups(options_of(choices.all), @useful, roster)
