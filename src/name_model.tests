@@ -1,4 +1,4 @@
-// A plain model of when two names match, written from the rule in README.md, and a way to draw
+// A plain model of when two names match, written from the rule in NOTES.md, and a way to draw
 // names that are alike. It calls nothing in party_names.stet, and only knows the characters below.
 import random { Rng }
 

@@ -1,4 +1,4 @@
-// Recognizes a party in names that different people typed, by the rule in README.md. Missing a
+// Recognizes a party in names that different people typed, by the rule in NOTES.md. Missing a
 // conflict of interest is worse than passing over an interpreter, so this errs toward a match.
 import text_search
 import unicode

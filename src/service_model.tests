@@ -1,5 +1,5 @@
-// A plain model of the service, written from SPEC.md and NOTES.md. It doesn't choose interpreters,
-// but says whether the server's choice is allowed. Times are hours of March 2.
+// A plain model of the service, written from SPEC.md, README.md and NOTES.md. It doesn't choose
+// interpreters, but says whether the server's choice is allowed. Times are hours of March 2.
 import json { Json }
 import ./facts { Direction, Skill }
 import ./notices { Attendee, Notice }
