@@ -1,4 +1,3 @@
-import json
 import keys
 import server/access_test { Customer }
 import server/request_search
@@ -31,7 +30,7 @@ fn set_up_court(name: Str) -> Customer {
   for hour in [10, 12] {
     hearing = Notice { ..notice("es", on_march_2(hour, hour + 1)), case_name: "State v. {name}" }
     id = clerk.schedule(hearing).int_at("id")
-    _ = clerk.client.put("/hearings/{id}", json.encode(hearing))
+    _ = clerk.amend(hearing, hearing_id: id)
     _ = clerk.move(scenes.item(hearing.time), id)
   }
 

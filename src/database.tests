@@ -31,7 +31,7 @@ fn expect_each_breaks(rule: Str, statements: [Sql]) {
 
 // Hearing 1 has a relay whose links are led by 3 and 4, with 5 as a partner, and leaves out someone
 // who speaks French. Nobody needs 6.
-fn with_relay(scene: fn()) {
+fn with_partly_served_hearing(scene: fn()) {
   with_court(clerk => {
     for skills in ["mam=es", "es=en", "es=en", "ase=en"] { _ = listed("Ann", skills) }
     expect scenes.booked(clerk.schedule(notice("mam fr", on_march_2(10, 12)))) == [3, 4, 5]
@@ -40,7 +40,7 @@ fn with_relay(scene: fn()) {
 }
 
 test "a hearing and its bookings can only move together" {
-  with_relay(() => {
+  with_partly_served_hearing(() => {
     expect_each_breaks("time_left_is_booked", [
       "update hearing set starts_at = starts_at - interval '1 second'",
       "update booking set starts_at = starts_at + interval '1 second' where interpreter_id = 5",
@@ -59,7 +59,7 @@ test "a hearing and its bookings can only move together" {
 }
 
 test "a booking can leave out the part of its hearing that has passed, and no more" {
-  with_relay(() => {
+  with_partly_served_hearing(() => {
     scenes.wait_until(on_march_2(10, 11).ends_at)
     expect_each_breaks("time_left_is_booked", [
       "update booking set starts_at = now() + interval '1 second' where interpreter_id = 5",
@@ -76,7 +76,7 @@ test "a booking can leave out the part of its hearing that has passed, and no mo
 }
 
 test "just those in a hearing's plan are booked for it" {
-  with_relay(() => {
+  with_partly_served_hearing(() => {
     expect_each_breaks("bookings_follow_the_plan", [
       "delete from booking where interpreter_id = 3",
       "delete from booking where interpreter_id = 5",
@@ -94,7 +94,7 @@ test "just those in a hearing's plan are booked for it" {
 }
 
 test "a hearing can't be saved with someone who's neither served nor reported" {
-  with_relay(() => {
+  with_partly_served_hearing(() => {
     expect_each_breaks("everyone_is_served_or_reported", [
       "update hearing set participants = participants || (participants -> 0)",
       "update hearing set report = report #- '\{unserved,0}'",
@@ -108,7 +108,7 @@ test "a hearing can't be saved with someone who's neither served nor reported" {
 }
 
 test "a request has an outcome, which is `booked` just if that person is" {
-  with_relay(() => {
+  with_partly_served_hearing(() => {
     expect_each_breaks("request_outcome_follows_bookings", [
       "update hearing set requested_interpreter = 6",
       "update hearing set request_outcome = 'no_place'",

@@ -297,7 +297,7 @@ test "a hearing that an earlier build staffed stays until it or its interpreter 
   with_old_rows([mistake, old_conflicts[each(0..old_conflicts.size)]], (clerk, ann) => {
     expect outcome(clerk.client.get("/hearings/1")) == ("ready", [ann.id])
     _ = match occasion {
-      :staffing => clerk.client.post("/hearings/1/staffing", "")
+      :staffing => clerk.restaff()
       :listing => ann.list("es=en")
       :declaring => ann.declare("Bolt", "court_appointed")
       :correcting => admin().delete("{ann.path()}/work/42")
@@ -313,7 +313,7 @@ test "a hearing that an earlier build staffed gets a stand-in once it has begun"
     scenes.wait_until(rest.starts_at)
     bo = scenes.add_interpreter("Bo")
     _ = bo.list("es=en", [rest])
-    expect outcome(clerk.client.post("/hearings/1/staffing", "")) == ("ready", [bo.id])
+    expect outcome(clerk.restaff()) == ("ready", [bo.id])
   })
 }
 
@@ -323,7 +323,7 @@ test "a hearing that an earlier build saved has no request, and can be given one
     expect not old_body.contains("request")
 
     asking = Notice { ..json.decode<Notice>(old_body), requested_interpreter: ann.id }
-    reply = clerk.client.put("/hearings/1", json.encode(asking))
+    reply = clerk.amend(asking)
     expect outcome(reply) == ("unserved", []) and reply.text_at("request_outcome") == "unavailable"
   })
 }

@@ -47,7 +47,7 @@ test "private work excludes someone, whether the party is listed or attends" {
 
 test "nobody is booked for two hearings at once, even by different courts" {
   with_court(clerk => {
-    (ann, other) = (listed("Ann", "es=en"), scenes.add_clerk("Dov", scenes.add_court("Birch")))
+    (ann, other) = (listed("Ann", "es=en"), scenes.other_clerk())
     expect booked(clerk.schedule(notice("es", on_march_2(10, 12)))) == [ann.id]
     expect booked(other.schedule(notice("es", on_march_2(11, 13)))) == []
     expect booked(other.schedule(notice("es", on_march_2(12, 13)))) == [ann.id]
@@ -85,7 +85,7 @@ test "when clerks schedule at once, each gets a different interpreter while ther
 test "a retry doesn't schedule twice, even if a reply is lost" {
   with_court(clerk => {
     ann = listed("Ann", "es=en")
-    retrying = Person { ..clerk, client: clerk.client.with_header("idempotency-key", "k") }
+    retrying = clerk.retrying()
     _ = simulate(only: [:lost_reply], () => retrying.schedule(notice("es")))
     expect booked(retrying.schedule(notice("es"))) == [ann.id]
   })
@@ -106,18 +106,14 @@ test "a hearing needs known languages, a party and a time that isn't over" {
   })
 }
 
-fn restaff(clerk: Person, id: Int) -> scenarios.Reply {
-  clerk.client.post("/hearings/{id}/staffing", "")
-}
-
 test "staffing again keeps those who are booked, unless a direct interpreter has turned up" {
   with_court(clerk => {
     (ann, bo, cy) = (listed("Ann", ""), listed("Bo", "es=en fr=en"), listed("Cy", "mam=es"))
     id = clerk.schedule(notice("mam")).int_at("id")
     _ = ann.list("es=en")
-    expect booked(restaff(clerk, id)) == [bo.id, cy.id]
+    expect booked(clerk.restaff(id)) == [bo.id, cy.id]
     _ = ann.list("mam=en")
-    expect booked(restaff(clerk, id)) == [ann.id]
+    expect booked(clerk.restaff(id)) == [ann.id]
     expect booked(clerk.schedule(notice("es"))) == [bo.id]
   })
 }
@@ -127,7 +123,7 @@ test "staffing again keeps a relay, when one through another language is only as
     (ann, bo) = (listed("Ann", "mam=fr mam=es"), listed("Bo", "es=en"))
     expect booked(clerk.schedule(notice("mam"))) == [ann.id, bo.id]
     _ = listed("Cy", "fr=en")
-    expect booked(restaff(clerk, 1)) == [ann.id, bo.id]
+    expect booked(clerk.restaff()) == [ann.id, bo.id]
   })
 }
 
@@ -135,16 +131,15 @@ test "an amended hearing is staffed for its new length, parties and time" {
   with_court(clerk => {
     (ann, bo) = (listed("Ann", "es=en"), listed("Bo", "es=en"))
     _ = ann.declare("Bolt")
-    path = "/hearings/{clerk.schedule(notice("es")).int_at("id")}"
+    _ = clerk.schedule(notice("es"))
 
     var longer = notice("es", on_march_2(10, 13))
-    expect booked(clerk.client.put(path, json.encode(longer))) == [ann.id, bo.id]
+    expect booked(clerk.amend(longer)) == [ann.id, bo.id]
     longer.parties.push("Bolt")
-    reply = clerk.client.put(path, json.encode(longer))
+    reply = clerk.amend(longer)
     expect booked(reply) == [bo.id] and reply.text_at("status") == "short_handed"
 
-    expect booked(clerk.client.put(path, json.encode(notice("en es", on_march_2(15, 16)))))
-      == [bo.id]
+    expect booked(clerk.amend(notice("en es", on_march_2(15, 16)))) == [bo.id]
     expect booked(clerk.schedule(notice("es", on_march_2(10, 13)))) == [ann.id, bo.id]
   })
 }
@@ -153,11 +148,12 @@ test "a new policy applies once a hearing is staffed again" {
   with_court(clerk => {
     _ = listed("Ann", "es=en")
     id = clerk.schedule(notice("es")).int_at("id")
-    stricter = `{"credentials":["certified"],"partners_after_minutes":30,"team_size":2}`
-    _ = scenes.admin().put("/courts/1/policy", stricter)
+    scenes.set_policy(scenes.certified_only(partners_after_minutes: 30))
     expect clerk.client.get("/hearings/{id}").int_at("policy.partners_after_minutes") == 60
-    reply = restaff(clerk, id)
-    expect reply.json_at("policy") == stricter and reply.text_at("status") == "short_handed"
+    reply = clerk.restaff(id)
+    expect reply.json_at("policy")
+      == `{"credentials":["certified"],"partners_after_minutes":30,"team_size":2}`
+    expect reply.text_at("status") == "short_handed"
   })
 }
 
@@ -167,12 +163,12 @@ test "a canceled hearing frees its interpreters, and one that's over can't be ch
     (first, second) =
       (clerk.schedule(notice("es")).int_at("id"), clerk.schedule(notice("es")).int_at("id"))
     expect clerk.client.delete("/hearings/{first}").status() == 204
-    expect booked(restaff(clerk, second)) == [ann.id]
+    expect booked(clerk.restaff(second)) == [ann.id]
 
     scenes.wait_until(on_march_2(10, 11).ends_at)
     path = "/hearings/{second}"
-    expect restaff(clerk, second).status() == 409 and clerk.client.delete(path).status() == 409
-    expect clerk.client.put(path, json.encode(notice("es", on_march_2(15, 16)))).status() == 409
+    expect clerk.restaff(second).status() == 409 and clerk.client.delete(path).status() == 409
+    expect clerk.amend(notice("es", on_march_2(15, 16)), hearing_id: second).status() == 409
     expect booked(clerk.client.get(path)) == [ann.id]
   })
 }
@@ -183,7 +179,7 @@ test "a clerk lists their court's hearings by time, or just those that need atte
     _ = clerk.schedule(notice("mam", on_march_2(15, 16)))
     _ = clerk.schedule(notice("es", on_march_2(12, 14)))
     _ = clerk.schedule(notice("es"))
-    _ = scenes.add_clerk("Dov", scenes.add_court("Birch")).schedule(notice("mam"))
+    _ = scenes.other_clerk().schedule(notice("mam"))
     cases: List<(Str, List<Int>)> = [
       ("", [3, 2, 1]),
       ("status=unserved&status=short_handed", [2, 1]),
@@ -306,7 +302,7 @@ test "an amendment from an older copy can't take away a party that a colleague a
     _ = ann.declare("Birch Ltd")
     expect revised(clerk.schedule(notice("mam"))) == (1, [ann.id])
 
-    retrying = Person { ..clerk, client: clerk.client.with_header("idempotency-key", "k") }
+    retrying = clerk.retrying()
     with_birch = Notice { ..notice("mam"), parties: ["Acme", "Birch Ltd"] }
     amended = retrying.amend(with_birch, revision: 1)
     expect revised(amended) == (2, []) and amended.text_at("status") == "unserved"

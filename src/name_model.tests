@@ -1,6 +1,7 @@
 // A plain model of when two names match, written from the rule in NOTES.md, and a way to draw
 // names that are alike. It calls nothing in party_names.stet, and only knows the characters below.
 import random { Rng }
+import ./samples { pick }
 
 // Several of these are parts of others, or two others run together.
 const vocabulary: List<Text> = [
@@ -64,5 +65,3 @@ pub fn alike(edit rng: Rng, count: Size) -> List<Text> {
     parts[0] + parts[1..].map(part => pick(edit rng, gaps) + part).join("")
   })
 }
-
-fn pick(edit rng: Rng, choices: [Text]) -> Text { choices[rng.below(choices.size)] }

@@ -8,14 +8,13 @@ import ./fields
 import ./name_model
 import ./notices { Attendee, Role }
 import ./policy { Credential }
+import ./samples { pick }
 import ./scenes { admin, fake_keys, notice, on_march_2, with_court }
 import ./service_model as model { World }
 
 with scenarios, Keys, keys.KeyChecks = fake_keys()
 
 const names: List<Text> = ["Acme", "Bolt", "Crane", "Delta", "Elm"]
-
-fn pick<T: Copy>(edit rng: Rng, choices: [T]) -> T { choices[rng.below(choices.size)] }
 
 fn any_policy(edit rng: Rng) -> Policy {
   refused = Credential.all.get(rng.below(4))
@@ -155,7 +154,7 @@ fn World.change_hearing(edit self, edit rng: Rng, index: Int) {
   revision: Int? = if at.id % 2 == 0 { at.revision } else { none }
   status = match request {
     :amend => court.clerk.amend(new, revision, at.id).status()
-    :staff_again => court.clerk.client.post("{at.path()}/staffing", "").status()
+    :staff_again => court.clerk.restaff(at.id).status()
     :cancel => court.clerk.client.delete(at.path()).status()
   }
 
@@ -190,8 +189,7 @@ fn World.take_step(edit self, edit rng: Rng) {
   match rng.below(12) {
     0 => {
       @courts[court].policy = any_policy(edit rng)
-      body = json.encode(@courts[court].policy)
-      expect admin().put("/courts/{@courts[court].id}/policy", body).status() == 200
+      scenes.set_policy(@courts[court].policy, @courts[court].id)
     }
     1..=6 => @change_interpreter(edit rng, who)
     else => if rng.below(8) < @hearings.count(at => not @is_over(at)) {
@@ -308,8 +306,7 @@ test "just those whose private client matches a party are left out, whenever the
   set_time_limit(120s)
   var rng = random.new(each(1, 2, 3))
   with_court(clerk => {
-    policy = `{"credentials":["certified"],"partners_after_minutes":30,"team_size":4}`
-    expect scenes.admin().put("/courts/1/policy", policy).status() == 200
+    scenes.set_policy(scenes.certified_only(partners_after_minutes: 30, team_size: 4))
     people = List.filled_by(4, at => scenes.listed("No. {at}", "es=en"))
     for round in 0..15 {
       (ours, theirs) = (name_model.alike(edit rng, 5), name_model.alike(edit rng, 5))

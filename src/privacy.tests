@@ -1,5 +1,4 @@
 // Each scene is played twice, with different secrets, and the clerk has to be sent the same bytes.
-import json
 import keys
 import server/scenarios
 import server/two_worlds
@@ -21,19 +20,14 @@ fn long_notice(languages: Str) -> Notice {
 fn Person.staff_each_way(self, hearing: Notice) -> Set<List<Int>> {
   scheduled = @schedule(hearing)
   id = scheduled.int_at("id")
-  path = "/hearings/{id}"
-  replies = [
-    scheduled,
-    @client.put(path, json.encode(hearing)),
-    @client.post("{path}/staffing", ""),
-  ]
+  replies = [scheduled, @amend(hearing, hearing_id: id), @restaff(id)]
   _ = @search([on_march_2(0, 24)], id)
   for status in ["ready", "short_handed", "unserved"] {
     _ = @move(scenes.item(on_march_2(14, 17), status), id)
     _ = @client.get("/hearings?status={status}")
   }
 
-  expect @client.delete(path).status() == 204
+  expect @client.delete("/hearings/{id}").status() == 204
   Set.of(replies.map(reply => booked(reply)))
 }
 

@@ -2,18 +2,15 @@ import keys
 import tasks
 import server/scenarios { Reply }
 import ./notices { Notice }
-import ./scenes { Person, booked, fake_keys, item, listed, notice, on_march_2, saved_rows }
+import ./scenes { Person, booked, fake_keys, item, listed, notice, on_march_2, saved_rows, sitting }
 import ./spans { Span }
 
 with scenarios, Keys, keys.KeyChecks = fake_keys()
 
-const sitting: List<Span> = [on_march_2(9, 17)]
-
 // The scene is given the clerk, and Ann, Bo and Eve, who all work between Mam and English.
 fn with_three(scene: fn(Person, Person, Person, Person)) {
   scenes.with_court(clerk => {
-    policy = `{"credentials":["certified"],"partners_after_minutes":60,"team_size":2}`
-    expect scenes.admin().put("/courts/1/policy", policy).status() == 200
+    scenes.set_policy(scenes.certified_only())
     people = ["Ann", "Bo", "Eve"].map(name => listed(name, "mam=en", sitting))
     scene(clerk, people[0], people[1], people[2])
   })

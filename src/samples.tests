@@ -1,4 +1,5 @@
 // Short ways to describe hearings and interpreters, for tests of the planner.
+import random { Rng }
 import ./facts { Direction, Hearing, Interpreter, Participant, Skill }
 import ./party_index { PartyIndex }
 import ./party_names { PartyName }
@@ -71,3 +72,5 @@ pub fn short_hearing(languages: Str) -> Hearing {
 pub fn long_hearing(languages: Str) -> Hearing {
   Hearing { ..short_hearing(languages), time: hours(10, 13) }
 }
+
+pub fn pick<T: Copy>(edit rng: Rng, choices: [T]) -> T { choices[rng.below(choices.size)] }

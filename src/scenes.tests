@@ -31,6 +31,11 @@ pub fn admin() -> TestClient { with_token("admin", admin_token) }
 
 pub data Person { id: Int, client: TestClient }
 
+// The same person, who sends every request under one idempotency key.
+pub fn Person.retrying(self) -> Person {
+  Person { ..self, client: @client.with_header("idempotency-key", "k") }
+}
+
 pub fn add_account(name: Str, body: Str) -> Person {
   id = admin().post("/accounts", body).int_at("id")
   Person { id, client: with_token(name, admin().post("/accounts/{id}/token", "").text_at("token")) }
@@ -57,6 +62,14 @@ pub fn add_court(name: Str = "Alder County") -> Int {
   admin().post("/courts", body).int_at("id")
 }
 
+pub fn certified_only(partners_after_minutes: Int = 60, team_size: Int = 2) -> Policy {
+  Policy { credentials: [:certified], partners_after_minutes, team_size }
+}
+
+pub fn set_policy(new: Policy, court_id: Int = 1) {
+  expect admin().put("/courts/{court_id}/policy", json.encode(new)).status() == 200
+}
+
 pub fn add_clerk(name: Str, court_id: Int) -> Person {
   body = json.object().put("name", name).put("role", "clerk").put("court_id", court_id).finish()
   add_account(name, body)
@@ -80,6 +93,8 @@ pub fn on_march_2(start_hour: Int, end_hour: Int) -> Span {
   midnight = time.parse("2027-03-02T00:00:00Z") else panic("that's a time")
   Span { starts_at: midnight + 1h * start_hour, ends_at: midnight + 1h * end_hour }
 }
+
+pub const sitting: List<Span> = [on_march_2(9, 17)]
 
 // Times of March 2, such as "09:30".
 pub fn during(start: Str, end: Str) -> Span {

@@ -111,16 +111,21 @@ fn allowed_ways(people: [Interpreter], from: Text, to: Text) -> Ways {
   relays
 }
 
+// Returns the ways for each of these witnesses to speak, and to understand.
+fn ways_by_need(languages: [Text], people: [Interpreter]) -> List<Ways> {
+  languages.flat_map(own => [allowed_ways(people, own, "en"), allowed_ways(people, "en", own)])
+}
+
 // Returns the most people that every link could have, by giving each person each of their pairs.
 // `pairs` has those that were given so far, by id.
-fn best_team(needs: [Ways], people: [Interpreter], pairs: [Direction]) -> Int {
+fn best_team(by_need: [Ways], people: [Interpreter], pairs: [Direction]) -> Int {
   if people.get(pairs.size) is some(next) {
     own = Set.of(next.skills.map(skill => Direction { from: skill.from, to: skill.to }.pair()))
-    return own.map(pair => best_team(needs, people, pairs + [pair])).max() else panic("no skills")
+    return own.map(pair => best_team(by_need, people, pairs + [pair])).max() else panic("no skills")
   }
 
   for size in reverse 1..=2 {
-    if needs.all(options => options.any(way => way.all(direction => {
+    if by_need.all(options => options.any(way => way.all(direction => {
       able(people, direction).count(id => pairs[id] == direction.pair()) >= size
     }))) {
       return size
@@ -132,18 +137,18 @@ fn best_team(needs: [Ways], people: [Interpreter], pairs: [Direction]) -> Int {
 
 // Returns the fewest partners that could be missing with nobody doubled up, in the same way.
 fn fewest_missing(
-  needs: [Ways],
+  by_need: [Ways],
   people: [Interpreter],
   team_size: Int,
   pairs: [Direction],
 ) -> Int? {
   if people.get(pairs.size) is some(next) {
     own = Set.of(next.skills.map(skill => Direction { from: skill.from, to: skill.to }.pair()))
-    return own.filter_map(pair => fewest_missing(needs, people, team_size, pairs + [pair])).min()
+    return own.filter_map(pair => fewest_missing(by_need, people, team_size, pairs + [pair])).min()
   }
 
   var plans: Ways = [[]]
-  for options in needs {
+  for options in by_need {
     plans = plans.flat_map(earlier => options.map(way => earlier + way))
   }
 
@@ -170,15 +175,23 @@ fn relay_interpreter(id: Int, edit rng: random.Rng) -> Interpreter {
   samples.interpreter(id, skills.join(" "))
 }
 
+fn relay_interpreters(count: Size, edit rng: random.Rng) -> List<Interpreter> {
+  List.filled_by(count, id => relay_interpreter(id, edit rng))
+}
+
+// Returns the languages of a small hearing's witnesses. Each but Mam has a chance of `one_in`.
+fn mam_and_others(edit rng: random.Rng, one_in: Int = 4) -> List<Text> {
+  foreign.filter(language => language == "mam" or rng.below(one_in) == 0)
+}
+
 test "with relays and one-way skills too, a small hearing has full teams whenever it could" {
   set_time_limit(5m)
   var rng = random.new(3), full = 0, missed = 0
   for _ in 0..3_000 {
-    languages = foreign.filter(language => language == "mam" or rng.below(4) == 0)
-    people = List.filled_by(3 + rng.below(7), id => relay_interpreter(id, edit rng))
-    needs =
-      languages.flat_map(own => [allowed_ways(people, own, "en"), allowed_ways(people, "en", own)])
-    best = best_team(needs.filter(options => not options.is_empty()), people, [])
+    languages = mam_and_others(edit rng)
+    people = relay_interpreters(3 + rng.below(7), edit rng)
+    by_need = ways_by_need(languages, people).filter(options => not options.is_empty())
+    best = best_team(by_need, people, [])
     if best == 2 { full += 1 }
 
     for team_size in 1..=3 {
@@ -202,9 +215,8 @@ test "a shortage costs nothing to participants who don't compete for the same pe
   set_time_limit(5m)
   var rng = random.new(6), changed = 0, missed = 0
   for _ in 0..6_000 {
-    (languages, team_size) =
-      (foreign.filter(language => language == "mam" or rng.below(4) == 0), 1 + rng.below(3))
-    people = List.filled_by(3 + rng.below(7), id => relay_interpreter(id, edit rng))
+    (languages, team_size) = (mam_and_others(edit rng), 1 + rng.below(3))
+    people = relay_interpreters(3 + rng.below(7), edit rng)
     (alone, together) =
       (hearing_for(languages, team_size), hearing_for(languages + ["quc", "kek"], team_size))
     (ours, too_few) = (languages.size, 1 + rng.below(2 * team_size - 1))
@@ -236,11 +248,9 @@ test "spare people never keep a small hearing from having full teams" {
   set_time_limit(5m)
   var rng = random.new(7), tried = 0, missed = 0
   for _ in 0..3_000 {
-    (languages, team_size) =
-      (foreign.filter(language => language == "mam" or rng.below(4) == 0), 2 + rng.below(3))
-    few = List.filled_by(3 + rng.below(5), id => relay_interpreter(id, edit rng))
-    needs = languages.flat_map(own => [allowed_ways(few, own, "en"), allowed_ways(few, "en", own)])
-    if best_team(needs, few, []) == 0 { continue }
+    (languages, team_size) = (mam_and_others(edit rng), 2 + rng.below(3))
+    few = relay_interpreters(3 + rng.below(5), edit rng)
+    if best_team(ways_by_need(languages, few), few, []) == 0 { continue }
 
     // Three more witnesses have three languages each, which all go through Portuguese.
     var hearing = hearing_for(languages, team_size), kinds = with_more(few, ["pt=en"])
@@ -295,20 +305,18 @@ test "a request is met whenever a small hearing could have that person at no cos
   set_time_limit(5m)
   var rng = random.new(5), rerouted = 0, refused = 0
   for round in 0..3_000 {
-    languages = foreign.filter(language => language == "mam" or rng.below(4) == 0)
+    languages = mam_and_others(edit rng)
     people = List.filled_by(3 + rng.below(7), id => {
       if round % 4 == 0 { any_interpreter(id, edit rng) } else { relay_interpreter(id, edit rng) }
     })
 
     wanted = rng.below(people.size)
-    needs = languages
-      .flat_map(own => [allowed_ways(people, own, "en"), allowed_ways(people, "en", own)])
-      .filter(options => not options.is_empty())
-    theirs = needs.flat_map(options => {
+    by_need = ways_by_need(languages, people).filter(options => not options.is_empty())
+    theirs = by_need.flat_map(options => {
       options.filter(way => way.any(direction => able(people, direction).has(wanted)))
     })
 
-    best = best_team(needs + [theirs], people, [])
+    best = best_team(by_need + [theirs], people, [])
     for team_size in 1..=3 {
       hearing = hearing_for(languages, team_size)
       (usual, plan) = (planner.plan(hearing, people), planner.plan(hearing, people, wanted))
@@ -323,7 +331,7 @@ test "a request is met whenever a small hearing could have that person at no cos
 
         // Where several participants compete for too few people, finding a place is a best effort.
         if best >= team_size or (best > 0 and languages.size == 1) {
-          expect fewest_missing(needs + [theirs], people, team_size, []) is some(fewest)
+          expect fewest_missing(by_need + [theirs], people, team_size, []) is some(fewest)
             and fewest > Report(hearing, usual).partners_missing()
         }
 
@@ -414,11 +422,8 @@ test "full teams keep their people and languages, unless a newcomer makes a path
   set_time_limit(5m)
   var rng = random.new(9), tried = 0, disturbed = 0
   for _ in 0..8_000 {
-    hearing = hearing_for(
-      foreign.filter(language => language == "mam" or rng.below(3) == 0),
-      1 + rng.below(3),
-    )
-    people = List.filled_by(6 + rng.below(12), id => relay_interpreter(id, edit rng))
+    hearing = hearing_for(mam_and_others(edit rng, one_in: 3), 1 + rng.below(3))
+    people = relay_interpreters(6 + rng.below(12), edit rng)
     last = planner.plan(hearing, people.filter(_ => rng.below(3) > 0))
     again = plan_again(hearing, people, last)
     if last.links().is_empty()

@@ -55,7 +55,7 @@ test "a partner who loses their time, their video or a direction is taken off" {
       (listing("ase>en"), 1),
     ] {
       _ = bo.list("ase=en")
-      expect booked(clerk.client.post("{path}/staffing", "")) == [ann.id, bo.id]
+      expect booked(clerk.restaff()) == [ann.id, bo.id]
       expect bo.client.put(bo.path(), changed).status() == 204
       expect clerk.client.get(path).int_at("report.missing_partners.size") == missing
     }
@@ -113,8 +113,7 @@ test "the database itself refuses a second booking at the same time" {
 
 fn with_pairs_after(minutes: Int, scene: fn(Person)) {
   with_court(clerk => {
-    pairs = Policy { credentials: [:certified], partners_after_minutes: minutes, team_size: 2 }
-    expect scenes.admin().put("/courts/1/policy", json.encode(pairs)).status() == 200
+    scenes.set_policy(scenes.certified_only(partners_after_minutes: minutes))
     scene(clerk)
   })
 }
@@ -154,9 +153,9 @@ test "someone can join a hearing that has begun if they offer all the rest of it
 
     wait_until(moment_at("11:00"))
     ann = free_from("11:10", "Ann")
-    expect outcome(clerk.client.post("/hearings/1/staffing", "")) == ("unserved", [])
+    expect outcome(clerk.restaff()) == ("unserved", [])
     offer(ann, "10:59", "18:00")
-    expect outcome(clerk.client.post("/hearings/1/staffing", "")) == ("ready", [ann.id])
+    expect outcome(clerk.restaff()) == ("ready", [ann.id])
     expect ann.client.get("{ann.path()}/bookings").json_at("items.0.time")
       == json.encode(during("10:00", "13:00"))
   })
@@ -180,8 +179,7 @@ fn after_bo_leaves(end: Str, scene: fn(Person, Person)) {
 test "someone whose other hearing has ended stands in, and stays when this one is amended" {
   after_bo_leaves("10:59", (clerk, ann) => {
     expect outcome(clerk.client.get("/hearings/2")) == ("ready", [ann.id])
-    expect outcome(clerk.client.put("/hearings/2", json.encode(in_mam("09:45", "14:00"))))
-      == ("ready", [ann.id])
+    expect outcome(clerk.amend(in_mam("09:45", "14:00"), hearing_id: 2)) == ("ready", [ann.id])
   })
 }
 
@@ -211,7 +209,7 @@ test "a long hearing still gets a partner when little of it is left" {
 
     wait_until(moment_at("11:00"))
     ann = free_from("10:59", "Ann")
-    expect outcome(clerk.client.post("/hearings/1/staffing", "")) == ("ready", [bo.id, ann.id])
+    expect outcome(clerk.restaff()) == ("ready", [bo.id, ann.id])
   })
 }
 
@@ -241,7 +239,7 @@ test "a booking starts when its interpreter joined, and stays within a hearing t
     _ = clerk.schedule(in_mam())
     wait_until(moment_at("11:00"))
     _ = free_from("08:00", "Ann")
-    _ = clerk.client.post("/hearings/1/staffing", "")
+    _ = clerk.restaff()
 
     wait_until(moment_at("12:00"))
     for (start, bo, ann) in [
@@ -250,7 +248,7 @@ test "a booking starts when its interpreter joined, and stays within a hearing t
       ("14:00", "14:00", "14:00"),
       ("10:00", "12:00", "12:00"),
     ] {
-      expect clerk.client.put("/hearings/1", json.encode(in_mam(start, "16:00"))).status() == 200
+      expect clerk.amend(in_mam(start, "16:00")).status() == 200
       starts = test_db.rows("""
         select to_char(starts_at at time zone 'UTC', 'HH24:MI') from booking order by interpreter_id
         """)

@@ -8,13 +8,11 @@ import ./facts { Skill }
 import ./samples
 import ./scenes {
   Person, booked, during, fake_keys, item, listed, moment_at, notice, on_march_2, other_clerk,
-  outcome, saved_rows, with_court, with_relay,
+  outcome, saved_rows, sitting, with_court, with_relay,
 }
 import ./party_names
 
 with scenarios, Keys, keys.KeyChecks = fake_keys()
-
-const sitting: List<Span> = [on_march_2(9, 17)]
 
 fn found(items: [Text], never_served: Str = "[]") -> Text {
   `{"items":[` + items.join(",") + `],"never_served":` + never_served + "}"
@@ -61,8 +59,7 @@ test "a full team ranks first, and is only wanted if today's policy calls that l
       == found([item(on_march_2(9, 10)), item(on_march_2(10, 11))])
     expect clerk.search(sitting, minutes: 60).int_at("items.size") == 5
 
-    stricter = `{"credentials":["certified"],"partners_after_minutes":30,"team_size":2}`
-    _ = scenes.admin().put("/courts/1/policy", stricter)
+    scenes.set_policy(scenes.certified_only(partners_after_minutes: 30))
     expect clerk.search(sitting, minutes: 60, limit: 1).body == found([item(on_march_2(14, 15))])
   })
 }

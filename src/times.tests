@@ -63,7 +63,7 @@ test "a refusal reads the same whatever its cause, and changes nothing" {
 
 test "a retry doesn't move a hearing twice, even if a reply is lost" {
   with_relay((clerk, ann, _, _) => {
-    retrying = Person { ..clerk, client: clerk.client.with_header("idempotency-key", "k") }
+    retrying = clerk.retrying()
     asked = item(on_march_2(15, 16))
     _ = simulate(only: [:lost_reply], () => retrying.move(asked))
     expect booked(retrying.move(asked)) == [ann.id]
