@@ -8,6 +8,7 @@ import server/db { Schema }
 import server/scenarios { Reply, TestClient, as_user }
 import server/test_db
 import ./database
+import ./fields
 import ./main
 import ./notices { Attendee, Notice }
 import ./policy { Policy }
@@ -158,6 +159,11 @@ pub fn notice(languages: Str, time: Span = on_march_2(10, 11)) -> Notice {
     parties: ["Acme, Inc."],
     participants: json.AsText(witnesses),
   }
+}
+
+// A hearing between these parties, with a witness who speaks Spanish.
+pub fn between(parties: List<Text>) -> Notice {
+  Notice { ..notice("es"), parties: parties.map(name => fields.Name(name)) }
 }
 
 pub fn Person.schedule(self, hearing: Notice) -> Reply {

@@ -4,13 +4,14 @@ import json
 import keys
 import random { Rng }
 import server/scenarios
+import ./facts { Skill }
 import ./fields
-import ./name_model
-import ./notices { Attendee, Role }
-import ./policy { Credential }
+import ./notices { Attendee, Notice, Role }
+import ./policy { Credential, Policy }
 import ./samples { pick }
-import ./scenes { admin, fake_keys, notice, on_march_2, with_court }
+import ./scenes { admin, fake_keys, on_march_2 }
 import ./service_model as model { World }
+import ./spans { Span }
 
 with scenarios, Keys, keys.KeyChecks = fake_keys()
 
@@ -299,76 +300,4 @@ test "searches agree with a plain model, and a move to a listed time gives just 
       expect world.seen.has(outcome)
     }
   })
-}
-
-// The court wants a team of four and has only four, so everyone who isn't excluded is booked.
-test "just those whose private client matches a party are left out, whenever they declare it" {
-  set_time_limit(120s)
-  var rng = random.new(each(1, 2, 3))
-  with_court(clerk => {
-    scenes.set_policy(scenes.certified_only(partners_after_minutes: 30, team_size: 4))
-    people = List.filled_by(4, at => scenes.listed("No. {at}", "es=en"))
-    for round in 0..15 {
-      (ours, theirs) = (name_model.alike(edit rng, 5), name_model.alike(edit rng, 5))
-      var sent = Notice { ..notice("es"), parties: [ours[4], theirs[4]] }
-
-      // With this many parties, the database no longer narrows down the entries.
-      if round % 3 == 0 {
-        for number in 0..150 { sent.parties.push("Tenant {number}") }
-      }
-
-      var expected = List<Int>(), entries = List<Text>(), hearing = ""
-      for at, person in people {
-        if at == 2 { hearing = "/hearings/{clerk.schedule(sent).int_at("id")}" }
-
-        var is_excluded = false
-        for client in [ours[at], theirs[at]] {
-          is_private = rng.below(3) > 0
-          entry = person.declare(client, if is_private { "private" } else { "court_appointed" })
-          entries.push("{person.path()}/work/{entry.int_at("id")}")
-          if is_private and sent.parties.any(party => name_model.is_match(client, party)) {
-            is_excluded = true
-          }
-        }
-
-        if not is_excluded { expected.push(person.id) }
-      }
-
-      expect scenes.booked(clerk.client.get(hearing)) == expected
-      for path in entries { expect scenes.admin().delete(path).status() == 204 }
-      expect clerk.client.delete(hearing).status() == 204
-    }
-  })
-}
-
-// Each name is tried as an account's own in one hour, and as another's private client in the next.
-test "an account's name counts just as a private client does" {
-  set_time_limit(120s)
-  var rng = random.new(1), seen = Set<(Bool, Text)>()
-  with_court(clerk => {
-    for round in 0..60 {
-      [name, party] = name_model.alike(edit rng, 2) else panic("two were drawn")
-      (skills, is_match) =
-        (pick<Text>(edit rng, ["es=en", "es=en", "fr=en"]), name_model.is_match(name, party))
-      outcomes = [0, 1].map(turn => {
-        time = on_march_2(2 * round + turn, 2 * round + turn + 1)
-        person = scenes.listed(if turn == 0 { name } else { "Someone Else" }, skills, [time])
-        if turn == 1 { expect person.declare(name).status() == 201 }
-
-        reply = clerk.schedule(Notice {
-          ..notice("es", time),
-          parties: [party],
-          requested_interpreter: person.id,
-        })
-
-        expect scenes.booked(reply).has(person.id) == (skills == "es=en" and not is_match)
-        reply.text_at("request_outcome")
-      })
-
-      expect outcomes[0] == outcomes[1]
-      seen.add((is_match, outcomes[0]))
-    }
-  })
-
-  expect seen.size == 4
 }
