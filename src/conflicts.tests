@@ -67,6 +67,21 @@ test "nobody is passed over for a name that's only alike" {
   })
 }
 
+test "the rule misses some clients and matches some strangers, as README.md warns" {
+  (first, second, status) = each(
+    ("Siemens AG", "Siemens", "ready"),
+    ("J. Smith", "John Smith", "ready"),
+    ("J. Smith", "K. Smith", "unserved"),
+    ("Union Local 5", "Union Local 6", "unserved"),
+  )
+
+  (client, party) = each((first, second), (second, first))
+  with_court(clerk => {
+    expect listed("Ann", "es=en").declare(client).status() == 201
+    expect clerk.schedule(between([party])).text_at("status") == status
+  })
+}
+
 test "the words of several parties, or of several clients, aren't pooled" {
   whole: List<Text> = ["María López"]
   scattered: List<Text> = ["María Ruiz", "José López"]
@@ -111,6 +126,18 @@ test "nobody is booked for their own case" {
 
     expect outcome(clerk.schedule(between(["Juana López"]))) == ("ready", [juana.id])
     expect juana.client.get("{juana.path()}/work").int_at("items.size") == 0
+  })
+}
+
+test "a namesake or a client who attends, but isn't a party, rules nobody out" {
+  with_court(clerk => {
+    juana = listed("Juana Pérez", "mam=en")
+    expect juana.declare("Tom Reed").status() == 201
+    var hearing = notice("mam en")
+    hearing.participants.value[0].name = "Juana Pérez"
+    hearing.participants.value[1].name = "Tom Reed"
+    hearing.participants.value[1].role = :counsel
+    expect outcome(clerk.schedule(hearing)) == ("ready", [juana.id])
   })
 }
 

@@ -160,6 +160,19 @@ test "a canceled hearing frees its interpreters, and one that's over can't be ch
   })
 }
 
+test "canceling a hearing that has begun erases it" {
+  with_court(clerk => {
+    ann = listed("Ann", "mam=en")
+    expect booked(clerk.schedule(notice("mam"))) == [ann.id]
+
+    scenes.wait_until(scenes.moment_at("10:30"))
+    expect clerk.client.delete("/hearings/1").status() == 204
+    expect clerk.client.get("/hearings/1").status() == 404
+    expect ann.client.get("{ann.path()}/bookings").int_at("items.size") == 0
+    expect scenes.outcome(clerk.schedule(notice("mam"))) == ("ready", [ann.id])
+  })
+}
+
 test "a clerk lists their court's hearings by time, or just those that need attention" {
   with_court(clerk => {
     _ = listed("Ann", "es=en")

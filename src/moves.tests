@@ -5,7 +5,7 @@ import tasks
 import server/scenarios { Reply }
 import ./scenes {
   Person, booked, during, fake_keys, item, listed, moment_at, notice, on_march_2, other_clerk,
-  outcome, saved_rows, wait_until, with_court, with_relay,
+  outcome, saved_rows, sitting, wait_until, with_court, with_relay,
 }
 import ./spans { Span }
 
@@ -70,6 +70,35 @@ test "a retry doesn't move a hearing twice, even if a reply is lost" {
 
     back = clerk.move(item(on_march_2(9, 10), relays: 2))
     expect time_of(back) == on_march_2(9, 10) and retrying.move(asked).body == back.body
+  })
+}
+
+test "a refused move is tried afresh under the same key, and then isn't made again" {
+  with_court(clerk => {
+    ann = listed("Ann", "mam=en", sitting)
+    _ = clerk.schedule(notice("mam"))
+    (retrying, evening) = (clerk.retrying(), item(on_march_2(18, 19)))
+    refused = retrying.move(evening)
+    expect refused.status() == 409 and refused.text_at("code") == "time_unavailable"
+
+    _ = ann.list("mam=en", [on_march_2(9, 19)])
+    for _ in 0..2 {
+      moved = retrying.move(evening)
+      expect outcome(moved) == ("ready", [ann.id]) and moved.int_at("revision") == 2
+    }
+  })
+}
+
+test "running past an interpreter's hours is refused as a move, and takes her off as an amendment" {
+  with_court(clerk => {
+    ann = listed("Ann", "mam=en", [on_march_2(9, 11)])
+    _ = listed("Bo", "mam=en", [on_march_2(11, 17)])
+    _ = clerk.schedule(notice("mam"))
+    longer = during("10:00", "11:05")
+    refused = clerk.move(item(longer, "short_handed"))
+    expect refused.status() == 409 and refused.text_at("code") == "time_unavailable"
+    expect booked(clerk.client.get("/hearings/1")) == [ann.id]
+    expect outcome(clerk.amend(notice("mam", longer))) == ("unserved", [])
   })
 }
 

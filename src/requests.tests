@@ -53,6 +53,17 @@ test "a request replaces whoever is booked, and an amendment without it removes 
   })
 }
 
+test "an amendment that gives null for its request and its revision has neither" {
+  with_three((clerk, _, bo, _) => {
+    _ = clerk.schedule(asking_for(bo.id))
+    var body = json.encode(notice("mam"))
+    body.insert(1, `"revision":null,"requested_interpreter":null,`)
+    reply = clerk.client.put("/hearings/1", body)
+    expect scenes.outcome(reply) == ("ready", [bo.id]) and reply.int_at("revision") == 2
+    expect not shows_a_request(reply)
+  })
+}
+
 test "a requested interpreter leads their team" {
   with_three((clerk, ann, _, eve) => {
     reply = clerk.schedule(asking_for(eve.id, on_march_2(10, 12)))
@@ -120,6 +131,18 @@ test "someone whom the hearing can't use has no place, unless they aren't free" 
     _ = flo.list("fr=en", sitting)
     expect booked(clerk.schedule(notice("fr"))) == [flo.id]
     expect answer(clerk.restaff(), flo) == ("unavailable", [ann.id])
+  })
+}
+
+test "a signer is unavailable until they list something, and then has no place without video" {
+  scenes.with_court(clerk => {
+    (ann, flo) = (listed("Ann", "ase=en", sitting), scenes.add_interpreter("Flo"))
+    reply = clerk.schedule(Notice { ..notice("ase"), requested_interpreter: flo.id })
+    expect answer(reply, flo) == ("unavailable", [ann.id])
+
+    without_video = scenes.listing("ase=en", sitting, has_video: false)
+    expect flo.client.put(flo.path(), without_video).status() == 204
+    expect answer(clerk.restaff(), flo) == ("no_place", [ann.id])
   })
 }
 

@@ -62,6 +62,19 @@ test "a partner who loses their time, their video or a direction is taken off" {
   })
 }
 
+test "a withdrawal restaffs the whole hearing, with whoever has signed up since" {
+  with_court(clerk => {
+    (cy, di, _) = (listed("Cy", "mam=es"), listed("Di", "es=en"), listed("Eve", "es=en"))
+    _ = clerk.schedule(notice("mam"))
+    ann = listed("Ann", "mam=en")
+    expect booked(clerk.client.get("/hearings/1")) == [cy.id, di.id]
+
+    expect di.list("es=en", []).status() == 204
+    shown = clerk.client.get("/hearings/1")
+    expect outcome(shown) == ("ready", [ann.id]) and shown.int_at("revision") == 1
+  })
+}
+
 test "a change that doesn't matter, or that comes after a hearing, leaves it alone" {
   with_court(clerk => {
     (ann, _) = (listed("Ann", "mam=es"), listed("Bo", "es=en"))
