@@ -1,7 +1,7 @@
 // What there is to decide at one hearing: which of its shortest ways each need takes.
 part of seating
 
-data Choice { need: Need, options: List<Way> }
+data Choice { need: Need, options: Options }
 
 fn Choice.only(self, way: Way) -> Choice { Choice { need: @need, options: [way] } }
 
@@ -17,7 +17,7 @@ pub fn Choices.new(hearing: Hearing, roster: Roster) -> Choices {
   Choices { all, participants: Set.of(participants), last: Frozen.of(LastPlan(hearing)) }
 }
 
-fn options_of(choices: [Choice]) -> List<List<Way>> { choices.map(choice => choice.options) }
+fn options_of(choices: [Choice]) -> List<Options> { choices.map(choice => choice.options) }
 
 // Returns the positions of each participant's needs.
 fn Choices.by_participant(self) -> List<List<Int>> {

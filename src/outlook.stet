@@ -5,9 +5,9 @@ import ./facts { Direction, Hearing, Interpreter, Participant, Side }
 import ./rules
 import ./shortfall
 import ./times { Item }
-import ./ways { Need, Way }
+import ./ways { Need, Options, Way }
 
-pub fn ways_for(hearing: Hearing, roster: Roster, who: Participant, side: Side) -> List<Way> {
+pub fn ways_for(hearing: Hearing, roster: Roster, who: Participant, side: Side) -> Options {
   claim every people: [Interpreter] {
     if roster.is_of(hearing, people) {
       result.is_empty() == (rules.fewest_links(hearing, people, who, side) is none)
@@ -131,7 +131,7 @@ pub fn hope_for(hearing: Hearing, roster: Roster) -> Item? {
     }
   }
 
-  var relays = 0, needs = List<List<Way>>()
+  var relays = 0, by_need = List<Options>()
   for at, who in hearing.participants {
     invariant every people: [Interpreter] {
       if roster.is_of(hearing, people) {
@@ -144,10 +144,10 @@ pub fn hope_for(hearing: Hearing, roster: Roster) -> Item? {
       (ways_for(hearing, roster, who, :speak), ways_for(hearing, roster, who, :understand))
     if (try speak.first()) is :relay(_, _) { relays += 1 }
     if (try understand.first()) is :relay(_, _) { relays += 1 }
-    needs.push(speak)
-    needs.push(understand)
+    by_need.push(speak)
+    by_need.push(understand)
   }
 
-  is_short = shortfall.is_certain(needs, roster, hearing.team_size())
+  is_short = shortfall.is_certain(by_need, roster, hearing.team_size())
   Item { time: hearing.time, status: if is_short { :short_handed } else { :ready }, relays }
 }

@@ -88,7 +88,10 @@ fn Seating.try_afresh(edit self, group: [Choice], roster: Roster, team_size: Int
 fn Choice.demand(self, count: Int, scarce: Set<Direction>, roster: Roster) -> Demand {
   wanted = @options.map(way => way.directions().filter(direction => scarce.has(direction)))
   sizes = wanted.map(way => way.map(direction => Int(roster.who(direction).size)).min() else count)
-  Demand { ways: wanted, team_size: min(count, sizes.max() else panic("a choice has a way")) }
+  Demand {
+    alternatives: wanted,
+    team_size: min(count, sizes.max() else panic("a choice has a way")),
+  }
 }
 
 // Choosing in turn never goes back on a way, so it can miss seats whose teams are all larger.
@@ -102,7 +105,7 @@ fn Seating.try_larger_teams(
 ) {
   var demands = group.map(choice => choice.demand(team_size, scarce, roster))
   for count in reverse 1..=team_size {
-    var is_met = true, largest = List<List<Way>>()
+    var is_met = true, largest = List<Options>()
     for at, edit demand in demands {
       demand.team_size = min(demand.team_size, count)
       if demand.team_size == count { largest.push(group[at].options) }

@@ -1,13 +1,13 @@
-// Tells which needs compete for people. Each is given as the ways that would serve it.
+// Tells which needs compete for people.
 import ./eligibility { Roster }
 import ./facts { Direction }
-import ./ways { Way }
+import ./ways { Options }
 
 // Returns the directions that might lack a full team. Each of the others has a team's worth of
 // people who are no use in another pair of languages, or else more people than the hearing has
 // seats.
-pub fn scarce(needs: [List<Way>], roster: Roster, team_size: Int) -> Set<Direction> {
-  useful = ways.directions_of(needs)
+pub fn scarce(by_need: [Options], roster: Roster, team_size: Int) -> Set<Direction> {
+  useful = ways.directions_of(by_need)
   var pair_counts = Map<Int, Int>()
   for pair in Set.of(useful.map(direction => direction.pair())) {
     var able = Set<Int>()
@@ -20,17 +20,17 @@ pub fn scarce(needs: [List<Way>], roster: Roster, team_size: Int) -> Set<Directi
 
   useful.filter(direction => {
     able = roster.who(direction)
-    able.size <= 2 * needs.size * team_size and able.count(id => pair_counts[id] == 1) < team_size
+    able.size <= 2 * by_need.size * team_size and able.count(id => pair_counts[id] == 1) < team_size
   })
 }
 
 // Returns the needs' positions, in groups. Two needs are in one group if someone could work for
 // both in these `directions`, or if they're joined like that through other needs.
-pub fn groups(needs: [List<Way>], directions: Set<Direction>, roster: Roster) -> List<List<Int>> {
-  var labels = List.filled_by(needs.size, at => Int(at))
+pub fn groups(by_need: [Options], directions: Set<Direction>, roster: Roster) -> List<List<Int>> {
+  var labels = List.filled_by(by_need.size, at => Int(at))
   var first_to_use = Map<Direction, Int>(), first_to_want = Map<Int, Int>()
-  for at in 0..needs.size {
-    for direction in ways.directions_of(needs[at..at + 1]) {
+  for at in 0..by_need.size {
+    for direction in ways.directions_of(by_need[at..at + 1]) {
       if not directions.has(direction) { continue }
 
       if first_to_use.get(direction) is some(first) {
@@ -44,7 +44,7 @@ pub fn groups(needs: [List<Way>], directions: Set<Direction>, roster: Roster) ->
     }
   }
 
-  List.filled_by(needs.size, at => Int(at)).group_by(at => labels[at]).values()
+  List.filled_by(by_need.size, at => Int(at)).group_by(at => labels[at]).values()
 }
 
 fn join(edit labels: List<Int>, first: Int, second: Int) {

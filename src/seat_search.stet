@@ -15,37 +15,38 @@ data Move { id: Int, pair: Direction }
 // Hundreds of people may be free, so their moves are counted and not listed.
 data Moves { count: Int = 0, first_for: Direction? = none }
 
-type Search {
+type Backtracker {
   seats: Seats = Map(),
   // The moves that lead nowhere from these seats.
   dead_ends: List<Move> = [],
   effort: Int = 0,
 }
 
-// A need is met once each direction of one of its ways has a team of this size. A way leaves out
-// the directions that are sure to be filled, so spare people cost no effort.
-pub data Demand { ways: List<List<Direction>>, team_size: Int }
+// The seats that one need asks for: a team of this size on each direction of any one alternative.
+// Each is one of its ways, less the directions that are sure to be filled, so spare people cost no
+// effort.
+pub data Demand { alternatives: List<List<Direction>>, team_size: Int }
 
 // Adds what it spends to `effort`.
-pub fn find(needs: [Demand], roster: Roster, edit effort: Int) -> Seats? {
-  var search = Search {}
-  is_found = search.finish(needs, roster)
-  effort += search.effort
-  if is_found { search.seats } else { none }
+pub fn find(demands: [Demand], roster: Roster, edit effort: Int) -> Seats? {
+  var backtracker = Backtracker {}
+  is_found = backtracker.finish(demands, roster)
+  effort += backtracker.effort
+  if is_found { backtracker.seats } else { none }
 }
 
 // Seats the rest of the teams, or returns false and leaves the seats as they were.
 // allow(may-not-terminate): each turn that has a move spends some of the effort.
-fn Search.finish(edit self, needs: [Demand], roster: Roster) -> Bool {
+fn Backtracker.finish(edit self, demands: [Demand], roster: Roster) -> Bool {
   known = @dead_ends.size
   while @effort < most_effort {
-    // The need with the least choice goes first, so that a dead end is found early.
-    unmet = needs.filter_map(need => @moves_for_need(need, roster))
+    // The demand with the least choice goes first, so that a dead end is found early.
+    unmet = demands.filter_map(demand => @moves_for_demand(demand, roster))
     moves = unmet.min_by(each => each.count) else return true
     move = @first_move(moves.first_for else break, roster)
 
     @seats[move.id] = move.pair
-    if @finish(needs, roster) { return true }
+    if @finish(demands, roster) { return true }
     _ = @seats.swap_remove(move.id)
     @dead_ends.push(move)
   }
@@ -55,10 +56,10 @@ fn Search.finish(edit self, needs: [Demand], roster: Roster) -> Bool {
 }
 
 // Counts moves of which one has to be made, or returns none if one of these ways has its teams.
-fn Search.moves_for_need(edit self, need: Demand, roster: Roster) -> Moves? {
+fn Backtracker.moves_for_demand(edit self, demand: Demand, roster: Roster) -> Moves? {
   var moves = Moves {}
-  for way in need.ways {
-    short = way.filter_map(direction => @moves_for_team(direction, need.team_size, roster))
+  for directions in demand.alternatives {
+    short = directions.filter_map(direction => @moves_for_team(direction, demand.team_size, roster))
     fewest = try short.min_by(each => each.count)
     if moves.count == 0 { moves = fewest } else { moves.count += fewest.count }
   }
@@ -67,7 +68,7 @@ fn Search.moves_for_need(edit self, need: Demand, roster: Roster) -> Moves? {
 }
 
 // Returns none if the team is full, and no moves if too few people are left to fill it.
-fn Search.moves_for_team(
+fn Backtracker.moves_for_team(
   edit self,
   direction: Direction,
   team_size: Int,
@@ -91,7 +92,7 @@ fn Search.moves_for_team(
 }
 
 // Someone who works in both directions is tried first.
-fn Search.first_move(self, direction: Direction, roster: Roster) -> Move {
+fn Backtracker.first_move(self, direction: Direction, roster: Roster) -> Move {
   (back, pair) = (roster.who(direction.reversed()), direction.pair())
   var one_way: Int? = none
   for id in roster.who(direction) {

@@ -8,12 +8,12 @@ import ./last_plan { LastPlan }
 import ./rivals
 import ./seat_search { Demand, Seats }
 import ./shortfall
-import ./ways { Need, Way }
+import ./ways { Need, Options, Way }
 
-// A participant can have hundreds of possible relays, and trying to seat each is a search.
+// A participant can have hundreds of possible relays, and trying to seat each takes a reshuffle.
 const most_ways_tried = 8
 
-// About how many of a search's steps it takes to weigh one way, and to plan for one need.
+// About how many of seat_search.stet's steps it takes to weigh one way, and to plan for one need.
 const effort_per_way = 100
 const effort_per_need = 2_000
 
@@ -181,18 +181,19 @@ fn Seating.cost_of(self, way: Way, roster: Roster, team_size: Int) -> (Int, Int,
   (unfilled, missing, newcomers, places.sorted())
 }
 
-// `moves` has where each person sat before, so that a dead end can be undone.
-type Search { tried: Set<Int> = Set(), moves: List<(Int, Direction?)> = [] }
+// An attempt to fill a seat by moving people along. `moves` has where each of them sat before, so
+// that a dead end can be undone.
+type Reshuffle { tried: Set<Int> = Set(), moves: List<(Int, Direction?)> = [] }
 
 // Gives each of these directions at least this many people, or returns false and changes nothing.
 fn Seating.fill(edit self, directions: [Direction], count: Int, roster: Roster) -> Bool {
   before = directions.map(direction => @promised.get(direction) else 0)
-  var search = Search {}
+  var reshuffle = Reshuffle {}
   for at, direction in directions {
     @promised[direction] = max(before[at], count)
-    search.tried.clear()
-    if not @keep_promise(direction, roster, edit search) {
-      @undo(edit search, 0)
+    reshuffle.tried.clear()
+    if not @keep_promise(direction, roster, edit reshuffle) {
+      @undo(edit reshuffle, 0)
       for earlier in 0..=at { @promised[directions[earlier]] = before[earlier] }
       return false
     }
@@ -206,13 +207,13 @@ fn Seating.keep_promise(
   edit self,
   direction: Direction,
   roster: Roster,
-  edit search: Search,
+  edit reshuffle: Reshuffle,
 ) -> Bool {
   promised = @promised.get(direction) else return true
   while @seated_for(direction, roster).size < promised {
     if @newcomer_for(direction, roster) is some(id) {
-      @seat(id, direction, edit search)
-    } else if not @move_someone(direction, roster, edit search) {
+      @seat(id, direction, edit reshuffle)
+    } else if not @move_someone(direction, roster, edit reshuffle) {
       return false
     }
   }
@@ -239,34 +240,34 @@ fn Seating.move_someone(
   edit self,
   direction: Direction,
   roster: Roster,
-  edit search: Search,
+  edit reshuffle: Reshuffle,
 ) -> Bool {
-  (seat, mark) = (direction.pair(), search.moves.size)
+  (seat, mark) = (direction.pair(), reshuffle.moves.size)
   for id in roster.who(direction) {
-    if search.tried.has(id) or @seats[id] == seat { continue }
+    if reshuffle.tried.has(id) or @seats[id] == seat { continue }
 
     left = @seats[id]
-    search.tried.add(id)
-    @seat(id, direction, edit search)
-    if @keep_promise(left, roster, edit search)
-        and @keep_promise(left.reversed(), roster, edit search) {
+    reshuffle.tried.add(id)
+    @seat(id, direction, edit reshuffle)
+    if @keep_promise(left, roster, edit reshuffle)
+        and @keep_promise(left.reversed(), roster, edit reshuffle) {
       return true
     }
 
-    @undo(edit search, mark)
+    @undo(edit reshuffle, mark)
   }
 
   false
 }
 
-fn Seating.seat(edit self, id: Int, direction: Direction, edit search: Search) {
-  search.moves.push((id, @seats.get(id)))
+fn Seating.seat(edit self, id: Int, direction: Direction, edit reshuffle: Reshuffle) {
+  reshuffle.moves.push((id, @seats.get(id)))
   @seats[id] = direction.pair()
 }
 
 // Takes back all but the first `mark` moves.
-fn Seating.undo(edit self, edit search: Search, mark: Int) {
-  for (id, earlier) in reverse search.moves.split_off(mark) {
+fn Seating.undo(edit self, edit reshuffle: Reshuffle, mark: Int) {
+  for (id, earlier) in reverse reshuffle.moves.split_off(mark) {
     if earlier is some(seat) { @seats[id] = seat } else { _ = @seats.swap_remove(id) }
   }
 }

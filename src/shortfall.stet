@@ -5,16 +5,15 @@
 // that can't be in the same pair need different people, and a matching shows if there are enough.
 import ./eligibility { Roster }
 import ./facts { Direction }
-import ./ways { Way }
+import ./ways { Options, Way }
 
 // One link of a path, as the directions that it could have.
 type Post = List<Direction>
 
-// Each need is given as the ways that would serve it. If this is false, a plan may still fall
-// short.
-pub fn is_certain(needs: [List<Way>], roster: Roster, team_size: Int) -> Bool {
+// If this is false, a plan may still fall short.
+pub fn is_certain(by_need: [Options], roster: Roster, team_size: Int) -> Bool {
   var posts = List<Post>()
-  for options in needs {
+  for options in by_need {
     var full = options.map(way => way.directions())
     full.retain(way => way.all(direction => roster.who(direction).size >= team_size))
     first = full.first() else return true

@@ -5,11 +5,11 @@ import ./ways { Need }
 fn falls_short(languages: Str, skills: [Str], team_size: Int) -> Bool {
   hearing = samples.short_hearing(languages)
   roster = Roster(hearing, samples.interpreters(skills))
-  needs = hearing.participants.flat_map(who => {
+  by_need = hearing.participants.flat_map(who => {
     Side.all.map(side => ways.shortest(Need(hearing, who, side), roster))
   })
 
-  is_certain(needs, roster, team_size)
+  is_certain(by_need, roster, team_size)
 }
 
 test "a direction needs a whole team, which everyone who uses that pair can share" {

@@ -37,9 +37,11 @@ pub fn Way.reversed(self) -> Way {
   }
 }
 
-// Each need is given as the ways that would serve it.
-pub fn directions_of(needs: [List<Way>]) -> Set<Direction> {
-  Set.of(needs.flat_map(options => options.flat_map(way => way.directions())))
+// The ways that could serve one need.
+pub type Options = List<Way>
+
+pub fn directions_of(by_need: [Options]) -> Set<Direction> {
+  Set.of(by_need.flat_map(options => options.flat_map(way => way.directions())))
 }
 
 pub spec fn is_open(way: Way, need: Need, roster: Roster) -> Bool {
@@ -69,7 +71,7 @@ pub spec fn length(way: Way) -> Int {
 }
 
 // Returns the ways that take the fewest interpreters, of those that the roster can staff.
-pub fn shortest(need: Need, roster: Roster) -> List<Way> {
+pub fn shortest(need: Need, roster: Roster) -> Options {
   claim every way in result { is_open(way, need, roster) }
   claim every other: Way {
     if is_open(other, need, roster) {
