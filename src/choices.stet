@@ -37,7 +37,7 @@ fn Choices.no_seats(self) -> Seating {
 // way comes alone, and with its reverse. If they can work on both, that's first, so that someone
 // who speaks through them also listens through them.
 pub fn Choices.ways_for(self, id: Int, roster: Roster, team_size: Int) -> List<List<Way>> {
-  var seating = @no_seats(), costs = Map<Way, Cost>()
+  var seating = @no_seats(), costs = Map<Way, TeamsCost>()
   for choice in @all {
     for way in choice.options {
       if costs.has(way) { continue }

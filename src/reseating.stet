@@ -31,26 +31,12 @@ pub fn Seating.rerouted(
   seating
 }
 
-// Counts the pairs of languages for which someone would have to double up. It then counts the
-// directions that have nobody, those with fewer than two people, and so on. To break a tie, it
-// counts them again for each of these needs that uses them. The lowest is best.
-fn Seating.shortage(self, choices: [Choice], team_size: Int) -> List<Int> {
-  unfilled =
-    @promised.filter_map((direction, size) => if size == 0 { direction.pair() } else { none })
-  var counts: List<Int> = [Set.of(unfilled).size]
-  for sizes in [@promised.values(), @directions_for(choices).map(each => @promised[each])] {
-    for wanted in 1..=team_size { counts.push(sizes.count(size => size < wanted)) }
-  }
-
-  counts
-}
-
 fn Seating.has_teams_of(self, size: Int, choices: [Choice]) -> Bool {
   @directions_for(choices).all(direction => @promised[direction] >= size)
 }
 
-// Each group of rivals is searched by itself, so that one's shortage costs the others nothing.
-fn Seating.mend_shortages(
+// Each group of rivals is searched by itself, so that one's vacancies cost the others nothing.
+fn Seating.fill_vacancies(
   edit self,
   choices: Choices,
   roster: Roster,
@@ -65,10 +51,10 @@ fn Seating.mend_shortages(
     group = choices.at(positions)
     if @has_teams_of(team_size, group) { continue }
 
-    before = @shortage(group, team_size)
+    before = @vacancies(group, team_size)
     if not @last.is_empty() { @try_afresh(group, roster, team_size) }
     @try_larger_teams(group, scarce, roster, team_size, edit effort)
-    if @shortage(group, team_size) == before { continue }
+    if @vacancies(group, team_size) == before { continue }
 
     // Those take the first seats that will do, whoever has them.
     for own in choices.by_participant() {
@@ -81,7 +67,7 @@ fn Seating.mend_shortages(
 fn Seating.try_afresh(edit self, group: [Choice], roster: Roster, team_size: Int) {
   var tried = @without(group, roster)
   tried.serve(group, roster, team_size)
-  if tried.shortage(group, team_size) < @shortage(group, team_size) { self = tried }
+  if tried.vacancies(group, team_size) < @vacancies(group, team_size) { self = tried }
 }
 
 // A need asks for teams of `count`, or else for the largest that it could have with no rivals.
@@ -128,7 +114,7 @@ fn Seating.try_larger_teams(
     for direction, promised in copy found.promised { _ = found.fill([direction], promised, roster) }
 
     found.serve(narrowed, roster, team_size)
-    if found.shortage(group, team_size) < @shortage(group, team_size) {
+    if found.vacancies(group, team_size) < @vacancies(group, team_size) {
       self = found
       return
     }

@@ -1,6 +1,6 @@
 // Shares the interpreters out, so that each works in one pair of languages if that can be done.
 // This only gives advice. The planner's claims hold whatever it says.
-part choices, reseating, whole_teams
+part choices, costs, reseating, whole_teams
 
 import ./eligibility { Roster }
 import ./facts { Direction, Hearing, Side }
@@ -41,7 +41,7 @@ pub fn Seating.new(choices: Choices, roster: Roster, team_size: Int, edit effort
   kept.sort_by(choice => choice.options.size)
   seating.serve(kept, roster, team_size)
   seating.choose_whole_teams(choices, roster, team_size)
-  seating.mend_shortages(choices, roster, team_size, edit effort)
+  seating.fill_vacancies(choices, roster, team_size, edit effort)
   seating.find_stand_ins(roster)
   seating
 }
@@ -151,7 +151,7 @@ fn Seating.seated_for(self, direction: Direction, roster: Roster) -> List<Int> {
 
 // Seats an interpreter on each link of the best way that can have them, or else on what it can.
 fn Seating.choose(edit self, options: [Way], roster: Roster, team_size: Int) -> Way {
-  var ranked = options.map(way => (@cost_of(way, roster, team_size), way))
+  var ranked = options.map(way => (@lead_cost(way, roster, team_size), way))
   ranked.sort_by(each => each.0)
   for (_, way) in ranked.first_items(most_ways_tried) {
     if @fill(way.directions(), 1, roster) { return way }
@@ -160,25 +160,6 @@ fn Seating.choose(edit self, options: [Way], roster: Roster, team_size: Int) -> 
   best = ranked[0].1
   for direction in best.directions() { _ = @fill([direction], 1, roster) }
   best
-}
-
-// If nobody were moved, the cheapest way would have the fewest links with nobody of their own, then
-// the fewest missing partners, then bring in the fewest people, and then the earliest.
-fn Seating.cost_of(self, way: Way, roster: Roster, team_size: Int) -> (Int, Int, Int, List<Int>) {
-  var unfilled = 0, missing = 0, newcomers = 0, places = List<Int>()
-  for direction in way.directions() {
-    seated = @seated_for(direction, roster).size
-    at_hand = seated + roster.who(direction).count(id => not @seats.has(id))
-    if at_hand == 0 { unfilled += 1 }
-    if seated == 0 {
-      newcomers += 1
-      if @newcomer_for(direction, roster) is some(id) { places.push(roster.place_of(id)) }
-    }
-
-    missing += max(team_size - at_hand, 0)
-  }
-
-  (unfilled, missing, newcomers, places.sorted())
 }
 
 // An attempt to fill a seat by moving people along. `moves` has where each of them sat before, so

@@ -34,35 +34,14 @@ fn Seating.try_whole_teams(edit self, group: [Choice], roster: Roster, team_size
   }
 
   tried.serve(settled, roster, team_size)
-  if tried.cost_for(group, others, roster, team_size)
-      < @cost_for(group, others, roster, team_size) {
+  if tried.group_cost(group, others, roster, team_size)
+      < @group_cost(group, others, roster, team_size) {
     self = tried
   }
 }
 
-// The best seats have the least shortage. They then keep the most of these needs' own people, bring
-// in the fewest who aren't booked, and then the earliest. The `others` would be at the hearing
-// anyway.
-fn Seating.cost_for(
-  self,
-  group: [Choice],
-  others: Set<Int>,
-  roster: Roster,
-  team_size: Int,
-) -> (List<Int>, Int, Int, List<Int>) {
-  seated = Set.of(@directions_for(group).flat_map(direction => @seated_for(direction, roster)))
-  own = Set.of(group.flat_map(choice => @last.people_for(choice.need)))
-  newcomers = seated.filter(id => not others.has(id) and not @last.is_booked(id))
-  places = newcomers.map(id => roster.place_of(id)).sorted()
-  (@shortage(group, team_size), own.difference(seated).size, newcomers.size, places)
-}
-
-// The best teams lack the fewest people on their smaller link, and then in all. They then bring in
-// the fewest people who aren't booked, and then the earliest.
-type Cost = (Int, Int, Int, List<Int>)
-
 // `joining` has those whom each link would gain.
-data Teams { way: Way, joining: List<List<Int>>, cost: Cost }
+data Teams { way: Way, joining: List<List<Int>>, cost: TeamsCost }
 
 // Returns the best teams that this way could have, if nobody were moved.
 fn Seating.whole_teams(self, way: Way, roster: Roster, team_size: Int) -> Teams {
@@ -91,13 +70,8 @@ fn Seating.whole_teams(self, way: Way, roster: Roster, team_size: Int) -> Teams 
     room[link] -= 1
   }
 
-  ids = joining.flat_map(team => team)
-  places = ids.map(id => roster.place_of(id)).sorted()
-  Teams {
-    way,
-    joining,
-    cost: (room.max() else 0, room.sum(), ids.count(id => not @last.is_booked(id)), places),
-  }
+  cost = @teams_cost(joining.flat_map(team => team), room, roster)
+  Teams { way, joining, cost }
 }
 
 // Someone without a seat. The lowest is asked first.
