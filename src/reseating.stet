@@ -63,24 +63,25 @@ fn Seating.fill_vacancies(
   }
 }
 
+fn Seating.adopt_if_fuller(
+  edit self,
+  take tried: Seating,
+  group: [Choice],
+  team_size: Int,
+) -> Bool {
+  is_fuller = tried.vacancies(group, team_size) < @vacancies(group, team_size)
+  if is_fuller { self = tried }
+  is_fuller
+}
+
 // Keeping the last plan's ways may leave a group shorter than a new hearing's would be.
 fn Seating.try_afresh(edit self, group: [Choice], roster: Roster, team_size: Int) {
   var tried = @without(group, roster)
   tried.serve(group, roster, team_size)
-  if tried.vacancies(group, team_size) < @vacancies(group, team_size) { self = tried }
+  _ = @adopt_if_fuller(tried, group, team_size)
 }
 
-// A need asks for teams of `count`, or else for the largest that it could have with no rivals.
-fn Choice.demand(self, count: Int, scarce: Set<Direction>, roster: Roster) -> Demand {
-  wanted = @options.map(way => way.directions().filter(direction => scarce.has(direction)))
-  sizes = wanted.map(way => way.map(direction => Int(roster.who(direction).size)).min() else count)
-  Demand {
-    alternatives: wanted,
-    team_size: min(count, sizes.max() else panic("a choice has a way")),
-  }
-}
-
-// Choosing in turn never goes back on a way, so it can miss seats whose teams are all larger.
+// Searches for seats that give this group full teams, or else the largest that they could all have.
 fn Seating.try_larger_teams(
   edit self,
   group: [Choice],
@@ -89,34 +90,80 @@ fn Seating.try_larger_teams(
   team_size: Int,
   edit effort: Int,
 ) {
-  var demands = group.map(choice => choice.demand(team_size, scarce, roster))
-  for count in reverse 1..=team_size {
-    var is_met = true, largest = List<Options>()
-    for at, edit demand in demands {
-      demand.team_size = min(demand.team_size, count)
-      if demand.team_size == count { largest.push(group[at].options) }
-      if not @has_teams_of(demand.team_size, group[at..at + 1]) { is_met = false }
-    }
+  var goal = Goal(group, scarce, roster, team_size)
+  for size in reverse 1..=team_size {
+    goal.lower_to(size)
+    if @meets(goal) { return }
+    if not goal.is_worth_a_search(size, roster) { continue }
 
-    if is_met { return }
-    if largest.is_empty() or shortfall.is_certain(largest, roster, count) { continue }
-
-    seats = seat_search.find(demands, roster, edit effort) else continue
-    var found = @without(group, roster), narrowed = copy group
-    for id, pair in seats { found.seats[id] = pair }
-    for at, demand in demands {
-      narrowed[at].options.retain(way => way.directions().all(each => {
-        not scarce.has(each) or found.team(each, roster).size >= demand.team_size
-      }))
-    }
-
-    // Whoever was taken from another group had a direction that isn't scarce, and can be replaced.
-    for direction, promised in copy found.promised { _ = found.fill([direction], promised, roster) }
-
-    found.serve(narrowed, roster, team_size)
-    if found.vacancies(group, team_size) < @vacancies(group, team_size) {
-      self = found
-      return
-    }
+    seats = seat_search.find(goal.demands, roster, edit effort) else continue
+    if @adopt_if_fuller(@reseated(goal, seats, roster, team_size), group, team_size) { return }
   }
+}
+
+// What a search is asked for. It has a demand for each of the group's needs, in the same order.
+type Goal { group: [Choice], scarce: read Set<Direction>, demands: List<Demand> }
+
+fn Goal.new(group: [Choice], scarce: Set<Direction>, roster: Roster, team_size: Int) -> Goal {
+  Goal { group, scarce, demands: group.map(choice => choice.demand(scarce, roster, team_size)) }
+}
+
+// A need asks for full teams, or else for the largest that it could have with no rivals.
+fn Choice.demand(self, scarce: Set<Direction>, roster: Roster, team_size: Int) -> Demand {
+  alternatives = @options.map(way => way.directions().filter(direction => scarce.has(direction)))
+  sizes = alternatives.map(directions => {
+    directions.map(direction => Int(roster.who(direction).size)).min() else team_size
+  })
+
+  Demand { alternatives, team_size: min(team_size, sizes.max() else panic("a choice has a way")) }
+}
+
+fn Goal.lower_to(edit self, size: Int) {
+  for edit demand in @demands { demand.team_size = min(demand.team_size, size) }
+}
+
+// Some need has to be asking for teams of this size, and those that are mustn't be sure to fall
+// short.
+fn Goal.is_worth_a_search(self, size: Int, roster: Roster) -> Bool {
+  var asking = List<Options>()
+  for at, demand in @demands {
+    if demand.team_size == size { asking.push(@group[at].options) }
+  }
+
+  not asking.is_empty() and not shortfall.is_certain(asking, roster, size)
+}
+
+fn Seating.meets(self, goal: Goal) -> Bool {
+  for at, demand in goal.demands {
+    if not @has_teams_of(demand.team_size, goal.group[at..at + 1]) { return false }
+  }
+
+  true
+}
+
+// Gives the goal's group the `seats` that were found for it, and then its other people.
+fn Seating.reseated(self, goal: Goal, seats: Seats, roster: Roster, team_size: Int) -> Seating {
+  var seating = @without(goal.group, roster)
+  for id, pair in seats { seating.seats[id] = pair }
+  narrowed = seating.choices_that_meet(goal, roster)
+  seating.replace_those_taken(roster)
+  seating.serve(narrowed, roster, team_size)
+  seating
+}
+
+// Leaves each need just the ways whose scarce directions have the teams that it asked for.
+fn Seating.choices_that_meet(self, goal: Goal, roster: Roster) -> List<Choice> {
+  var choices = copy goal.group
+  for at, demand in goal.demands {
+    choices[at].options.retain(way => way.directions().all(direction => {
+      not goal.scarce.has(direction) or @seated_for(direction, roster).size >= demand.team_size
+    }))
+  }
+
+  choices
+}
+
+// Whoever a search took from another group had a direction that isn't scarce, and can be replaced.
+fn Seating.replace_those_taken(edit self, roster: Roster) {
+  for direction, promised in copy @promised { _ = @fill([direction], promised, roster) }
 }

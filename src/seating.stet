@@ -33,15 +33,29 @@ pub type Seating {
 // Someone who goes ahead of those who sit at a pair of languages.
 data Lead { id: Int, pair: Direction }
 
-// Adds what it spends to `effort`, which is counted as in seat_search.stet.
+// Trying every arrangement would take too long. So this seats the needs one at a time, and each
+// other pass makes up for something that doing so gets wrong. It adds what it spends to `effort`.
 pub fn Seating.new(choices: Choices, roster: Roster, team_size: Int, edit effort: Int) -> Seating {
   effort += effort_per_way * choices.way_count() + effort_per_need * choices.all.size
+
+  // Those who are booked sit down first. Otherwise one need could take another's people, and
+  // staffing again would swap them for no gain.
   var seating = choices.no_seats()
   var kept = choices.all.map(choice => seating.keep_last_way(choice, roster))
   kept.sort_by(choice => choice.options.size)
+
+  // This gives every need a way, and seats no partner until each has its interpreters.
   seating.serve(kept, roster, team_size)
+
+  // So those ways were chosen by who would lead them, but the order of choice counts partners too.
   seating.choose_whole_teams(choices, roster, team_size)
+
+  // Neither pass has one need change its way for the sake of another's teams. That takes a search,
+  // which is slow, and so is only made where seats are still empty.
   seating.fill_vacancies(choices, roster, team_size, edit effort)
+
+  // Whoever still has to double up can't be a partner, and shouldn't lead a team if someone else
+  // can.
   seating.find_stand_ins(roster)
   seating
 }
