@@ -4,8 +4,8 @@
 //
 // staffing.stet joins the routes to the planner, which is pure: eligibility.stet says who may work,
 // ways.stet which languages connect, seating.stet and its parts who should go where, and
-// planner.stet puts those together, with partners.stet. reports.stet then says what's missing, and
-// requests.stet what came of asking for someone. time_search.stet asks the planner about other
+// planner.stet puts those together, with partners.stet. requests.stet fits in someone who was asked
+// for, and reports.stet says what's missing. time_search.stet asks the planner about other
 // times, and times.stet ranks them.
 
 import cores

@@ -4,10 +4,9 @@ import ./facts { Direction, Hearing, Interpreter, Participant, Side }
 import ./partners
 import ./plans { Link, Path, Paths, Plan, Relay }
 import ./reports { Report }
+import ./requests
 import ./rules
-import ./seat_search
 import ./seating { Choices, Seating }
-import ./shortfall
 import ./ways { Need, Way }
 
 // The person who is `requested` gets a place if there is one. Otherwise, where several people would
@@ -38,22 +37,21 @@ pub fn plan(hearing: Hearing, people: [Interpreter], requested: Int? = none) -> 
     }
   }
 
-  // A request only changes the plan if it's met, and then a ready hearing stays ready.
-  claim identical(result, usual_plan(hearing, people))
-    or (requested is some(id)
-      and result.interpreter_ids().has(id)
-      and Report(hearing, result).may_replace(Report(hearing, usual_plan(hearing, people))))
+  // A request only changes the plan if it's met.
+  spec unasked = usual_plan(hearing, people)
+  claim identical(result, unasked) or (requested is some(id) and result.interpreter_ids().has(id))
 
-  // Whatever the status, a request leaves no more partners missing, and no more pairs to double up
-  // on.
-  claim Report(hearing, result).partners_missing()
-    <= Report(hearing, usual_plan(hearing, people)).partners_missing()
-  claim result.extra_pairs() <= usual_plan(hearing, people).extra_pairs()
+  // A ready hearing stays ready. Whatever the status, no more partners are missing, and there's no
+  // more doubling up.
+  claim Report(hearing, result).status() == :ready or Report(hearing, unasked).status() != :ready
+  claim Report(hearing, result).partners_missing() <= Report(hearing, unasked).partners_missing()
+  claim Report(hearing, result).doubled_up.size <= Report(hearing, unasked).doubled_up.size
+  claim result.extra_pairs() <= unasked.extra_pairs()
 
   roster = Roster(hearing, people)
   seats = usual_seats(hearing, roster)
   usual = follow(hearing, roster, seats)
-  if requested is some(id) { meet_request(hearing, roster, seats, usual, id) } else { usual }
+  if requested is some(id) { requests.meet(hearing, roster, seats, usual, id) } else { usual }
 }
 
 fn usual_seats(hearing: Hearing, roster: Roster) -> Seating {
@@ -67,131 +65,18 @@ fn usual_plan(hearing: Hearing, people: [Interpreter]) -> Plan {
   follow(hearing, roster, usual_seats(hearing, roster))
 }
 
-// Returns the usual plan if there's no place for this person.
-fn meet_request(hearing: Hearing, roster: Roster, seats: Seating, usual: Plan, id: Int) -> Plan {
-  require usual.paths.size == hearing.participants.size
-  claim result.paths.size == hearing.participants.size
-  claim every people: [Interpreter] {
-    if roster.is_of(hearing, people) and keeps_the_rules(hearing, people, usual) {
-      keeps_the_rules(hearing, people, result)
-    }
-  }
-
-  claim identical(result, usual)
-    or (result.interpreter_ids().has(id) and may_replace(hearing, result, usual))
-
-  if give_a_place(hearing, roster, seats, usual, id) is some(changed)
-      and may_replace(hearing, changed, usual) {
-    return changed
-  }
-
-  rerouted = make_a_place(hearing, roster, seats, usual, id) else return usual
-  made =
-    give_a_place(hearing, roster, rerouted, follow(hearing, roster, rerouted), id) else return usual
-  if may_replace(hearing, made, usual) { made } else { usual }
-}
-
-fn may_replace(hearing: Hearing, made: Plan, usual: Plan) -> Bool {
-  Report(hearing, made).may_replace(Report(hearing, usual))
-    and made.extra_pairs() <= usual.extra_pairs()
-}
-
-// Has this person lead the pair of languages that they already have in the plan that was `made`
-// from these seats. If they have none, they take over a link, in both directions if they can, and
-// from a newcomer rather than someone who's booked.
-fn give_a_place(hearing: Hearing, roster: Roster, seats: Seating, made: Plan, id: Int) -> Plan? {
-  claim if result is some(found) { found.interpreter_ids().has(id) }
-
-  open = made.links().filter(link => roster.has(link.direction(), id))
-  place = try open.min_by(link => {
-    (
-      not link.has(id),
-      not roster.has(link.direction().reversed(), id),
-      link.team().all(each => seats.was_booked(each)),
-    )
-  })
-
-  changed = follow(hearing, roster, seats.with_lead(id, place.direction()))
-  if changed.interpreter_ids().has(id) { changed } else { none }
-}
-
-// Looks for seats where some path takes a way that this person can work on, first around the other
-// paths, and then by sharing everyone out afresh. It stops at a plan that's as good as the usual
-// one, and otherwise takes the best that may replace that.
-fn make_a_place(
-  hearing: Hearing,
-  roster: Roster,
-  seats: Seating,
-  usual: Plan,
-  id: Int,
-) -> Seating? {
-  (choices, team_size) = (Choices(hearing, roster), hearing.team_size())
-  most_missing = Report(hearing, usual).partners_missing()
-  var allowed = List<(Shortage, Seating)>(), effort = 0
-  for taken in choices.ways_for(id, roster, team_size) {
-    if effort >= seat_search.most_effort { break }
-    if shortfall.fewest_missing(taken, roster, team_size) > most_missing { continue }
-
-    for is_afresh in [false, true] {
-      tried = if is_afresh {
-        Seating(choices.taking(taken), roster, team_size, edit effort)
-      } else {
-        seats.rerouted(choices, taken, roster, team_size)
-      }
-
-      made = give_a_place(hearing, roster, tried, follow(hearing, roster, tried), id) else continue
-      if not may_replace(hearing, made, usual) { continue }
-      if shortage(hearing, made) <= shortage(hearing, usual) { return tried }
-      allowed.push((shortage(hearing, made), tried))
-    }
-  }
-
-  (try allowed.min_by(each => each.0)).1
-}
-
-// The lowest is best. Doubling up counts most, and then the smallest teams.
-type Shortage = (Int, List<Int>)
-
-fn shortage(hearing: Hearing, made: Plan) -> Shortage {
-  missing = Report(hearing, made).missing_partners.map(short => short.missing)
-  (made.extra_pairs(), missing.sorted().reversed())
-}
-
-spec fn keeps_the_rules(hearing: Hearing, people: [Interpreter], made: Plan) -> Bool {
-  made.paths.size == hearing.participants.size
-    and (every at, who in hearing.participants {
-      every side: Side {
-        rules.is_sound(hearing, people, who, side, made.paths[at].to(side))
-          and rules.is_shortest(hearing, people, who, side, made.paths[at].to(side))
-      }
-    })
-    and (every link in rules.links_in(made) {
-      every id: Int {
-        if rules.works_on(link, id) { rules.may_be_booked(hearing, people, id) }
-      }
-    })
-    and rules.partners_can_rest(rules.links_in(made))
-    and every link in rules.links_in(made) {
-      link.partners.size == rules.partners_wanted(hearing) or every id: Int {
-        if rules.is_eligible(hearing, people, id, link.direction()) {
-          rules.works_on(link, id) or rules.has_another_pair(rules.links_in(made), link, id)
-        }
-      }
-    }
-}
-
 // Makes the plan that these seats suggest, as far as the rules allow.
-fn follow(hearing: Hearing, roster: Roster, seats: Seating) -> Plan {
+pub fn follow(hearing: Hearing, roster: Roster, seats: Seating) -> Plan {
   claim result.paths.size == hearing.participants.size
   claim every people: [Interpreter] {
-    if roster.is_of(hearing, people) { keeps_the_rules(hearing, people, result) }
+    if roster.is_of(hearing, people) { rules.keeps_the_rules(hearing, people, result) }
   }
 
   led = choose_leads(hearing, roster, seats)
   made = partners.add(led, roster, seats, hearing.team_size())
   spec links = rules.links_in(made)
   prove every people: [Interpreter] {
-    if roster.is_of(hearing, people) { keeps_the_rules(hearing, people, made) }
+    if roster.is_of(hearing, people) { rules.keeps_the_rules(hearing, people, made) }
   } by {
     prove every at, who in hearing.participants {
       rules.is_sound(hearing, people, who, :speak, made.paths[at].speak)

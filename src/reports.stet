@@ -65,18 +65,6 @@ pub fn Report.status(self) -> Status {
 
 pub fn Report.partners_missing(self) -> Int { @missing_partners.sum(short => short.missing) }
 
-// Whether a plan that meets a request may be used in place of the usual one, as far as their
-// reports show. Doubling up stays a last resort, even at a hearing that isn't ready.
-pub fn Report.may_replace(self, usual: Report) -> Bool {
-  claim if result and usual.status() == :ready {
-    @unserved.is_empty() and @missing_partners.is_empty() and @doubled_up.is_empty()
-  }
-
-  (@status() == :ready or usual.status() != :ready)
-    and @partners_missing() <= usual.partners_missing()
-    and @doubled_up.size <= usual.doubled_up.size
-}
-
 spec fn lists(unserved: [Gap], at: Int, side: Side) -> Bool {
   any gap in unserved { gap.participant == at and gap.cannot == side }
 }

@@ -258,3 +258,28 @@ pub spec fn fewest_links(
   if connects(hearing, who, side, hearing.court_language, hearing.court_language) { return 0 }
   if has_direct { 1 } else if has_relay { 2 } else { none }
 }
+
+// ## Plans
+
+pub spec fn keeps_the_rules(hearing: Hearing, people: [Interpreter], made: Plan) -> Bool {
+  made.paths.size == hearing.participants.size
+    and (every at, who in hearing.participants {
+      every side: Side {
+        is_sound(hearing, people, who, side, made.paths[at].to(side))
+          and is_shortest(hearing, people, who, side, made.paths[at].to(side))
+      }
+    })
+    and (every link in links_in(made) {
+      every id: Int {
+        if works_on(link, id) { may_be_booked(hearing, people, id) }
+      }
+    })
+    and partners_can_rest(links_in(made))
+    and every link in links_in(made) {
+      link.partners.size == partners_wanted(hearing) or every id: Int {
+        if is_eligible(hearing, people, id, link.direction()) {
+          works_on(link, id) or has_another_pair(links_in(made), link, id)
+        }
+      }
+    }
+}
