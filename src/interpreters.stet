@@ -1,14 +1,13 @@
 // Interpreters list their skills and the times that they offer.
 import json { Json }
-import sql { Row }
 import server/db { Tx }
 import server/http
-import server/row
 import server/verbs { Verbs }
 import ./access { Profile }
 import ./facts { Skill }
 import ./fields
 import ./languages
+import ./listings { SkillRow, SpanRow }
 import ./spans { Span }
 import ./staffing
 
@@ -24,16 +23,11 @@ data Listing is Json { has_video: Bool, skills: Skills, availability: Availabili
 
 fn show_listing(profile: Profile, edit tx: Tx) -> Listing {
   Listing {
-    has_video: row.required(tx.one<Bool>("select has_video from {access.account_of(profile)}")),
-    skills: tx.all<Skill>("select * from {access.skills_of(profile)} order by id"),
-    availability: tx.all<Span>(
-      "select * from {access.availability_of(profile)} order by starts_at"
-    ),
+    has_video: listings.account(edit tx, profile).has_video,
+    skills: listings.skills(edit tx, profile),
+    availability: listings.availability(edit tx, profile),
   }
 }
-
-data SkillRow is Row { interpreter_id: Int, skill: Skill }
-data SpanRow is Row { interpreter_id: Int, span: Span }
 
 fn replace_listing(profile: Profile, edit tx: Tx, new: Listing) {
   languages.check_known(edit tx, "skills", new.skills.flat_map(skill => [skill.from, skill.to]))

@@ -5,6 +5,7 @@ import server/db { Tx }
 import server/row
 import ./access { Profile }
 import ./facts { Hearing, Interpreter, Participant, Skill, Work, WorkKind }
+import ./listings { Account, SkillRow, SpanRow }
 import ./notices { Attendee, Notice }
 import ./party_index { PartyIndex }
 import ./party_names { PartyName, Sieve }
@@ -75,9 +76,6 @@ pub fn hearing(
   }
 }
 
-pub data Account { id: Int, name: Text, has_video: Bool }
-Account is Row
-
 // The part of an interpreter's records that's the same for all of their hearings.
 pub data Listing {
   account: Account,
@@ -89,9 +87,8 @@ pub data Listing {
 // `parties` are those of all of their hearings. Usually none is a client, and it's much quicker to
 // find that out for many hearings at once.
 pub fn listing(edit tx: Tx, profile: Profile, parties: Set<Text>) -> Listing {
-  account =
-    row.required(tx.one<Account>("select id, name, has_video from {access.account_of(profile)}"))
-  skills = tx.all<Skill>("select * from {access.skills_of(profile)} order by id")
+  account = listings.account(edit tx, profile)
+  skills = listings.skills(edit tx, profile)
 
   // With no skills their work can't matter, so no amount of it keeps them from being unlisted.
   has_any_conflict = not skills.is_empty() and parties.keys().chunks(batch_size).any(batch => {
@@ -99,14 +96,8 @@ pub fn listing(edit tx: Tx, profile: Profile, parties: Set<Text>) -> Listing {
     find_conflicts(edit tx, index, [account]).entries.has(profile.id)
   })
 
-  Listing {
-    account,
-    skills,
-    availability: tx.all<Span>(
-      "select * from {access.availability_of(profile)} order by starts_at"
-    ),
-    has_any_conflict,
-  }
+  availability = listings.availability(edit tx, profile)
+  Listing { account, skills, availability, has_any_conflict }
 }
 
 // This is for a hearing that they're already booked for, which can't clash with their others.
@@ -144,6 +135,41 @@ pub fn candidates(
     every person in result { person.earlier_work.size <= 1 }
   }
 
+  skills = useful_skills(edit tx, hearing)
+  var ids = Set.of(skills.map(found => found.interpreter_id)).keys()
+  if requested is some(id) { _ = ids.push_unique(id) }
+
+  accounts = in_order_of_choice(edit tx, ids, hearing_id)
+  conflicts = find_conflicts(edit tx, hearing.parties, accounts)
+  var people = Map.of(accounts, each => (each.id, unlisted(each, conflicts.work_of(each.id))))
+  for found in take skills { people[found.interpreter_id].skills.push(found.skill) }
+
+  for found in times_offered(edit tx, ids, during) {
+    people[found.interpreter_id].availability.push(found.span)
+  }
+
+  for found in other_bookings(edit tx, ids, during, hearing_id) {
+    people[found.interpreter_id].other_hearings.push(found.span)
+  }
+
+  people.values()
+}
+
+// Someone whose skills and times are still to be added.
+fn unlisted(account: Account, take earlier_work: List<Work>) -> Interpreter {
+  Interpreter {
+    id: account.id,
+    has_video: account.has_video,
+    skills: [],
+    availability: [],
+    other_hearings: [],
+    earlier_work,
+  }
+}
+
+// A path can only use a skill that has a participant's language, or that joins the court's to one
+// that a relay could share.
+fn useful_skills(edit tx: Tx, hearing: Hearing) -> List<SkillRow> {
   court = hearing.court_language
   spoken = hearing.participants.flat_map(each => each.speaks + each.understands)
   own = Set.of(spoken.filter(language => language != court)).keys()
@@ -158,77 +184,39 @@ pub fn candidates(
       or (from_language = {court} and to_language = any({shared})))
     """)
 
-  with_skills(edit tx, hearing, hearing_id, during, requested, useful)
+  tx.all<SkillRow>("select * from {useful} order by id")
 }
-
-data SkillOf is Row { interpreter_id: Int, skill: Skill }
-data SpanOf is Row { interpreter_id: Int, span: Span }
 
 // Those who are booked for this hearing come first, so that they tend to keep it. Next are those
 // with the fewest skills, which leaves someone with a rare language free for another hearing.
-fn with_skills(
-  edit tx: Tx,
-  hearing: Hearing,
-  hearing_id: Int,
-  during: [Span],
-  requested: Int?,
-  wanted: sql.Rows<access.Skills>,
-) -> List<Interpreter> {
-  claim if succeeds {
-    every person in result { person.earlier_work.size <= 1 }
-  }
-
-  skills = tx.all<SkillOf>("select * from {wanted} order by id")
-  var ids = Set.of(skills.map(found => found.interpreter_id)).keys()
-  if requested is some(id) { _ = ids.push_unique(id) }
-
-  accounts = tx.all<Account>("""
+fn in_order_of_choice(edit tx: Tx, ids: [Int], hearing_id: Int) -> List<Account> {
+  tx.all<Account>("""
     select id, name, has_video from {access.all_accounts()} where id = any({ids})
     order by
       id not in (select interpreter_id from {access.all_bookings()} where hearing_id = {hearing_id}),
       (select count(*) from {access.all_skills()} where interpreter_id = account.id),
       id
     """)
+}
 
-  conflicts = find_conflicts(edit tx, hearing.parties, accounts)
-  var people = Map.of(accounts, account => {
-    (id, has_video) = (account.id, account.has_video)
-    (
-      id,
-      Interpreter {
-        id,
-        has_video,
-        skills: [],
-        availability: [],
-        other_hearings: [],
-        earlier_work: conflicts.work_of(id),
-      },
-    )
-  })
-
-  for found in take skills { people[found.interpreter_id].skills.push(found.skill) }
-
-  for found in tx.all<SpanOf>("""
+fn times_offered(edit tx: Tx, ids: [Int], during: [Span]) -> List<SpanRow> {
+  tx.all<SpanRow>("""
     select * from {access.all_availability()}
     where interpreter_id = any({ids}) and {overlapping(during)}
-    """) {
-    people[found.interpreter_id].availability.push(found.span)
-  }
+    """)
+}
 
-  for found in tx.all<SpanOf>("""
+fn other_bookings(edit tx: Tx, ids: [Int], during: [Span], hearing_id: Int) -> List<SpanRow> {
+  tx.all<SpanRow>("""
     select * from {access.all_bookings()}
     where interpreter_id = any({ids}) and {overlapping(during)}
       and hearing_id <> {hearing_id}
-    """) {
-    people[found.interpreter_id].other_hearings.push(found.span)
-  }
-
-  people.values()
+    """)
 }
 
 // The first line is for the B-tree indexes. Writing '[)' keeps Postgres from using the bookings'
 // GiST index instead, through which a serializable transaction can miss a conflict.
-fn overlapping(spans: [Span]) -> sql.Fragment<SpanOf> {
+fn overlapping(spans: [Span]) -> sql.Fragment<SpanRow> {
   (starts, ends) = (spans.map(span => span.starts_at), spans.map(span => span.ends_at))
   """
     starts_at < {ends.max()} and ends_at > {starts.min()}
