@@ -48,6 +48,28 @@ fn PartiesRead.new(notice: Notice, parties: PartyIndex) -> PartiesRead {
   }
 }
 
+// All that a hearing is planned from.
+type Inputs { notice: Notice, hearing: Hearing, people: List<Interpreter> }
+
+// Staffing and searching both read a hearing this way, so that a search foresees what staffing
+// would do. People's hours are read for the hearing's own time, unless `other_times` are given.
+fn read_inputs(
+  edit tx: Tx,
+  hearing_id: Int,
+  now: Moment,
+  amended_from: Notice? = none,
+  other_times: List<Span>? = none,
+) -> Inputs {
+  stored = tx.find<Stored>(access.all_hearings(), hearing_id) else panic("the caller found it")
+  court = courts.find(edit tx, stored.court_id) else panic("a hearing has a court")
+  last_staffed = stored.last_staffed(amended_from else stored.notice)
+  notice = take stored.notice
+  hearing = pool.hearing(edit tx, notice, court.language, court.policy.value, now, last_staffed)
+  during = other_times else [hearing.time_left()]
+  people = pool.candidates(edit tx, hearing, hearing_id, during, notice.requested_interpreter)
+  Inputs { notice, hearing, people }
+}
+
 // Replaces the hearing's plan and bookings, under its court's policy of today. It mustn't be over.
 // If it has just been amended, its plan is still for the notice that it was `amended_from`.
 pub fn staff(
@@ -76,19 +98,14 @@ pub fn staff(
 
   claim if succeeds { book returned _ }
 
-  stored = tx.find<Stored>(access.all_hearings(), hearing_id) else panic("the caller found it")
-  court = courts.find(edit tx, stored.court_id) else panic("a hearing has a court")
-  last_staffed = stored.last_staffed(amended_from else stored.notice)
-  hearing =
-    pool.hearing(edit tx, stored.notice, court.language, court.policy.value, now, last_staffed)
-  requested = stored.notice.requested_interpreter
-  people = pool.candidates(edit tx, hearing, hearing_id, [hearing.time_left()], requested)
+  Inputs { notice, hearing, people } = read_inputs(edit tx, hearing_id, now, amended_from)
+  requested = notice.requested_interpreter
   (plan, report) = decide(hearing, people, requested)
   outcome = requested.map(id => requests.outcome(hearing, people, id, plan))
   tx.must_change("""
     update {access.all_hearings()}
-    set policy = {court.policy}, plan = {AsText(plan)}, report = {AsText(report)},
-      status = {report.status()}, parties_read = {AsText(PartiesRead(stored.notice, hearing.parties))},
+    set policy = {AsText(hearing.policy)}, plan = {AsText(plan)}, report = {AsText(report)},
+      status = {report.status()}, parties_read = {AsText(PartiesRead(notice, hearing.parties))},
       request_outcome = {outcome}
     where id = {hearing_id}
     """)
@@ -99,14 +116,9 @@ pub fn staff(
 
 // Reads all that `staff` would, if the hearing were moved to any of these times.
 pub fn prepare_search(edit tx: Tx, hearing_id: Int, tried: [Span], now: Moment) -> Search {
-  stored = tx.find<Stored>(access.all_hearings(), hearing_id) else panic("the caller found it")
-  court = courts.find(edit tx, stored.court_id) else panic("a hearing has a court")
-  last_staffed = stored.last_staffed(stored.notice)
-  hearing =
-    pool.hearing(edit tx, stored.notice, court.language, court.policy.value, now, last_staffed)
-  requested = stored.notice.requested_interpreter
-  people = pool.candidates(edit tx, hearing, hearing_id, spans.merged(tried), requested)
-  Search(hearing, people, requested, tried)
+  Inputs { notice, hearing, people } =
+    read_inputs(edit tx, hearing_id, now, other_times: spans.merged(tried))
+  Search(hearing, people, notice.requested_interpreter, tried)
 }
 
 // privacy.stet proves that what this returns gives away no private client.
