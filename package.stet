@@ -7,10 +7,12 @@ limits src/main.stet
 
   // One file says which rows a statement can reach. Plain SQL can reach any.
   only src/access may use server/tables
-  only src/pool may use src/access.all_skills, src/access.all_availability, src/access.all_earlier_work
+  only src/pool may use src/access.all_skills, src/access.all_availability
+  only src/conflicts may use src/access.all_earlier_work
   only src/pool, src/staffing may use src/access.all_accounts, src/access.all_hearings, src/access.all_bookings
   only src/staffing may use src/access.records_of
   nobody may use db.unchecked
 
   // The pool has private clients in it, so no route may read it.
   only src/staffing may use src/pool.candidates, src/pool.interpreter
+  only src/pool may use src/conflicts.find

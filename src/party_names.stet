@@ -66,48 +66,6 @@ fn keys_of(name: Str, folding: Folding) -> List<PartyKey> {
   keys
 }
 
-// With more patterns than this, it's quicker to read every name than to try them.
-const max_patterns = 200
-
-// Returns patterns for SQL's `like`. If a name's words match those of one of `names`, its first key
-// fits a pattern: the names share two words, or their only one, and that key has every word in it.
-// Try the key both as it is and without `disguised_marks`. This doesn't hold for a name that has
-// one of the `rare_letters`.
-pub fn key_patterns(names: [PartyName]) -> List<Text> {
-  patterns = Set.of(names.flat_map(name => name.readings.flat_map(reading => patterns_of(reading))))
-  if patterns.size > max_patterns { ["%"] } else { patterns.keys() }
-}
-
-fn patterns_of(reading: Reading) -> List<Text> {
-  words = reading.keys()
-
-  // A long name has too many pairs, so it asks for just one word.
-  if words.size is not 2..=5 { return words.map(word => "%{word}%") }
-  words.flat_map(first => words.filter(word => word != first).map(second => "%{first}%{second}%"))
-}
-
-// Tells most names from a few others by their letters alone, which is ten times quicker than
-// reading them. A name that matches has every letter of one of the others' keys or patterns, or a
-// rare one.
-pub type Sieve { wanted: List<u64> }
-
-pub fn Sieve.new(names: [PartyName]) -> Sieve {
-  keys = names.flat_map(name => name.keys.map(key => Text(key)))
-  Sieve { wanted: (keys + key_patterns(names)).map(text => bytes_in(text.replace("%", ""))) }
-}
-
-pub fn Sieve.may_match(self, typed: Str) -> Bool {
-  found = bytes_in(text_search.fold(unicode.nfkc(typed)))
-  @wanted.any(bits => (bits & found) == bits) or has_rare_letter(typed)
-}
-
-// Returns a bit for each byte. Some bytes share one.
-fn bytes_in(text: Str) -> u64 {
-  var bits: u64 = 0
-  for byte in text.bytes { bits |= u64(1) << (byte % 64) }
-  bits
-}
-
 // ## Readings
 
 const filler: Set<Text> = Set.of(filler_in_keys + ["gmbh", "lp", "plc", "pllc"])
@@ -174,7 +132,7 @@ fn Folding.of(self, text: Str) -> Text {
 }
 
 // These ranges have each letter whose case `text_search.fold` doesn't know, and some neighbors.
-const rare_letters: List<(Char, Char)> = [
+pub const rare_letters: List<(Char, Char)> = [
   ('\u{184}', '\u{19c}'),
   ('\u{1a2}', '\u{1a7}'),
   ('\u{1b8}', '\u{1bc}'),
@@ -192,14 +150,10 @@ const rare_letters: List<(Char, Char)> = [
   ('\u{10400}', '\u{1d7ca}'),
 ]
 
-fn has_rare_letter(name: Str) -> Bool {
+pub fn has_rare_letter(name: Str) -> Bool {
   not name.is_ascii()
     and name.chars.any(each => rare_letters.any(((first, last)) => first <= each <= last))
 }
-
-// A regular expression that finds one.
-pub const any_rare_letter: Text =
-  "[{rare_letters.map(((first, last)) => "{first}-{last}").join("")}]"
 
 // ## Characters
 

@@ -1,5 +1,6 @@
 import random
 import server/db
+import ./conflicts { Sieve }
 import ./name_model
 
 // Whatever matches has to get through the sieve too.
@@ -80,7 +81,7 @@ test "case doesn't count, for any character that has one" {
     plain = unicode.nfkc("{character}")
     if unicode.upper(plain) == unicode.lower(plain) { continue }
 
-    // pool.stet counts on this.
+    // conflicts.stet counts on this.
     folded = Folding.every_letter.of(plain)
     expect folded == Folding.common_letters.of(plain) or not folded.is_ascii()
 
@@ -124,6 +125,7 @@ test "a digit, or one character of Chinese or Korean, is a word" {
   expect not is_same_party("김 민수", "이 민수")
 }
 
+// conflicts.stet counts on this.
 test "every word is in the first key, and has nothing that `like` would misread" (
   first: Text,
   second: Text,

@@ -2,13 +2,13 @@
 // leaves every decision to the planner.
 import sql { Row }
 import server/db { Tx }
-import server/row
 import ./access { Profile }
-import ./facts { Hearing, Interpreter, Participant, Skill, Work, WorkKind }
+import ./conflicts
+import ./facts { Hearing, Interpreter, Participant, Skill, Work }
 import ./listings { Account, SkillRow, SpanRow }
 import ./notices { Attendee, Notice }
 import ./party_index { PartyIndex }
-import ./party_names { PartyName, Sieve }
+import ./party_names { PartyName }
 import ./plans { Paths }
 import ./policy { Policy }
 import ./spans { Span }
@@ -91,10 +91,11 @@ pub fn listing(edit tx: Tx, profile: Profile, parties: Set<Text>) -> Listing {
   skills = listings.skills(edit tx, profile)
 
   // With no skills their work can't matter, so no amount of it keeps them from being unlisted.
-  has_any_conflict = not skills.is_empty() and parties.keys().chunks(batch_size).any(batch => {
-    index = PartyIndex(batch.map(name => PartyName(name)))
-    find_conflicts(edit tx, index, [account]).entries.has(profile.id)
-  })
+  has_any_conflict = not skills.is_empty()
+    and parties.keys().chunks(conflicts.batch_size).any(batch => {
+      index = PartyIndex(batch.map(name => PartyName(name)))
+      not conflicts.find(edit tx, index, [account]).is_empty()
+    })
 
   availability = listings.availability(edit tx, profile)
   Listing { account, skills, availability, has_any_conflict }
@@ -104,10 +105,10 @@ pub fn listing(edit tx: Tx, profile: Profile, parties: Set<Text>) -> Listing {
 pub fn interpreter(edit tx: Tx, listed: Listing, hearing: Hearing) -> Interpreter {
   claim if succeeds { result.earlier_work.size <= 1 }
 
-  conflicts = if listed.has_any_conflict {
-    find_conflicts(edit tx, hearing.parties, [listed.account])
+  earlier_work = if listed.has_any_conflict {
+    conflicts.find(edit tx, hearing.parties, [listed.account]).work_of(listed.account.id)
   } else {
-    Conflicts {}
+    []
   }
 
   Interpreter {
@@ -116,7 +117,7 @@ pub fn interpreter(edit tx: Tx, listed: Listing, hearing: Hearing) -> Interprete
     skills: listed.skills,
     availability: listed.availability,
     other_hearings: [],
-    earlier_work: conflicts.work_of(listed.account.id),
+    earlier_work,
   }
 }
 
@@ -140,8 +141,8 @@ pub fn candidates(
   if requested is some(id) { _ = ids.push_unique(id) }
 
   accounts = in_order_of_choice(edit tx, ids, hearing_id)
-  conflicts = find_conflicts(edit tx, hearing.parties, accounts)
-  var people = Map.of(accounts, each => (each.id, unlisted(each, conflicts.work_of(each.id))))
+  excluded = conflicts.find(edit tx, hearing.parties, accounts)
+  var people = Map.of(accounts, each => (each.id, unlisted(each, excluded.work_of(each.id))))
   for found in take skills { people[found.interpreter_id].skills.push(found.skill) }
 
   for found in times_offered(edit tx, ids, during) {
@@ -223,59 +224,4 @@ fn overlapping(spans: [Span]) -> sql.Fragment<SpanRow> {
       and tstzrange(starts_at, ends_at, '[)') && (select range_agg(tstzrange(span.first, span.last))
         from unnest({starts}::timestamptz[], {ends}::timestamptz[]) span (first, last))
     """
-}
-
-// For each interpreter who has any, one entry of private work that matches a party. Their own
-// name counts as such an entry, so it rules them out, and is hidden, just as a client is.
-type Conflicts { entries: Map<Int, Work> = Map() }
-
-fn Conflicts.work_of(self, id: Int) -> List<Work> {
-  if @entries.get(id) is some(work) { [work] } else { [] }
-}
-
-fn Conflicts.add_if_party(edit self, id: Int, typed: Str, parties: PartyIndex) {
-  if @entries.has(id) { return }
-
-  party = PartyName(typed)
-  if parties.has_match(party) { @entries[id] = Work { party, kind: :private } }
-}
-
-data Declared is Row { interpreter_id: Int, party: Text }
-
-const batch_size = 500
-
-// The database only rules out entries that can't match. That may leave more than a request has the
-// memory or the CPU time to read at once, so they're read in batches.
-fn find_conflicts(edit tx: Tx, parties: PartyIndex, accounts: [Account]) -> Conflicts {
-  ids = accounts.map(account => account.id)
-  (keys, patterns) = (parties.keys.keys(), party_names.key_patterns(parties.names))
-  any_mark = "[{party_names.disguised_marks}]"
-
-  // Saved keys may have the case of a rare letter. That can't matter if the parties' keys are
-  // ASCII.
-  may_differ_in_case = not keys.all(key => Text(key).is_ascii())
-  likely = row.required(tx.one<List<Int>>("""
-    select coalesce(array_agg(id), '\{}') from {access.all_earlier_work()}
-    where interpreter_id = any({ids}) and kind = {WorkKind.private}
-      and (party_keys[1] like any({patterns}) or party_keys && {keys}::text[]
-        or (party_keys[1] ~ {any_mark}
-          and translate(party_keys[1], {party_names.disguised_marks}, '') like any({patterns}))
-        or ({may_differ_in_case} and party ~ {party_names.any_rare_letter}))
-    """))
-
-  var conflicts = Conflicts {}
-  sieve = Sieve(parties.names)
-  for account in accounts {
-    if sieve.may_match(account.name) { conflicts.add_if_party(account.id, account.name, parties) }
-  }
-
-  for batch in likely.chunks(batch_size) {
-    for found in tx.all<Declared>(
-      "select interpreter_id, party from {access.all_earlier_work()} where id = any({batch})"
-    ) {
-      conflicts.add_if_party(found.interpreter_id, found.party, parties)
-    }
-  }
-
-  conflicts
 }
