@@ -12,12 +12,12 @@
 // 4. It has a rare letter. It may then match by a word that's folded further than its first key is,
 //    or by a key that wasn't saved with it.
 import sql { Row }
-import text_search
 import unicode
 import server/db { Tx }
 import server/row
 import ./access
 import ./facts { Work, WorkKind }
+import ./letters { Folding }
 import ./listings { Account }
 import ./party_index { PartyIndex }
 import ./party_names { PartyName }
@@ -66,10 +66,10 @@ pub fn find(edit tx: Tx, parties: PartyIndex, accounts: [Account]) -> Conflicts 
 // ## The shortcut for clients, whose keys are saved
 
 // These are regular expressions.
-const any_disguised_mark: Text = "[{party_names.disguised_marks}]"
+const any_disguised_mark: Text = "[{letters.disguised_marks}]"
 
 const any_rare_letter: Text =
-  "[{party_names.rare_letters.map(((first, last)) => "{first}-{last}").join("")}]"
+  "[{letters.rare_letters.map(((first, last)) => "{first}-{last}").join("")}]"
 
 // Returns the ids of these interpreters' private work that passes one of the four tests above.
 fn work_that_may_match(edit tx: Tx, parties: PartyIndex, ids: [Int]) -> List<Int> {
@@ -82,7 +82,7 @@ fn work_that_may_match(edit tx: Tx, parties: PartyIndex, ids: [Int]) -> List<Int
     where interpreter_id = any({ids}) and kind = {WorkKind.private}
       and (party_keys[1] like any({patterns}) or party_keys && {keys}::text[]
         or (party_keys[1] ~ {any_disguised_mark}
-          and translate(party_keys[1], {party_names.disguised_marks}, '') like any({patterns}))
+          and translate(party_keys[1], {letters.disguised_marks}, '') like any({patterns}))
         or ({may_differ_in_case} and party ~ {any_rare_letter}))
     """))
 }
@@ -115,8 +115,8 @@ pub fn Sieve.new(parties: [PartyName]) -> Sieve {
 }
 
 pub fn Sieve.may_match(self, typed: Str) -> Bool {
-  found = bytes_in(text_search.fold(unicode.nfkc(typed)))
-  @wanted.any(bits => (bits & found) == bits) or party_names.has_rare_letter(typed)
+  found = bytes_in(Folding.common_letters.of(unicode.nfkc(typed)))
+  @wanted.any(bits => (bits & found) == bits) or letters.has_rare_letter(typed)
 }
 
 // Returns a bit for each byte. Some bytes share one.

@@ -1,6 +1,7 @@
 import random
 import server/db
 import ./conflicts { Sieve }
+import ./letters { disguised_marks, has_rare_letter }
 import ./name_model
 
 // Whatever matches has to get through the sieve too.
@@ -135,13 +136,15 @@ test "every word is in the first key, and has nothing that `like` would misread"
     typed = "{first}{gap}{second}"
     name = PartyName(typed)
     key = Text(name.keys[0])
-    unmarked = without(key, each => disguised.has(each))
-    for reading in readings_of(typed, :common_letters) {
+    unmarked = without(key, each => disguised_marks.contains("{each}"))
+    common = letters.punctuations_of(typed).flat_map(text => readings_of(text, :common_letters))
+    for reading in common {
       expect reading.all(word => key.contains(word)) or reading.all(word => unmarked.contains(word))
     }
 
     // A name with a rare letter is found by that instead.
-    expect has_rare_letter(typed) or name.readings == readings_of(typed, :common_letters)
+    expect has_rare_letter(typed) or name.readings.all(reading => common.has(reading))
+    expect common.all(reading => name.readings.has(reading))
     for reading in name.readings { expect reading.all(word => db.escape_like(word) == word) }
   }
 }
