@@ -8,8 +8,7 @@ import sys
 from pathlib import Path
 
 sys.path.append(str(Path(__file__).parent.parent / "test"))
-from real_size import run, scarce_polyglots, span, timed
-from searches import beside_a_colleague, search
+from harness import beside_a_colleague, run, scarce_polyglots, search, span, timed
 
 
 def hardest_searches(clerk):

@@ -8,7 +8,7 @@ import sys
 from pathlib import Path
 
 sys.path.append(str(Path(__file__).parent.parent / "test"))
-from real_size import ADMIN, add_interpreter, booked, call, hearing, run, span, timed
+from harness import ADMIN, add_interpreter, booked, call, hearing, run, span, timed
 
 
 def most_clients_and_parties(clerk):

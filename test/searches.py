@@ -1,21 +1,15 @@
 #!/usr/bin/env python3
 """Searches 200 hours among 2,000 interpreters, and races moves, on two copies of the built server."""
 import time
-from concurrent.futures import ThreadPoolExecutor
 
-from real_size import (
-    ADMIN, PORTS, RARE, SEARCHED, add_account, add_interpreter, at_once, booked, call, hearing,
-    own_hours, requesting, rng, run, send, span, timed,
+from harness import (
+    ADMIN, RARE, SEARCHED, add_interpreter, at_once, beside_a_colleague, booked, call, hearing,
+    own_hours, requesting, rng, run, search, send, span, timed,
 )
 
 
 def schedule(clerk, languages):
     return call(clerk, "POST", "/hearings", hearing(languages, span(SEARCHED + 100, 2)), 201)["id"]
-
-
-def search(clerk, number, start=SEARCHED, status=200):
-    wanted = {"windows": [span(start + 2 * n, 2) for n in range(100)], "minutes": 120, "limit": 20}
-    return call(clerk, "POST", f"/hearings/{number}/times", wanted, status, PORTS[0])
 
 
 def move_as_listed(clerk, number, item):
@@ -50,20 +44,6 @@ def five_participants(clerk):
         search_and_move(number, status, "the same, requesting someone with a rare language")
 
 
-def beside_a_colleague(count, long_search):
-    """Sends searches all at once, while another clerk of that court uses the same copy of the server."""
-    other = add_account(name="Dov", role="clerk", court_id=1)[1]
-    with ThreadPoolExecutor(count) as pool:
-        searches = [pool.submit(long_search) for _ in range(count)]
-        while not all(each.done() for each in searches):
-            request = hearing([["es"]], span(SEARCHED + 100, 2))
-            number = call(other, "POST", "/hearings", request, 201, PORTS[0])["id"]
-            call(other, "POST", f"/hearings/{number}/move", search(other, number)["items"][-1], port=PORTS[0])
-            call(other, "DELETE", f"/hearings/{number}", status=204, port=PORTS[0])
-            time.sleep(0.2)
-        return [each.result() for each in searches]
-
-
 def largest_hearing(clerk):
     number = schedule(clerk, [rng.sample(RARE, 5) for _ in range(100)])
     with timed("a search for 100 people, while another clerk works"):
@@ -96,5 +76,4 @@ def moves_race(clerk):
     assert sorted(taken) == french
 
 
-if __name__ == "__main__":
-    run(five_participants, largest_hearing, moves_race)
+run(five_participants, largest_hearing, moves_race)
