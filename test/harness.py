@@ -98,9 +98,15 @@ def requesting(clerk, number, interpreter):
     return call(clerk, "PUT", f"/hearings/{number}", dict(notice, requested_interpreter=interpreter))
 
 
-def search(clerk, number, start=SEARCHED, status=200):
+def send_search(clerk, number, start):
     wanted = {"windows": [span(start + 2 * n, 2) for n in range(100)], "minutes": 120, "limit": 20}
-    return call(clerk, "POST", f"/hearings/{number}/times", wanted, status, PORTS[0])
+    return send(clerk, "POST", f"/hearings/{number}/times", wanted, PORTS[0])
+
+
+def search(clerk, number):
+    status, text = send_search(clerk, number, SEARCHED)
+    assert status == 200, (status, text[:300])
+    return json.loads(text)
 
 
 def scarce_polyglots(clerk, when=span(6000, 8)):
