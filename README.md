@@ -124,7 +124,7 @@ booked. The hearing shows the request, and its `request_outcome` as of the last 
 - `booked`: they're among its `interpreters`.
 - `unavailable`: they aren't free, or would be booked but for a private client. The reply doesn't say
   which.
-- `no_place`: they're free, but the hearing has no place for them.
+- `no_place`: they're free, but the hearing has no place for them, as when they lack its languages.
 
 ### Finding a time, and moving to it
 
@@ -183,8 +183,9 @@ hearing would then have a worse status or more relays, nothing changes, and the 
 - Teammates who withdraw at the same moment may wait some seconds.
 - Withdrawing from many hearings can hold up other writes for 15 s. Leaving 300 works while clerks are
   busy. Leaving 1,000 may then get 503, which changes nothing, and has to be sent again.
+- If planning a hearing takes over 3 s, as the hardest can on an overloaded machine, the request gets 503.
 - Each interpreter with 10,000 of the longest clients' names adds up to 1 s to staffing, so a dozen such
-  people could make it fail.
+  people could make it fail too.
 
 These times were measured by hand, with 2,000 interpreters:
 
@@ -193,8 +194,8 @@ These times were measured by hand, with 2,000 interpreters:
 | Staffing an ordinary hearing | About 20 ms |
 | Staffing the hardest that we could make, where 100 participants all need relays | 0.3 s, or about 1 s with a request |
 | Searching 200 hours for five participants | Usually under 0.5 s, and under 3 s for an ordinary hearing |
-| The same, if rare languages leave them just too few people, or everyone has the largest listing | Up to 25 s |
-| Searching 200 hours for 100 participants | About 3 s, or 25 s and more for the hardest |
+| The same, if rare languages leave them just too few people, or everyone has the largest listing | Up to 23 s |
+| Searching 200 hours for 100 participants | About 3 s. The hardest takes 20 to 25 s, and may get 504 on a slower machine |
 | Withdrawing from 1,000 hearings | About 18 s |
 
 ## What's proved
@@ -202,11 +203,12 @@ These times were measured by hand, with 2,000 interpreters:
 The proofs take the hearing, the interpreters and the time as given. **Reading those from the database,
 and saving and showing the answer, are only tested.** src/rules.stet states the rules.
 
-- Each path joins one of the participant's languages to the court's, through at most two links, and
-  nobody works on both. It's only a relay if no direct interpreter is eligible, and only `missing` if no
-  relay is possible either.
-- Every interpreter and partner is eligible, and time that has passed rules nobody out. Given their
-  words and spellings, names match just when the rule says so.
+- Each path that isn't `missing` joins one of the participant's languages to the court's, through at most
+  two links, and nobody works on both. A path is only a relay if no direct interpreter is eligible, and
+  only `missing` if no relay is possible either.
+- Every interpreter and partner is eligible, and time that has passed rules nobody out. The planner is
+  told of every party, and names match just when the rule says that their words and spellings do. Reading
+  those, and counting an account's own name as a client, are only tested.
 - A team has nobody twice, and is no larger than the policy asks. No partner is doubled up, and a link
   only lacks one if everyone else who's eligible works in another pair of languages.
 - The report lists exactly who is unserved and why, the links that lack partners, and who is doubled up.
@@ -245,8 +247,7 @@ Postgres refuses a commit that breaks one of these rules, which src/database.ste
 
 `stet test --thorough --scripts` runs the tests, apart from the two scripts in slow/.
 
-- Reading a name's words and spellings, finding the clients that match, and counting an interpreter's own
-  name as one are compared with a plain model on drawn names.
+- Reading names, and finding those that match a party, are compared with a plain model on drawn names.
 - Filling every team, avoiding doubling up, the order of choice, and finding a place for someone who's
   requested are compared with exhaustive searches of small hearings. Drawn hearings are also staffed
   again, to see that they keep their people.
