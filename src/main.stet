@@ -2,11 +2,13 @@
 // database. database.stet has the tables, and access.stet says who may reach which rows. NOTES.md
 // lists the rules that must always hold.
 //
-// staffing.stet joins the routes to the planner, which is pure: eligibility.stet says who may work,
-// ways.stet which languages connect, seating.stet and its parts who should go where, and
-// planner.stet puts those together, with partners.stet. requests.stet fits in someone who was asked
-// for, and reports.stet says what's missing. time_search.stet asks the planner about other
-// times, and times.stet ranks them.
+// staffing.stet joins the routes to the planner. It reads the interpreters through pool.stet, which
+// asks conflicts.stet whose clients are parties.
+//
+// The planner is pure: eligibility.stet says who may work, ways.stet which languages connect,
+// seating.stet and its parts who should go where, and planner.stet puts those together, with
+// partners.stet. requests.stet fits in someone who was asked for, and reports.stet says what's
+// missing. time_search.stet asks the planner about other times, and times.stet ranks them.
 
 import cores
 import keys

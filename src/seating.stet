@@ -50,8 +50,8 @@ pub fn Seating.new(choices: Choices, roster: Roster, team_size: Int, edit effort
   // So those ways were chosen by who would lead them, but the order of choice counts partners too.
   seating.choose_whole_teams(choices, roster, team_size)
 
-  // Neither pass has one need change its way for the sake of another's teams. That takes a search,
-  // which is slow, and so is only made where seats are still empty.
+  // Both of those take the needs in turn, and never go back on a way that leaves a later need
+  // short. That takes a search, which is slow, and so is only made where seats are still empty.
   seating.fill_vacancies(choices, roster, team_size, edit effort)
 
   // Whoever still has to double up can't be a partner, and shouldn't lead a team if someone else
